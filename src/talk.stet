@@ -1,0 +1,97 @@
+// Handles one connection. A write gets its reply only once it's safely on disk, and a read sees
+// only what's on disk.
+import error
+import net
+import server/listener
+import server/rules
+import ./fields { Code }
+import ./protocol { Command }
+import ./refusal { Refusal }
+import ./state { database }
+import ./views { Reply }
+
+const max_line_size = 4_096
+
+pub const options: listener.Options = listener.Options {
+  idle_timeout: 1h,  // An agent may be reading a deed, or on the phone.
+  request_read_timeout: 5m,
+  shutdown_timeout: 4s,
+  files_per_connection: 0,
+}
+
+type Session { parcel: Code? = none, has_quit: Bool = false }
+
+pub fn handle_connection(edit connection: listener.Connection) {
+  connection.send("Easement Signature Tracker. Type help for the commands.\n")
+  var session = Session {}
+  while not session.has_quit {
+    connection.send(session.prompt())
+    connection.mark_idle()  // A shutdown doesn't wait for a connection that is between requests.
+    line = connection.read_line(max_line_size)
+    response = session.respond(line) catch e {
+      match e {
+        Refusal { reason } => "error: {reason}\n"
+
+        // The lines that follow may depend on this one, so they aren't run.
+        error.Error(failure) => return connection.send(report_failed_save(failure))
+      }
+    }
+
+    connection.send(response)
+  }
+}
+
+fn report_failed_save(failure: error.Error) -> Text {
+  Log.line("can't save a change: {failure}")
+  outcome = if failure.had_no_effect() { "wasn't saved" } else { "may not have been saved" }
+  "error: the server is in trouble, and that {outcome}\n"
+}
+
+pub fn send_goodbye(socket: net.Conn, reason: listener.EndReason) {
+  why = match reason {
+    :full => "the server is busy"
+    :draining => "the server is shutting down"
+    :idle => "the session timed out"
+    :too_long => "a line can't be over {max_line_size} bytes"
+    :stopped(_) | :closed | :aborted => return
+  }
+
+  _ = Net.write(socket, "error: {why}\n")
+}
+
+fn Session.prompt(self) -> Text { "{@parcel else ""}> " }
+
+fn Session.respond(edit self, line: [u8]) -> Text {
+  words = protocol.split_words(line)
+  verb = protocol.read_verb(words.first() else return "")
+
+  // If this fails, the lines that were pasted after it mustn't go to the previous parcel.
+  if verb is :open | :new { @parcel = none }
+
+  reply = @run(protocol.read_command(verb, words[1..]))
+  var response = "ok {reply.headline}\n"
+  for detail in reply.details { response.add("  {detail}\n") }
+  response
+}
+
+fn Session.run(edit self, command: Command) -> Reply {
+  match command {
+    :help => views.help()
+    :quit => {
+      @has_quit = true
+      Reply { headline: "goodbye" }
+    }
+    :new(id, description) => {
+      database.change(rules.no_caller(), (state, _) => state.add_parcel(id, description))
+      @open(id)
+    }
+    :open(id) => @open(id)
+    :parcels(after) => views.parcels(database.state(), after)
+  }
+}
+
+fn Session.open(edit self, id: Code) -> Reply {
+  description = database.state().parcel(id).description
+  @parcel = id
+  Reply { headline: "opened {views.labeled(id, description)}" }
+}
