@@ -1,11 +1,15 @@
 // These tests run the real main on a simulated network, disk and clock.
 import tasks
-import server/scenarios { checkpoint, power_loss, send_sigterm, set_disk_fault, start, write_bytes }
+import server/scenarios {
+  checkpoint, power_loss, send_sigterm, set_disk_fault, start, wait, write_bytes,
+}
 
 with scenarios
 
+const token = "a-token-for-tests-only"
+
 fn with_server(scenario: fn()) {
-  scenarios.run(main, settings: ["--listen", "127.0.0.1:8090"], scenario)
+  scenarios.run(main, settings: ["--listen", "127.0.0.1:8090", "AGENTS=kim:{token}"], scenario)
 }
 
 // Sends text on the named connection, which stays open, and returns all that comes back.
@@ -13,7 +17,10 @@ fn exchange(connection: Str, text: Str) -> Text {
   write_bytes(connection, text, 10s).bytes().utf8_lossy()
 }
 
-fn connect(connection: Str) { expect exchange(connection, "").ends_with("\n> ") }
+fn connect(connection: Str) {
+  expect exchange(connection, "") == "Easement Signature Tracker\ntoken> "
+  expect exchange(connection, "{token}\n") == "ok hello, kim (type help for the commands)\n> "
+}
 
 // Returns the reply to one command, without the prompt that follows it.
 fn send(connection: Str, command: Str) -> Text {
@@ -21,6 +28,27 @@ fn send(connection: Str, command: Str) -> Text {
 }
 
 // ## The console
+
+test "without a token, nothing is run" {
+  with_server(() => {
+    _ = exchange("stranger", "")
+    reply = write_bytes("stranger", "{each("", "kim", "new P1")}\n{token}\nnew P1\n", 10s)
+    expect reply.bytes() == "error: that isn't an agent's token\n" and reply.is_closed()
+
+    connect("a")
+    expect send("a", "parcels") == "ok 0 parcels in all"
+  })
+}
+
+test "an agent may pause for longer than a stranger" {
+  with_server(() => {
+    connect("a")
+    _ = exchange("stranger", "")
+    wait(5m)
+    expect exchange("stranger", "") == "error: the session timed out\n"
+    expect send("a", "parcels") == "ok 0 parcels in all"
+  })
+}
 
 test "the prompt shows the open parcel, and a failed open leaves none open" {
   with_server(() => {

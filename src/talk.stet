@@ -2,6 +2,8 @@
 // only what's on disk.
 import error
 import net
+import server/auth_throttle
+import server/config
 import server/listener
 import server/rules
 import ./fields { Code }
@@ -11,19 +13,19 @@ import ./state { database }
 import ./views { Reply }
 
 const max_line_size = 4_096
+const agent_idle_timeout = 1h  // An agent may be reading a deed, or on the phone.
 
 pub const options: listener.Options = listener.Options {
-  idle_timeout: 1h,  // An agent may be reading a deed, or on the phone.
   request_read_timeout: 5m,
   shutdown_timeout: 4s,
   files_per_connection: 0,
 }
 
-type Session { parcel: Code? = none, has_quit: Bool = false }
+type Session { agent: Text, parcel: Code? = none, has_quit: Bool = false }
 
-pub fn handle_connection(edit connection: listener.Connection) {
-  connection.send("Easement Signature Tracker. Type help for the commands.\n")
-  var session = Session {}
+pub fn handle_connection(edit connection: listener.Connection, agents: config.Tokens) {
+  var session = Session { agent: sign_in(edit connection, agents) else return }
+  connection.send("ok hello, {session.agent} (type help for the commands)\n")
   while not session.has_quit {
     connection.send(session.prompt())
     connection.mark_idle()  // A shutdown doesn't wait for a connection that is between requests.
@@ -39,6 +41,23 @@ pub fn handle_connection(edit connection: listener.Connection) {
 
     connection.send(response)
   }
+}
+
+// Returns the agent's name. A client gets one try, so one that speaks another protocol is dropped.
+fn sign_in(edit connection: listener.Connection, agents: config.Tokens) -> Text? {
+  connection.send("Easement Signature Tracker\ntoken> ")
+  connection.mark_idle()
+  token = connection.read_line(max_line_size).utf8_lossy()
+  match auth_throttle.verify_token_text(connection.socket, token.trim(), agents) {
+    :valid(agent) => {
+      connection.idle_timeout = agent_idle_timeout
+      return agent
+    }
+    :invalid => connection.send("error: that isn't an agent's token\n")
+    :try_later => connection.send("error: too many tries, so wait a while\n")
+  }
+
+  none
 }
 
 fn report_failed_save(failure: error.Error) -> Text {
