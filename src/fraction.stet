@@ -1,11 +1,14 @@
 // Exact fractions. Generations of heirs give denominators that don't fit in an Int.
 import big { Nat }
+import bytes { Bytes }
 
 // How long a denominator may be, whether it's typed or it's shared by a parcel's deeds.
 pub const max_digits = 100
 
 // It needn't be in lowest terms, so compare two with `compare`, and not with `==`.
 pub data Fraction { numerator: Nat, denominator: Nat } where not denominator.is_zero()
+
+pub Fraction is Bytes
 
 pub fn Fraction.one() -> Fraction {
   Fraction { numerator: Nat.from_u64(1), denominator: Nat.from_u64(1) }
@@ -34,6 +37,12 @@ pub fn Fraction.times(self, other: Fraction) -> Fraction {
     numerator: @numerator.mul(other.numerator),
     denominator: @denominator.mul(other.denominator),
   }
+}
+
+pub fn Fraction.divided_by(self, count: u64) -> Fraction {
+  require count > 0
+
+  Fraction { numerator: @numerator, denominator: @denominator.mul(Nat.from_u64(count)) }
 }
 
 // A fraction prints in lowest terms.
