@@ -1,4 +1,6 @@
 // The small values that agents type, and how each is read.
+import time
+import unicode
 import ./refusal { refusal }
 
 const max_code_size = 40
@@ -17,4 +19,29 @@ pub fn read_code(word: Str) -> Code {
 expect read_code("t12n-r3w/14") == "T12N-R3W/14"
 expect read_code(each("", "a>b", "é", "x".repeat(41))) fails _
 
+// A person or a company. A name that begins with "?" stands for owners who haven't been found.
 pub type Name = Text where 1 <= it.size <= max_name_size
+
+// Commas are refused, since "Lee, Ann" could be one person or two.
+pub fn read_name(text: Str) -> Name {
+  trimmed = unicode.trim(text)
+  if trimmed.has(',') or trimmed.has(';') {
+    fail refusal("a name can't have a comma or a semicolon (put ; between grantees)")
+  }
+
+  Name.of(trimmed) else fail refusal("a name takes from 1 to {max_name_size} bytes")
+}
+
+expect read_name(" Ann O'Lee ") == "Ann O'Lee"
+expect read_name(each("", "\u{a0}", "Lee, Ann", "Ann; Bo", "x".repeat(121))) fails _
+
+// Agents record what has already happened. They may be in any time zone, so a date is in the future
+// only until it has begun somewhere, which is at most 14 hours before it does in UTC.
+pub fn read_past_date(word: Str, now: Moment) -> time.Date {
+  date = time.Date.parse(word) else fail refusal("{word} isn't a date like 1987-06-30")
+  if date > time.date(now + 14h) { fail refusal("{date} is in the future") }
+  date
+}
+
+expect read_past_date("1970-01-02", Moment.epoch() + 10h).day == 2
+expect read_past_date(each("1970-01-02", "9999-12-31", "1969-02-29"), Moment.epoch() + 9h) fails _

@@ -27,6 +27,26 @@ fn send(connection: Str, command: Str) -> Text {
   exchange(connection, "{command}\n").cut_last('\n').0
 }
 
+// Plays a transcript, in which each command follows "> " and is followed by its exact reply.
+fn play(connection: Str, transcript: Str) {
+  for step in "\n{transcript}".split_text("\n> ").list()[1..] {
+    (command, reply) = step.cut('\n')
+    expect send(connection, command) == (reply else "")
+  }
+}
+
+fn play_alone(transcript: Str) {
+  with_server(() => {
+    connect("a")
+    play("a", transcript)
+  })
+}
+
+// Sends commands that set the scene, each of which has to succeed.
+fn prepare(connection: Str, commands: [Str]) {
+  for command in commands { expect send(connection, command).starts_with("ok ") }
+}
+
 // ## The console
 
 test "without a token, nothing is run" {
@@ -101,6 +121,79 @@ test "a shutdown doesn't wait for an idle agent" {
   })
 }
 
+// ## Title
+
+test "an agent enters, corrects and lists deeds" {
+  play_alone("""
+    > root 1900-01-01 Ann Lee
+    error: open a parcel first
+    > new P1
+    ok opened P1
+    > root 1900-01-01 Ann Lee
+    ok recorded ROOT 1900-01-01 all from ?untraced to Ann Lee
+      new name: Ann Lee
+    > convey d2 1960-01-01 all from ann  LEE to Cy; Di;Bo
+    ok recorded D2 1960-01-01 all from Ann Lee to Cy; Di; Bo
+      new name: Cy
+      new name: Di
+      new name: Bo
+    > convey D1 1950-01-01 2/8 of parcel from Ann Lee to bo
+    ok recorded D1 1950-01-01 1/4 of parcel from Ann Lee to Bo
+    > owners
+    ok 3 owners
+      Bo: 1/2
+      Cy: 1/4
+      Di: 1/4
+    > amend D1 1950-01-01 1/7 of share from Ann Lee to Bo
+    ok amended D1 1950-01-01 1/7 of share from Ann Lee to Bo
+      was: D1 1950-01-01 1/4 of parcel from Ann Lee to Bo
+    > owners 1959-12-31
+    ok 2 owners
+      Ann Lee: 6/7
+      Bo: 1/7
+    > void D2
+    ok voided D2 1960-01-01 all from Ann Lee to Cy; Di; Bo
+    > deeds
+    ok 2 deeds
+      ROOT 1900-01-01 all from ?untraced to Ann Lee
+      D1 1950-01-01 1/7 of share from Ann Lee to Bo
+    """)
+}
+
+test "a bad deed is explained, and leaves nothing behind" {
+  with_server(() => {
+    connect("a")
+    prepare("a", ["new P1", "root 1900-01-01 Ann; Bo"])
+    play(
+      "a",
+      """
+        > root 1900-01-01 Ann; Bo
+        error: there is already a deed ROOT
+        > convey D1 1950-01-01 2/3 of parcel from Ann to Cy
+        error: Ann would hold only 1/2 on 1950-01-01, and deed D1 conveys 2/3
+        > convey D1 1950-01-01 all from Cy to Ann
+        error: no deed names Cy
+        > convey D1 1950-01-01 1/2 from Ann to Cy
+        error: SHARE is like 1/4 of parcel, 1/2 of share (the grantor's) or all
+        > convey D1 9999-01-01 all from Ann to Cy
+        error: 9999-01-01 is in the future
+        > convey D1 1950-01-01 all from Ann to Cy; CY
+        error: CY is listed twice
+        > convey D1 1950-01-01 all from Ann to Cy to Di
+        error: if a name has the word to, write it as To
+        > convey D1 1950-01-01 all from Ann to
+        error: a name takes from 1 to 120 bytes
+        > void D1
+        error: there is no deed D1
+        > owners
+        ok 2 owners
+          Ann: 1/2
+          Bo: 1/2
+        """,
+    )
+  })
+}
+
 // ## Failures and races
 
 test "a confirmed parcel survives a power failure" {
@@ -130,5 +223,35 @@ test "of two agents who add the same parcel at once, one succeeds" {
     for connection in ["a", "b"] { connect(connection) }
     replies = simulate(only: [], () => tasks.map(["a", "b"], agent => send(agent, "new P1")))
     expect replies.sorted() == ["error: there is already a parcel P1", "ok opened P1"]
+  })
+}
+
+test "of two agents who convey the same share at once, one succeeds" {
+  with_server(() => {
+    for connection in ["a", "b"] { connect(connection) }
+    prepare("a", ["new P1", "root 1900-01-01 Ann"])
+    prepare("b", ["open P1"])
+    replies = simulate(only: [], () => tasks.map(["a", "b"], agent => {
+      send(agent, "convey {agent} 1950-01-01 2/3 of parcel from Ann to Bo")
+    }))
+
+    expect replies.count(reply => reply.starts_with("ok ")) == 1
+    expect send("a", "owners") == "ok 2 owners\n  Ann: 1/3\n  Bo: 2/3"
+  })
+}
+
+// This runs many times, with a crash, a power loss or a bad disk at each write and sync in turn.
+test "whatever fails, a confirmed deed is kept, and one that's sent again counts once" {
+  with_server(() => {
+    deed = "convey D1 1950-01-01 1/3 of parcel from Ann to Bo"
+    connect("a")
+    prepare("a", ["new P1", "root 1900-01-01 Ann"])
+    reply = simulate(() => send("a", deed))
+
+    connect("b")
+    prepare("b", ["open P1"])
+    retry = send("b", deed)
+    if reply.starts_with("ok ") { expect retry == "error: there is already a deed D1" }
+    expect send("b", "owners") == "ok 2 owners\n  Ann: 2/3\n  Bo: 1/3"
   })
 }

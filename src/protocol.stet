@@ -1,6 +1,9 @@
 // The console's commands, and how a line is read as one.
-import ./fields { Code, read_code }
-import ./refusal { refusal }
+import time
+import ./fields { Code, Name, read_code, read_name, read_past_date }
+import ./fraction { Fraction }
+import ./refusal { Refusal, refusal }
+import ./title { Deed, Portion }
 
 pub table Verb | arguments: Str         | summary: Str {
   help         | ""                     | "list the commands"
@@ -8,7 +11,15 @@ pub table Verb | arguments: Str         | summary: Str {
   new          | "PARCEL [DESCRIPTION]" | "add a parcel, and open it"
   open         | "PARCEL"               | "open a parcel"
   parcels      | "[AFTER]"              | "list the parcels"
+  root         | "DATE NAME[; NAME]..." | "enter the first known owners, as deed ROOT"
+  convey       | "DEED DATE SHARE from NAME to NAME[; NAME]..." | "enter a deed"
+  amend        | "DEED DATE SHARE from NAME to NAME[; NAME]..." | "correct a deed"
+  void         | "DEED"                 | "remove a deed"
+  deeds        | ""                     | "list the deeds"
+  owners       | "[DATE]"               | "list the owners and their shares"
 }
+
+pub const share_forms = "SHARE is like 1/4 of parcel, 1/2 of share (the grantor's) or all"
 
 pub type Command =
   | help
@@ -16,8 +27,16 @@ pub type Command =
   | new(parcel: Code, description: Text)
   | open(parcel: Code)
   | parcels(after: Code?)
+  | change_parcel(ParcelChange)
+  | show_parcel(ParcelView)
+
+// These two are about the open parcel.
+pub type ParcelChange = convey(Deed) | amend(Deed) | void(deed: Code)
+pub type ParcelView = deeds | owners(on: time.Date?)
 
 pub fn Verb.usage(self) -> Text { "{@name} {@arguments}".trim_end() }
+
+fn Verb.misused(self) -> Refusal { refusal("usage: {@usage()}") }
 
 // Control characters are refused, since what one agent types is printed on another's terminal.
 pub fn split_words(line: [u8]) -> List<Text> {
@@ -38,7 +57,7 @@ pub fn read_verb(word: Str) -> Verb {
   Verb.from_name(word.lower_ascii()) else fail refusal("there is no such command (try help)")
 }
 
-pub fn read_command(verb: Verb, words: [Text]) -> Command {
+pub fn read_command(verb: Verb, words: [Text], now: Moment) -> Command {
   match (verb, words) {
     (:help, []) => :help
     (:quit, []) => :quit
@@ -46,6 +65,70 @@ pub fn read_command(verb: Verb, words: [Text]) -> Command {
     (:open, [parcel]) => :open(read_code(parcel))
     (:parcels, []) => :parcels(none)
     (:parcels, [after]) => :parcels(read_code(after))
-    else => fail refusal("usage: {verb.usage()}")
+    (:root, [date, _, ..]) => :change_parcel(:convey(read_root(date, words[1..], now)))
+    (:convey, _) => :change_parcel(:convey(read_deed(verb, words, now)))
+    (:amend, _) => :change_parcel(:amend(read_deed(verb, words, now)))
+    (:void, [deed]) => :change_parcel(:void(read_code(deed)))
+    (:deeds, []) => :show_parcel(:deeds)
+    (:owners, []) => :show_parcel(:owners(none))
+    (:owners, [date]) => :show_parcel(:owners(read_past_date(date, now)))
+    else => fail verb.misused()
   }
+}
+
+// ## Deeds
+
+fn read_root(date: Str, owners: [Text], now: Moment) -> Deed {
+  Deed {
+    id: "ROOT",
+    date: read_past_date(date, now),
+    portion: :of_share(Fraction.one()),
+    grantor: title.untraced,
+    grantees: read_grantees(owners),
+  }
+}
+
+fn read_deed(verb: Verb, words: [Text], now: Moment) -> Deed {
+  [id, date, ..] = words else fail verb.misused()
+  (portion, parties) = cut_at(words[2..], "from") else fail verb.misused()
+  (grantor, grantees) = cut_at(parties, "to") else fail verb.misused()
+  if grantees.has("to") { fail refusal("if a name has the word to, write it as To") }
+  Deed {
+    id: read_code(id),
+    date: read_past_date(date, now),
+    portion: read_portion(portion) else fail refusal(share_forms),
+    grantor: read_name(grantor.join(" ")),
+    grantees: read_grantees(grantees),
+  }
+}
+
+// Returns the words before and after the first `keyword`.
+fn cut_at(words: [Text], keyword: Str) -> ([Text], [Text])? {
+  at = try words.find_where(word => word == keyword)
+  (words[..at], words[at + 1..])
+}
+
+// A bare fraction is refused, since deeds use both meanings.
+fn read_portion(words: [Text]) -> Portion? {
+  match words {
+    ["all"] => :of_share(Fraction.one())
+    [share, "of", "parcel"] => :of_parcel(try fraction.read_share(share))
+    [share, "of", "share"] => :of_share(try fraction.read_share(share))
+    else => none
+  }
+}
+
+fn read_grantees(words: [Text]) -> List<Name> {
+  words.join(" ").split(';').list().map(name => read_name(name))
+}
+
+// Writes a deed as it would be typed after `convey`.
+pub fn write_deed(deed: Deed) -> Text {
+  portion = match deed.portion {
+    :of_parcel(share) => "{share} of parcel"
+    :of_share(share) if share.compare(Fraction.one()) == 0 => "all"
+    :of_share(share) => "{share} of share"
+  }
+
+  "{deed.id} {deed.date} {portion} from {deed.grantor} to {deed.grantees.join("; ")}"
 }

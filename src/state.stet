@@ -1,14 +1,24 @@
 // The stored data, and the rules that every change to it has to follow.
+import unicode
 import server/saved_state
 import server/store
-import ./fields { Code }
-import ./refusal { refusal }
+import ./fields { Code, Name }
+import ./refusal { Refusal, refusal }
+import ./title { Title }
 
 const max_parcels = 100_000
+const max_people = 1_000_000
 
-pub data Parcel { description: Text }
+pub data Parcel { description: Text, title: Title = Title() }
 
-pub type State { pub readonly parcels: store.Table<Code, Parcel> = store.Table() }
+// The same name is the same person on every parcel. `name` is how it was first spelled, and is what
+// every other record uses.
+pub data Person { name: Name }
+
+pub type State {
+  pub readonly parcels: store.Table<Code, Parcel> = store.Table(),
+  people: store.Table<Text, Person> = store.Table(),  // by unicode.name_key
+}
 
 pub State is store.Tables
 
@@ -25,8 +35,29 @@ pub fn State.parcel(self, id: Code) -> Parcel {
   @parcels.get(id) else fail refusal("there is no parcel {id}")
 }
 
+pub fn State.parcel_to_edit(edit self, id: Code) -> edit Parcel fails Refusal {
+  edit parcel = @parcels.get_to_edit(id) else fail refusal("there is no parcel {id}")
+  parcel
+}
+
 pub fn State.add_parcel(edit self, id: Code, description: Str) {
   if @parcels.has(id) { fail refusal("there is already a parcel {id}") }
   if @parcels.size() >= max_parcels { fail refusal("there's no room for another parcel") }
   @parcels.insert(id, Parcel { description })
+}
+
+// ## People
+
+pub fn State.find_person(self, name: Str) -> Person? {
+  key = unicode.name_key(name)
+  if key == title.untraced { Person { name: title.untraced } } else { @people.get(key) }
+}
+
+pub fn State.person(self, name: Str) -> Person {
+  @find_person(name) else fail refusal("no deed names {name}")
+}
+
+pub fn State.add_person(edit self, name: Name) {
+  if @people.size() >= max_people { fail refusal("there's no room for another person") }
+  @people.insert(unicode.name_key(name), Person { name })
 }

@@ -6,9 +6,10 @@ import server/auth_throttle
 import server/config
 import server/listener
 import server/rules
+import ./commands
 import ./fields { Code }
 import ./protocol { Command }
-import ./refusal { Refusal }
+import ./refusal { Refusal, refusal }
 import ./state { database }
 import ./views { Reply }
 
@@ -87,7 +88,7 @@ fn Session.respond(edit self, line: [u8]) -> Text {
   // If this fails, the lines that were pasted after it mustn't go to the previous parcel.
   if verb is :open | :new { @parcel = none }
 
-  reply = @run(protocol.read_command(verb, words[1..]))
+  reply = @run(protocol.read_command(verb, words[1..], Clock.now()))
   var response = "ok {reply.headline}\n"
   for detail in reply.details { response.add("  {detail}\n") }
   response
@@ -106,8 +107,17 @@ fn Session.run(edit self, command: Command) -> Reply {
     }
     :open(id) => @open(id)
     :parcels(after) => views.parcels(database.state(), after)
+    :change_parcel(change) => {
+      id = @open_parcel()
+      database.change(rules.no_caller(), (state, _) => {
+        commands.change_parcel(edit state, id, change)
+      })
+    }
+    :show_parcel(view) => views.show_parcel(database.state(), @open_parcel(), view)
   }
 }
+
+fn Session.open_parcel(self) -> Code { @parcel else fail refusal("open a parcel first") }
 
 fn Session.open(edit self, id: Code) -> Reply {
   description = database.state().parcel(id).description

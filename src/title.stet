@@ -39,6 +39,8 @@ pub fn Title.owners_on(self, date: time.Date) -> Ownership {
   replay_accepted(@deeds[..count_through(@deeds, date)])
 }
 
+pub fn Title.deed(self, id: Code) -> Deed { @deeds[@position_of(id)] }
+
 pub fn Title.transfer_count(self) -> Int { count_transfers(@deeds) }
 
 // ## Editing

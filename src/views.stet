@@ -1,6 +1,7 @@
 // What the console prints about parcels.
 import ./fields { Code }
-import ./protocol { Verb }
+import ./ownership { Ownership }
+import ./protocol { ParcelView, Verb }
 import ./state { State }
 
 const page_size = 100
@@ -9,9 +10,8 @@ const page_size = 100
 pub data Reply { headline: Text, details: List<Text> = [] }
 
 pub fn help() -> Reply {
-  var details = List<Text>()
-  for verb in Verb.all { details.push("{verb.usage().pad_end(34)} {verb.summary}") }
-  Reply { headline: "commands", details }
+  details = Verb.all.map(verb => "{verb.usage().pad_end(52)} {verb.summary}")
+  Reply { headline: "commands", details: details + [protocol.share_forms] }
 }
 
 pub fn parcels(state: State, after: Code?) -> Reply {
@@ -23,4 +23,23 @@ pub fn parcels(state: State, after: Code?) -> Reply {
 
 pub fn labeled(id: Code, description: Str) -> Text {
   if description.is_empty() { id } else { "{id}: {description}" }
+}
+
+pub fn show_parcel(state: State, id: Code, view: ParcelView) -> Reply {
+  parcel = state.parcel(id)
+  match view {
+    :deeds => Reply {
+      headline: parcel.title.deeds.size.with_noun("deed", "deeds"),
+      details: parcel.title.deeds.map(deed => protocol.write_deed(deed)),
+    }
+    :owners(none) => list_owners(parcel.title.owners())
+    :owners(some(date)) => list_owners(parcel.title.owners_on(date))
+  }
+}
+
+fn list_owners(owners: Ownership) -> Reply {
+  Reply {
+    headline: owners.parts.size.with_noun("owner", "owners"),
+    details: owners.parts.keys().sorted().map(name => "{name}: {owners.share_of(name)}"),
+  }
 }
