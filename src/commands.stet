@@ -1,11 +1,21 @@
 // The commands that write. Each edits a draft of the State, which is discarded if the command is
 // refused, so a command doesn't have to undo its earlier edits.
 import ./fields { Code, Name }
-import ./protocol { ParcelChange, write_deed }
+import ./protocol { ParcelChange, PersonChange, write_deed }
 import ./refusal { refusal }
 import ./state { State }
 import ./title { Deed }
 import ./views { Reply }
+
+pub fn change_person(edit state: State, name: Name, change: PersonChange) -> Reply {
+  edit person = state.person_to_edit(name)
+  match change {
+    :contact(details) => person.contact = details
+    :died(date) => person.died = date
+  }
+
+  views.person(person)
+}
 
 pub fn change_parcel(edit state: State, id: Code, change: ParcelChange) -> Reply {
   match change {
@@ -24,6 +34,13 @@ pub fn change_parcel(edit state: State, id: Code, change: ParcelChange) -> Reply
       was = write_deed(state.parcel(id).title.deed(deed))
       state.parcel_to_edit(id).title.void(deed)
       Reply { headline: "voided {was}" }
+    }
+    :dispute(reason) => {
+      Reply { headline: "opened dispute {state.parcel_to_edit(id).open_dispute(reason)}" }
+    }
+    :settle(number) => {
+      dispute = state.parcel_to_edit(id).settle_dispute(number)
+      Reply { headline: "settled dispute {number} ({dispute.reason})" }
     }
   }
 }

@@ -35,6 +35,9 @@ pub fn read_name(text: Str) -> Name {
 expect read_name(" Ann O'Lee ") == "Ann O'Lee"
 expect read_name(each("", "\u{a0}", "Lee, Ann", "Ann; Bo", "x".repeat(121))) fails _
 
+// The number of a dispute or an offer.
+pub fn read_number(word: Str) -> Int { word.to_int() else fail refusal("{word} isn't a number") }
+
 // Agents record what has already happened. They may be in any time zone, so a date is in the future
 // only until it has begun somewhere, which is at most 14 hours before it does in UTC.
 pub fn read_past_date(word: Str, now: Moment) -> time.Date {

@@ -194,6 +194,68 @@ test "a bad deed is explained, and leaves nothing behind" {
   })
 }
 
+test "unknown heirs, a death and a dispute each leave ownership unresolved until it's dealt with" {
+  with_server(() => {
+    connect("a")
+    prepare("a", ["new P1", "root 1900-01-01 Ann; ?heirs of Bo", "died 1980-05-01 ann"])
+    play(
+      "a",
+      """
+        > dispute Cy claims the creek
+        ok opened dispute 1
+        > owners
+        ok 2 owners
+          ?heirs of Bo: 1/2
+          Ann: 1/2
+          unresolved: find the owners behind ?heirs of Bo
+          unresolved: convey the estate of Ann
+          unresolved: settle dispute 1 (Cy claims the creek)
+        > settle 1
+        ok settled dispute 1 (Cy claims the creek)
+        > settle 1
+        error: there is no open dispute 1
+        """,
+    )
+
+    prepare("a", [
+      "convey WILL 1981-01-01 all from Ann to Cy",
+      "convey ORDER 1990-01-01 all from ?heirs of bo to Cy",
+    ])
+    expect send("a", "owners") == "ok 1 owner\n  Cy: 1"
+    expect send("a", "dispute again") == "ok opened dispute 2"
+  })
+}
+
+test "what's recorded about a person holds for every parcel" {
+  with_server(() => {
+    connect("a")
+    prepare("a", ["new P1", "root 1900-01-01 Ann", "new P2", "root 1900-01-01 ANN"])
+    play(
+      "a",
+      """
+        > contact ann; 1 Elm St, Tulsa; 555-0100
+        ok Ann (1 Elm St, Tulsa; 555-0100)
+        > died 1980-05-01 Anne
+        error: no deed names Anne
+        > died 1980-05-01 ?untraced
+        error: ?untraced isn't a known person
+        > died 1980-05-01 Ann
+        ok Ann, died 1980-05-01 (1 Elm St, Tulsa; 555-0100)
+        > open P1
+        ok opened P1
+        > owners
+        ok 1 owner
+          Ann: 1
+          unresolved: convey the estate of Ann
+        > alive Ann
+        ok Ann (1 Elm St, Tulsa; 555-0100)
+        > person Ann
+        ok Ann (1 Elm St, Tulsa; 555-0100)
+        """,
+    )
+  })
+}
+
 // ## Failures and races
 
 test "a confirmed parcel survives a power failure" {

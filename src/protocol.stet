@@ -1,9 +1,11 @@
 // The console's commands, and how a line is read as one.
 import time
-import ./fields { Code, Name, read_code, read_name, read_past_date }
+import ./fields { Code, Name, read_code, read_name, read_number, read_past_date }
 import ./fraction { Fraction }
 import ./refusal { Refusal, refusal }
 import ./title { Deed, Portion }
+
+const max_contact_size = 400
 
 pub table Verb | arguments: Str         | summary: Str {
   help         | ""                     | "list the commands"
@@ -17,6 +19,12 @@ pub table Verb | arguments: Str         | summary: Str {
   void         | "DEED"                 | "remove a deed"
   deeds        | ""                     | "list the deeds"
   owners       | "[DATE]"               | "list the owners and their shares"
+  dispute      | "REASON"               | "put the ownership in doubt"
+  settle       | "DISPUTE"              | "end a dispute, by its number"
+  person       | "NAME"                 | "show what's on file about someone"
+  contact      | "NAME; DETAILS"        | "record how to reach someone"
+  died         | "DATE NAME"            | "record a death, for every parcel"
+  alive        | "NAME"                 | "take back a recorded death"
 }
 
 pub const share_forms = "SHARE is like 1/4 of parcel, 1/2 of share (the grantor's) or all"
@@ -27,11 +35,21 @@ pub type Command =
   | new(parcel: Code, description: Text)
   | open(parcel: Code)
   | parcels(after: Code?)
+  | person(Name)
+  | change_person(Name, PersonChange)
   | change_parcel(ParcelChange)
   | show_parcel(ParcelView)
 
+pub type PersonChange = contact(Text) | died(time.Date?)
+
 // These two are about the open parcel.
-pub type ParcelChange = convey(Deed) | amend(Deed) | void(deed: Code)
+pub type ParcelChange =
+  | convey(Deed)
+  | amend(Deed)
+  | void(deed: Code)
+  | dispute(reason: Text)
+  | settle(dispute: Int)
+
 pub type ParcelView = deeds | owners(on: time.Date?)
 
 pub fn Verb.usage(self) -> Text { "{@name} {@arguments}".trim_end() }
@@ -72,8 +90,26 @@ pub fn read_command(verb: Verb, words: [Text], now: Moment) -> Command {
     (:deeds, []) => :show_parcel(:deeds)
     (:owners, []) => :show_parcel(:owners(none))
     (:owners, [date]) => :show_parcel(:owners(read_past_date(date, now)))
+    (:dispute, [_, ..]) => :change_parcel(:dispute(words.join(" ")))
+    (:settle, [number]) => :change_parcel(:settle(read_number(number)))
+    (:person, [_, ..]) => :person(read_name(words.join(" ")))
+    (:contact, _) => read_contact(words.join(" "))
+    (:died, [date, _, ..]) => {
+      :change_person(read_name(words[1..].join(" ")), :died(read_past_date(date, now)))
+    }
+    (:alive, [_, ..]) => :change_person(read_name(words.join(" ")), :died(none))
     else => fail verb.misused()
   }
+}
+
+fn read_contact(text: Str) -> Command {
+  (name, rest) = text.cut(';')
+  details = (rest else fail Verb.contact.misused()).trim()
+  if details.size > max_contact_size {
+    fail refusal("details take at most {max_contact_size} bytes")
+  }
+
+  :change_person(read_name(name), :contact(details))
 }
 
 // ## Deeds

@@ -1,19 +1,21 @@
 // The stored data, and the rules that every change to it has to follow.
+import time
 import unicode
 import server/saved_state
 import server/store
+import ./defects
 import ./fields { Code, Name }
+import ./ownership { Ownership }
+import ./parcel { Parcel }
 import ./refusal { Refusal, refusal }
-import ./title { Title }
+import ./title
 
 const max_parcels = 100_000
 const max_people = 1_000_000
 
-pub data Parcel { description: Text, title: Title = Title() }
-
 // The same name is the same person on every parcel. `name` is how it was first spelled, and is what
 // every other record uses.
-pub data Person { name: Name }
+pub data Person { name: Name, died: time.Date? = none, contact: Text = "" }
 
 pub type State {
   pub readonly parcels: store.Table<Code, Parcel> = store.Table(),
@@ -60,4 +62,19 @@ pub fn State.person(self, name: Str) -> Person {
 pub fn State.add_person(edit self, name: Name) {
   if @people.size() >= max_people { fail refusal("there's no room for another person") }
   @people.insert(unicode.name_key(name), Person { name })
+}
+
+pub fn State.person_to_edit(edit self, name: Str) -> edit Person fails Refusal {
+  if defects.is_placeholder(name) { fail refusal("{name} isn't a known person") }
+  edit person =
+    @people.get_to_edit(unicode.name_key(name)) else fail refusal("no deed names {name}")
+  person
+}
+
+pub fn State.owner(self, name: Str) -> Person {
+  @find_person(name) else panic("everyone in a deed is on file")
+}
+
+pub fn State.dead_among(self, owners: Ownership) -> Set<Text> {
+  Set.of(owners.parts.keys().filter(name => @owner(name).died is not none))
 }

@@ -107,6 +107,10 @@ fn Session.run(edit self, command: Command) -> Reply {
     }
     :open(id) => @open(id)
     :parcels(after) => views.parcels(database.state(), after)
+    :person(name) => views.person(database.state().person(name))
+    :change_person(name, change) => database.change(rules.no_caller(), (state, _) => {
+      commands.change_person(edit state, name, change)
+    })
     :change_parcel(change) => {
       id = @open_parcel()
       database.change(rules.no_caller(), (state, _) => {

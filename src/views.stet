@@ -1,8 +1,9 @@
-// What the console prints about parcels.
+// What the console prints about parcels and people.
+import ./defects
 import ./fields { Code }
 import ./ownership { Ownership }
 import ./protocol { ParcelView, Verb }
-import ./state { State }
+import ./state { Person, State }
 
 const page_size = 100
 
@@ -25,6 +26,15 @@ pub fn labeled(id: Code, description: Str) -> Text {
   if description.is_empty() { id } else { "{id}: {description}" }
 }
 
+pub fn person(who: Person) -> Reply {
+  death = if who.died is some(date) { ", died {date}" } else { "" }
+  Reply { headline: "{who.name}{death} ({contact_details(who)})" }
+}
+
+pub fn contact_details(who: Person) -> Str {
+  if who.contact.is_empty() { "no contact details" } else { who.contact }
+}
+
 pub fn show_parcel(state: State, id: Code, view: ParcelView) -> Reply {
   parcel = state.parcel(id)
   match view {
@@ -32,7 +42,13 @@ pub fn show_parcel(state: State, id: Code, view: ParcelView) -> Reply {
       headline: parcel.title.deeds.size.with_noun("deed", "deeds"),
       details: parcel.title.deeds.map(deed => protocol.write_deed(deed)),
     }
-    :owners(none) => list_owners(parcel.title.owners())
+    :owners(none) => {
+      owners = parcel.title.owners()
+      found = defects.find(owners, state.dead_among(owners), parcel.disputes)
+      var reply = list_owners(owners)
+      reply.details += found.map(defect => "unresolved: {defect}")
+      reply
+    }
     :owners(some(date)) => list_owners(parcel.title.owners_on(date))
   }
 }
