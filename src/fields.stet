@@ -5,6 +5,7 @@ import ./refusal { refusal }
 
 const max_code_size = 40
 const max_name_size = 120
+pub const max_cents = 100_000_000_000_000  // a trillion dollars
 const code_bytes = ascii_set_where(c => c is 'A'..='Z' | '0'..='9' | '-' | '.' | '/' | '_')
 
 // Identifies a parcel or a deed. It's kept in capitals, so that it can be typed in either case.
@@ -34,6 +35,9 @@ pub fn read_name(text: Str) -> Name {
 
 expect read_name(" Ann O'Lee ") == "Ann O'Lee"
 expect read_name(each("", "\u{a0}", "Lee, Ann", "Ann; Bo", "x".repeat(121))) fails _
+
+pub type Dollars = Decimal(2)
+pub type Cents = Int where 0 <= it <= max_cents
 
 // The number of a dispute or an offer.
 pub fn read_number(word: Str) -> Int { word.to_int() else fail refusal("{word} isn't a number") }
