@@ -1,0 +1,107 @@
+// The company's offers for one parcel, and the owners' answers to them.
+import time
+import server/store
+import ./fields { Cents }
+import ./fraction { Fraction }
+import ./refusal { Refusal, refusal }
+
+const max_offers = 100
+const max_answers = 20_000  // to all of a parcel's offers together
+
+// A signature keeps the share that its signer held, so that it never comes to cover more.
+pub type Decision = signed(share: Fraction) | refused
+pub data Answer { date: time.Date, decision: Decision }
+
+pub data Offer { number: Int, date: time.Date, cents: Cents, answers: Map<Text, Answer> = Map() }
+
+// Only the latest offer counts. A number is never reused, so an answer can't land on an offer that
+// its agent hasn't seen.
+pub type Offers { history: List<Offer> = [], last_number: Int = 0 }
+
+pub Offers is store.Row
+
+pub fn Offers.new() -> Offers { Offers {} }
+
+pub fn Offers.current(self) -> read Offer? { @history.last() }
+
+// Returns the new offer's number.
+pub fn Offers.make(edit self, date: time.Date, cents: Cents) -> Int {
+  if @current() is some(offer) {
+    // Otherwise a command that's sent twice would set aside the signatures.
+    if cents == offer.cents {
+      fail refusal("offer {offer.number} is already for that amount")
+    }
+
+    if date < offer.date {
+      fail refusal("offer {offer.number} was made later, on {offer.date}")
+    }
+  }
+
+  if @history.size >= max_offers { fail refusal("a parcel can't have over {max_offers} offers") }
+  @last_number += 1
+  @history.push(Offer { number: @last_number, date, cents })
+  @last_number
+}
+
+// Removes an offer that was entered by mistake. The one before it is then current again.
+pub fn Offers.retract(edit self, number: Int) {
+  if not @current_to_edit(number).answers.is_empty() {
+    fail refusal("offer {number} has been answered")
+  }
+
+  _ = @history.pop()
+}
+
+pub fn Offers.record_answer(edit self, number: Int, owner: Str, answer: Answer) {
+  is_full = @history.sum(offer => offer.answers.size) >= max_answers
+  edit offer = @current_to_edit(number)
+  if answer.date < offer.date {
+    fail refusal("offer {number} wasn't made until {offer.date}")
+  }
+
+  match offer.answers.get(owner) {
+    some(known) => if known.date > answer.date {
+      fail refusal("{owner} gave a later answer, on {known.date}")
+    }
+    none => if is_full {
+      fail refusal("a parcel can't have over {max_answers} answers")
+    }
+  }
+
+  offer.answers[owner] = answer
+}
+
+pub fn Offers.erase_answer(edit self, number: Int, owner: Str) {
+  if @current_to_edit(number).answers.swap_remove(owner) is none {
+    fail refusal("{owner} hasn't answered offer {number}")
+  }
+}
+
+fn Offers.current_to_edit(edit self, number: Int) -> edit Offer fails Refusal {
+  edit offer = @history.last() else fail refusal("no offer has been made")
+  if offer.number != number { fail refusal("the current offer is number {offer.number}") }
+  offer
+}
+
+pub table Stance | label: Str {
+  unanswered     | "hasn't answered"
+  signed         | "signed"
+  outdated       | "signed for a different share"
+  refused        | "refused"
+}
+
+// Where an owner stands, who holds `share` now and last acquired any of it on `acquired`.
+pub fn stance(answer: Answer?, share: Fraction, acquired: time.Date) -> Stance {
+  // A signature never covers land that its signer got afterward, or wasn't known to hold.
+  claim (result is :signed)
+    == (answer is some(Answer { date, decision: :signed(signed_for) })
+      and acquired <= date
+      and share.compare(signed_for) <= 0)
+
+  Answer { date, decision } = answer else return :unanswered
+  match decision {
+    :refused => :refused
+    :signed(signed_for) if acquired <= date and share.compare(signed_for) <= 0 => :signed
+    :signed(_) => :outdated
+  }
+}
