@@ -1,6 +1,6 @@
 // The commands that write. Each edits a draft of the State, which is discarded if the command is
 // refused, so a command doesn't have to undo its earlier edits.
-import ./fields { Code, Name }
+import ./fields { Code, Name, write_amount }
 import ./protocol { ParcelChange, PersonChange, write_deed }
 import ./refusal { refusal }
 import ./state { State }
@@ -41,6 +41,38 @@ pub fn change_parcel(edit state: State, id: Code, change: ParcelChange) -> Reply
     :settle(number) => {
       dispute = state.parcel_to_edit(id).settle_dispute(number)
       Reply { headline: "settled dispute {number} ({dispute.reason})" }
+    }
+    :offer(date, cents) => {
+      edit offers = state.parcel_to_edit(id).offers
+      notes: List<Text> = if offers.current() is some(replaced) {
+        ["it replaces offer {replaced.number}, whose signatures no longer count"]
+      } else {
+        []
+      }
+
+      Reply {
+        headline: "offer {offers.make(date, cents)} is {write_amount(cents)}",
+        details: notes,
+      }
+    }
+    :retract(offer) => {
+      state.parcel_to_edit(id).offers.retract(offer)
+      Reply { headline: "retracted offer {offer}" }
+    }
+    :answer(offer, date, name, response) => {
+      owner = state.known_person(name)
+      if owner.died is not none {
+        fail refusal("{owner.name} has died, so the heirs have to answer")
+      }
+
+      state.parcel_to_edit(id).record_answer(offer, date, owner.name, response)
+      answered = if response is :signs { "signed" } else { "refused" }
+      Reply { headline: "{owner.name} {answered} offer {offer}" }
+    }
+    :erase(offer, name) => {
+      owner = state.known_person(name).name
+      state.parcel_to_edit(id).offers.erase_answer(offer, owner)
+      Reply { headline: "erased the answer of {owner} to offer {offer}" }
     }
   }
 }

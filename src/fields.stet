@@ -39,6 +39,16 @@ expect read_name(each("", "\u{a0}", "Lee, Ann", "Ann; Bo", "x".repeat(121))) fai
 pub type Dollars = Decimal(2)
 pub type Cents = Int where 0 <= it <= max_cents
 
+pub fn read_amount(word: Str) -> Cents {
+  if Dollars.read(word) is some(amount) and 0 < amount.units <= max_cents { return amount.units }
+  fail refusal("an amount is like 1250.50, from 0.01 to {Dollars.units(max_cents)}")
+}
+
+expect read_amount("1250.5") == 125_050 and read_amount("7") == 700
+expect read_amount(each("0", "-1", "1.005", "1,000", "$5", "1000000000000.01")) fails _
+
+pub fn write_amount(cents: Int) -> Text { "${Dollars.units(cents).text().with_commas()}" }
+
 // The number of a dispute or an offer.
 pub fn read_number(word: Str) -> Int { word.to_int() else fail refusal("{word} isn't a number") }
 

@@ -73,10 +73,10 @@ test "an agent may pause for longer than a stranger" {
 test "the prompt shows the open parcel, and a failed open leaves none open" {
   with_server(() => {
     connect("a")
-    expect exchange("a", "new p1 North  field\r\n") == "ok opened P1: North field\nP1> "
-    expect exchange("a", "\n") == "P1> "
+    expect exchange("a", "new p1 North  field\r\n") == "ok opened P1: North field\nP1 title> "
+    expect exchange("a", "\n") == "P1 title> "
     expect exchange("a", "open p2\n") == "error: there is no parcel P2\n> "
-    expect exchange("a", "OPEN P1\n") == "ok opened P1: North field\nP1> "
+    expect exchange("a", "OPEN P1\n") == "ok opened P1: North field\nP1 title> "
     expect exchange("a", "new p1\n") == "error: there is already a parcel P1\n> "
   })
 }
@@ -251,6 +251,81 @@ test "what's recorded about a person holds for every parcel" {
         ok Ann (1 Elm St, Tulsa; 555-0100)
         > person Ann
         ok Ann (1 Elm St, Tulsa; 555-0100)
+        """,
+    )
+  })
+}
+
+// ## Signing
+
+test "each mode takes only its own entries" {
+  with_server(() => {
+    connect("a")
+    expect send("a", "signing") == "error: open a parcel first"
+    prepare("a", ["new P1"])
+    expect send("a", "offer 1960-01-01 5") == "error: type signing first, to switch to that mode"
+    expect exchange("a", "signing\n") == "ok P1 is in signing mode\nP1 signing> "
+    expect send("a", "root 1900-01-01 Ann") == "error: type title first, to switch to that mode"
+    expect exchange("a", "open P1\n") == "ok opened P1\nP1 title> "
+  })
+}
+
+test "an offer is apportioned, and each owner's answer is shown" {
+  with_server(() => {
+    connect("a")
+    prepare("a", ["new P1", "root 1900-01-01 Cy; Bo; Ann", "signing"])
+    play(
+      "a",
+      """
+        > offer 1960-01-01 10000
+        ok offer 1 is $10,000.00
+        > sign 1 1960-02-01 ann
+        ok Ann signed offer 1
+        > refuse 1 1960-02-01 Bo
+        ok Bo refused offer 1
+        > sign 1 1960-02-01 Cy
+        ok Cy signed offer 1
+        > erase 1 Cy
+        ok erased the answer of Cy to offer 1
+        > offer 1960-03-01 100000
+        ok offer 2 is $100,000.00
+          it replaces offer 1, whose signatures no longer count
+        > retract 2
+        ok retracted offer 2
+        > status
+        ok offer 1 of 1960-01-01 is $10,000.00
+          Ann: 1/3, $3,333.34, signed
+          Bo: 1/3, $3,333.33, refused
+          Cy: 1/3, $3,333.33, hasn't answered
+        """,
+    )
+  })
+}
+
+test "only a living, known, current owner can sign, and only for what they already held" {
+  with_server(() => {
+    connect("a")
+    prepare("a", [
+      "new P1",
+      "root 1900-01-01 Ann; Bo; ?heirs",
+      "convey D1 1965-01-01 all from Ann to Cy",
+      "died 1950-01-01 Bo",
+      "signing",
+      "offer 1960-01-01 100",
+    ])
+    play(
+      "a",
+      """
+        > sign 1 1966-01-01 Ann
+        error: Ann doesn't own a share of this parcel
+        > sign 1 1966-01-01 Bo
+        error: Bo has died, so the heirs have to answer
+        > sign 1 1966-01-01 ?heirs
+        error: ?heirs isn't a known person
+        > sign 1 1964-12-31 Cy
+        error: Cy acquired a share later, on 1965-01-01, and has to answer for that
+        > sign 1 1965-01-01 Cy
+        ok Cy signed offer 1
         """,
     )
   })

@@ -91,14 +91,14 @@ pub table Stance | label: Str {
 }
 
 // Where an owner stands, who holds `share` now and last acquired any of it on `acquired`.
-pub fn stance(answer: Answer?, share: Fraction, acquired: time.Date) -> Stance {
+pub fn stance(answer: Answer, share: Fraction, acquired: time.Date) -> Stance {
   // A signature never covers land that its signer got afterward, or wasn't known to hold.
   claim (result is :signed)
-    == (answer is some(Answer { date, decision: :signed(signed_for) })
-      and acquired <= date
+    == (answer.decision is :signed(signed_for)
+      and acquired <= answer.date
       and share.compare(signed_for) <= 0)
 
-  Answer { date, decision } = answer else return :unanswered
+  Answer { date, decision } = answer
   match decision {
     :refused => :refused
     :signed(signed_for) if acquired <= date and share.compare(signed_for) <= 0 => :signed

@@ -1,32 +1,47 @@
 // The console's commands, and how a line is read as one.
 import time
-import ./fields { Code, Name, read_code, read_name, read_number, read_past_date }
+import ./fields {
+  Cents, Code, Name, read_amount, read_code, read_name, read_number, read_past_date,
+}
 import ./fraction { Fraction }
+import ./parcel { Response }
 import ./refusal { Refusal, refusal }
 import ./title { Deed, Portion }
 
 const max_contact_size = 400
 
-pub table Verb | arguments: Str         | summary: Str {
-  help         | ""                     | "list the commands"
-  quit         | ""                     | "end the session"
-  new          | "PARCEL [DESCRIPTION]" | "add a parcel, and open it"
-  open         | "PARCEL"               | "open a parcel"
-  parcels      | "[AFTER]"              | "list the parcels"
-  root         | "DATE NAME[; NAME]..." | "enter the first known owners, as deed ROOT"
-  convey       | "DEED DATE SHARE from NAME to NAME[; NAME]..." | "enter a deed"
-  amend        | "DEED DATE SHARE from NAME to NAME[; NAME]..." | "correct a deed"
-  void         | "DEED"                 | "remove a deed"
-  deeds        | ""                     | "list the deeds"
-  owners       | "[DATE]"               | "list the owners and their shares"
-  dispute      | "REASON"               | "put the ownership in doubt"
-  settle       | "DISPUTE"              | "end a dispute, by its number"
-  person       | "NAME"                 | "show what's on file about someone"
-  contact      | "NAME; DETAILS"        | "record how to reach someone"
-  died         | "DATE NAME"            | "record a death, for every parcel"
-  alive        | "NAME"                 | "take back a recorded death"
+// An open parcel is in one mode at a time, which decides what can be recorded.
+pub type Mode = title | signing
+
+pub table Verb | mode: Mode? | arguments: Str         | summary: Str {
+  help         | none        | ""                     | "list the commands"
+  quit         | none        | ""                     | "end the session"
+  new          | none        | "PARCEL [DESCRIPTION]" | "add a parcel, and open it"
+  open         | none        | "PARCEL"               | "open a parcel"
+  parcels      | none        | "[AFTER]"              | "list the parcels"
+  title        | none        | ""                     | "switch to entering deeds"
+  signing      | none        | ""                     | "switch to offers and signatures"
+  deeds        | none        | ""                     | "list the deeds"
+  owners       | none        | "[DATE]"               | "list the owners and shares"
+  status       | none        | ""                     | "show payments and signatures"
+  person       | none        | "NAME"                 | "show what's on file"
+  contact      | none        | "NAME; DETAILS"        | "record how to reach someone"
+  died         | none        | "DATE NAME"            | "record a death, for all parcels"
+  alive        | none        | "NAME"                 | "take back a recorded death"
+  root         | :title      | "DATE NAME[; ...]"     | "enter the first known owners"
+  convey       | :title      | deed_form              | "enter a deed"
+  amend        | :title      | deed_form              | "correct a deed"
+  void         | :title      | "DEED"                 | "remove a deed"
+  dispute      | :title      | "REASON"               | "put the ownership in doubt"
+  settle       | :title      | "DISPUTE"              | "end a dispute, by its number"
+  offer        | :signing    | "DATE DOLLARS"         | "make or replace the offer"
+  retract      | :signing    | "OFFER"                | "remove a mistaken offer"
+  sign         | :signing    | "OFFER DATE NAME"      | "record a signature"
+  refuse       | :signing    | "OFFER DATE NAME"      | "record a refusal"
+  erase        | :signing    | "OFFER NAME"           | "remove a mistaken answer"
 }
 
+const deed_form = "DEED DATE SHARE from NAME to NAME[; ...]"
 pub const share_forms = "SHARE is like 1/4 of parcel, 1/2 of share (the grantor's) or all"
 
 pub type Command =
@@ -35,6 +50,7 @@ pub type Command =
   | new(parcel: Code, description: Text)
   | open(parcel: Code)
   | parcels(after: Code?)
+  | switch_to(Mode)
   | person(Name)
   | change_person(Name, PersonChange)
   | change_parcel(ParcelChange)
@@ -49,8 +65,12 @@ pub type ParcelChange =
   | void(deed: Code)
   | dispute(reason: Text)
   | settle(dispute: Int)
+  | offer(date: time.Date, cents: Cents)
+  | retract(offer: Int)
+  | answer(offer: Int, date: time.Date, owner: Name, response: Response)
+  | erase(offer: Int, owner: Name)
 
-pub type ParcelView = deeds | owners(on: time.Date?)
+pub type ParcelView = deeds | owners(on: time.Date?) | status
 
 pub fn Verb.usage(self) -> Text { "{@name} {@arguments}".trim_end() }
 
@@ -98,6 +118,23 @@ pub fn read_command(verb: Verb, words: [Text], now: Moment) -> Command {
       :change_person(read_name(words[1..].join(" ")), :died(read_past_date(date, now)))
     }
     (:alive, [_, ..]) => :change_person(read_name(words.join(" ")), :died(none))
+    (:title, []) => :switch_to(:title)
+    (:signing, []) => :switch_to(:signing)
+    (:status, []) => :show_parcel(:status)
+    (:offer, [date, amount]) =>
+      :change_parcel(:offer(read_past_date(date, now), read_amount(amount)))
+    (:retract, [offer]) => :change_parcel(:retract(read_number(offer)))
+    (:sign | :refuse, [offer, date, _, ..]) => :change_parcel(
+      :answer(
+        read_number(offer),
+        read_past_date(date, now),
+        read_name(words[2..].join(" ")),
+        if verb is :sign { :signs } else { :refuses },
+      )
+    )
+    (:erase, [offer, _, ..]) => {
+      :change_parcel(:erase(read_number(offer), read_name(words[1..].join(" "))))
+    }
     else => fail verb.misused()
   }
 }

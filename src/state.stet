@@ -64,10 +64,15 @@ pub fn State.add_person(edit self, name: Name) {
   @people.insert(unicode.name_key(name), Person { name })
 }
 
-pub fn State.person_to_edit(edit self, name: Str) -> edit Person fails Refusal {
+// As `person`, but it refuses a name that only stands for owners who haven't been found.
+pub fn State.known_person(self, name: Str) -> Person {
   if defects.is_placeholder(name) { fail refusal("{name} isn't a known person") }
-  edit person =
-    @people.get_to_edit(unicode.name_key(name)) else fail refusal("no deed names {name}")
+  @person(name)
+}
+
+pub fn State.person_to_edit(edit self, name: Str) -> edit Person fails Refusal {
+  _ = @known_person(name)
+  edit person = @people.get_to_edit(unicode.name_key(name)) else panic("it was just found")
   person
 }
 

@@ -8,7 +8,7 @@ import server/listener
 import server/rules
 import ./commands
 import ./fields { Code }
-import ./protocol { Command }
+import ./protocol { Command, Mode }
 import ./refusal { Refusal, refusal }
 import ./state { database }
 import ./views { Reply }
@@ -22,7 +22,7 @@ pub const options: listener.Options = listener.Options {
   files_per_connection: 0,
 }
 
-type Session { agent: Text, parcel: Code? = none, has_quit: Bool = false }
+type Session { agent: Text, parcel: Code? = none, mode: Mode = :title, has_quit: Bool = false }
 
 pub fn handle_connection(edit connection: listener.Connection, agents: config.Tokens) {
   var session = Session { agent: sign_in(edit connection, agents) else return }
@@ -79,7 +79,9 @@ pub fn send_goodbye(socket: net.Conn, reason: listener.EndReason) {
   _ = Net.write(socket, "error: {why}\n")
 }
 
-fn Session.prompt(self) -> Text { "{@parcel else ""}> " }
+fn Session.prompt(self) -> Text {
+  if @parcel is some(id) { "{id} {@mode.name}> " } else { "> " }
+}
 
 fn Session.respond(edit self, line: [u8]) -> Text {
   words = protocol.split_words(line)
@@ -87,6 +89,12 @@ fn Session.respond(edit self, line: [u8]) -> Text {
 
   // If this fails, the lines that were pasted after it mustn't go to the previous parcel.
   if verb is :open | :new { @parcel = none }
+  if verb.mode is some(mode) {
+    _ = @open_parcel()
+    if mode != @mode {
+      fail refusal("type {mode.name} first, to switch to that mode")
+    }
+  }
 
   reply = @run(protocol.read_command(verb, words[1..], Clock.now()))
   var response = "ok {reply.headline}\n"
@@ -107,6 +115,11 @@ fn Session.run(edit self, command: Command) -> Reply {
     }
     :open(id) => @open(id)
     :parcels(after) => views.parcels(database.state(), after)
+    :switch_to(mode) => {
+      id = @open_parcel()
+      @mode = mode
+      Reply { headline: "{id} is in {mode.name} mode" }
+    }
     :person(name) => views.person(database.state().person(name))
     :change_person(name, change) => database.change(rules.no_caller(), (state, _) => {
       commands.change_person(edit state, name, change)
@@ -126,5 +139,6 @@ fn Session.open_parcel(self) -> Code { @parcel else fail refusal("open a parcel 
 fn Session.open(edit self, id: Code) -> Reply {
   description = database.state().parcel(id).description
   @parcel = id
+  @mode = :title
   Reply { headline: "opened {views.labeled(id, description)}" }
 }

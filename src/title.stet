@@ -39,6 +39,18 @@ pub fn Title.owners_on(self, date: time.Date) -> Ownership {
   replay_accepted(@deeds[..count_through(@deeds, date)])
 }
 
+// The latest day on which each holder acquired any share from someone else.
+pub fn Title.acquisition_dates(self) -> Map<Text, time.Date> {
+  var dates = Map<Text, time.Date>()
+  for deed in @deeds {
+    for grantee in deed.grantees {
+      if grantee != deed.grantor { dates[grantee] = deed.date }
+    }
+  }
+
+  dates
+}
+
 pub fn Title.deed(self, id: Code) -> Deed { @deeds[@position_of(id)] }
 
 pub fn Title.transfer_count(self) -> Int { count_transfers(@deeds) }

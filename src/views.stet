@@ -1,8 +1,10 @@
 // What the console prints about parcels and people.
 import ./defects
-import ./fields { Code }
+import ./fields { Code, write_amount }
 import ./ownership { Ownership }
-import ./protocol { ParcelView, Verb }
+import ./parcel { Parcel }
+import ./payments
+import ./protocol { Mode, ParcelView, Verb }
 import ./state { Person, State }
 
 const page_size = 100
@@ -11,8 +13,18 @@ const page_size = 100
 pub data Reply { headline: Text, details: List<Text> = [] }
 
 pub fn help() -> Reply {
-  details = Verb.all.map(verb => "{verb.usage().pad_end(52)} {verb.summary}")
+  var details = help_lines(none)
+  for mode in Mode.all {
+    details += ["in {mode.name} mode:"] + help_lines(mode).map(line => "  {line}")
+  }
+
   Reply { headline: "commands", details: details + [protocol.share_forms] }
+}
+
+fn help_lines(mode: Mode?) -> List<Text> {
+  Verb.all
+    .filter(verb => verb.mode == mode)
+    .map(verb => "{verb.usage().pad_end(26)} -- {verb.summary}")
 }
 
 pub fn parcels(state: State, after: Code?) -> Reply {
@@ -50,6 +62,7 @@ pub fn show_parcel(state: State, id: Code, view: ParcelView) -> Reply {
       reply
     }
     :owners(some(date)) => list_owners(parcel.title.owners_on(date))
+    :status => status(parcel)
   }
 }
 
@@ -58,4 +71,18 @@ fn list_owners(owners: Ownership) -> Reply {
     headline: owners.parts.size.with_noun("owner", "owners"),
     details: owners.parts.keys().sorted().map(name => "{name}: {owners.share_of(name)}"),
   }
+}
+
+fn status(parcel: Parcel) -> Reply {
+  offer = parcel.offers.current() else return Reply { headline: "no offer has been made" }
+  owners = parcel.title.owners()
+  stances = parcel.stances(owners)
+  var details = List<Text>()
+  for paid in payments.apportion(offer.cents, owners).sorted_by(payment => payment.owner) {
+    stance = stances.get(paid.owner) else :unanswered
+    share = owners.share_of(paid.owner)
+    details.push("{paid.owner}: {share}, {write_amount(paid.cents)}, {stance.label}")
+  }
+
+  Reply { headline: "offer {offer.number} of {offer.date} is {write_amount(offer.cents)}", details }
 }
