@@ -3,13 +3,19 @@ import tasks
 import server/scenarios {
   checkpoint, power_loss, send_sigterm, set_disk_fault, start, wait, write_bytes,
 }
+import ./helpers { policy_file }
 
 with scenarios
 
 const token = "a-token-for-tests-only"
 
 fn with_server(scenario: fn()) {
-  scenarios.run(main, settings: ["--listen", "127.0.0.1:8090", "AGENTS=kim:{token}"], scenario)
+  scenarios.run(
+    main,
+    settings: ["--listen", "127.0.0.1:8090", "--policy", "policy.json", "AGENTS=kim:{token}"],
+    files: [("policy.json", policy_file)],
+    scenario,
+  )
 }
 
 // Sends text on the named connection, which stays open, and returns all that comes back.
@@ -257,6 +263,17 @@ test "what's recorded about a person holds for every parcel" {
 }
 
 // ## Signing
+
+test "the policy is the one in the company's file" {
+  play_alone("""
+    > policy
+    ok the share of a parcel that has to sign
+      with 1 or more owners: at least 1
+      with 3 or more owners: at least 3/4
+      with 20 or more owners: more than 1/2
+      and anyone who holds 1/4 or more
+    """)
+}
 
 test "each mode takes only its own entries" {
   with_server(() => {

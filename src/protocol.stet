@@ -16,6 +16,7 @@ pub type Mode = title | signing
 pub table Verb | mode: Mode? | arguments: Str         | summary: Str {
   help         | none        | ""                     | "list the commands"
   quit         | none        | ""                     | "end the session"
+  policy       | none        | ""                     | "show the consent policy"
   new          | none        | "PARCEL [DESCRIPTION]" | "add a parcel, and open it"
   open         | none        | "PARCEL"               | "open a parcel"
   parcels      | none        | "[AFTER]"              | "list the parcels"
@@ -47,6 +48,7 @@ pub const share_forms = "SHARE is like 1/4 of parcel, 1/2 of share (the grantor'
 pub type Command =
   | help
   | quit
+  | policy
   | new(parcel: Code, description: Text)
   | open(parcel: Code)
   | parcels(after: Code?)
@@ -99,6 +101,7 @@ pub fn read_command(verb: Verb, words: [Text], now: Moment) -> Command {
   match (verb, words) {
     (:help, []) => :help
     (:quit, []) => :quit
+    (:policy, []) => :policy
     (:new, [parcel, ..]) => :new(read_code(parcel), words[1..].join(" "))
     (:open, [parcel]) => :open(read_code(parcel))
     (:parcels, []) => :parcels(none)

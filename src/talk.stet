@@ -8,6 +8,7 @@ import server/listener
 import server/rules
 import ./commands
 import ./fields { Code }
+import ./policy { Policy }
 import ./protocol { Command, Mode }
 import ./refusal { Refusal, refusal }
 import ./state { database }
@@ -22,11 +23,22 @@ pub const options: listener.Options = listener.Options {
   files_per_connection: 0,
 }
 
-type Session { agent: Text, parcel: Code? = none, mode: Mode = :title, has_quit: Bool = false }
+type Session {
+  agent: Text,
+  policy: Policy,
+  parcel: Code? = none,
+  mode: Mode = :title,
+  has_quit: Bool = false,
+}
 
-pub fn handle_connection(edit connection: listener.Connection, agents: config.Tokens) {
-  var session = Session { agent: sign_in(edit connection, agents) else return }
-  connection.send("ok hello, {session.agent} (type help for the commands)\n")
+pub fn handle_connection(
+  edit connection: listener.Connection,
+  agents: config.Tokens,
+  policy: Policy,
+) {
+  agent = sign_in(edit connection, agents) else return
+  connection.send("ok hello, {agent} (type help for the commands)\n")
+  var session = Session { agent, policy }
   while not session.has_quit {
     connection.send(session.prompt())
     connection.mark_idle()  // A shutdown doesn't wait for a connection that is between requests.
@@ -105,6 +117,7 @@ fn Session.respond(edit self, line: [u8]) -> Text {
 fn Session.run(edit self, command: Command) -> Reply {
   match command {
     :help => views.help()
+    :policy => views.consent_policy(@policy)
     :quit => {
       @has_quit = true
       Reply { headline: "goodbye" }

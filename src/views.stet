@@ -4,6 +4,7 @@ import ./fields { Code, write_amount }
 import ./ownership { Ownership }
 import ./parcel { Parcel }
 import ./payments
+import ./policy { Policy }
 import ./protocol { Mode, ParcelView, Verb }
 import ./state { Person, State }
 
@@ -25,6 +26,16 @@ fn help_lines(mode: Mode?) -> List<Text> {
   Verb.all
     .filter(verb => verb.mode == mode)
     .map(verb => "{verb.usage().pad_end(26)} -- {verb.summary}")
+}
+
+pub fn consent_policy(policy: Policy) -> Reply {
+  var details = List<Text>()
+  for tier in policy.tiers {
+    details.push("with {tier.from_owners} or more owners: {tier}")
+  }
+
+  if policy.must_sign_from is some(limit) { details.push("and anyone who holds {limit} or more") }
+  Reply { headline: "the share of a parcel that has to sign", details }
 }
 
 pub fn parcels(state: State, after: Code?) -> Reply {
