@@ -310,10 +310,12 @@ test "an offer is apportioned, and each owner's answer is shown" {
         > retract 2
         ok retracted offer 2
         > status
-        ok offer 1 of 1960-01-01 is $10,000.00
+        ok needs signatures
+          offer 1 of 1960-01-01 is $10,000.00
+          1/3 has signed, and the policy needs at least 3/4
           Ann: 1/3, $3,333.34, signed
-          Bo: 1/3, $3,333.33, refused
-          Cy: 1/3, $3,333.33, hasn't answered
+          Bo: 1/3, $3,333.33, refused (must sign)
+          Cy: 1/3, $3,333.33, hasn't answered (must sign)
         """,
     )
   })
@@ -345,6 +347,88 @@ test "only a living, known, current owner can sign, and only for what they alrea
         ok Cy signed offer 1
         """,
     )
+  })
+}
+
+// ## Clearing
+
+// Opens P1, where Ann holds 4/5 and has signed, and Bo and Cy hold 1/10 each.
+fn prepare_cleared_parcel(connection: Str) {
+  prepare(connection, [
+    "new P1",
+    "root 1900-01-01 Ann",
+    "convey D1 1950-01-01 1/5 of parcel from Ann to Bo; Cy",
+    "signing",
+    "offer 1960-01-01 100",
+    "sign 1 1960-02-01 Ann",
+  ])
+  expect verdict(connection) == "ok cleared"
+}
+
+fn verdict(connection: Str) -> Text { send(connection, "status").cut('\n').0 }
+
+test "a parcel needs a title, an offer and then signatures" {
+  with_server(() => {
+    connect("a")
+    prepare("a", ["new P1"])
+    expect send("a", "status")
+      == "ok ownership unresolved\n  unresolved: find the owners behind ?untraced"
+    prepare("a", ["root 1900-01-01 Ann"])
+    expect send("a", "status") == "ok no offer made"
+    prepare("a", ["signing", "offer 1960-01-01 100"])
+    expect verdict("a") == "ok needs signatures"
+    prepare("a", ["sign 1 1960-01-01 Ann"])
+    expect verdict("a") == "ok cleared"
+  })
+}
+
+test "any doubt about even the smallest share takes away a clearance" {
+  with_server(() => {
+    connect("a")
+    prepare_cleared_parcel("a")
+    prepare("a", [
+      "title",
+      each(
+        "died 1961-01-01 Cy",
+        "died 1961-01-01 Ann",
+        "dispute a forged deed",
+        "convey D2 1951-01-01 1/1000000 of share from Cy to ?a lost cousin",
+        "amend ROOT 1900-01-01 999/1000 of parcel from ?untraced to Ann",
+      ),
+    ])
+    expect verdict("a") == "ok ownership unresolved"
+  })
+}
+
+test "a signature stops counting if the offer changes, or it would cover other land" {
+  with_server(() => {
+    connect("a")
+    prepare_cleared_parcel("a")
+    prepare(
+      "a",
+      each<List<Str>>(
+        ["offer 1960-03-01 200"],
+        ["refuse 1 1960-03-01 Ann"],
+        ["title", "convey D2 1961-01-01 all from Ann to Di"],
+        ["title", "convey D2 1960-02-01 all from Bo to Ann"],
+        ["title", "void D1"],
+        [
+          "title",
+          "convey D2 1961-01-01 all from Ann to Di",
+          "convey D3 1962-01-01 all from Di to Ann",
+        ],
+      ),
+    )
+    expect verdict("a") == "ok needs signatures"
+  })
+}
+
+test "a signature still covers what its signer keeps" {
+  with_server(() => {
+    connect("a")
+    prepare_cleared_parcel("a")
+    prepare("a", ["title", "convey D2 1961-01-01 1/10 of parcel from Ann to Ann; Di"])
+    expect verdict("a") == "ok cleared"
   })
 }
 
@@ -407,5 +491,21 @@ test "whatever fails, a confirmed deed is kept, and one that's sent again counts
     retry = send("b", deed)
     if reply.starts_with("ok ") { expect retry == "error: there is already a deed D1" }
     expect send("b", "owners") == "ok 2 owners\n  Ann: 2/3\n  Bo: 1/3"
+  })
+}
+
+test "a signature that races with a new offer never clears the new one" {
+  with_server(() => {
+    for connection in ["a", "b"] { connect(connection) }
+    prepare("a", ["new P1", "root 1900-01-01 Ann", "signing", "offer 1960-01-01 100"])
+    prepare("b", ["open P1", "signing"])
+    simulate(only: [], () => {
+      _ = tasks.all(
+        () => send("a", "sign 1 1960-02-01 Ann"),
+        () => send("b", "offer 1960-02-01 50"),
+      )
+    })
+
+    expect verdict("a") == "ok needs signatures"
   })
 }

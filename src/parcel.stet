@@ -58,8 +58,18 @@ pub fn Parcel.record_answer(
   @offers.record_answer(offer, owner, Answer { date, decision })
 }
 
+pub spec fn Parcel.has_signed(self, owner: Str) -> Bool {
+  @offers.current() is some(offer)
+    and offer.answers.get(owner) is some(answer)
+    and answer.decision is :signed(_)
+}
+
 // Where each of the current owners stands on the current offer, if they've answered it.
 pub fn Parcel.stances(self, owners: Ownership) -> Map<Text, Stance> {
+  claim every owner: Text {
+    if result.get(owner) is some(:signed) { @has_signed(owner) }
+  }
+
   var stances = Map<Text, Stance>()
   offer = @offers.current() else return stances
   for owner, acquired in @title.acquisition_dates() {

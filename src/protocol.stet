@@ -24,7 +24,7 @@ pub table Verb | mode: Mode? | arguments: Str         | summary: Str {
   signing      | none        | ""                     | "switch to offers and signatures"
   deeds        | none        | ""                     | "list the deeds"
   owners       | none        | "[DATE]"               | "list the owners and shares"
-  status       | none        | ""                     | "show payments and signatures"
+  status       | none        | ""                     | "show whether it's cleared"
   person       | none        | "NAME"                 | "show what's on file"
   contact      | none        | "NAME; DETAILS"        | "record how to reach someone"
   died         | none        | "DATE NAME"            | "record a death, for all parcels"

@@ -80,6 +80,17 @@ pub fn State.owner(self, name: Str) -> Person {
   @find_person(name) else panic("everyone in a deed is on file")
 }
 
+pub spec fn State.is_alive(self, name: Str) -> Bool {
+  @find_person(name) is some(person) and person.died is none
+}
+
 pub fn State.dead_among(self, owners: Ownership) -> Set<Text> {
-  Set.of(owners.parts.keys().filter(name => @owner(name).died is not none))
+  claim every name in owners.parts.keys() { result.has(name) or @is_alive(name) }
+
+  var dead = Set<Text>()
+  for name in owners.parts.keys() {
+    if @owner(name).died is not none { dead.add(name) }
+  }
+
+  dead
 }

@@ -143,7 +143,7 @@ fn Session.run(edit self, command: Command) -> Reply {
         commands.change_parcel(edit state, id, change)
       })
     }
-    :show_parcel(view) => views.show_parcel(database.state(), @open_parcel(), view)
+    :show_parcel(view) => views.show_parcel(database.state(), @open_parcel(), view, @policy)
   }
 }
 

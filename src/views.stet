@@ -1,11 +1,12 @@
 // What the console prints about parcels and people.
-import ./defects
+import ./defects { Defect }
 import ./fields { Code, write_amount }
 import ./ownership { Ownership }
 import ./parcel { Parcel }
 import ./payments
-import ./policy { Policy }
+import ./policy { Policy, signed_share }
 import ./protocol { Mode, ParcelView, Verb }
+import ./standing { Standing, assess }
 import ./state { Person, State }
 
 const page_size = 100
@@ -58,7 +59,7 @@ pub fn contact_details(who: Person) -> Str {
   if who.contact.is_empty() { "no contact details" } else { who.contact }
 }
 
-pub fn show_parcel(state: State, id: Code, view: ParcelView) -> Reply {
+pub fn show_parcel(state: State, id: Code, view: ParcelView, policy: Policy) -> Reply {
   parcel = state.parcel(id)
   match view {
     :deeds => Reply {
@@ -69,11 +70,11 @@ pub fn show_parcel(state: State, id: Code, view: ParcelView) -> Reply {
       owners = parcel.title.owners()
       found = defects.find(owners, state.dead_among(owners), parcel.disputes)
       var reply = list_owners(owners)
-      reply.details += found.map(defect => "unresolved: {defect}")
+      reply.details += list_defects(found)
       reply
     }
     :owners(some(date)) => list_owners(parcel.title.owners_on(date))
-    :status => status(parcel)
+    :status => status(state, parcel, policy)
   }
 }
 
@@ -84,16 +85,34 @@ fn list_owners(owners: Ownership) -> Reply {
   }
 }
 
-fn status(parcel: Parcel) -> Reply {
-  offer = parcel.offers.current() else return Reply { headline: "no offer has been made" }
-  owners = parcel.title.owners()
-  stances = parcel.stances(owners)
-  var details = List<Text>()
-  for paid in payments.apportion(offer.cents, owners).sorted_by(payment => payment.owner) {
-    stance = stances.get(paid.owner) else :unanswered
-    share = owners.share_of(paid.owner)
-    details.push("{paid.owner}: {share}, {write_amount(paid.cents)}, {stance.label}")
+fn status(state: State, parcel: Parcel, policy: Policy) -> Reply {
+  standing = assess(state, parcel, policy)
+  owners = standing.owners
+  var details = list_defects(standing.defects)
+  if parcel.offers.current() is some(offer) {
+    details.push("offer {offer.number} of {offer.date} is {write_amount(offer.cents)}")
+    details.push(progress(standing, policy))
+    for paid in payments.apportion(offer.cents, owners).sorted_by(payment => payment.owner) {
+      share = owners.share_of(paid.owner)
+      position = position_of(paid.owner, standing, policy)
+      details.push("{paid.owner}: {share}, {write_amount(paid.cents)}, {position}")
+    }
   }
 
-  Reply { headline: "offer {offer.number} of {offer.date} is {write_amount(offer.cents)}", details }
+  Reply { headline: standing.verdict.label, details }
+}
+
+fn list_defects(found: [Defect]) -> List<Text> { found.map(defect => "unresolved: {defect}") }
+
+pub fn progress(standing: Standing, policy: Policy) -> Text {
+  signed = signed_share(standing.owners, standing.signers)
+  "{signed} has signed, and the policy needs {policy.tier_for(standing.owners)}"
+}
+
+// Says where an owner stands, and whether the policy can't do without them.
+pub fn position_of(owner: Str, standing: Standing, policy: Policy) -> Text {
+  if not standing.can_answer(owner) { return "unresolved" }
+  stance = standing.stance_of(owner)
+  is_required = stance is not :signed and policy.must_sign(standing.owners.share_of(owner))
+  if is_required { "{stance.label} (must sign)" } else { stance.label }
 }

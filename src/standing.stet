@@ -1,0 +1,68 @@
+// Whether a parcel is cleared, and why. It's worked out afresh each time, and never stored.
+import ./defects { Defect }
+import ./offers { Stance }
+import ./ownership { Ownership }
+import ./parcel { Parcel }
+import ./policy { Policy }
+import ./state { State }
+
+pub table Verdict | label: Str {
+  unresolved      | "ownership unresolved"
+  no_offer        | "no offer made"
+  short           | "needs signatures"
+  cleared         | "cleared"
+}
+
+// Only `assess` makes one.
+pub type Standing {
+  pub readonly verdict: Verdict,
+  pub readonly owners: Ownership,
+  pub readonly defects: List<Defect>,
+  pub readonly signers: Set<Text>,  // the owners whose signatures count
+  stances: Map<Text, Stance>,
+  dead: Set<Text>,
+}
+
+pub fn Standing.stance_of(self, owner: Str) -> Stance { @stances.get(owner) else :unanswered }
+
+// Whether this owner is someone that an agent could talk to.
+pub fn Standing.can_answer(self, owner: Str) -> Bool { defects.of_owner(owner, @dead) is none }
+
+pub fn assess(state: State, parcel: Parcel, policy: Policy) -> Standing {
+  claim identical(result.owners, parcel.title.owners())
+
+  // **A parcel with unresolved ownership is never cleared.**
+  claim if result.verdict is :cleared {
+    parcel.disputes.is_empty() and every owner in result.owners.parts.keys() {
+      not owner.starts_with("?") and state.is_alive(owner)
+    }
+  }
+
+  // Otherwise it's cleared exactly when there's an offer, and its signers meet the policy.
+  claim (result.verdict is :cleared)
+    == (defects.is_resolved(result.owners, state.dead_among(result.owners), parcel.disputes)
+      and parcel.offers.current() is not none
+      and policy.is_met(result.owners, result.signers))
+
+  // Nobody is counted who didn't sign the current offer.
+  claim every signer: Text {
+    if result.signers.has(signer) { parcel.has_signed(signer) }
+  }
+
+  owners = parcel.title.owners()
+  dead = state.dead_among(owners)
+  found = defects.find(owners, dead, parcel.disputes)
+  stances = parcel.stances(owners)
+  signers = Set.of(stances.keys().filter(owner => stances.get(owner) is some(:signed)))
+  verdict: Verdict = if not found.is_empty() {
+    :unresolved
+  } else if parcel.offers.current() is none {
+    :no_offer
+  } else if policy.is_met(owners, signers) {
+    :cleared
+  } else {
+    :short
+  }
+
+  Standing { verdict, owners, defects: found, signers, stances, dead }
+}
