@@ -1,11 +1,34 @@
 // The commands that write. Each edits a draft of the State, which is discarded if the command is
 // refused, so a command doesn't have to undo its earlier edits.
 import ./fields { Code, Name, write_amount }
-import ./protocol { ParcelChange, PersonChange, write_deed }
+import ./protocol { ParcelChange, PersonChange, RouteChange, write_deed }
 import ./refusal { refusal }
 import ./state { State }
 import ./title { Deed }
 import ./views { Reply }
+
+pub fn change_route(edit state: State, id: Code, change: RouteChange) -> Reply {
+  match change {
+    :measure(whole) => {
+      if state.routes.has(id) {
+        state.route_to_edit(id).resize(whole)
+      } else {
+        state.add_route(id, whole)
+      }
+
+      Reply { headline: "{id} is {whole.to} ft long" }
+    }
+    :cross(crossing) => {
+      _ = state.parcel(crossing.parcel)  // This fails if there's no such parcel.
+      state.route_to_edit(id).cross(crossing)
+      Reply { headline: "{id} crosses {crossing.parcel} at {crossing.span}" }
+    }
+    :uncross(from) => {
+      crossing = state.route_to_edit(id).uncross(from)
+      Reply { headline: "{id} no longer crosses {crossing.parcel} at {crossing.span}" }
+    }
+  }
+}
 
 pub fn change_person(edit state: State, name: Name, change: PersonChange) -> Reply {
   edit person = state.person_to_edit(name)

@@ -5,10 +5,12 @@ import ./refusal { refusal }
 
 const max_code_size = 40
 const max_name_size = 120
+const max_feet = 100_000_000
 pub const max_cents = 100_000_000_000_000  // a trillion dollars
 const code_bytes = ascii_set_where(c => c is 'A'..='Z' | '0'..='9' | '-' | '.' | '/' | '_')
 
-// Identifies a parcel or a deed. It's kept in capitals, so that it can be typed in either case.
+// Identifies a parcel, a deed or a route. It's kept in capitals, so that it can be typed in either
+// case.
 pub type Code = Text where 1 <= it.size <= max_code_size
 
 pub fn read_code(word: Str) -> Code {
@@ -48,6 +50,15 @@ expect read_amount("1250.5") == 125_050 and read_amount("7") == 700
 expect read_amount(each("0", "-1", "1.005", "1,000", "$5", "1000000000000.01")) fails _
 
 pub fn write_amount(cents: Int) -> Text { "${Dollars.units(cents).text().with_commas()}" }
+
+pub type Feet = Int where 0 <= it <= max_feet
+
+pub fn read_feet(word: Str) -> Feet {
+  if word.to_int() is some(number) and Feet.of(number) is some(feet) { return feet }
+  fail refusal("a distance is a whole number of feet, up to {max_feet}")
+}
+
+expect read_feet(each("-1", "1.5", "100000001")) fails _
 
 // The number of a dispute or an offer.
 pub fn read_number(word: Str) -> Int { word.to_int() else fail refusal("{word} isn't a number") }

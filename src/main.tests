@@ -432,6 +432,39 @@ test "a signature still covers what its signer keeps" {
   })
 }
 
+// ## Routes
+
+test "an agent lays a route across parcels" {
+  with_server(() => {
+    connect("a")
+    prepare("a", ["new P1"])
+    play(
+      "a",
+      """
+        > cross MAIN 0 500 P1
+        error: there is no route MAIN
+        > route main 1000
+        ok MAIN is 1000 ft long
+        > cross MAIN 0 500 P2
+        error: there is no parcel P2
+        > cross MAIN 500 500 P1
+        error: the end has to come after the start
+        > cross MAIN 0 500 P1
+        ok MAIN crosses P1 at 0-500 ft
+        > cross MAIN 700 800 P1
+        ok MAIN crosses P1 at 700-800 ft
+        > uncross MAIN 0
+        ok MAIN no longer crosses P1 at 0-500 ft
+        > route MAIN 800
+        ok MAIN is 800 ft long
+        > routes
+        ok 1 route
+          MAIN: 800 ft, 1 crossing
+        """,
+    )
+  })
+}
+
 // ## Failures and races
 
 test "a confirmed parcel survives a power failure" {

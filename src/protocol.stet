@@ -1,11 +1,13 @@
 // The console's commands, and how a line is read as one.
 import time
 import ./fields {
-  Cents, Code, Name, read_amount, read_code, read_name, read_number, read_past_date,
+  Cents, Code, Feet, Name, read_amount, read_code, read_feet, read_name, read_number,
+  read_past_date,
 }
 import ./fraction { Fraction }
 import ./parcel { Response }
 import ./refusal { Refusal, refusal }
+import ./route { Crossing, Span }
 import ./title { Deed, Portion }
 
 const max_contact_size = 400
@@ -29,6 +31,10 @@ pub table Verb | mode: Mode? | arguments: Str         | summary: Str {
   contact      | none        | "NAME; DETAILS"        | "record how to reach someone"
   died         | none        | "DATE NAME"            | "record a death, for all parcels"
   alive        | none        | "NAME"                 | "take back a recorded death"
+  routes       | none        | ""                     | "list the routes"
+  route        | none        | "ROUTE FEET"           | "add a route, or change its length"
+  cross        | none        | "ROUTE FROM TO PARCEL" | "put those feet of a route on a parcel"
+  uncross      | none        | "ROUTE FROM"           | "remove a crossing"
   root         | :title      | "DATE NAME[; ...]"     | "enter the first known owners"
   convey       | :title      | deed_form              | "enter a deed"
   amend        | :title      | deed_form              | "correct a deed"
@@ -53,11 +59,14 @@ pub type Command =
   | open(parcel: Code)
   | parcels(after: Code?)
   | switch_to(Mode)
+  | routes
+  | change_route(Code, RouteChange)
   | person(Name)
   | change_person(Name, PersonChange)
   | change_parcel(ParcelChange)
   | show_parcel(ParcelView)
 
+pub type RouteChange = measure(whole: Span) | cross(Crossing) | uncross(from: Feet)
 pub type PersonChange = contact(Text) | died(time.Date?)
 
 // These two are about the open parcel.
@@ -138,8 +147,21 @@ pub fn read_command(verb: Verb, words: [Text], now: Moment) -> Command {
     (:erase, [offer, _, ..]) => {
       :change_parcel(:erase(read_number(offer), read_name(words[1..].join(" "))))
     }
+    (:routes, []) => :routes
+    (:route, [route, length]) => :change_route(read_code(route), :measure(read_span("0", length)))
+    (:cross, [route, from, to, parcel]) => {
+      crossing = Crossing { span: read_span(from, to), parcel: read_code(parcel) }
+      :change_route(read_code(route), :cross(crossing))
+    }
+    (:uncross, [route, from]) => :change_route(read_code(route), :uncross(read_feet(from)))
     else => fail verb.misused()
   }
+}
+
+fn read_span(from_word: Str, to_word: Str) -> Span {
+  (from, to) = (read_feet(from_word), read_feet(to_word))
+  if from >= to { fail refusal("the end has to come after the start") }
+  Span { from, to }
 }
 
 fn read_contact(text: Str) -> Command {

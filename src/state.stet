@@ -8,9 +8,11 @@ import ./fields { Code, Name }
 import ./ownership { Ownership }
 import ./parcel { Parcel }
 import ./refusal { Refusal, refusal }
+import ./route { Route, Span }
 import ./title
 
 const max_parcels = 100_000
+const max_routes = 1_000
 const max_people = 1_000_000
 
 // The same name is the same person on every parcel. `name` is how it was first spelled, and is what
@@ -19,6 +21,7 @@ pub data Person { name: Name, died: time.Date? = none, contact: Text = "" }
 
 pub type State {
   pub readonly parcels: store.Table<Code, Parcel> = store.Table(),
+  pub readonly routes: store.Table<Code, Route> = store.Table(),
   people: store.Table<Text, Person> = store.Table(),  // by unicode.name_key
 }
 
@@ -28,7 +31,16 @@ pub const database = saved_state.Database<State>.new()
 
 pub State is saved_state.Stored {
   // This runs after every change, and nothing is saved if a rule is broken.
-  fn rules(_before: State, _after: State, edit _tx: saved_state.Tx) {}
+  fn rules(before: State, after: State, edit tx: saved_state.Tx) {
+    parcels_stay = after.parcels.all_changes(before.parcels, (id, _, _) => after.parcels.has(id))
+    tx.guard_rule("a parcel is never removed, since a route may cross it", parcels_stay)
+
+    names_stay = after.people.all_changes(before.people, (_, was, now) => {
+      was is none or was?.name == now?.name
+    })
+
+    tx.guard_rule("a person is never removed or renamed, since deeds name them", names_stay)
+  }
 }
 
 // ## Parcels
@@ -46,6 +58,22 @@ pub fn State.add_parcel(edit self, id: Code, description: Str) {
   if @parcels.has(id) { fail refusal("there is already a parcel {id}") }
   if @parcels.size() >= max_parcels { fail refusal("there's no room for another parcel") }
   @parcels.insert(id, Parcel { description })
+}
+
+// ## Routes
+
+pub fn State.route(self, id: Code) -> Route {
+  @routes.get(id) else fail refusal("there is no route {id}")
+}
+
+pub fn State.route_to_edit(edit self, id: Code) -> edit Route fails Refusal {
+  edit route = @routes.get_to_edit(id) else fail refusal("there is no route {id}")
+  route
+}
+
+pub fn State.add_route(edit self, id: Code, whole: Span) {
+  if @routes.size() >= max_routes { fail refusal("there's no room for another route") }
+  @routes.insert(id, Route(whole))
 }
 
 // ## People

@@ -133,6 +133,10 @@ fn Session.run(edit self, command: Command) -> Reply {
       @mode = mode
       Reply { headline: "{id} is in {mode.name} mode" }
     }
+    :routes => views.routes(database.state())
+    :change_route(id, change) => database.change(rules.no_caller(), (state, _) => {
+      commands.change_route(edit state, id, change)
+    })
     :person(name) => views.person(database.state().person(name))
     :change_person(name, change) => database.change(rules.no_caller(), (state, _) => {
       commands.change_person(edit state, name, change)

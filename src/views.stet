@@ -1,4 +1,4 @@
-// What the console prints about parcels and people.
+// What the console prints about parcels, routes and people.
 import ./defects { Defect }
 import ./fields { Code, write_amount }
 import ./ownership { Ownership }
@@ -48,6 +48,17 @@ pub fn parcels(state: State, after: Code?) -> Reply {
 
 pub fn labeled(id: Code, description: Str) -> Text {
   if description.is_empty() { id } else { "{id}: {description}" }
+}
+
+pub fn routes(state: State) -> Reply {
+  var details = List<Text>()
+  for row in state.routes.all() {
+    route = row.value()
+    crossings = route.crossings.size.with_noun("crossing", "crossings")
+    details.push("{row.key()}: {route.whole.to} ft, {crossings}")
+  }
+
+  Reply { headline: details.size.with_noun("route", "routes"), details }
 }
 
 pub fn person(who: Person) -> Reply {

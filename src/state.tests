@@ -1,0 +1,23 @@
+// These tests break each rule in `State.rules` on purpose, which the commands never do.
+
+fn is_allowed(make_edit: fn(edit State) fails Refusal) -> Bool {
+  var before = State {}
+  before.add_parcel("P1", "")
+  before.add_person("Ann")
+
+  var after = copy before, tx = saved_state.fake_tx("", Moment.epoch())
+  make_edit(edit after)
+  saved_state.run_rules(before, after, edit tx)
+  tx.broken_rule is none
+}
+
+test "a parcel can be edited, but not removed" {
+  expect is_allowed(state => { state.parcel_to_edit("P1").description = "a field" })
+  expect not is_allowed(state => state.parcels.remove("P1"))
+}
+
+test "a person can be edited, but not renamed or removed" {
+  expect is_allowed(state => { state.person_to_edit("Ann").contact = "555-0100" })
+  expect not is_allowed(state => { state.person_to_edit("Ann").name = "ANN" })
+  expect not is_allowed(state => state.people.remove("ann"))
+}
