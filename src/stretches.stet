@@ -1,0 +1,67 @@
+// Divides part of a route into the stretches that are cleared, and those that aren't.
+import ./fields { Code }
+import ./route { Crossing, Span }
+
+// `:unmapped` is where no agent has said which parcel the route is on.
+pub type Ground = cleared | blocked(parcel: Code) | unmapped
+pub data Stretch { span: Span, ground: Ground }
+
+// Neighbors with the same ground are joined into one stretch.
+pub fn divide(part: Span, crossings: [Crossing], cleared: Set<Code>) -> List<Stretch> {
+  // **Every foot of a cleared stretch lies on a cleared parcel.**
+  claim every stretch in result { is_honest(stretch, crossings, cleared) }
+
+  // The stretches cover the part exactly, so nothing that's in the way is left out.
+  claim covers(result, part.from, part.to)
+
+  var stretches = List<Stretch>(), at = part.from
+  while at < part.to {
+    invariant at <= part.to
+    invariant every stretch in stretches { is_honest(stretch, crossings, cleared) }
+    invariant covers(stretches, part.from, at)
+
+    next = first_stretch(Span { from: at, to: part.to }, crossings, cleared)
+    if edit stretches.last() is some(last) and last.ground == next.ground {
+      last.span = Span { from: last.span.from, to: next.span.to }
+    } else {
+      stretches.push(next)
+    }
+
+    at = next.span.to
+  }
+
+  stretches
+}
+
+// Returns the start of `rest`, up to where it enters or leaves a parcel.
+fn first_stretch(rest: Span, crossings: [Crossing], cleared: Set<Code>) -> Stretch {
+  claim result.span.from == rest.from and result.span.to <= rest.to
+  claim is_honest(result, crossings, cleared)
+
+  Crossing { span, parcel } = crossings.first_where(crossing => crossing.span.to > rest.from)
+    else return Stretch { span: rest, ground: :unmapped }
+  if span.from > rest.from {
+    return Stretch { span: Span { ..rest, to: min(span.from, rest.to) }, ground: :unmapped }
+  }
+
+  ground: Ground = if cleared.has(parcel) { :cleared } else { :blocked(parcel) }
+  Stretch { span: Span { ..rest, to: min(span.to, rest.to) }, ground }
+}
+
+spec fn is_honest(stretch: Stretch, crossings: [Crossing], cleared: Set<Code>) -> Bool {
+  stretch.ground is not :cleared
+    or every foot in stretch.span.from..stretch.span.to { is_cleared_at(foot, crossings, cleared) }
+}
+
+spec fn is_cleared_at(foot: Int, crossings: [Crossing], cleared: Set<Code>) -> Bool {
+  any crossing in crossings {
+    crossing.span.from <= foot < crossing.span.to and cleared.has(crossing.parcel)
+  }
+}
+
+spec fn covers(stretches: [Stretch], from: Int, to: Int) -> Bool {
+  last = stretches.last() else return from == to
+  stretches[0].span.from == from
+    and last.span.to == to
+    and every i in 1..stretches.size { stretches[i - 1].span.to == stretches[i].span.from }
+}
