@@ -465,6 +465,81 @@ test "an agent lays a route across parcels" {
   })
 }
 
+test "a report shows the stretches, the title work and each person to contact" {
+  with_server(() => {
+    connect("a")
+    prepare_cleared_parcel("a")
+    prepare("a", [
+      "new P2",
+      "root 1900-01-01 Di",
+      "signing",
+      "offer 1960-01-01 50",
+      "sign 1 1960-01-01 Di",
+      "new P3",
+      "root 1900-01-01 Ann; Bo; Di",
+      "signing",
+      "offer 1960-01-01 1000",
+      "sign 1 1960-01-01 Di",
+      "refuse 1 1960-01-01 Bo",
+      "new P4",
+      "root 1900-01-01 Ann; Ed; ?heirs of Flo",
+      "died 1950-01-01 Ed",
+      "contact Ann; 555-0100",
+      "route MAIN 1000",
+      "cross MAIN 0 100 P1",
+      "cross MAIN 100 300 P2",
+      "cross MAIN 300 400 P3",
+      "cross MAIN 400 450 P1",
+      "cross MAIN 500 600 P2",
+      "cross MAIN 600 700 P4",
+      "cross MAIN 700 800 P3",
+    ])
+    play(
+      "a",
+      """
+        > report MAIN
+        ok MAIN has 450 of 1000 ft cleared
+          stretches:
+            0-300 ft: cleared
+            300-400 ft: P3, needs signatures (1/3 has signed, and the policy needs at least 3/4)
+            400-450 ft: cleared
+            450-500 ft: no parcel entered
+            500-600 ft: cleared
+            600-700 ft: P4, ownership unresolved
+            700-800 ft: P3, needs signatures (1/3 has signed, and the policy needs at least 3/4)
+            800-1000 ft: no parcel entered
+          title work:
+            P4: find the owners behind ?heirs of Flo
+            P4: convey the estate of Ed
+          people to contact:
+            Ann (555-0100):
+              P3: 1/3, $333.34, hasn't answered (must sign)
+              P4: 1/3, no offer made
+            Bo (no contact details):
+              P3: 1/3, $333.33, refused (must sign)
+        > report MAIN 50 300
+        ok MAIN has 250 of 250 ft cleared
+          stretches:
+            50-300 ft: cleared
+        > report MAIN 0 1001
+        error: the route ends at 1000 ft
+        > died 1970-01-01 Cy
+        ok Cy, died 1970-01-01 (no contact details)
+        > report MAIN 50 300
+        ok MAIN has 200 of 250 ft cleared
+          stretches:
+            50-100 ft: P1, ownership unresolved
+            100-300 ft: cleared
+          title work:
+            P1: convey the estate of Cy
+          people to contact:
+            Bo (no contact details):
+              P1: 1/10, $10.00, hasn't answered
+        """,
+    )
+  })
+}
+
 // ## Failures and races
 
 test "a confirmed parcel survives a power failure" {
@@ -540,5 +615,29 @@ test "a signature that races with a new offer never clears the new one" {
     })
 
     expect verdict("a") == "ok needs signatures"
+  })
+}
+
+test "every kind of record survives a power failure" {
+  with_server(() => {
+    connect("before")
+    prepare_cleared_parcel("before")
+    prepare("before", [
+      "refuse 1 1960-02-01 Bo",
+      "title",
+      "dispute a lien",
+      "died 1970-01-01 Cy",
+      "contact Bo; 555-0101",
+      "convey D2 1951-01-01 1/{"7".repeat(60)} of share from Cy to Di",
+      "route MAIN 100",
+      "cross MAIN 0 50 P1",
+    ])
+    questions = ["open P1", "deeds", "status", "report MAIN"]
+    answers = questions.map(question => send("before", question))
+
+    power_loss()
+    start([])
+    connect("after")
+    expect questions.map(question => send("after", question)) == answers
   })
 }

@@ -35,6 +35,7 @@ pub table Verb | mode: Mode? | arguments: Str         | summary: Str {
   route        | none        | "ROUTE FEET"           | "add a route, or change its length"
   cross        | none        | "ROUTE FROM TO PARCEL" | "put those feet of a route on a parcel"
   uncross      | none        | "ROUTE FROM"           | "remove a crossing"
+  report       | none        | "ROUTE [FROM TO]"      | "show what's cleared, and whom to contact"
   root         | :title      | "DATE NAME[; ...]"     | "enter the first known owners"
   convey       | :title      | deed_form              | "enter a deed"
   amend        | :title      | deed_form              | "correct a deed"
@@ -60,6 +61,7 @@ pub type Command =
   | parcels(after: Code?)
   | switch_to(Mode)
   | routes
+  | report(route: Code, part: Span?)
   | change_route(Code, RouteChange)
   | person(Name)
   | change_person(Name, PersonChange)
@@ -148,6 +150,8 @@ pub fn read_command(verb: Verb, words: [Text], now: Moment) -> Command {
       :change_parcel(:erase(read_number(offer), read_name(words[1..].join(" "))))
     }
     (:routes, []) => :routes
+    (:report, [route]) => :report(read_code(route), none)
+    (:report, [route, from, to]) => :report(read_code(route), read_span(from, to))
     (:route, [route, length]) => :change_route(read_code(route), :measure(read_span("0", length)))
     (:cross, [route, from, to, parcel]) => {
       crossing = Crossing { span: read_span(from, to), parcel: read_code(parcel) }

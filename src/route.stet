@@ -9,6 +9,10 @@ const max_crossings = 10_000
 // The feet from `from` up to, but not including, `to`.
 pub data Span { from: Feet, to: Feet } where from < to
 
+pub fn Span.length(self) -> Int { @to - @from }
+
+pub fn Span.overlaps(self, other: Span) -> Bool { @from < other.to and other.from < @to }
+
 pub Span is Bytes
 
 pub Span is Shown {

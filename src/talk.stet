@@ -1,5 +1,6 @@
 // Handles one connection. A write gets its reply only once it's safely on disk, and a read sees
 // only what's on disk.
+import cores
 import error
 import net
 import server/auth_throttle
@@ -11,7 +12,8 @@ import ./fields { Code }
 import ./policy { Policy }
 import ./protocol { Command, Mode }
 import ./refusal { Refusal, refusal }
-import ./state { database }
+import ./report
+import ./state { State, database }
 import ./views { Reply }
 
 const max_line_size = 4_096
@@ -46,6 +48,7 @@ pub fn handle_connection(
     response = session.respond(line) catch e {
       match e {
         Refusal { reason } => "error: {reason}\n"
+        listener.EndReason(reason) => fail reason
 
         // The lines that follow may depend on this one, so they aren't run.
         error.Error(failure) => return connection.send(report_failed_save(failure))
@@ -133,7 +136,8 @@ fn Session.run(edit self, command: Command) -> Reply {
       @mode = mode
       Reply { headline: "{id} is in {mode.name} mode" }
     }
-    :routes => views.routes(database.state())
+    :routes => long_read(state => views.routes(state))
+    :report(id, part) => long_read(state => report.write(state, id, part, @policy))
     :change_route(id, change) => database.change(rules.no_caller(), (state, _) => {
       commands.change_route(edit state, id, change)
     })
@@ -147,8 +151,17 @@ fn Session.run(edit self, command: Command) -> Reply {
         commands.change_parcel(edit state, id, change)
       })
     }
-    :show_parcel(view) => views.show_parcel(database.state(), @open_parcel(), view, @policy)
+    :show_parcel(view) => {
+      id = @open_parcel()
+      long_read(state => views.show_parcel(state, id, view, @policy))
+    }
   }
+}
+
+// Reads the State as it is at one moment, while other agents go on being served.
+fn long_read(view: pure fn(State) -> Reply fails Refusal uses nothing) -> Reply {
+  state = database.state()
+  cores.compute(() => view(state)) else fail listener.EndReason.aborted
 }
 
 fn Session.open_parcel(self) -> Code { @parcel else fail refusal("open a parcel first") }
