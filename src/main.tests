@@ -87,6 +87,16 @@ test "the prompt shows the open parcel, and a failed open leaves none open" {
   })
 }
 
+test "a signature that's pasted after a garbled open doesn't land on the previous parcel" {
+  with_server(() => {
+    connect("a")
+    prepare("a", ["new P2", "new P1", "root 1900-01-01 Ann", "signing", "offer 1960-01-01 5"])
+    garbled = each(concat(["opne P2"]), concat(["open P2\u{1b}"]), concat(["new P3 Caf", [0xe9]]))
+    pasted = write_bytes("a", concat([garbled, "\nsign 1 1960-01-01 Ann\n"]), 1s)
+    expect pasted.bytes().ends_with("\n> error: open a parcel first\n> ")
+  })
+}
+
 test "a mistyped line is explained, and the session goes on until quit" {
   with_server(() => {
     connect("a")

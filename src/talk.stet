@@ -99,11 +99,15 @@ fn Session.prompt(self) -> Text {
 }
 
 fn Session.respond(edit self, line: [u8]) -> Text {
+  if line.trim().is_empty() { return "" }
+
+  // If this line is a failed or mistyped `open`, the lines that were pasted after it mustn't go to
+  // the previous parcel. So that stays open only once the line is known to be something else.
+  previous = @parcel.take()
   words = protocol.split_words(line)
   verb = protocol.read_verb(words.first() else return "")
+  if verb is not :open | :new { @parcel = previous }
 
-  // If this fails, the lines that were pasted after it mustn't go to the previous parcel.
-  if verb is :open | :new { @parcel = none }
   if verb.mode is some(mode) {
     _ = @open_parcel()
     if mode != @mode {
