@@ -5,6 +5,7 @@ import ./refusal { refusal }
 
 const max_code_size = 40
 const max_name_size = 120
+const max_note_size = 400
 const max_feet = 100_000_000
 pub const max_cents = 100_000_000_000_000  // a trillion dollars
 const code_bytes = ascii_set_where(c => c is 'A'..='Z' | '0'..='9' | '-' | '.' | '/' | '_')
@@ -62,6 +63,15 @@ expect read_feet(each("-1", "1.5", "100000001")) fails _
 
 // The number of a dispute or an offer.
 pub fn read_number(word: Str) -> Int { word.to_int() else fail refusal("{word} isn't a number") }
+
+// Free text: a description, the reason for a dispute, or how to reach someone.
+pub fn read_note(text: Str) -> Text {
+  if text.size > max_note_size { fail refusal("a note takes at most {max_note_size} bytes") }
+  text
+}
+
+expect read_note("x".repeat(400)).size == 400
+expect read_note("x".repeat(401)) fails _
 
 // Agents record what has already happened. They may be in any time zone, so a date is in the future
 // only until it has begun somewhere, which is at most 14 hours before it does in UTC.

@@ -1,7 +1,7 @@
 // The console's commands, and how a line is read as one.
 import time
 import ./fields {
-  Cents, Code, Feet, Name, read_amount, read_code, read_feet, read_name, read_number,
+  Cents, Code, Feet, Name, read_amount, read_code, read_feet, read_name, read_note, read_number,
   read_past_date,
 }
 import ./fraction { Fraction }
@@ -9,8 +9,6 @@ import ./parcel { Response }
 import ./refusal { Refusal, refusal }
 import ./route { Crossing, Span }
 import ./title { Deed, Portion }
-
-const max_contact_size = 400
 
 // An open parcel is in one mode at a time, which decides what can be recorded.
 pub type Mode = title | signing
@@ -113,7 +111,7 @@ pub fn read_command(verb: Verb, words: [Text], now: Moment) -> Command {
     (:help, []) => :help
     (:quit, []) => :quit
     (:policy, []) => :policy
-    (:new, [parcel, ..]) => :new(read_code(parcel), words[1..].join(" "))
+    (:new, [parcel, ..]) => :new(read_code(parcel), read_note(words[1..].join(" ")))
     (:open, [parcel]) => :open(read_code(parcel))
     (:parcels, []) => :parcels(none)
     (:parcels, [after]) => :parcels(read_code(after))
@@ -124,7 +122,7 @@ pub fn read_command(verb: Verb, words: [Text], now: Moment) -> Command {
     (:deeds, []) => :show_parcel(:deeds)
     (:owners, []) => :show_parcel(:owners(none))
     (:owners, [date]) => :show_parcel(:owners(read_past_date(date, now)))
-    (:dispute, [_, ..]) => :change_parcel(:dispute(words.join(" ")))
+    (:dispute, [_, ..]) => :change_parcel(:dispute(read_note(words.join(" "))))
     (:settle, [number]) => :change_parcel(:settle(read_number(number)))
     (:person, [_, ..]) => :person(read_name(words.join(" ")))
     (:contact, _) => read_contact(words.join(" "))
@@ -171,11 +169,7 @@ fn read_span(from_word: Str, to_word: Str) -> Span {
 fn read_contact(text: Str) -> Command {
   (name, rest) = text.cut(';')
   details = (rest else fail Verb.contact.misused()).trim()
-  if details.size > max_contact_size {
-    fail refusal("details take at most {max_contact_size} bytes")
-  }
-
-  :change_person(read_name(name), :contact(details))
+  :change_person(read_name(name), :contact(read_note(details)))
 }
 
 // ## Deeds

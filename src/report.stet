@@ -4,7 +4,7 @@ import ./parcel { Parcel }
 import ./payments
 import ./policy { Policy }
 import ./refusal { refusal }
-import ./route { Span }
+import ./route { Crossing, Span }
 import ./standing { Standing, assess }
 import ./state { State }
 import ./stretches { Stretch }
@@ -21,13 +21,39 @@ type Findings {
   requests: Map<Text, List<Text>> = Map(),  // for each person, a line for each parcel
 }
 
-pub fn write(state: State, id: Code, wanted: Span?, policy: Policy) -> Reply {
+// What one report covers. `entries` counts its parcels' transfers and disputes.
+pub type Scope { id: Code, part: Span, crossed: List<Crossing>, parcels: Set<Code>, entries: Int }
+
+pub fn scope(state: State, id: Code, wanted: Span?) -> Scope {
   route = state.route(id)
   part = wanted else route.whole
   route.check_reaches(part)
 
   crossed = route.crossings.filter(crossing => crossing.span.overlaps(part))
-  findings = survey(state, Set.of(crossed.map(crossing => crossing.parcel)), policy)
+  parcels = Set.of(crossed.map(crossing => crossing.parcel))
+  var entries = 0
+  for parcel_id in parcels {
+    parcel = crossed_parcel(state, parcel_id)
+    entries += parcel.title.transfer_count() + parcel.disputes.size
+    if entries > max_entries {
+      fail refusal("that's too much for one report, so ask for a part: report ROUTE FROM TO")
+    }
+  }
+
+  Scope { id, part, crossed, parcels, entries }
+}
+
+// An entry took about 1 KB when measured with the longest names and shares. This leaves room for
+// contact details.
+pub fn Scope.memory_needed(self) -> Int { (@entries + @crossed.size) * 2_048 }
+
+fn crossed_parcel(state: State, id: Code) -> Parcel {
+  state.parcels.get(id) else panic("a route only crosses parcels that exist")
+}
+
+pub fn write(state: State, covered: Scope, policy: Policy) -> Reply {
+  Scope { id, part, crossed, parcels, .. } = covered
+  findings = survey(state, parcels, policy)
   found = stretches.divide(part, crossed, findings.cleared)
   cleared_feet =
     found.filter(stretch => stretch.ground is :cleared).sum(stretch => stretch.span.length())
@@ -40,14 +66,9 @@ pub fn write(state: State, id: Code, wanted: Span?, policy: Policy) -> Reply {
 }
 
 fn survey(state: State, parcels: Set<Code>, policy: Policy) -> Findings {
-  var findings = Findings {}, entries = 0
+  var findings = Findings {}
   for id in parcels {
-    parcel = state.parcels.get(id) else panic("a route only crosses parcels that exist")
-    entries += parcel.title.transfer_count() + parcel.disputes.size
-    if entries > max_entries {
-      fail refusal("that's too much for one report, so ask for a part: report ROUTE FROM TO")
-    }
-
+    parcel = crossed_parcel(state, id)
     standing = assess(state, parcel, policy)
     if standing.verdict is :cleared {
       findings.cleared.add(id)

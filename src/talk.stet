@@ -45,7 +45,7 @@ pub fn handle_connection(
     connection.send(session.prompt())
     connection.mark_idle()  // A shutdown doesn't wait for a connection that is between requests.
     line = connection.read_line(max_line_size)
-    response = session.respond(line) catch e {
+    response = session.respond(edit connection, line) catch e {
       match e {
         Refusal { reason } => "error: {reason}\n"
         listener.EndReason(reason) => fail reason
@@ -98,7 +98,7 @@ fn Session.prompt(self) -> Text {
   if @parcel is some(id) { "{id} {@mode.name}> " } else { "> " }
 }
 
-fn Session.respond(edit self, line: [u8]) -> Text {
+fn Session.respond(edit self, edit connection: listener.Connection, line: [u8]) -> Text {
   if line.trim().is_empty() { return "" }
 
   // If this line is a failed or mistyped `open`, the lines that were pasted after it mustn't go to
@@ -115,13 +115,13 @@ fn Session.respond(edit self, line: [u8]) -> Text {
     }
   }
 
-  reply = @run(protocol.read_command(verb, words[1..], Clock.now()))
+  reply = @run(edit connection, protocol.read_command(verb, words[1..], Clock.now()))
   var response = "ok {reply.headline}\n"
   for detail in reply.details { response.add("  {detail}\n") }
   response
 }
 
-fn Session.run(edit self, command: Command) -> Reply {
+fn Session.run(edit self, edit connection: listener.Connection, command: Command) -> Reply {
   match command {
     :help => views.help()
     :policy => views.consent_policy(@policy)
@@ -140,8 +140,13 @@ fn Session.run(edit self, command: Command) -> Reply {
       @mode = mode
       Reply { headline: "{id} is in {mode.name} mode" }
     }
-    :routes => long_read(state => views.routes(state))
-    :report(id, part) => long_read(state => report.write(state, id, part, @policy))
+    :routes => long_read(database.state(), state => views.routes(state))
+    :report(id, part) => {
+      snapshot = database.state()
+      scope = long_read(snapshot, state => report.scope(state, id, part))
+      connection.reserve_memory(scope.memory_needed())
+      long_read(snapshot, state => report.write(state, scope, @policy))
+    }
     :change_route(id, change) => database.change(rules.no_caller(), (state, _) => {
       commands.change_route(edit state, id, change)
     })
@@ -157,14 +162,16 @@ fn Session.run(edit self, command: Command) -> Reply {
     }
     :show_parcel(view) => {
       id = @open_parcel()
-      long_read(state => views.show_parcel(state, id, view, @policy))
+      long_read(database.state(), state => views.show_parcel(state, id, view, @policy))
     }
   }
 }
 
-// Reads the State as it is at one moment, while other agents go on being served.
-fn long_read(view: pure fn(State) -> Reply fails Refusal uses nothing) -> Reply {
-  state = database.state()
+// Other agents go on being served while `view` runs.
+fn long_read<T: Copy + Owned>(
+  state: Frozen<State>,
+  view: pure fn(State) -> T fails Refusal uses nothing,
+) -> T {
   cores.compute(() => view(state)) else fail listener.EndReason.aborted
 }
 
