@@ -127,6 +127,17 @@ test "parcels are listed a page at a time" {
   })
 }
 
+test "the log says who changed what, and has no token and nothing about a landowner" {
+  with_server(() => {
+    since = checkpoint()
+    connect("a")
+    prepare("a", ["new P1", "root 1900-01-01 Zebulon", "contact Zebulon; 555-0100"])
+    expect send("a", "void D1").starts_with("error: ")
+    expect since.was_logged(`"kim" ran root on P1`) and not since.was_logged("ran void")
+    for private in [token, "Zebulon", "555-0100"] { expect since.places_reached(private) == [] }
+  })
+}
+
 test "a shutdown doesn't wait for an idle agent" {
   with_server(() => {
     connect("a")

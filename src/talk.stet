@@ -10,7 +10,7 @@ import server/rules
 import ./commands
 import ./fields { Code }
 import ./policy { Policy }
-import ./protocol { Command, Mode }
+import ./protocol { Command, Mode, Verb }
 import ./refusal { Refusal, refusal }
 import ./report
 import ./state { State, database }
@@ -115,13 +115,18 @@ fn Session.respond(edit self, edit connection: listener.Connection, line: [u8]) 
     }
   }
 
-  reply = @run(edit connection, protocol.read_command(verb, words[1..], Clock.now()))
+  reply = @run(edit connection, verb, protocol.read_command(verb, words[1..], Clock.now()))
   var response = "ok {reply.headline}\n"
   for detail in reply.details { response.add("  {detail}\n") }
   response
 }
 
-fn Session.run(edit self, edit connection: listener.Connection, command: Command) -> Reply {
+fn Session.run(
+  edit self,
+  edit connection: listener.Connection,
+  verb: Verb,
+  command: Command,
+) -> Reply {
   match command {
     :help => views.help()
     :policy => views.consent_policy(@policy)
@@ -130,7 +135,7 @@ fn Session.run(edit self, edit connection: listener.Connection, command: Command
       Reply { headline: "goodbye" }
     }
     :new(id, description) => {
-      database.change(rules.no_caller(), (state, _) => state.add_parcel(id, description))
+      @save(verb, id, state => state.add_parcel(id, description))
       @open(id)
     }
     :open(id) => @open(id)
@@ -147,24 +152,35 @@ fn Session.run(edit self, edit connection: listener.Connection, command: Command
       connection.reserve_memory(scope.memory_needed())
       long_read(snapshot, state => report.write(state, scope, @policy))
     }
-    :change_route(id, change) => database.change(rules.no_caller(), (state, _) => {
-      commands.change_route(edit state, id, change)
-    })
+    :change_route(id, change) =>
+      @save(verb, id, state => commands.change_route(edit state, id, change))
     :person(name) => views.person(database.state().person(name))
-    :change_person(name, change) => database.change(rules.no_caller(), (state, _) => {
-      commands.change_person(edit state, name, change)
-    })
+    :change_person(name, change) => {
+      @save(verb, "person", state => commands.change_person(edit state, name, change))
+    }
     :change_parcel(change) => {
       id = @open_parcel()
-      database.change(rules.no_caller(), (state, _) => {
-        commands.change_parcel(edit state, id, change)
-      })
+      @save(verb, id, state => commands.change_parcel(edit state, id, change))
     }
     :show_parcel(view) => {
       id = @open_parcel()
       long_read(database.state(), state => views.show_parcel(state, id, view, @policy))
     }
   }
+}
+
+// Makes one change, waits until it's on disk, and logs who made it. Landowners' names and details
+// stay out of the log.
+fn Session.save<T: Copy + Owned>(
+  self,
+  verb: Verb,
+  subject: Str,
+  apply: pure fn(edit State) -> T fails Refusal uses nothing,
+) -> T {
+  database.change(rules.no_caller(), (state, tx) => {
+    tx.log_after_commit("{@agent} ran {verb.name} on {subject}")
+    apply(edit state)
+  })
 }
 
 // Other agents go on being served while `view` runs.

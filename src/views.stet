@@ -63,11 +63,8 @@ pub fn routes(state: State) -> Reply {
 
 pub fn person(who: Person) -> Reply {
   death = if who.died is some(date) { ", died {date}" } else { "" }
-  Reply { headline: "{who.name}{death} ({contact_details(who)})" }
-}
-
-pub fn contact_details(who: Person) -> Str {
-  if who.contact.is_empty() { "no contact details" } else { who.contact }
+  contact: Str = if who.contact.is_empty() { "no contact details" } else { who.contact }
+  Reply { headline: "{who.name}{death} ({contact})" }
 }
 
 pub fn show_parcel(state: State, id: Code, view: ParcelView, policy: Policy) -> Reply {
