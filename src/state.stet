@@ -113,7 +113,7 @@ pub spec fn State.is_alive(self, name: Str) -> Bool {
 }
 
 pub fn State.dead_among(self, owners: Ownership) -> Set<Text> {
-  claim every name in owners.parts.keys() { result.has(name) or @is_alive(name) }
+  claim every name in owners.parts.keys() { result.has(name) == not @is_alive(name) }
 
   var dead = Set<Text>()
   for name in owners.parts.keys() {
