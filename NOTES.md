@@ -17,3 +17,21 @@ Each has the answer that the program gives today. Where in doubt, it chose not t
 5. A parcel is cleared only if its current owners' signatures on its current offer meet the company's policy.
 6. A stretch of a route is shown as cleared only if every foot of it lies on a cleared parcel.
 7. What the server has confirmed is never lost, and what it has refused changes nothing.
+
+## Other rules
+- The same name is the same person on every parcel, whatever its case, and keeps its first spelling. Two people with one name need telling apart, as with "Jr".
+- Deeds of the same day take effect in the order that they were entered. An amended deed keeps its place, unless its date changes.
+- A deed that's dated after its grantor's death is taken as the estate's. Nobody can answer an offer for someone who has died.
+- No date may be in the future. A date is allowed once it has begun anywhere on Earth.
+- Only a current owner can answer, and not with a date before the offer, their latest acquisition or their previous answer. A later answer replaces an earlier one, so a refusal withdraws a signature.
+- A signature stops counting if its signer acquires any share after its date, or turns out to hold more than when it was recorded. It goes on counting if they hold less.
+- A refusal doesn't block a parcel, unless the policy needs that owner.
+- A new offer has to differ in amount from the current one, and can't be dated before it. Only an offer with no answers can be retracted.
+- Spare cents go to the largest remainders, and ties go by name. A tiny share may get $0.00.
+- The people to contact are the known, living owners of uncleared parcels whose signatures don't count, including those who refused. Nobody is listed for a cleared parcel.
+- `open` and `new` start in title mode. If either fails, or a line isn't a command, no parcel stays open, so that pasted lines can't land on the wrong one.
+- A wrong token, a line of over 4,096 bytes, a change that can't be saved or an hour's silence ends the session.
+- `amend`, `void`, `erase` and `settle` keep no copy of what they replace. The log says which agent ran each change.
+- A parcel may have 5,000 transfers (a deed makes one for each grantee), a common denominator of 100 digits, 100 open disputes, 100 offers and 20,000 answers. An offer is at most a trillion dollars.
+- A route may have 10,000 crossings and 100,000,000 feet. One report may cover 100,000 transfers and disputes, and a larger route is reported in parts.
+- The server holds up to 100,000 parcels, 1,000,000 names and 1,000 routes, and never removes one. An id takes up to 40 bytes, a name 120, and a description, a reason or contact details 400.
