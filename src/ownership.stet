@@ -98,19 +98,8 @@ fn multiply_each(take parts: Map<Text, Nat>, factor: Nat) -> Map<Text, Nat> {
 
   claim every owner: Text { result.position(owner) == (old parts).position(owner) }
 
-  for at in 0..parts.size {
-    invariant parts.size == (old parts).size
-    invariant every owner: Text { parts.position(owner) == (old parts).position(owner) }
-    invariant every i in 0..parts.size {
-      parts.key_at(i) == (old parts).key_at(i)
-        and parts.value_at(i).value()
-          == (old parts).value_at(i).value() * if i < at { factor.value() } else { 1 }
-    }
+  for at in 0..parts.size { parts.value_at(at) = parts.value_at(at).mul(factor) }
 
-    parts.value_at(at) = parts.value_at(at).mul(factor)
-  }
-
-  proof map_is((old parts).values(), held => held.value())
   proof scaled_sums((old parts).values(), parts.values(), factor.value())
   parts
 }

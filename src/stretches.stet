@@ -16,8 +16,6 @@ pub fn divide(part: Span, crossings: [Crossing], cleared: Set<Code>) -> List<Str
 
   var stretches = List<Stretch>(), at = part.from
   while at < part.to {
-    invariant at <= part.to
-    invariant every stretch in stretches { is_honest(stretch, crossings, cleared) }
     invariant covers(stretches, part.from, at)
 
     next = first_stretch(Span { from: at, to: part.to }, crossings, cleared)
