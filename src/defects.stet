@@ -1,4 +1,5 @@
 // What leaves a parcel's ownership unresolved.
+import unicode
 import ./ownership { Ownership }
 import ./parcel { Dispute }
 
@@ -28,6 +29,18 @@ pub fn of_owner(owner: Str, dead: Set<Text>) -> Defect? {
 }
 
 pub fn is_placeholder(name: Str) -> Bool { name.starts_with("?") }
+
+// Whether an agent would read this name as a placeholder, though it isn't one.
+pub fn mimics_placeholder(name: Str) -> Bool {
+  if is_placeholder(name) { return false }
+  for char in name.chars {
+    if char is '?' | '\u{ff1f}' { return true }  // The second is the full-width question mark.
+    if unicode.is_default_ignorable(char) { continue }
+    if unicode.is_letter(char) or unicode.is_digit(char) { return false }
+  }
+
+  false
+}
 
 pub Defect is Shown {
   fn text(self) -> Text {

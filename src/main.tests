@@ -421,6 +421,19 @@ test "any doubt about even the smallest share takes away a clearance" {
   })
 }
 
+// Text that's pasted from a document may begin with a character that doesn't print.
+test "a name that only looks as if it begins with ? isn't taken for a known owner" {
+  with_server(() => {
+    connect("a")
+    prepare_cleared_parcel("a")
+    prepare("a", ["title"])
+    heirs = each("\u{200b}?heirs", "\u{feff}?heirs", "\u{3164} ?heirs", "\u{ff1f}heirs", "(?heirs)")
+    expect send("a", "convey D2 1961-01-01 all from Cy to {heirs}")
+      == "error: for owners who haven't been found, begin the name with a plain ?"
+    prepare("a", ["convey D2 1961-01-01 all from Cy to Di (Diana?) Lee"])
+  })
+}
+
 test "a signature stops counting if the offer changes, or it would cover other land" {
   with_server(() => {
     connect("a")

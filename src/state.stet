@@ -88,6 +88,10 @@ pub fn State.person(self, name: Str) -> Person {
 }
 
 pub fn State.add_person(edit self, name: Name) {
+  if defects.mimics_placeholder(name) {
+    fail refusal("for owners who haven't been found, begin the name with a plain ?")
+  }
+
   if @people.size() >= max_people { fail refusal("there's no room for another person") }
   @people.insert(unicode.name_key(name), Person { name })
 }
