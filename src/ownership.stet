@@ -62,20 +62,34 @@ pub fn Ownership.convey(edit self, grantor: Str, grantee: Str, share: Fraction) 
   @move_parts(grantor, grantee, divide_exactly(wanted, common))
 }
 
-// The owner's share afterward is their share before, plus `sign` times `share`. Both sides are
+// The owner's share afterward is their share before, plus `count` times `share`. Both sides are
 // multiplied by the three denominators.
-spec fn has_gained(
+pub spec fn has_gained(
   before: Ownership,
   after: Ownership,
   owner: Str,
-  sign: Int,
+  count: Int,
   share: Fraction,
 ) -> Bool {
   after.held(owner) * before.whole.value() * share.denominator.value()
     == (
       before.held(owner) * share.denominator.value()
-        + sign * share.numerator.value() * before.whole.value()
+        + count * share.numerator.value() * before.whole.value()
     ) * after.whole.value()
+}
+
+pub proof fn gains_add_up(
+  first: Ownership,
+  second: Ownership,
+  third: Ownership,
+  owner: Str,
+  earlier: Int,
+  later: Int,
+  share: Fraction,
+) {
+  require has_gained(first, second, owner, earlier, share)
+  require has_gained(second, third, owner, later, share)
+  claim has_gained(first, third, owner, earlier + later, share)
 }
 
 fn Ownership.cut_each_part_into(edit self, pieces: Nat) {

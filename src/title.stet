@@ -2,18 +2,23 @@
 //
 // Deeds turn up in any order, and an earlier one can undermine a later one. So each edit replays
 // the whole chain, and is refused unless every deed in it still holds.
+part proofs/title
+
 import time
 import server/store
+import ./chain
 import ./fields { Code, Name }
 import ./fraction { Fraction }
-import ./ownership { Ownership }
-import ./refusal { refusal }
+import ./ownership { Ownership, has_gained }
+import ./refusal { Refusal, refusal }
 
 // A deed counts once for each of its grantees.
 pub const max_transfers = 5_000
 
 // The holder of all that no deed accounts for, which at first is the whole parcel.
 pub const untraced: Name = "?untraced"
+
+const too_fine = "the shares would need a denominator of over {fraction.max_digits} digits"
 
 // How much a deed conveys: a fraction of the whole parcel, or of what its grantor held at the time.
 pub type Portion = of_parcel(Fraction) | of_share(Fraction)
@@ -122,6 +127,17 @@ fn replay(deeds: [Deed]) -> Ownership {
 }
 
 fn apply(edit owners: Ownership, deed: Deed) {
+  // A deed goes through exactly when its grantor holds enough, apart from the limit on digits.
+  spec is_covered =
+    chain.can_convey(deed, (old owners).held(deed.grantor), (old owners).whole.value())
+  claim if succeeds { is_covered }
+  claim if fails Refusal { reason } { not is_covered or reason == too_fine }
+
+  // **It conveys exactly the portion that it states,** and changes nobody else's share.
+  claim if succeeds {
+    every person: Text { follows_deed(old owners, owners, deed, person) }
+  }
+
   held = owners.share_of(deed.grantor)
   if held.numerator.is_zero() {
     fail refusal("{deed.grantor} would hold nothing to convey by deed {deed.id} on {deed.date}")
@@ -132,6 +148,14 @@ fn apply(edit owners: Ownership, deed: Deed) {
     :of_share(fraction) => fraction.times(held)
   }
 
+  spec (top, bottom) = (share.numerator.value(), share.denominator.value())
+  spec (parts, whole) = (owners.held(deed.grantor), owners.whole.value())
+  spec (grant, pieces) = (chain.grant(deed, parts, whole), chain.pieces_per_part(deed))
+
+  // Each grantee's part of `share` is one grant.
+  prove top * whole * pieces == grant * bottom * deed.grantees.size by { cases deed.portion }
+  proof same_order(top, bottom, grant * deed.grantees.size, pieces, parts, whole)
+
   if share.compare(held) > 0 {
     fail refusal(
       "{deed.grantor} would hold only {held} on {deed.date}, and deed {deed.id} conveys {share}"
@@ -139,14 +163,52 @@ fn apply(edit owners: Ownership, deed: Deed) {
   }
 
   share_each = share.divided_by(u64(deed.grantees.size))
-  for grantee in deed.grantees {
-    if grantee == deed.grantor { continue }
-    owners.convey(deed.grantor, grantee, share_each) catch _ {
-      panic("the grantor holds enough for all the grantees")
-    }
+  convey_to_each(edit owners, deed, share_each)
+  prove every person: Text { follows_deed(old owners, owners, deed, person) } by {
+    gained_grants(old owners, owners, deed, person, share_each)
   }
 
-  if owners.is_too_finely_cut() {
-    fail refusal("the shares would need a denominator of over {fraction.max_digits} digits")
+  if owners.is_too_finely_cut() { fail refusal(too_fine) }
+}
+
+// The person's share afterward is their share before, plus their net grants.
+spec fn follows_deed(before: Ownership, after: Ownership, deed: Deed, person: Str) -> Bool {
+  pieces = chain.pieces_per_part(deed)
+  grant = chain.grant(deed, before.held(deed.grantor), before.whole.value())
+  after.held(person) * before.whole.value() * pieces
+    == (before.held(person) * pieces + chain.net_grants(deed, person) * grant) * after.whole.value()
+}
+
+fn convey_to_each(edit owners: Ownership, deed: Deed, share: Fraction) {
+  claim every person: Text {
+    has_gained(old owners, owners, person, chain.net_grants(deed, person), share)
   }
+
+  for at, grantee in deed.grantees {
+    invariant every person: Text {
+      has_gained(old owners, owners, person, net_grants_through(deed, at, person), share)
+    }
+
+    if grantee == deed.grantor { continue }
+    spec before = owners
+    owners.convey(deed.grantor, grantee, share) catch _ {
+      panic("the grantor holds enough for all the grantees")
+    }
+
+    prove every person: Text {
+      has_gained(old owners, owners, person, net_grants_through(deed, at + 1, person), share)
+    } by {
+      spec earlier = net_grants_through(deed, at, person)
+      spec later = if person == grantee { 1 } else if person == deed.grantor { -1 } else { 0 }
+      prove net_grants_through(deed, at + 1, person) == earlier + later
+      ownership.gains_add_up(old owners, before, owners, person, earlier, later, share)
+    }
+  }
+}
+
+spec fn net_grants_through(deed: Deed, done: Int, person: Str) -> Int {
+  require 0 <= done <= deed.grantees.size
+
+  deed.grantees[..done].count(grantee => grantee == person)
+    - if person == deed.grantor { done } else { 0 }
 }
