@@ -1,7 +1,9 @@
 // What deeds mean, in plain arithmetic. Only claims use this, and it shares no code with the
 // replay in title.stet that they judge.
+import time
 import ./fraction { Fraction }
-import ./title { Deed }
+import ./ownership { Ownership }
+import ./title { Deed, untraced }
 
 // ## One deed
 // Before the deed, the parcel is in `whole` equal parts, and its grantor holds `held` of them.
@@ -36,4 +38,43 @@ pub spec fn net_grants(deed: Deed, person: Str) -> Int {
 // The grantor holds something, and at least all that the deed grants.
 pub spec fn can_convey(deed: Deed, held: Int, whole: Int) -> Bool {
   held > 0 and grant(deed, held, whole) * deed.grantees.size <= held * pieces_per_part(deed)
+}
+
+// ## A chain of deeds
+// Each deed cuts every part into its pieces, and nothing is ever put in lower terms.
+
+pub spec fn parts_in_all(deeds: [Deed]) -> Int {
+  claim result > 0
+
+  last = deeds.last() else return 1
+  parts_in_all(deeds[..deeds.size - 1]) * pieces_per_part(last)
+}
+
+pub spec fn parts_held(deeds: [Deed], person: Str) -> Int {
+  last = deeds.last() else return if person == untraced { 1 } else { 0 }
+  earlier = deeds[..deeds.size - 1]
+  parts_held(earlier, person) * pieces_per_part(last)
+    + net_grants(last, person) * grant(
+      last,
+      parts_held(earlier, last.grantor),
+      parts_in_all(earlier),
+    )
+}
+
+// **Nobody conveys more than they held** after the deeds that come before theirs.
+pub spec fn is_sound(deeds: [Deed]) -> Bool {
+  every at, deed in deeds {
+    can_convey(deed, parts_held(deeds[..at], deed.grantor), parts_in_all(deeds[..at]))
+  }
+}
+
+// Everyone has just the share that these deeds leave them with.
+pub spec fn leads_to(deeds: [Deed], owners: Ownership) -> Bool {
+  every person: Text {
+    owners.held(person) * parts_in_all(deeds) == parts_held(deeds, person) * owners.whole.value()
+  }
+}
+
+pub spec fn dated_through(deeds: [Deed], date: time.Date) -> [Deed] {
+  deeds.filter(deed => deed.date <= date)
 }

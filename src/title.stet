@@ -37,10 +37,16 @@ pub fn Title.new() -> Title { Title {} }
 
 // ## Reading
 
-pub fn Title.owners(self) -> Ownership { replay_accepted(@deeds) }
+pub fn Title.owners(self) -> Ownership {
+  claim chain.is_sound(@deeds) and chain.leads_to(@deeds, result)
+
+  replay_accepted(@deeds)
+}
 
 // The owners at the end of that day.
 pub fn Title.owners_on(self, date: time.Date) -> Ownership {
+  claim chain.leads_to(chain.dated_through(@deeds, date), result)
+
   replay_accepted(@deeds[..count_through(@deeds, date)])
 }
 
@@ -111,18 +117,38 @@ fn count_transfers(deeds: [Deed]) -> Int { deeds.sum(deed => deed.grantees.size)
 
 // Returns how many of these deeds come before the first that's later than `date`.
 fn count_through(deeds: [Deed], date: time.Date) -> Int {
-  deeds.find_where(deed => deed.date > date) else deeds.size
+  proved require every i in 1..deeds.size { deeds[i - 1].date <= deeds[i].date }
+  claim 0 <= result <= deeds.size
+  claim deeds[..result] == chain.dated_through(deeds, date)
+  claim every at, deed in deeds { (at < result) == (deed.date <= date) }
+
+  count = deeds.find_where(deed => deed.date > date) else deeds.size
+  proof splits_by_date(deeds, date, count)
+  count
 }
 
 // ## Deriving the owners
 
 fn replay_accepted(deeds: [Deed]) -> Ownership {
+  claim chain.is_sound(deeds) and chain.leads_to(deeds, result)
+
   replay(deeds) catch _ { panic("these deeds were replayed when they were accepted") }
 }
 
 fn replay(deeds: [Deed]) -> Ownership {
+  claim if succeeds { chain.is_sound(deeds) and chain.leads_to(deeds, result) }
+  claim if fails Refusal { reason } { not chain.is_sound(deeds) or reason == too_fine }
+
   var owners = Ownership.sole(untraced)
-  for deed in deeds { apply(edit owners, deed) }
+  for at, deed in deeds {
+    invariant chain.is_sound(deeds[..at]) and chain.leads_to(deeds[..at], owners)
+
+    spec before = owners
+    proof judged_alike(deeds[..at], owners, deed)
+    apply(edit owners, deed)
+    proof leads_on(deeds[..at + 1], before, owners)
+  }
+
   owners
 }
 
