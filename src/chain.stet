@@ -78,3 +78,39 @@ pub spec fn leads_to(deeds: [Deed], owners: Ownership) -> Bool {
 pub spec fn dated_through(deeds: [Deed], date: time.Date) -> [Deed] {
   deeds.filter(deed => deed.date <= date)
 }
+
+// ## Edits
+
+// A new deed comes after all the others of its day.
+pub spec fn with_deed(deeds: [Deed], new: Deed) -> [Deed] {
+  dated_through(deeds, new.date) + [new] + deeds.filter(deed => deed.date > new.date)
+}
+
+pub spec fn with_amendment(deeds: [Deed], at: Int, new: Deed) -> [Deed] {
+  require 0 <= at < deeds.size
+
+  if deeds[at].date == new.date {
+    deeds.with_item_at(at, new)
+  } else {
+    with_deed(deeds.without(at), new)
+  }
+}
+
+// The harm that rule 2 is there to prevent: at no point has anyone given up more than they ever
+// got.
+pub proof fn nobody_is_overdrawn(deeds: [Deed], count: Int, person: Str) {
+  require is_sound(deeds), 0 <= count <= deeds.size
+  claim parts_held(deeds[..count], person) >= 0
+
+  if count > 0 {
+    nobody_is_overdrawn(deeds, count - 1, person)
+    spec (earlier, deed) = (deeds[..count - 1], deeds[count - 1])
+    spec held = parts_held(earlier, deed.grantor)
+    prove can_convey(deed, held, parts_in_all(earlier))
+    spec each = grant(deed, held, parts_in_all(earlier))
+    prove each >= 0
+    mul_nonnegative(deed.grantees.count(grantee => grantee == person), each)
+    mul_nonnegative(parts_held(earlier, person), pieces_per_part(deed))
+    prove deeds[..count][..count - 1] == earlier
+  }
+}

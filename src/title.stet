@@ -31,9 +31,17 @@ pub data Deed { id: Code, date: time.Date, portion: Portion, grantor: Name, gran
 pub type Title { pub readonly deeds: List<Deed> = [] }
   claim every i in 1..@deeds.size { @deeds[i - 1].date <= @deeds[i].date }
 
+  // **No edit leaves a deed that conveys more than its grantor held.** It's claimed of the methods
+  // because the store would have to test a claim on the value, for every title that it reads.
+  claim every method { @deeds == old @deeds or chain.is_sound(@deeds) }
+
 pub Title is store.Row
 
-pub fn Title.new() -> Title { Title {} }
+pub fn Title.new() -> Title {
+  claim result.deeds.is_empty()
+
+  Title {}
+}
 
 // ## Reading
 
@@ -69,6 +77,10 @@ pub fn Title.transfer_count(self) -> Int { count_transfers(@deeds) }
 // ## Editing
 
 pub fn Title.record(edit self, deed: Deed) {
+  spec wanted = chain.with_deed(old @deeds, deed)
+  spec is_new = every other in old @deeds { other.id != deed.id }
+  claim if succeeds { is_new and @deeds == wanted }
+  claim if fails Refusal { reason } { not is_new or may_refuse(wanted, reason) }
   claim if fails { identical(self, old self) }
 
   if @deeds.any(other => other.id == deed.id) { fail refusal("there is already a deed {deed.id}") }
@@ -79,6 +91,15 @@ pub fn Title.record(edit self, deed: Deed) {
 
 // Replaces the deed that has the same id. Unless its date changes, it keeps its place in that day.
 pub fn Title.amend(edit self, deed: Deed) {
+  spec found = (old @deeds).find_where(other => other.id == deed.id)
+  claim if succeeds {
+    found is some(at) and @deeds == chain.with_amendment(old @deeds, at, deed)
+  }
+
+  claim if fails Refusal { reason } and found is some(at) {
+    may_refuse(chain.with_amendment(old @deeds, at, deed), reason)
+  }
+
   claim if fails { identical(self, old self) }
 
   at = @position_of(deed.id)
@@ -89,6 +110,12 @@ pub fn Title.amend(edit self, deed: Deed) {
 }
 
 pub fn Title.void(edit self, id: Code) {
+  spec found = (old @deeds).find_where(deed => deed.id == id)
+  claim if succeeds { found is some(at) and @deeds == (old @deeds).without(at) }
+  claim if fails Refusal { reason } and found is some(at) {
+    may_refuse((old @deeds).without(at), reason)
+  }
+
   claim if fails { identical(self, old self) }
 
   var deeds = copy @deeds
@@ -100,9 +127,18 @@ fn Title.position_of(self, id: Code) -> Int {
   @deeds.find_where(deed => deed.id == id) else fail refusal("there is no deed {id}")
 }
 
+// A sound chain is refused only for one of the two limits.
+spec fn may_refuse(deeds: [Deed], reason: Str) -> Bool {
+  not chain.is_sound(deeds)
+    or deeds.sum(deed => deed.grantees.size) > max_transfers
+    or reason == too_fine
+}
+
 // Every edit ends here.
 fn Title.adopt(edit self, take deeds: List<Deed>) {
   proved require every i in 1..deeds.size { deeds[i - 1].date <= deeds[i].date }
+  claim if succeeds { @deeds == old deeds and chain.is_sound(@deeds) }
+  claim if fails Refusal { reason } { may_refuse(old deeds, reason) }
   claim if fails { identical(self, old self) }
 
   if count_transfers(deeds) > max_transfers {
@@ -120,6 +156,7 @@ fn count_through(deeds: [Deed], date: time.Date) -> Int {
   proved require every i in 1..deeds.size { deeds[i - 1].date <= deeds[i].date }
   claim 0 <= result <= deeds.size
   claim deeds[..result] == chain.dated_through(deeds, date)
+  claim deeds[result..] == deeds.filter(deed => deed.date > date)
   claim every at, deed in deeds { (at < result) == (deed.date <= date) }
 
   count = deeds.find_where(deed => deed.date > date) else deeds.size

@@ -116,6 +116,7 @@ proof fn splits_by_date(deeds: [Deed], date: time.Date, count: Int) {
   require 0 <= count <= deeds.size
   require every at, deed in deeds { (at < count) == (deed.date <= date) }
   claim deeds[..count] == chain.dated_through(deeds, date)
+  claim deeds[count..] == deeds.filter(deed => deed.date > date)
 
   if deeds.size > 0 {
     splits_by_date(deeds[..deeds.size - 1], date, min(count, deeds.size - 1))
