@@ -35,6 +35,11 @@ pub spec fn net_grants(deed: Deed, person: Str) -> Int {
     - if person == deed.grantor { deed.grantees.size } else { 0 }
 }
 
+// This person gets a share from someone else.
+pub spec fn acquires(deed: Deed, person: Str) -> Bool {
+  person != deed.grantor and any grantee in deed.grantees { grantee == person }
+}
+
 // The grantor holds something, and at least all that the deed grants.
 pub spec fn can_convey(deed: Deed, held: Int, whole: Int) -> Bool {
   held > 0 and grant(deed, held, whole) * deed.grantees.size <= held * pieces_per_part(deed)
@@ -72,6 +77,14 @@ pub spec fn is_sound(deeds: [Deed]) -> Bool {
 pub spec fn leads_to(deeds: [Deed], owners: Ownership) -> Bool {
   every person: Text {
     owners.held(person) * parts_in_all(deeds) == parts_held(deeds, person) * owners.whole.value()
+  }
+}
+
+// `latest` is the last day on which this person acquired a share, or none if they never did.
+pub spec fn last_acquired(deeds: [Deed], person: Str, latest: time.Date?) -> Bool {
+  date = latest else return every deed in deeds { not acquires(deed, person) }
+  any deed in deeds { acquires(deed, person) and deed.date == date } and every deed in deeds {
+    if acquires(deed, person) { deed.date <= date }
   }
 }
 
@@ -113,4 +126,44 @@ pub proof fn nobody_is_overdrawn(deeds: [Deed], count: Int, person: Str) {
     mul_nonnegative(parts_held(earlier, person), pieces_per_part(deed))
     prove deeds[..count][..count - 1] == earlier
   }
+}
+
+// ## From the derived owners back to the deeds
+
+pub proof fn same_owners(deeds: [Deed], owners: Ownership) {
+  require leads_to(deeds, owners)
+  claim every person: Text { owners.parts.has(person) == (parts_held(deeds, person) > 0) } by {
+    scaled_order(
+      0,
+      owners.held(person),
+      0,
+      parts_held(deeds, person),
+      parts_in_all(deeds),
+      owners.whole.value(),
+    )
+  }
+}
+
+pub proof fn compares_alike(deeds: [Deed], owners: Ownership, person: Str, share: Fraction) {
+  require leads_to(deeds, owners)
+
+  spec (top, bottom) = (share.numerator.value(), share.denominator.value())
+  spec (held, whole) = (owners.held(person), owners.whole.value())
+  spec (parts, all) = (parts_held(deeds, person), parts_in_all(deeds))
+  claim (top * whole < held * bottom) == (top * all < parts * bottom)
+
+  same_side((held, whole), (parts, all), (top, bottom))
+}
+
+// Each pair is a fraction, and the first two are equal.
+proof fn same_side(a: (Int, Int), b: (Int, Int), other: (Int, Int)) {
+  require a.1 > 0, b.1 > 0, a.0 * b.1 == b.0 * a.1
+  claim (other.0 * a.1 < a.0 * other.1) == (other.0 * b.1 < b.0 * other.1)
+
+  scaled_order(other.0 * a.1, a.0 * other.1, other.0 * b.1, b.0 * other.1, b.1, a.1)
+}
+
+pub proof fn scaled_order(a: Int, b: Int, c: Int, d: Int, left: Int, right: Int) {
+  require left > 0, right > 0, a * left == c * right, b * left == d * right
+  claim (a < b) == (c < d)
 }

@@ -90,18 +90,19 @@ pub table Stance | label: Str {
   refused        | "refused"
 }
 
-// Where an owner stands, who holds `share` now and last acquired any of it on `acquired`.
-pub fn stance(answer: Answer, share: Fraction, acquired: time.Date) -> Stance {
+// Where an owner stands, who holds `share` now and last acquired any of it on `acquired`, if ever.
+pub fn stance(answer: Answer, share: Fraction, acquired: time.Date?) -> Stance {
   // A signature never covers land that its signer got afterward, or wasn't known to hold.
   claim (result is :signed)
     == (answer.decision is :signed(signed_for)
-      and acquired <= answer.date
+      and (acquired else answer.date) <= answer.date
       and share.compare(signed_for) <= 0)
 
   Answer { date, decision } = answer
+  has_acquired_since = acquired is some(day) and day > date
   match decision {
     :refused => :refused
-    :signed(signed_for) if acquired <= date and share.compare(signed_for) <= 0 => :signed
+    :signed(signed_for) if not has_acquired_since and share.compare(signed_for) <= 0 => :signed
     :signed(_) => :outdated
   }
 }

@@ -1,5 +1,6 @@
 // All that agents have recorded about one parcel.
 import time
+import ./chain
 import ./offers { Answer, Decision, Offers, Stance }
 import ./ownership { Ownership }
 import ./refusal { refusal }
@@ -58,23 +59,62 @@ pub fn Parcel.record_answer(
   @offers.record_answer(offer, owner, Answer { date, decision })
 }
 
-pub spec fn Parcel.has_signed(self, owner: Str) -> Bool {
-  @offers.current() is some(offer)
-    and offer.answers.get(owner) is some(answer)
-    and answer.decision is :signed(_)
+pub spec fn Parcel.answer_of(self, person: Str) -> Answer? {
+  (try @offers.current()).answers.get(person)
 }
 
-// Where each of the current owners stands on the current offer, if they've answered it.
+pub spec fn Parcel.is_owned_by(self, person: Str) -> Bool {
+  chain.parts_held(@title.deeds, person) > 0
+}
+
+// An owner's latest answer to the current offer is a signature, for no less than they hold now, and
+// no deed that's dated after it gives them a share.
+pub spec fn Parcel.signature_counts(self, person: Str) -> Bool {
+  Answer { date, decision } = @answer_of(person) else return false
+  :signed(signed_for) = decision else return false
+  deeds = @title.deeds
+  @is_owned_by(person)
+    and chain.parts_held(deeds, person) * signed_for.denominator.value()
+      <= signed_for.numerator.value() * chain.parts_in_all(deeds)
+    and every deed in deeds {
+      if chain.acquires(deed, person) { deed.date <= date }
+    }
+}
+
+pub spec fn Parcel.stance_of(self, owner: Str) -> Stance {
+  answer = @answer_of(owner) else return :unanswered
+  if answer.decision is :refused { return :refused }
+  if @signature_counts(owner) { :signed } else { :outdated }
+}
+
+// Where each of the current owners stands on the current offer.
 pub fn Parcel.stances(self, owners: Ownership) -> Map<Text, Stance> {
-  claim every owner: Text {
-    if result.get(owner) is some(:signed) { @has_signed(owner) }
+  proved require chain.leads_to(@title.deeds, owners)
+  claim every person: Text {
+    (result.get(person) else :unanswered)
+      == if @is_owned_by(person) { @stance_of(person) } else { :unanswered }
   }
 
   var stances = Map<Text, Stance>()
   offer = @offers.current() else return stances
-  for owner, acquired in @title.acquisition_dates() {
-    if owners.parts.has(owner) and offer.answers.get(owner) is some(answer) {
-      stances[owner] = offers.stance(answer, owners.share_of(owner), acquired)
+  acquired = @title.acquisition_dates()
+  for owner, answer in offer.answers {
+    invariant every person: Text {
+      (stances.get(person) else :unanswered)
+        == if @is_owned_by(person) and not _rest.has(person) {
+          @stance_of(person)
+        } else {
+          :unanswered
+        }
+    }
+
+    proof chain.same_owners(@title.deeds, owners)
+    if owners.parts.has(owner) {
+      if answer.decision is :signed(signed_for) {
+        proof chain.compares_alike(@title.deeds, owners, owner, signed_for)
+      }
+
+      stances[owner] = offers.stance(answer, owners.share_of(owner), acquired.get(owner))
     }
   }
 

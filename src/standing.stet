@@ -44,9 +44,9 @@ pub fn assess(state: State, parcel: Parcel, policy: Policy) -> Standing {
       and parcel.offers.current() is not none
       and policy.is_met(result.owners, result.signers))
 
-  // Nobody is counted who didn't sign the current offer.
-  claim every signer: Text {
-    if result.signers.has(signer) { parcel.has_signed(signer) }
+  // **Every signature that counts is counted, and no other.**
+  claim every person: Text {
+    result.signers.has(person) == parcel.signature_counts(person)
   }
 
   owners = parcel.title.owners()

@@ -60,9 +60,23 @@ pub fn Title.owners_on(self, date: time.Date) -> Ownership {
 
 // The latest day on which each holder acquired any share from someone else.
 pub fn Title.acquisition_dates(self) -> Map<Text, time.Date> {
+  claim every person: Text { chain.last_acquired(@deeds, person, result.get(person)) }
+
   var dates = Map<Text, time.Date>()
-  for deed in @deeds {
-    for grantee in deed.grantees {
+  for at, deed in @deeds {
+    invariant every person: Text { chain.last_acquired(@deeds[..at], person, dates.get(person)) }
+
+    spec before = dates
+    for done, grantee in deed.grantees {
+      invariant every person: Text {
+        dates.get(person)
+          == if person != deed.grantor and any each in deed.grantees[..done] { each == person } {
+            some(deed.date)
+          } else {
+            before.get(person)
+          }
+      }
+
       if grantee != deed.grantor { dates[grantee] = deed.date }
     }
   }

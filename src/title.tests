@@ -111,6 +111,14 @@ fn model_holdings(drafts: [(DeedNumber, Draft)], last_day: Int) -> [Int; 4]? {
   held
 }
 
+// The last day on which someone else conveyed anything to this person.
+fn model_acquired(drafts: [(DeedNumber, Draft)], person: Int) -> Int? {
+  drafts
+    .filter(entry => entry.1.from != person and entry.1.to.any(grantee => grantee == person))
+    .map(entry => Int(entry.1.day))
+    .max()
+}
+
 fn model_step(take drafts: List<(DeedNumber, Draft)>, step: Step) -> List<(DeedNumber, Draft)>? {
   match step {
     :void(number) => _ = drafts.remove(try drafts.find_where(entry => entry.0 == number))
@@ -144,13 +152,20 @@ fn Title.accepts(edit self, step: Step) -> Bool {
   true
 }
 
-test "a title agrees with the model on what's refused, and on who owns what" (steps: List<Step>) {
+test "a title agrees with the model on what's refused, who owns what, and since when" (
+  steps: List<Step>,
+) {
   var title = Title(), drafts = List<(DeedNumber, Draft)>()
   root = Draft { day: 1, top: 3, bottom: 4, is_of_share: false, from: 0, to: [1, 2, 3] }
   for step in [Step.enter(0, root)] + steps {
     next = model_step(drafts, step)
     expect title.accepts(step) == (next is not none)
     drafts = next else continue
+
+    acquired = title.acquisition_dates()
+    for person, name in cast {
+      expect acquired.get(name).map(since => Int(since.day)) == model_acquired(drafts, person)
+    }
 
     for day in 1..=3 {
       owners = title.owners_on(date("2000-01-0{day}"))

@@ -51,9 +51,9 @@ proof fn judged_alike(deeds: [Deed], owners: Ownership, deed: Deed) {
   spec (parts, all) = (chain.parts_held(deeds, deed.grantor), chain.parts_in_all(deeds))
   prove held * all == parts * whole
   grant_scales(deed, (held, whole), (parts, all))
-  scaled_order(0, held, 0, parts, all, whole)
+  chain.scaled_order(0, held, 0, parts, all, whole)
   spec (size, pieces) = (deed.grantees.size, chain.pieces_per_part(deed))
-  scaled_order(
+  chain.scaled_order(
     held * pieces,
     chain.grant(deed, held, whole) * size,
     parts * pieces,
@@ -61,11 +61,6 @@ proof fn judged_alike(deeds: [Deed], owners: Ownership, deed: Deed) {
     all,
     whole,
   )
-}
-
-proof fn scaled_order(a: Int, b: Int, c: Int, d: Int, left: Int, right: Int) {
-  require left > 0, right > 0, a * left == c * right, b * left == d * right
-  claim (a < b) == (c < d)
 }
 
 proof fn grant_scales(deed: Deed, share: (Int, Int), same: (Int, Int)) {
