@@ -24,8 +24,20 @@ pub fn Offers.new() -> Offers { Offers {} }
 
 pub fn Offers.current(self) -> read Offer? { @history.last() }
 
+pub spec fn Offers.answer_of(self, person: Str) -> Answer? { (try @current()).answers.get(person) }
+
 // Returns the new offer's number.
 pub fn Offers.make(edit self, date: time.Date, cents: Cents) -> Int {
+  // No signature carries over to a new offer.
+  claim if succeeds {
+    @current() is some(offer)
+      and offer.answers.is_empty()
+      and (offer.number, offer.date, offer.cents) == (result, date, cents)
+  }
+
+  claim if succeeds { result == old @last_number + 1 and @last_number == result }
+  claim if fails { identical(self, old self) }
+
   if @current() is some(offer) {
     // Otherwise a command that's sent twice would set aside the signatures.
     if cents == offer.cents {
@@ -45,6 +57,15 @@ pub fn Offers.make(edit self, date: time.Date, cents: Cents) -> Int {
 
 // Removes an offer that was entered by mistake. The one before it is then current again.
 pub fn Offers.retract(edit self, number: Int) {
+  // No answer is lost.
+  claim succeeds
+    == ((old self).current() is some(offer) and offer.number == number and offer.answers.is_empty())
+  claim if succeeds {
+    identical(@history[..], (old @history)[..(old @history).size - 1])
+  }
+
+  claim @last_number == old @last_number
+
   if not @current_to_edit(number).answers.is_empty() {
     fail refusal("offer {number} has been answered")
   }
@@ -53,6 +74,11 @@ pub fn Offers.retract(edit self, number: Int) {
 }
 
 pub fn Offers.record_answer(edit self, number: Int, owner: Str, answer: Answer) {
+  claim if succeeds { changes_one_answer(old self, self, number, owner, answer) }
+
+  // An old signature never undoes a later refusal.
+  claim if succeeds and (old self).answer_of(owner) is some(known) { known.date <= answer.date }
+
   is_full = @history.sum(offer => offer.answers.size) >= max_answers
   edit offer = @current_to_edit(number)
   if answer.date < offer.date {
@@ -72,9 +98,33 @@ pub fn Offers.record_answer(edit self, number: Int, owner: Str, answer: Answer) 
 }
 
 pub fn Offers.erase_answer(edit self, number: Int, owner: Str) {
+  claim if succeeds { changes_one_answer(old self, self, number, owner, none) }
+
   if @current_to_edit(number).answers.swap_remove(owner) is none {
     fail refusal("{owner} hasn't answered offer {number}")
   }
+}
+
+// The current offer has that number, and it's the same afterward but for this owner's answer.
+pub spec fn changes_one_answer(
+  before: Offers,
+  after: Offers,
+  number: Int,
+  owner: Str,
+  answer: Answer?,
+) -> Bool {
+  was = before.current() else return false
+  now = after.current() else return false
+  was.number == number
+    and (now.number, now.date, now.cents) == (was.number, was.date, was.cents)
+    and identical(
+      after.history[..after.history.size - 1],
+      before.history[..before.history.size - 1],
+    )
+    and after.last_number == before.last_number
+    and every person: Text {
+      after.answer_of(person) == if person == owner { answer } else { before.answer_of(person) }
+    }
 }
 
 fn Offers.current_to_edit(edit self, number: Int) -> edit Offer fails Refusal {

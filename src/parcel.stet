@@ -49,7 +49,25 @@ pub fn Parcel.record_answer(
   owner: Str,
   response: Response,
 ) {
-  share = @title.owners().share_of(owner)
+  claim if succeeds {
+    @is_owned_by(owner)
+      and @offers.answer_of(owner) is some(answer)
+      and answer.date == date
+      and offers.changes_one_answer(old @offers, @offers, offer, owner, answer)
+  }
+
+  // A signature that's accepted counts at once, and a refusal withdraws one.
+  claim if succeeds { @signature_counts(owner) == (response is :signs) }
+
+  // It's recorded for just the share that its signer holds, so it can't come to cover more.
+  claim if succeeds and @offers.answer_of(owner)?.decision is some(:signed(share)) {
+    share.numerator.value() * chain.parts_in_all(@title.deeds)
+      == chain.parts_held(@title.deeds, owner) * share.denominator.value()
+  }
+
+  owners = @title.owners()
+  proof chain.same_owners(@title.deeds, owners)
+  share = owners.share_of(owner)
   if share.numerator.is_zero() { fail refusal("{owner} doesn't own a share of this parcel") }
   if @title.acquisition_dates().get(owner) is some(acquired) and date < acquired {
     fail refusal("{owner} acquired a share later, on {acquired}, and has to answer for that")
@@ -59,10 +77,6 @@ pub fn Parcel.record_answer(
   @offers.record_answer(offer, owner, Answer { date, decision })
 }
 
-pub spec fn Parcel.answer_of(self, person: Str) -> Answer? {
-  (try @offers.current()).answers.get(person)
-}
-
 pub spec fn Parcel.is_owned_by(self, person: Str) -> Bool {
   chain.parts_held(@title.deeds, person) > 0
 }
@@ -70,7 +84,7 @@ pub spec fn Parcel.is_owned_by(self, person: Str) -> Bool {
 // An owner's latest answer to the current offer is a signature, for no less than they hold now, and
 // no deed that's dated after it gives them a share.
 pub spec fn Parcel.signature_counts(self, person: Str) -> Bool {
-  Answer { date, decision } = @answer_of(person) else return false
+  Answer { date, decision } = @offers.answer_of(person) else return false
   :signed(signed_for) = decision else return false
   deeds = @title.deeds
   @is_owned_by(person)
@@ -82,7 +96,7 @@ pub spec fn Parcel.signature_counts(self, person: Str) -> Bool {
 }
 
 pub spec fn Parcel.stance_of(self, owner: Str) -> Stance {
-  answer = @answer_of(owner) else return :unanswered
+  answer = @offers.answer_of(owner) else return :unanswered
   if answer.decision is :refused { return :refused }
   if @signature_counts(owner) { :signed } else { :outdated }
 }
