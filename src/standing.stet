@@ -1,9 +1,10 @@
 // Whether a parcel is cleared, and why. It's worked out afresh each time, and never stored.
 import ./defects { Defect }
+import ./fraction { Fraction }
 import ./offers { Stance }
 import ./ownership { Ownership }
 import ./parcel { Parcel }
-import ./policy { Policy }
+import ./policy { Policy, Tier, signed_share }
 import ./state { State }
 
 pub table Verdict | label: Str {
@@ -27,6 +28,16 @@ pub fn Standing.stance_of(self, owner: Str) -> Stance { @stances.get(owner) else
 
 // Whether this owner is someone that an agent could talk to.
 pub fn Standing.can_answer(self, owner: Str) -> Bool { defects.of_owner(owner, @dead) is none }
+
+pub data Progress { signed: Fraction, needed: Tier }
+
+pub Progress is Shown {
+  fn text(self) -> Text { "{@signed} has signed, and the policy needs {@needed}" }
+}
+
+pub fn Standing.progress(self, policy: Policy) -> Progress {
+  Progress { signed: signed_share(@owners, @signers), needed: policy.tier_for(@owners) }
+}
 
 pub fn assess(state: State, parcel: Parcel, policy: Policy) -> Standing {
   claim identical(result.owners, parcel.title.owners())

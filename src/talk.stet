@@ -14,6 +14,7 @@ import ./protocol { Command, Mode, Verb }
 import ./refusal { Refusal, refusal }
 import ./report
 import ./state { State, database }
+import ./survey
 import ./views { Reply }
 
 const max_line_size = 4_096
@@ -148,7 +149,7 @@ fn Session.run(
     :routes => long_read(database.state(), state => views.routes(state))
     :report(id, part) => {
       snapshot = database.state()
-      scope = long_read(snapshot, state => report.scope(state, id, part))
+      scope = long_read(snapshot, state => survey.scope(state, id, part))
       connection.reserve_memory(scope.memory_needed())
       long_read(snapshot, state => report.write(state, scope, @policy))
     }

@@ -1,10 +1,11 @@
 // What the console prints about parcels, routes and people.
 import ./defects { Defect }
 import ./fields { Code, write_amount }
+import ./offers { Stance }
 import ./ownership { Ownership }
 import ./parcel { Parcel }
 import ./payments
-import ./policy { Policy, signed_share }
+import ./policy { Policy }
 import ./protocol { Mode, ParcelView, Verb }
 import ./standing { Standing, assess }
 import ./state { Person, State }
@@ -99,11 +100,11 @@ fn status(state: State, parcel: Parcel, policy: Policy) -> Reply {
   var details = list_defects(standing.defects)
   if parcel.offers.current() is some(offer) {
     details.push("offer {offer.number} of {offer.date} is {write_amount(offer.cents)}")
-    details.push(progress(standing, policy))
+    details.push("{standing.progress(policy)}")
     for paid in payments.apportion(offer.cents, owners).sorted_by(payment => payment.owner) {
       share = owners.share_of(paid.owner)
-      position = position_of(paid.owner, standing, policy)
-      details.push("{paid.owner}: {share}, {write_amount(paid.cents)}, {position}")
+      stands = position_of(paid.owner, standing, policy)
+      details.push("{paid.owner}: {share}, {write_amount(paid.cents)}, {stands}")
     }
   }
 
@@ -112,15 +113,12 @@ fn status(state: State, parcel: Parcel, policy: Policy) -> Reply {
 
 fn list_defects(found: [Defect]) -> List<Text> { found.map(defect => "unresolved: {defect}") }
 
-pub fn progress(standing: Standing, policy: Policy) -> Text {
-  signed = signed_share(standing.owners, standing.signers)
-  "{signed} has signed, and the policy needs {policy.tier_for(standing.owners)}"
+fn position_of(owner: Str, standing: Standing, policy: Policy) -> Text {
+  if not standing.can_answer(owner) { return "unresolved" }
+  position(standing.stance_of(owner), policy.must_sign(standing.owners.share_of(owner)))
 }
 
 // Says where an owner stands, and whether the policy can't do without them.
-pub fn position_of(owner: Str, standing: Standing, policy: Policy) -> Text {
-  if not standing.can_answer(owner) { return "unresolved" }
-  stance = standing.stance_of(owner)
-  is_required = stance is not :signed and policy.must_sign(standing.owners.share_of(owner))
-  if is_required { "{stance.label} (must sign)" } else { stance.label }
+pub fn position(stance: Stance, must_sign: Bool) -> Text {
+  if must_sign and stance is not :signed { "{stance.label} (must sign)" } else { stance.label }
 }
