@@ -2,18 +2,19 @@
 // contact.
 import ./fields { Code, write_amount }
 import ./policy { Policy }
+import ./route { Span }
 import ./state { State }
 import ./stretches { Stretch }
-import ./survey { Obstacle, Request, Scope }
+import ./survey { Obstacle, Request }
 import ./views { Reply }
 
-pub fn write(state: State, covered: Scope, policy: Policy) -> Reply {
-  found = survey.survey(state, covered, policy)
+pub fn write(state: State, route: Code, wanted: Span?, policy: Policy) -> Reply {
+  found = survey.survey(state, route, wanted, policy)
   cleared_feet = found.stretches
     .filter(stretch => stretch.ground is :cleared)
     .sum(stretch => stretch.span.length())
   Reply {
-    headline: "{covered.id} has {cleared_feet} of {covered.part.length()} ft cleared",
+    headline: "{route} has {cleared_feet} of {found.part.length()} ft cleared",
     details: section(
       "stretches",
       found.stretches.map(stretch => describe(stretch, found.obstacles)),

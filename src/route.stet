@@ -13,6 +13,8 @@ pub fn Span.length(self) -> Int { @to - @from }
 
 pub fn Span.overlaps(self, other: Span) -> Bool { @from < other.to and other.from < @to }
 
+pub spec fn Span.has(self, foot: Int) -> Bool { @from <= foot < @to }
+
 pub Span is Bytes
 
 pub Span is Shown {
@@ -21,6 +23,13 @@ pub Span is Shown {
 
 // A route may cross the same parcel more than once.
 pub data Crossing { span: Span, parcel: Code }
+
+// No foot is on two of them, and they're listed from the route's start.
+pub spec fn are_in_order(crossings: [Crossing]) -> Bool {
+  every later in 0..crossings.size {
+    every earlier in 0..later { crossings[earlier].span.to <= crossings[later].span.from }
+  }
+}
 
 pub type Route { pub readonly whole: Span, pub readonly crossings: List<Crossing> = [] }
   // The crossings are in order, and no foot of the route is on two of them.
@@ -41,6 +50,17 @@ pub fn Route.resize(edit self, whole: Span) {
 
 pub fn Route.check_reaches(self, span: Span) {
   if span.to > @whole.to { fail refusal("the route ends at {@whole.to} ft") }
+}
+
+pub fn Route.crossings_in(self, part: Span) -> List<Crossing> {
+  claim are_in_order(result)
+  claim every crossing in result { @crossings.has(crossing) and crossing.span.overlaps(part) }
+  claim every crossing in @crossings {
+    if crossing.span.overlaps(part) { result.has(crossing) }
+  }
+
+  prove are_in_order(@crossings)
+  @crossings.filter(crossing => crossing.span.overlaps(part))
 }
 
 pub fn Route.cross(edit self, crossing: Crossing) {

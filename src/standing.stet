@@ -1,4 +1,5 @@
 // Whether a parcel is cleared, and why. It's worked out afresh each time, and never stored.
+import ./chain
 import ./defects { Defect }
 import ./fraction { Fraction }
 import ./offers { Stance }
@@ -39,6 +40,14 @@ pub fn Standing.progress(self, policy: Policy) -> Progress {
   Progress { signed: signed_share(@owners, @signers), needed: policy.tier_for(@owners) }
 }
 
+// Nobody disputes the title, no deed conveys too much, and the deeds leave all of the parcel with
+// known, living people.
+pub spec fn has_clean_title(state: State, parcel: Parcel) -> Bool {
+  parcel.disputes.is_empty() and chain.is_sound(parcel.title.deeds) and every person: Text {
+    if parcel.is_owned_by(person) { not person.starts_with("?") and state.is_alive(person) }
+  }
+}
+
 pub fn assess(state: State, parcel: Parcel, policy: Policy) -> Standing {
   claim identical(result.owners, parcel.title.owners())
 
@@ -48,6 +57,9 @@ pub fn assess(state: State, parcel: Parcel, policy: Policy) -> Standing {
       not owner.starts_with("?") and state.is_alive(owner)
     }
   }
+
+  // The same, by what the deeds themselves say.
+  claim (result.verdict is :unresolved) == not has_clean_title(state, parcel)
 
   // Otherwise it's cleared exactly when there's an offer, and its signers meet the policy.
   claim (result.verdict is :cleared)
@@ -61,6 +73,7 @@ pub fn assess(state: State, parcel: Parcel, policy: Policy) -> Standing {
   }
 
   owners = parcel.title.owners()
+  proof chain.same_owners(parcel.title.deeds, owners)
   dead = state.dead_among(owners)
   found = defects.find(owners, dead, parcel.disputes)
   stances = parcel.stances(owners)

@@ -1,6 +1,6 @@
 // Divides part of a route into the stretches that are cleared, and those that aren't.
 import ./fields { Code }
-import ./route { Crossing, Span }
+import ./route { Crossing, Span, are_in_order }
 
 // `:unmapped` is where no agent has said which parcel the route is on.
 pub type Ground = cleared | blocked(parcel: Code) | unmapped
@@ -8,8 +8,12 @@ pub data Stretch { span: Span, ground: Ground }
 
 // Neighbors with the same ground are joined into one stretch.
 pub fn divide(part: Span, crossings: [Crossing], cleared: Set<Code>) -> List<Stretch> {
-  // **Every foot of a cleared stretch lies on a cleared parcel.**
+  proved require are_in_order(crossings)
+
+  // **Every foot of a cleared stretch lies on a cleared parcel,** and the others are as they say
+  // too.
   claim every stretch in result { is_honest(stretch, crossings, cleared) }
+  claim every stretch in result { touches_only_cleared(stretch, crossings, cleared) }
 
   // The stretches cover the part exactly, so nothing that's in the way is left out.
   claim covers(result, part.from, part.to)
@@ -33,8 +37,9 @@ pub fn divide(part: Span, crossings: [Crossing], cleared: Set<Code>) -> List<Str
 
 // Returns the start of `rest`, up to where it enters or leaves a parcel.
 fn first_stretch(rest: Span, crossings: [Crossing], cleared: Set<Code>) -> Stretch {
+  proved require are_in_order(crossings)
   claim result.span.from == rest.from and result.span.to <= rest.to
-  claim is_honest(result, crossings, cleared)
+  claim is_honest(result, crossings, cleared) and touches_only_cleared(result, crossings, cleared)
 
   Crossing { span, parcel } = crossings.first_where(crossing => crossing.span.to > rest.from)
     else return Stretch { span: rest, ground: :unmapped }
@@ -47,17 +52,29 @@ fn first_stretch(rest: Span, crossings: [Crossing], cleared: Set<Code>) -> Stret
 }
 
 spec fn is_honest(stretch: Stretch, crossings: [Crossing], cleared: Set<Code>) -> Bool {
-  stretch.ground is not :cleared
-    or every foot in stretch.span.from..stretch.span.to { is_cleared_at(foot, crossings, cleared) }
-}
-
-spec fn is_cleared_at(foot: Int, crossings: [Crossing], cleared: Set<Code>) -> Bool {
-  any crossing in crossings {
-    crossing.span.from <= foot < crossing.span.to and cleared.has(crossing.parcel)
+  every foot in stretch.span.from..stretch.span.to {
+    is_ground_at(stretch.ground, foot, crossings, cleared)
   }
 }
 
-spec fn covers(stretches: [Stretch], from: Int, to: Int) -> Bool {
+spec fn is_ground_at(ground: Ground, foot: Int, crossings: [Crossing], cleared: Set<Code>) -> Bool {
+  match ground {
+    :cleared => any crossing in crossings {
+      crossing.span.has(foot) and cleared.has(crossing.parcel)
+    }
+    :blocked(parcel) => not cleared.has(parcel)
+      and any crossing in crossings { crossing.span.has(foot) and crossing.parcel == parcel }
+    :unmapped => every crossing in crossings { not crossing.span.has(foot) }
+  }
+}
+
+spec fn touches_only_cleared(stretch: Stretch, crossings: [Crossing], cleared: Set<Code>) -> Bool {
+  stretch.ground is not :cleared or every crossing in crossings {
+    cleared.has(crossing.parcel) or not crossing.span.overlaps(stretch.span)
+  }
+}
+
+pub spec fn covers(stretches: [Stretch], from: Int, to: Int) -> Bool {
   last = stretches.last() else return from == to
   stretches[0].span.from == from
     and last.span.to == to

@@ -149,9 +149,8 @@ fn Session.run(
     :routes => long_read(database.state(), state => views.routes(state))
     :report(id, part) => {
       snapshot = database.state()
-      scope = long_read(snapshot, state => survey.scope(state, id, part))
-      connection.reserve_memory(scope.memory_needed())
-      long_read(snapshot, state => report.write(state, scope, @policy))
+      connection.reserve_memory(long_read(snapshot, state => survey.memory_needed(state, id, part)))
+      long_read(snapshot, state => report.write(state, id, part, @policy))
     }
     :change_route(id, change) =>
       @save(verb, id, state => commands.change_route(edit state, id, change))
