@@ -90,6 +90,26 @@ pub proof fn gains_add_up(
   require has_gained(first, second, owner, earlier, share)
   require has_gained(second, third, owner, later, share)
   claim has_gained(first, third, owner, earlier + later, share)
+
+  steps_add_up(
+    (first.held(owner), first.whole.value()),
+    (second.held(owner), second.whole.value()),
+    (third.held(owner), third.whole.value()),
+    (earlier * share.numerator.value(), later * share.numerator.value()),
+    share.denominator.value(),
+  )
+}
+
+// `a`, `b` and `c` are fractions, and each step from one to the next is over `bottom`.
+proof fn steps_add_up(a: (Int, Int), b: (Int, Int), c: (Int, Int), steps: (Int, Int), bottom: Int) {
+  require b.1 > 0
+  require b.0 * a.1 * bottom == (a.0 * bottom + steps.0 * a.1) * b.1
+  require c.0 * b.1 * bottom == (b.0 * bottom + steps.1 * b.1) * c.1
+  claim c.0 * a.1 * bottom == (a.0 * bottom + (steps.0 + steps.1) * a.1) * c.1
+
+  prove c.0 * b.1 * bottom * a.1 == (b.0 * bottom + steps.1 * b.1) * c.1 * a.1
+  prove b.0 * a.1 * bottom * c.1 == (a.0 * bottom + steps.0 * a.1) * b.1 * c.1
+  prove (c.0 * a.1 * bottom) * b.1 == ((a.0 * bottom + (steps.0 + steps.1) * a.1) * c.1) * b.1
 }
 
 fn Ownership.cut_each_part_into(edit self, pieces: Nat) {

@@ -2,10 +2,11 @@
 // contact.
 import ./fields { Code, write_amount }
 import ./policy { Policy }
+import ./requests { Request }
 import ./route { Span }
 import ./state { State }
 import ./stretches { Stretch }
-import ./survey { Obstacle, Request }
+import ./survey { Obstacle }
 import ./views { Reply }
 
 pub fn write(state: State, route: Code, wanted: Span?, policy: Policy) -> Reply {

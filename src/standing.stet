@@ -44,12 +44,27 @@ pub fn Standing.progress(self, policy: Policy) -> Progress {
 // known, living people.
 pub spec fn has_clean_title(state: State, parcel: Parcel) -> Bool {
   parcel.disputes.is_empty() and chain.is_sound(parcel.title.deeds) and every person: Text {
-    if parcel.is_owned_by(person) { not person.starts_with("?") and state.is_alive(person) }
+    if parcel.is_owned_by(person) { is_reachable(state, person) }
   }
+}
+
+pub spec fn is_reachable(state: State, person: Str) -> Bool {
+  not person.starts_with("?") and state.is_alive(person)
+}
+
+// What it says of each person is what's on file.
+pub spec fn Standing.describes(self, state: State, parcel: Parcel) -> Bool {
+  chain.leads_to(parcel.title.deeds, @owners)
+    and every person: Text { @signers.has(person) == parcel.signature_counts(person) }
+    and every owner, _ in @owners.parts {
+      @stance_of(owner) == parcel.stance_of(owner)
+        and @can_answer(owner) == is_reachable(state, owner)
+    }
 }
 
 pub fn assess(state: State, parcel: Parcel, policy: Policy) -> Standing {
   claim identical(result.owners, parcel.title.owners())
+  claim result.describes(state, parcel)
 
   // **A parcel with unresolved ownership is never cleared.**
   claim if result.verdict is :cleared {

@@ -17,6 +17,9 @@ pub fn divide(part: Span, crossings: [Crossing], cleared: Set<Code>) -> List<Str
 
   // The stretches cover the part exactly, so nothing that's in the way is left out.
   claim covers(result, part.from, part.to)
+  claim every stretch in result {
+    part.from <= stretch.span.from and stretch.span.to <= part.to
+  }
 
   var stretches = List<Stretch>(), at = part.from
   while at < part.to {

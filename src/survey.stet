@@ -1,14 +1,12 @@
 // What a route report has to say, before it's put into words.
 import ./defects { Defect }
 import ./fields { Code }
-import ./fraction { Fraction }
-import ./offers { Stance }
 import ./parcel { Parcel }
-import ./payments
 import ./policy { Policy }
 import ./refusal { refusal }
+import ./requests { Request, asks_everyone, is_right }
 import ./route { Crossing, Span }
-import ./standing { Progress, Standing, Verdict, assess, has_clean_title }
+import ./standing { Progress, Verdict, assess, has_clean_title }
 import ./state { State }
 import ./stretches { Ground, Stretch }
 
@@ -53,16 +51,6 @@ fn crossed_parcel(state: State, id: Code) -> Parcel {
 // Why a parcel isn't cleared.
 pub data Obstacle { verdict: Verdict, defects: List<Defect>, progress: Progress }
 
-// A signature to ask for. `cents` is the owner's part of the offer, if one has been made.
-pub data Request {
-  owner: Text,
-  parcel: Code,
-  share: Fraction,
-  cents: Int?,
-  stance: Stance,
-  must_sign: Bool,
-}
-
 pub data Survey {
   part: Span,
   stretches: List<Stretch>,
@@ -106,41 +94,39 @@ pub fn survey(state: State, route: Code, wanted: Span?, policy: Policy) -> Surve
     every id, obstacle in result.obstacles { verdict_of(state, id, policy) == obstacle.verdict }
   }
 
+  // **The people to contact** are those whose signatures are missing from the parcels in the way.
+  // Nobody else is listed, and nobody twice for one parcel.
+  claim if succeeds {
+    every crossing in crossings_of(state, route) {
+      if crossing.span.overlaps(result.part) and is_in_the_way(state, crossing.parcel, policy) {
+        state.parcels.row(crossing.parcel) is some(parcel)
+          and asks_everyone(result.requests, crossing.parcel, state, parcel)
+      }
+    }
+  }
+
+  claim if succeeds {
+    every request in result.requests {
+      is_in_the_way(state, request.parcel, policy)
+        and any crossing in crossings_of(state, route) {
+          crossing.parcel == request.parcel and crossing.span.overlaps(result.part)
+        }
+        and state.parcels.row(request.parcel) is some(parcel)
+        and is_right(request, state, parcel, policy)
+    }
+  }
+
+  claim if succeeds {
+    result.requests.all_distinct(request => (request.parcel, request.owner))
+  }
+
   covered = scope(state, route, wanted)
-  var cleared = Set<Code>(), obstacles = Map<Code, Obstacle>(), requests = List<Request>()
-  for id in covered.parcels {
-    invariant every done: Code {
-      if cleared.has(done) { verdict_of(state, done, policy) is some(:cleared) }
-    }
-
-    invariant every done: Code {
-      if covered.parcels.has(done) and not _rest.has(done) and not cleared.has(done) {
-        is_in_the_way(state, done, policy)
-      }
-    }
-
-    invariant every done: Code {
-      if cleared.has(done) {
-        state.parcels.row(done) is some(parcel) and has_clean_title(state, parcel)
-      }
-    }
-
-    invariant every done, obstacle in obstacles {
-      verdict_of(state, done, policy) == obstacle.verdict
-    }
-
-    parcel = crossed_parcel(state, id)
-    standing = assess(state, parcel, policy)
-    if standing.verdict is :cleared {
-      cleared.add(id)
+  Findings { cleared, obstacles, missing } = take examine(state, covered.parcels, policy)
+  prove every crossing in covered.crossed {
+    if cleared.has(crossing.parcel) {
+      verdict_of(state, crossing.parcel, policy) is some(:cleared)
     } else {
-      obstacles[id] = Obstacle {
-        verdict: standing.verdict,
-        defects: standing.defects,
-        progress: standing.progress(policy),
-      }
-
-      requests += requests_for(id, parcel, standing, policy)
+      is_in_the_way(state, crossing.parcel, policy)
     }
   }
 
@@ -148,8 +134,76 @@ pub fn survey(state: State, route: Code, wanted: Span?, policy: Policy) -> Surve
     part: covered.part,
     stretches: stretches.divide(covered.part, covered.crossed, cleared),
     obstacles,
-    requests,
+    requests: missing,
   }
+}
+
+type Findings {
+  cleared: Set<Code> = Set(),
+  obstacles: Map<Code, Obstacle> = Map(),
+  missing: List<Request> = [],
+}
+
+fn examine(state: State, parcels: Set<Code>, policy: Policy) -> Findings {
+  claim result.are_true(state, policy)
+  claim every id: Code { result.covers(id) == parcels.has(id) }
+
+  var findings = Findings {}
+  for id in parcels {
+    invariant findings.are_true(state, policy)
+    invariant every done: Code {
+      findings.covers(done) == (parcels.has(done) and not _rest.has(done))
+    }
+
+    findings.add(state, id, policy)
+  }
+
+  findings
+}
+
+fn Findings.add(edit self, state: State, id: Code, policy: Policy) {
+  proved require @are_true(state, policy), not @covers(id)
+  claim @are_true(state, policy)
+  claim every other: Code { @covers(other) == (other == id or (old self).covers(other)) }
+
+  parcel = crossed_parcel(state, id)
+  standing = assess(state, parcel, policy)
+  if standing.verdict is :cleared {
+    @cleared.add(id)
+    return
+  }
+
+  @obstacles[id] = Obstacle {
+    verdict: standing.verdict,
+    defects: standing.defects,
+    progress: standing.progress(policy),
+  }
+
+  @missing += requests.find(state, id, parcel, standing, policy)
+}
+
+// ## Terms for the claims
+
+spec fn Findings.covers(self, id: Code) -> Bool { @cleared.has(id) or @obstacles.has(id) }
+
+spec fn Findings.are_true(self, state: State, policy: Policy) -> Bool {
+  every id in @cleared {
+    verdict_of(state, id, policy) is some(:cleared)
+      and state.parcels.row(id) is some(parcel)
+      and has_clean_title(state, parcel)
+  }
+    and every id, obstacle in @obstacles {
+      obstacle.verdict is not :cleared
+        and verdict_of(state, id, policy) == obstacle.verdict
+        and state.parcels.row(id) is some(parcel)
+        and asks_everyone(@missing, id, state, parcel)
+    }
+    and every request in @missing {
+      @obstacles.has(request.parcel)
+        and state.parcels.row(request.parcel) is some(parcel)
+        and is_right(request, state, parcel, policy)
+    }
+    and @missing.all_distinct(request => (request.parcel, request.owner))
 }
 
 spec fn crossings_of(state: State, route: Code) -> [Crossing] {
@@ -175,28 +229,4 @@ spec fn is_true_at(ground: Ground, foot: Int, state: State, route: Code, policy:
       and any crossing in crossings { crossing.span.has(foot) and crossing.parcel == parcel }
     :unmapped => every crossing in crossings { not crossing.span.has(foot) }
   }
-}
-
-fn requests_for(id: Code, parcel: Parcel, standing: Standing, policy: Policy) -> List<Request> {
-  amounts = offered_amounts(parcel, standing)
-  var requests = List<Request>()
-  for owner, _ in standing.owners.parts {
-    if standing.signers.has(owner) or not standing.can_answer(owner) { continue }
-    share = standing.owners.share_of(owner)
-    requests.push(Request {
-      owner,
-      parcel: id,
-      share,
-      cents: amounts.get(owner),
-      stance: standing.stance_of(owner),
-      must_sign: policy.must_sign(share),
-    })
-  }
-
-  requests
-}
-
-fn offered_amounts(parcel: Parcel, standing: Standing) -> Map<Text, Int> {
-  offer = parcel.offers.current() else return Map()
-  Map.of(payments.apportion(offer.cents, standing.owners), paid => (paid.owner, paid.cents))
 }
