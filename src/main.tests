@@ -4,6 +4,7 @@ import server/scenarios {
   checkpoint, power_loss, send_sigterm, set_disk_fault, start, wait, write_bytes,
 }
 import ./helpers { policy_file }
+import ./model { Deed, Entry, Lot, World }
 
 with scenarios
 
@@ -571,6 +572,69 @@ test "a report shows the stretches, the title work and each person to contact" {
               P1: 1/10, $10.00, hasn't answered
         """,
     )
+  })
+}
+
+// ## Against the model
+
+type Foot = Int where 0 <= it < 7
+type Steps = List<(Lot, Entry)> where it.size <= 24
+
+// Few random entries would clear a parcel, so both start out cleared. On P0, Ann holds just the 3/4
+// that has to sign, and Cy and Di hold the rest. Ann and Bo share P1.
+const opening: List<(Lot, Entry)> = [
+  (0, :deed(0, Deed { day: 1, divisor: 1, is_of_share: true, from: 1, to: [2, 2] })),
+  (0, :deed(1, Deed { day: 1, divisor: 4, is_of_share: false, from: 2, to: [4, 5] })),
+  (0, :offer(1, 1)),
+  (0, :sign(2, 2)),
+  (1, :deed(0, Deed { day: 1, divisor: 1, is_of_share: true, from: 1, to: [2, 3] })),
+  (1, :offer(1, 1)),
+  (1, :sign(2, 2)),
+  (1, :sign(3, 3)),
+]
+
+fn enter(edit world: World, lot: Lot, entry: Entry) {
+  (mode, line) = world.command(lot, entry)
+  prepare("a", ["open P{lot}", mode])
+  next = world.after(lot, entry)
+  expect (line, send("a", line).cut(' ').0) == (line, if next is none { "error:" } else { "ok" })
+  world = next else return
+}
+
+fn open_with_model() -> World {
+  connect("a")
+  prepare("a", ["new P0", "new P1", "route MAIN {model.route.size}"])
+  for foot, ground in model.route {
+    if ground is some(lot) { prepare("a", ["cross MAIN {foot} {foot + 1} P{lot}"]) }
+  }
+
+  var world = World()
+  for (lot, entry) in opening { enter(edit world, lot, entry) }
+  world
+}
+
+test "the server agrees with the model on every refusal, status and report" (
+  steps: Steps,
+  a: Foot,
+  b: Foot,
+) {
+  with_server(() => {
+    var world = open_with_model()
+    for (lot, entry) in steps {
+      enter(edit world, lot, entry)
+      expect send("a", "status") == world.status(lot)
+      expect send("a", "report MAIN") == world.report(0, model.route.size)
+    }
+
+    power_loss()
+    start([])
+    connect("b")
+    (from, to) = (min(a, b), max(a, b) + 1)
+    expect send("b", "report MAIN {from} {to}") == world.report(from, to)
+    for lot in 0..2 {
+      prepare("b", ["open P{lot}"])
+      expect send("b", "status") == world.status(lot)
+    }
   })
 }
 

@@ -1,0 +1,280 @@
+// A plain model of two parcels on one route, under the tests' policy. It's written from NOTES.md,
+// and shares no code with the server. main.tests compares the two.
+
+const units = 32_768 * 243  // 2^15 * 3^5 is so fine that five deeds never split one.
+const cast: List<Text> = ["?heirs", "?untraced", "Ann", "Bo", "Cy", "Di"]  // in order of name
+
+pub type Person = Int where 0 <= it < 6
+pub type Living = Int where 2 <= it < 6
+pub type Lot = Int where 0 <= it < 2
+pub type Day = Int where 1 <= it <= 4
+pub type DeedNumber = Int where 0 <= it < 5
+pub type Divisor = Int where 1 <= it <= 4
+pub type Dollars = Int where 1 <= it <= 3
+
+// It conveys 1/divisor.
+pub data Deed { day: Day, divisor: Divisor, is_of_share: Bool, from: Person, to: [Person; 2] }
+
+pub type Entry =
+  | deed(DeedNumber, Deed)  // This amends the deed if its number is in use.
+  | void(DeedNumber)
+  | dispute
+  | settle
+  | offer(Day, Dollars)
+  | retract
+  | sign(Day, Living)
+  | refuse(Day, Living)
+  | erase(Living)
+  | died(Living)
+  | alive(Living)
+
+data Answer { day: Day, signed_for: Int? }
+data Offer { number: Int, day: Day, cents: Int, answers: Map<Int, Answer> = Map() }
+
+data Parcel {
+  deeds: List<(DeedNumber, Deed)> = [],
+  disputes: List<Int> = [],
+  disputes_opened: Int = 0,
+  offers: List<Offer> = [],
+  offers_made: Int = 0,
+}
+
+pub type World { parcels: List<Parcel> = [Parcel {}, Parcel {}], dead: Set<Int> = Set() }
+
+pub fn World.new() -> World { World {} }
+
+// ## Entries
+
+// The mode to switch to, and the line to type.
+pub fn World.command(self, lot: Lot, entry: Entry) -> (Text, Text) {
+  parcel = @parcels[lot]
+  offer = parcel.offers.last()?.number else 1
+  match entry {
+    :deed(number, deed) => {
+      verb = if parcel.deeds.any(known => known.0 == number) { "amend" } else { "convey" }
+      portion = "1/{deed.divisor} of {if deed.is_of_share { "share" } else { "parcel" }}"
+      parties = "from {cast[deed.from]} to {deed.grantees().map(to => cast[to]).join("; ")}"
+      ("title", "{verb} D{number} {date(deed.day)} {portion} {parties}")
+    }
+    :void(number) => ("title", "void D{number}")
+    :dispute => ("title", "dispute a lien")
+    :settle => ("title", "settle {parcel.disputes.first() else 1}")
+    :offer(day, dollars) => ("signing", "offer {date(day)} {dollars}")
+    :retract => ("signing", "retract {offer}")
+    :sign(day, person) => ("signing", "sign {offer} {date(day)} {cast[person]}")
+    :refuse(day, person) => ("signing", "refuse {offer} {date(day)} {cast[person]}")
+    :erase(person) => ("signing", "erase {offer} {cast[person]}")
+    :died(person) => ("title", "died {date(1)} {cast[person]}")
+    :alive(person) => ("title", "alive {cast[person]}")
+  }
+}
+
+// Returns none if the entry is to be refused.
+pub fn World.after(self, lot: Lot, entry: Entry) -> World? {
+  var next = copy self
+  edit parcel = next.parcels[lot]
+  match entry {
+    :deed(number, deed) => {
+      if parcel.deeds.find_where(known => known.0 == number and known.1.day == deed.day)
+          is some(at) {
+        parcel.deeds[at] = (number, deed)
+      } else {
+        parcel.deeds.retain(known => known.0 != number)
+        parcel.deeds.push((number, deed))
+      }
+    }
+    :void(number) =>
+      _ = parcel.deeds.remove(try parcel.deeds.find_where(known => known.0 == number))
+    :dispute => {
+      parcel.disputes_opened += 1
+      parcel.disputes.push(parcel.disputes_opened)
+    }
+    :settle => if parcel.disputes.is_empty() { return none } else { _ = parcel.disputes.remove(0) }
+    :offer(day, dollars) => {
+      if parcel.offers.last() is some(last) and (last.cents == dollars * 100 or last.day > day) {
+        return none
+      }
+
+      parcel.offers_made += 1
+      parcel.offers.push(Offer { number: parcel.offers_made, day, cents: dollars * 100 })
+    }
+    :retract => if not (try parcel.offers.pop()).answers.is_empty() { return none }
+    :sign(day, person) | :refuse(day, person) => {
+      held = parcel.held()[person]
+      if held == 0 or @dead.has(person) or parcel.acquired_after(person, day) { return none }
+      edit offer = parcel.offers.last() else return none
+      if day < offer.day or day < (offer.answers.get(person)?.day else day) { return none }
+      offer.answers[person] = Answer {
+        day,
+        signed_for: if entry is :sign(_, _) { held } else { none },
+      }
+    }
+    :erase(person) => {
+      edit offer = parcel.offers.last() else return none
+      _ = try offer.answers.swap_remove(person)
+    }
+    :died(person) => _ = next.dead.add(person)
+    :alive(person) => _ = next.dead.swap_remove(person)
+  }
+
+  if next.parcels[lot].holdings() is none { none } else { next }
+}
+
+fn Deed.grantees(self) -> List<Person> { Set.of(@to).keys() }
+
+// Returns none if someone conveys what they don't hold.
+fn Parcel.holdings(self) -> [Int; 6]? {
+  var held = [0, units, 0, 0, 0, 0]
+  for (_, deed) in @deeds.sorted_by(known => known.1.day) {
+    amount = (if deed.is_of_share { held[deed.from] } else { units }) / deed.divisor
+    if amount == 0 or amount > held[deed.from] { return none }
+    held[deed.from] -= amount
+    for to in deed.grantees() { held[to] += amount / deed.grantees().size }
+  }
+
+  held
+}
+
+fn Parcel.held(self) -> [Int; 6] { @holdings() else panic("the model accepted these deeds") }
+
+fn Parcel.owners(self) -> List<Int> { [0, 1, 2, 3, 4, 5].filter(person => @held()[person] > 0) }
+
+fn Parcel.acquired_after(self, person: Int, day: Day) -> Bool {
+  @deeds.any(
+    ((_, deed)) => deed.day > day and deed.from != person and deed.to.any(to => to == person)
+  )
+}
+
+// ## Verdicts
+
+fn Parcel.stance(self, owner: Int) -> Str {
+  answer = @offers.last()?.answers.get(owner) else return "hasn't answered"
+  signed_for = answer.signed_for else return "refused"
+  is_outdated = @held()[owner] > signed_for or @acquired_after(owner, answer.day)
+  if is_outdated { "signed for a different share" } else { "signed" }
+}
+
+fn Parcel.signed(self) -> Int {
+  @owners().filter(owner => @stance(owner) == "signed").sum(owner => @held()[owner])
+}
+
+fn Parcel.needed(self) -> Int {
+  if @owners().size < 3 { units } else { units * 3 / 4 }
+}
+
+fn Parcel.is_holding_out(self, owner: Int) -> Bool {
+  @held()[owner] >= units / 4 and @stance(owner) != "signed"
+}
+
+// Each spare cent goes to whoever is furthest below their exact due.
+fn Parcel.payments(self, cents: Int) -> List<Int> {
+  held = @held()
+  var paid = held.map(parts => cents * parts / units)
+  while paid.sum() < cents {
+    paid[
+      @owners().min_by(owner => (paid[owner] * units - cents * held[owner], owner))
+        else panic("it has owners")
+    ] += 1
+  }
+
+  paid
+}
+
+fn World.is_reachable(self, person: Int) -> Bool { person >= 2 and not @dead.has(person) }
+
+fn World.defects(self, parcel: Parcel) -> List<Text> {
+  parcel.owners().filter(owner => not @is_reachable(owner)).map(owner => {
+    "{if owner < 2 { "find the owners behind" } else { "convey the estate of" }} {cast[owner]}"
+  }) + parcel.disputes.map(number => "settle dispute {number} (a lien)")
+}
+
+fn World.verdict(self, parcel: Parcel) -> Str {
+  if not @defects(parcel).is_empty() { return "ownership unresolved" }
+  if parcel.offers.is_empty() { return "no offer made" }
+  is_short =
+    parcel.signed() < parcel.needed() or parcel.owners().any(owner => parcel.is_holding_out(owner))
+  if is_short { "needs signatures" } else { "cleared" }
+}
+
+// ## Replies
+
+fn date(day: Day) -> Text { "2000-01-0{day}" }
+
+fn money(cents: Int) -> Text { "${cents / 100}.{(cents % 100).zero_pad(2)}" }
+
+fn fraction(parts: Int) -> Text {
+  common = parts.gcd(units)
+  if common == units { "{parts / units}" } else { "{parts / common}/{units / common}" }
+}
+
+fn Parcel.progress(self) -> Text {
+  "{fraction(@signed())} has signed, and the policy needs at least {fraction(@needed())}"
+}
+
+fn World.terms(self, parcel: Parcel, owner: Int) -> Text {
+  share = fraction(parcel.held()[owner])
+  offer = parcel.offers.last() else return "{share}, no offer made"
+  payment = money(parcel.payments(offer.cents)[owner])
+  if not @is_reachable(owner) { return "{share}, {payment}, unresolved" }
+  "{share}, {payment}, {parcel.stance(owner)}{if parcel.is_holding_out(owner) { " (must sign)" } else { "" }}"
+}
+
+pub fn World.status(self, lot: Lot) -> Text {
+  parcel = @parcels[lot]
+  var lines = ["ok {@verdict(parcel)}"] + @defects(parcel).map(defect => "unresolved: {defect}")
+  if parcel.offers.last() is some(offer) {
+    lines.push("offer {offer.number} of {date(offer.day)} is {money(offer.cents)}")
+    lines.push(parcel.progress())
+    lines += parcel.owners().map(owner => "{cast[owner]}: {@terms(parcel, owner)}")
+  }
+
+  lines.join("\n  ")
+}
+
+// The parcel that each foot of the route is on.
+pub const route: List<Lot?> = [0, 0, 1, none, 1, 0, none]
+
+fn World.ground(self, foot: Int) -> Text {
+  lot = route[foot] else return "no parcel entered"
+  parcel = @parcels[lot]
+  match @verdict(parcel) {
+    "cleared" => "cleared"
+    "needs signatures" => "P{lot}, needs signatures ({parcel.progress()})"
+    else => "P{lot}, {@verdict(parcel)}"
+  }
+}
+
+pub fn World.report(self, from: Int, to: Int) -> Text {
+  var stretches = List<Text>(), start = from, cleared = 0
+  for foot in from..to {
+    if @ground(foot) == "cleared" { cleared += 1 }
+    if foot + 1 < to and @ground(foot + 1) == @ground(foot) { continue }
+    stretches.push("{start}-{foot + 1} ft: {@ground(foot)}")
+    start = foot + 1
+  }
+
+  lots = Set.of(route[from..to].filter_map(lot => lot))
+    .keys()
+    .filter(lot => @verdict(@parcels[lot]) != "cleared")
+  title_work = lots.flat_map(lot => @defects(@parcels[lot]).map(defect => "P{lot}: {defect}"))
+  people = [2, 3, 4, 5].filter(person => @is_reachable(person)).flat_map(person => {
+    waiting = lots.filter(
+      lot => @parcels[lot].held()[person] > 0 and @parcels[lot].stance(person) != "signed"
+    )
+    section(
+      "{cast[person]} (no contact details)",
+      waiting.map(lot => "P{lot}: {@terms(@parcels[lot], person)}"),
+    )
+  })
+
+  (
+    ["ok MAIN has {cleared} of {to - from} ft cleared"]
+      + section("stretches", stretches)
+      + section("title work", title_work)
+      + section("people to contact", people)
+  ).join("\n  ")
+}
+
+fn section(heading: Str, lines: [Text]) -> List<Text> {
+  if lines.is_empty() { [] } else { ["{heading}:"] + lines.map(line => "  {line}") }
+}
