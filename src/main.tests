@@ -700,6 +700,51 @@ test "whatever fails, a confirmed deed is kept, and one that's sent again counts
   })
 }
 
+test "whatever fails, a confirmed refusal, death or crossing is kept, and none is half made" {
+  with_server(() => {
+    connect("a")
+    prepare_cleared_parcel("a")
+    prepare("a", ["route MAIN 100", "cross MAIN 0 50 P1"])
+    before = send("a", "report MAIN")
+    (change, cleared_after) =
+      each(("refuse 1 1960-03-01 Ann", 0), ("died 1970-01-01 Cy", 0), ("cross MAIN 50 100 P1", 100))
+    reply = simulate(() => send("a", change))
+
+    connect("b")
+    after = send("b", "report MAIN")
+    if after == before {
+      expect not reply.starts_with("ok ")
+    } else {
+      expect after.starts_with("ok MAIN has {cleared_after} of 100 ft cleared\n")
+      expect not reply.contains("wasn't saved")
+    }
+  })
+}
+
+test "a report that races with a death shows it on all of the owner's parcels, or on none" {
+  with_server(() => {
+    for connection in ["a", "b"] { connect(connection) }
+    prepare_cleared_parcel("a")
+    prepare("a", [
+      "new P2",
+      "root 1900-01-01 Ann",
+      "signing",
+      "offer 1960-01-01 5",
+      "sign 1 1960-01-01 Ann",
+    ])
+    prepare("a", ["route MAIN 100", "cross MAIN 0 50 P1", "cross MAIN 50 100 P2"])
+    before = send("a", "report MAIN")
+    (_, during) = simulate(
+      only: [],
+      () => tasks.all(() => send("a", "died 1970-01-01 Ann"), () => send("b", "report MAIN")),
+    )
+
+    after = send("b", "report MAIN")
+    expect before.starts_with("ok MAIN has 100 of") and after.starts_with("ok MAIN has 0 of")
+    expect during == before or during == after
+  })
+}
+
 test "a signature that races with a new offer never clears the new one" {
   with_server(() => {
     for connection in ["a", "b"] { connect(connection) }

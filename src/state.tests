@@ -1,4 +1,4 @@
-// These tests break each rule in `State.rules` on purpose, which the commands never do.
+// The first two tests break each rule in `State.rules` on purpose, which the commands never do.
 
 fn is_allowed(make_edit: fn(edit State) fails Refusal) -> Bool {
   var before = State {}
@@ -20,4 +20,12 @@ test "a person can be edited, but not renamed or removed" {
   expect is_allowed(state => { state.person_to_edit("Ann").contact = "555-0100" })
   expect not is_allowed(state => { state.person_to_edit("Ann").name = "ANN" })
   expect not is_allowed(state => state.people.remove("ann"))
+}
+
+test "there's room for 1,000 routes" {
+  var state = State {}
+  for number in 0..1_000 { state.add_route("R{number}", Span { from: 0, to: 1 }) }
+  expect state.add_route("MORE", Span { from: 0, to: 1 }) fails Refusal {
+    reason: "there's no room for another route",
+  }
 }
