@@ -95,6 +95,8 @@ fn list_owners(owners: Ownership) -> Reply {
 }
 
 fn status(state: State, parcel: Parcel, policy: Policy) -> Reply {
+  claim (result.headline == "cleared") == (assess(state, parcel, policy).verdict is :cleared)
+
   standing = assess(state, parcel, policy)
   owners = standing.owners
   var details = list_defects(standing.defects)
