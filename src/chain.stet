@@ -115,33 +115,14 @@ pub proof fn nobody_is_overdrawn(deeds: [Deed], count: Int, person: Str) {
   require is_sound(deeds), 0 <= count <= deeds.size
   claim parts_held(deeds[..count], person) >= 0
 
-  if count > 0 {
-    nobody_is_overdrawn(deeds, count - 1, person)
-    spec (earlier, deed) = (deeds[..count - 1], deeds[count - 1])
-    spec held = parts_held(earlier, deed.grantor)
-    prove can_convey(deed, held, parts_in_all(earlier))
-    spec each = grant(deed, held, parts_in_all(earlier))
-    prove each >= 0
-    mul_nonnegative(deed.grantees.count(grantee => grantee == person), each)
-    mul_nonnegative(parts_held(earlier, person), pieces_per_part(deed))
-    prove deeds[..count][..count - 1] == earlier
-  }
+  if count > 0 { nobody_is_overdrawn(deeds, count - 1, person) }
 }
 
 // ## From the derived owners back to the deeds
 
 pub proof fn same_owners(deeds: [Deed], owners: Ownership) {
   require leads_to(deeds, owners)
-  claim every person: Text { owners.parts.has(person) == (parts_held(deeds, person) > 0) } by {
-    scaled_order(
-      0,
-      owners.held(person),
-      0,
-      parts_held(deeds, person),
-      parts_in_all(deeds),
-      owners.whole.value(),
-    )
-  }
+  claim every person: Text { owners.parts.has(person) == (parts_held(deeds, person) > 0) }
 }
 
 pub proof fn compares_alike(deeds: [Deed], owners: Ownership, person: Str, share: Fraction) {
@@ -151,19 +132,4 @@ pub proof fn compares_alike(deeds: [Deed], owners: Ownership, person: Str, share
   spec (held, whole) = (owners.held(person), owners.whole.value())
   spec (parts, all) = (parts_held(deeds, person), parts_in_all(deeds))
   claim (top * whole < held * bottom) == (top * all < parts * bottom)
-
-  same_side((held, whole), (parts, all), (top, bottom))
-}
-
-// Each pair is a fraction, and the first two are equal.
-proof fn same_side(a: (Int, Int), b: (Int, Int), other: (Int, Int)) {
-  require a.1 > 0, b.1 > 0, a.0 * b.1 == b.0 * a.1
-  claim (other.0 * a.1 < a.0 * other.1) == (other.0 * b.1 < b.0 * other.1)
-
-  scaled_order(other.0 * a.1, a.0 * other.1, other.0 * b.1, b.0 * other.1, b.1, a.1)
-}
-
-pub proof fn scaled_order(a: Int, b: Int, c: Int, d: Int, left: Int, right: Int) {
-  require left > 0, right > 0, a * left == c * right, b * left == d * right
-  claim (a < b) == (c < d)
 }

@@ -106,10 +106,6 @@ proof fn steps_add_up(a: (Int, Int), b: (Int, Int), c: (Int, Int), steps: (Int, 
   require b.0 * a.1 * bottom == (a.0 * bottom + steps.0 * a.1) * b.1
   require c.0 * b.1 * bottom == (b.0 * bottom + steps.1 * b.1) * c.1
   claim c.0 * a.1 * bottom == (a.0 * bottom + (steps.0 + steps.1) * a.1) * c.1
-
-  prove c.0 * b.1 * bottom * a.1 == (b.0 * bottom + steps.1 * b.1) * c.1 * a.1
-  prove b.0 * a.1 * bottom * c.1 == (a.0 * bottom + steps.0 * a.1) * b.1 * c.1
-  prove (c.0 * a.1 * bottom) * b.1 == ((a.0 * bottom + (steps.0 + steps.1) * a.1) * c.1) * b.1
 }
 
 fn Ownership.cut_each_part_into(edit self, pieces: Nat) {

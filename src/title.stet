@@ -230,7 +230,7 @@ fn apply(edit owners: Ownership, deed: Deed) {
   spec (grant, pieces) = (chain.grant(deed, parts, whole), chain.pieces_per_part(deed))
 
   // Each grantee's part of `share` is one grant.
-  prove top * whole * pieces == grant * bottom * deed.grantees.size by { cases deed.portion }
+  prove top * whole * pieces == grant * bottom * deed.grantees.size
   proof same_order(top, bottom, grant * deed.grantees.size, pieces, parts, whole)
 
   if share.compare(held) > 0 {
@@ -277,7 +277,6 @@ fn convey_to_each(edit owners: Ownership, deed: Deed, share: Fraction) {
     } by {
       spec earlier = net_grants_through(deed, at, person)
       spec later = if person == grantee { 1 } else if person == deed.grantor { -1 } else { 0 }
-      prove net_grants_through(deed, at + 1, person) == earlier + later
       ownership.gains_add_up(old owners, before, owners, person, earlier, later, share)
     }
   }

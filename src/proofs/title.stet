@@ -5,8 +5,6 @@ part of title
 proof fn same_order(top: Int, bottom: Int, amount: Int, pieces: Int, held: Int, whole: Int) {
   require bottom > 0, pieces > 0, top * whole * pieces == amount * bottom
   claim (top * whole <= held * bottom) == (amount <= held * pieces)
-
-  prove (held * bottom - top * whole) * pieces == (held * pieces - amount) * bottom
 }
 
 proof fn gained_grants(
@@ -49,18 +47,7 @@ proof fn judged_alike(deeds: [Deed], owners: Ownership, deed: Deed) {
 
   spec (held, whole) = (owners.held(deed.grantor), owners.whole.value())
   spec (parts, all) = (chain.parts_held(deeds, deed.grantor), chain.parts_in_all(deeds))
-  prove held * all == parts * whole
   grant_scales(deed, (held, whole), (parts, all))
-  chain.scaled_order(0, held, 0, parts, all, whole)
-  spec (size, pieces) = (deed.grantees.size, chain.pieces_per_part(deed))
-  chain.scaled_order(
-    held * pieces,
-    chain.grant(deed, held, whole) * size,
-    parts * pieces,
-    chain.grant(deed, parts, all) * size,
-    all,
-    whole,
-  )
 }
 
 proof fn grant_scales(deed: Deed, share: (Int, Int), same: (Int, Int)) {
@@ -76,12 +63,10 @@ proof fn leads_on(deeds: [Deed], before: Ownership, after: Ownership) {
   spec (earlier, deed) = (deeds[..deeds.size - 1], deeds[deeds.size - 1])
   spec share = (before.held(deed.grantor), before.whole.value())
   spec same = (chain.parts_held(earlier, deed.grantor), chain.parts_in_all(earlier))
-  grant_scales(deed, share, same)
   prove every person: Text {
     after.held(person) * chain.parts_in_all(deeds)
       == chain.parts_held(deeds, person) * after.whole.value()
   } by {
-    prove follows_deed(before, after, deed, person)
     rescale(
       (before.held(person), chain.grant(deed, share.0, share.1), share.1),
       (chain.parts_held(earlier, person), chain.grant(deed, same.0, same.1), same.1),
