@@ -64,17 +64,28 @@ Connect with `nc 127.0.0.1 7000`, and type a token. `help` lists the commands.
 [policy.json](policy.json) is a sample, for the company to replace. The last tier whose `from_owners` a parcel reaches gives the share that has to sign, as `at_least` or `more_than`. Anyone who holds the optional `must_sign_from` or more has to sign as well. The file is read at startup, and then applies to every parcel.
 
 ## What's proved, checked and tested
-**Proved**
-- The owners' shares always add up to exactly one.
-- A transfer from one owner to another goes through exactly when the grantor holds that much. It moves exactly that share, and changes nobody else's. A parcel's deeds are always in order of date.
-- The payments add up to the offer. Each owner gets one, which is less than a cent from their exact due.
-- A parcel is never judged cleared while it has an open dispute, or an owner who isn't found or is recorded as dead. Otherwise it's cleared exactly when it has an offer and the counted signatures meet the policy. Nobody is counted who didn't sign the current offer.
-- A report's stretches cover all that was asked for, and every foot of a cleared stretch is on one of the parcels that the report took as cleared. No foot of a route is on two parcels.
+**Proved.** The proofs cover calls that finish without a panic, and take the store's word for the rows that it returns.
+- **Shares.** The owners' shares always add up to exactly one.
+- **Deeds.** A deed conveys exactly the portion that it states, in equal parts to its grantees, and changes nobody else's share. The owners on any date are those that the deeds up to that date lead to.
+- **Nobody conveys more than they held on that date,** after any entering, amending or voiding of deeds. Each edit changes just the deed that it names, and keeps the deeds in order of date. One that leaves a sound chain is refused only for a repeated or unknown id, or for the limit on transfers or on digits.
+- **Payments** add up to the offer. Each owner gets one, which is less than a cent from their exact due.
+- **Answers.** A new offer starts with none. Recording or erasing one changes nobody else's, and an earlier one never replaces a later one. A signature is recorded for just the share that its signer holds.
+- **Signatures.** An owner is counted exactly when their answer to the current offer is a signature, they hold no more than they signed for, and no deed that's dated after it gives them a share.
+- **Verdicts.** A parcel is unresolved exactly when it has an open dispute, or an owner who isn't found or is recorded as dead. Otherwise it's cleared exactly when it has an offer and the counted signatures meet the policy. `status` is headed "cleared" just then.
+- **Stretches.** A report's stretches cover just what was asked for. Each foot is taken as cleared, blocked or on no parcel according to the stored route and that parcel's verdict. No cleared stretch touches an unresolved parcel, and no foot of a route is on two parcels.
+- **People to contact** are exactly the known, living owners of the uncleared parcels in that part of the route whose signatures don't count, once for each parcel. Each has their own share, payment and answer, and whether they must sign.
 
-**Checked on every edit.** Nobody conveys more than they held on that date: the parcel's deeds are replayed in full, and the edit is refused if any of them fails. The common factors that keep shares exact are also checked each time they're used.
+The proofs about a report stop at its findings, in src/survey.stet. Putting those into words is only tested.
+
+**Checked as the server runs**
+- Every edit replays the parcel's deeds in full, which is the check that's proved above. So does every reading of its owners, so a saved chain that didn't hold would give no answer.
+- Every change is checked not to remove a parcel, or to remove or rename a person.
+- The common factors that keep shares exact are checked each time they're used.
 
 **Only tested**
-- Turning deeds into transfers, and so who the owners are on a date. It's compared with a plain model.
-- Who gets the spare cents, and finding the share and the date that a signature has to cover.
-- Reading commands and the policy file, matching names, passing each parcel's verdict to the report, the list of people to contact, and the wording of every reply.
-- Signing in, agents who act at once, and that confirmed entries survive crashes, power failures and a bad disk.
+- Reading commands and the policy file, matching names, and passing each command to the right parcel and person.
+- The wording of every reply, which includes a report's total of cleared feet, its title work and its grouping by person, and the lines below a status's heading.
+- Who gets the spare cents, when the limit on digits is reached, and that valid offers, answers and crossings are accepted. So is refusing an answer for someone who has died, or one that's dated before its offer.
+- Signing in, agents who act at once, that a refused command changes nothing, and that confirmed entries survive crashes, power failures and a bad disk.
+
+Generated sessions of deeds, offers, answers, disputes and deaths are run on both the server and a plain model (src/model.tests). The two have to agree on what's refused, and on every word of each status and report.
