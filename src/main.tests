@@ -435,6 +435,17 @@ test "a name that only looks as if it begins with ? isn't taken for a known owne
   })
 }
 
+test "a name that's blank, or begins with another kind of ?, isn't taken for a known owner" {
+  with_server(() => {
+    connect("a")
+    prepare_cleared_parcel("a")
+    prepare("a", ["title"])
+    nobody = each("\u{200b}", "-", "\u{bf}heirs", "\u{2753}heirs", "\u{fe56}heirs")
+    expect send("a", "convey D2 1961-01-01 all from Cy to Di; {nobody}")
+      == "error: for owners who haven't been found, begin the name with a plain ?"
+  })
+}
+
 test "a signature stops counting if the offer changes, or it would cover other land" {
   with_server(() => {
     connect("a")

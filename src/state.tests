@@ -1,3 +1,9 @@
+import ./fraction { Fraction }
+import ./helpers { date, policy_file }
+import ./policy
+import ./standing { Verdict, assess }
+import ./title { Deed }
+
 // The first two tests break each rule in `State.rules` on purpose, which the commands never do.
 
 fn is_allowed(make_edit: fn(edit State) fails Refusal) -> Bool {
@@ -28,4 +34,31 @@ test "there's room for 1,000 routes" {
   expect state.add_route("MORE", Span { from: 0, to: 1 }) fails Refusal {
     reason: "there's no room for another route",
   }
+}
+
+// ## Names that an earlier build saved
+
+// It skips the checks on a new name, which the first builds didn't make.
+fn State.file_unchecked(edit self, name: Name) {
+  @people.put(unicode.name_key(name), Person { name })
+}
+
+// The verdict on a parcel that has this one owner, and no offer.
+fn State.verdict_with_owner(self, name: Name) -> Verdict {
+  var parcel = Parcel { description: "" }
+  parcel.title.record(Deed {
+    id: "ROOT",
+    date: date("1900-01-01"),
+    portion: :of_share(Fraction.one()),
+    grantor: title.untraced,
+    grantees: [name],
+  })
+
+  assess(self, parcel, policy.read(policy_file)).verdict
+}
+
+test "a name on file with an invisible character before its ? leaves ownership unresolved" {
+  var state = State {}
+  state.file_unchecked("\u{200b}?heirs")
+  expect state.verdict_with_owner("\u{200b}?heirs") is :unresolved
 }
