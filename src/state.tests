@@ -62,3 +62,43 @@ test "a name on file with an invisible character before its ? leaves ownership u
   state.file_unchecked("\u{200b}?heirs")
   expect state.verdict_with_owner("\u{200b}?heirs") is :unresolved
 }
+
+const fillers: List<Text> = [
+  " ",
+  "\u{a0}",
+  "\u{200b}",
+  "\u{feff}",
+  "\u{3164}",
+  "(",
+  "-",
+  "\u{201c}",
+]
+
+const question_marks = "?¿؟⸮⁇⁈⁉❓❔︖﹖？"
+const initials: List<Text> = ["A", "z", "7", "É", "李", "ع"]
+
+type Padding = List<u8> where it.size <= 4
+
+fn pick(choices: [Text], number: u8) -> Text { choices[Int(number) % choices.size] }
+
+test "however a name came to be on file, it's a known owner just if a letter or digit comes before any ?" (
+  before: Padding,
+  after: Padding,
+  mark: u8,
+  initial: u8,
+) {
+  start = before.map(number => pick(fillers, number)).join("")
+  end = after.map(number => pick(fillers, number)).join("")
+  question = pick(question_marks.char_list().map(char => "{char}"), mark)
+  letter = pick(initials, initial)
+  for (name, verdict) in [
+    ("{start}{letter}{end}", Verdict.no_offer),
+    ("{start}{letter}{end}{question}", :no_offer),
+    ("{start}{question}{end}{letter}", :unresolved),
+    ("{start}.{end}", :unresolved),
+  ] {
+    var state = State {}
+    state.file_unchecked(name)
+    expect (name, state.verdict_with_owner(name)) == (name, verdict)
+  }
+}
