@@ -20,7 +20,7 @@ Each has the answer that the program gives today. Where in doubt, it chose not t
 
 ## Other rules
 - The same name is the same person on every parcel, whatever its case, and keeps its first spelling. Two people with one name need telling apart, as with "Jr".
-- A new name is refused if a question mark comes before its first letter or digit, unless it begins with a plain `?`. It would look like owners who haven't been found, and count as a known person.
+- A known person's name has a letter or a digit before any kind of question mark. Any other name on file stands for owners who haven't been found, and a new one is refused unless it begins with a plain `?`.
 - Deeds of the same day take effect in the order that they were entered. An amended deed keeps its place, unless its date changes.
 - A deed that's dated after its grantor's death is taken as the estate's. Nobody can answer an offer for someone who has died.
 - No date may be in the future. A date is allowed once it has begun anywhere on Earth.

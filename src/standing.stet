@@ -2,6 +2,7 @@
 import ./chain
 import ./defects { Defect }
 import ./fraction { Fraction }
+import ./names
 import ./offers { Stance }
 import ./ownership { Ownership }
 import ./parcel { Parcel }
@@ -49,7 +50,7 @@ pub spec fn has_clean_title(state: State, parcel: Parcel) -> Bool {
 }
 
 pub spec fn is_reachable(state: State, person: Str) -> Bool {
-  not person.starts_with("?") and state.is_alive(person)
+  not names.is_placeholder(person) and state.is_alive(person)
 }
 
 // What it says of each person is what's on file.

@@ -3,8 +3,8 @@ import time
 import unicode
 import server/saved_state
 import server/store
-import ./defects
 import ./fields { Code, Name }
+import ./names
 import ./ownership { Ownership }
 import ./parcel { Parcel }
 import ./refusal { Refusal, refusal }
@@ -88,7 +88,7 @@ pub fn State.person(self, name: Str) -> Person {
 }
 
 pub fn State.add_person(edit self, name: Name) {
-  if defects.mimics_placeholder(name) {
+  if names.is_placeholder(name) and not name.starts_with("?") {
     fail refusal("for owners who haven't been found, begin the name with a plain ?")
   }
 
@@ -98,7 +98,7 @@ pub fn State.add_person(edit self, name: Name) {
 
 // As `person`, but it refuses a name that only stands for owners who haven't been found.
 pub fn State.known_person(self, name: Str) -> Person {
-  if defects.is_placeholder(name) { fail refusal("{name} isn't a known person") }
+  if names.is_placeholder(name) { fail refusal("{name} isn't a known person") }
   @person(name)
 }
 
