@@ -446,6 +446,41 @@ test "a name that's blank, or begins with another kind of ?, isn't taken for a k
   })
 }
 
+test "a death reaches a parcel where the name was pasted with a no-break space" {
+  with_server(() => {
+    connect("a")
+    prepare("a", [
+      "new P1",
+      "root 1900-01-01 Ann Lee",
+      "new P2",
+      "root 1900-01-01 Ann\u{a0}Lee",
+      "signing",
+      "offer 1960-01-01 5",
+      "sign 1 1960-01-01 Ann\u{a0}Lee",
+      "died 1970-01-01 Ann Lee",
+    ])
+    expect verdict("a") == "ok ownership unresolved"
+  })
+}
+
+// Two owners both have to sign, where three could do without a tenth.
+test "a curly apostrophe doesn't make two owners of one, and so lower the policy's tier" {
+  with_server(() => {
+    connect("a")
+    prepare("a", [
+      "new P1",
+      "root 1900-01-01 Ann",
+      "convey D1 1950-01-01 1/10 of parcel from Ann to Ed O'Lee",
+      "convey D2 1950-01-01 1/10 of parcel from Ann to Ed O\u{2019}Lee",
+      "signing",
+      "offer 1960-01-01 5",
+      "sign 1 1960-01-01 Ann",
+    ])
+    expect verdict("a") == "ok needs signatures"
+    expect send("a", "owners") == "ok 2 owners\n  Ann: 4/5\n  Ed O'Lee: 1/5"
+  })
+}
+
 test "a signature stops counting if the offer changes, or it would cover other land" {
   with_server(() => {
     connect("a")
