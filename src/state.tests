@@ -1,3 +1,4 @@
+import ./commands
 import ./fraction { Fraction }
 import ./helpers { date, policy_file }
 import ./policy
@@ -43,17 +44,20 @@ fn State.file_unchecked(edit self, name: Name) {
   @people.put(unicode.name_key(name), Person { name })
 }
 
-// The verdict on a parcel that has this one owner, and no offer.
-fn State.verdict_with_owner(self, name: Name) -> Verdict {
-  var parcel = Parcel { description: "" }
-  parcel.title.record(Deed {
+fn root_deed(owner: Name) -> Deed {
+  Deed {
     id: "ROOT",
     date: date("1900-01-01"),
     portion: :of_share(Fraction.one()),
     grantor: title.untraced,
-    grantees: [name],
-  })
+    grantees: [owner],
+  }
+}
 
+// The verdict on a parcel that has this one owner, and no offer.
+fn State.verdict_with_owner(self, name: Name) -> Verdict {
+  var parcel = Parcel { description: "" }
+  parcel.title.record(root_deed(name))
   assess(self, parcel, policy.read(policy_file)).verdict
 }
 
@@ -101,4 +105,84 @@ test "however a name came to be on file, it's a known owner just if a letter or 
     state.file_unchecked(name)
     expect (name, state.verdict_with_owner(name)) == (name, verdict)
   }
+}
+
+// ## Spellings of one name
+
+const spaces: List<Text> = [
+  " ",
+  "\u{a0}",
+  "\u{2009}",
+  "\u{202f}",
+  "\u{3000}",
+  " \u{a0}",
+  " \u{200b} ",
+]
+
+const invisibles: List<Text> = ["", "\u{ad}", "\u{200b}", "\u{200d}", "\u{2060}", "\u{feff}"]
+const apostrophes: List<Text> = ["'", "\u{2018}", "\u{2019}", "\u{2bc}", "\u{b4}", "`"]
+const hyphens: List<Text> = ["-", "\u{2010}", "\u{2011}", "\u{2013}", "\u{2014}", "\u{2212}"]
+const quotes: List<Text> = ["\"", "\u{201c}", "\u{201d}"]
+const first_names: List<Text> = ["José", "JOSÉ", "Jose\u{301}", "Jo\u{ad}sé", "\u{ff2a}osé"]
+
+data Spelling { first: u8, space: u8, quote: u8, apostrophe: u8, hyphen: u8, ends: (u8, u8) }
+
+// José "Bud" O'Lee-Ray, as it might be typed or pasted.
+fn Spelling.name(self) -> Name {
+  (space, quote) = (pick(spaces, @space), pick(quotes, @quote))
+  surname = "O{pick(apostrophes, @apostrophe)}Lee{pick(hyphens, @hyphen)}Ray"
+  whole = "{pick(first_names, @first)}{space}{quote}Bud{quote}{space}{surname}"
+  "{pick(invisibles, @ends.0)}{whole}{pick(invisibles, @ends.1)}"
+}
+
+// Adds a parcel with this one owner, as an agent would, and returns the name that it's under.
+fn State.enter_root(edit self, id: Code, owner: Name) -> Name {
+  @add_parcel(id, "")
+  _ = commands.change_parcel(edit self, id, :convey(root_deed(owner)))
+  @parcel(id).title.deeds[0].grantees[0]
+}
+
+fn State.record_death(edit self, name: Name, day: time.Date?) {
+  _ = commands.change_person(edit self, name, :died(day))
+}
+
+test "names that read alike are one person, whose death any of them records" (
+  first: Spelling,
+  second: Spelling,
+  third: Spelling,
+  is_from_earlier_build: Bool,
+) {
+  var state = State {}
+  if is_from_earlier_build { state.file_unchecked(first.name()) }
+  expect state.enter_root("P1", first.name()) == first.name()
+  expect state.enter_root("P2", second.name()) == first.name()
+
+  state.record_death(third.name(), date("1970-01-01"))
+  expect state.verdict_with_owner(first.name()) is :unresolved
+}
+
+test "of two on file that read alike, each can still be named, and a death covers both" (
+  first: Spelling,
+  second: Spelling,
+  third: Spelling,
+) {
+  if unicode.equals_no_case(unicode.nfc(first.name()), unicode.nfc(second.name())) { return }
+  twins = [first.name(), second.name()]
+  var state = State {}
+  for name in twins { state.file_unchecked(name) }
+  for at, name in twins { expect state.enter_root("P{at}", name) == name }
+
+  state.record_death(third.name(), date("1970-01-01"))
+  for name in twins { expect state.verdict_with_owner(name) is :unresolved }
+  state.record_death(third.name(), none)
+  for name in twins { expect state.verdict_with_owner(name) is :no_offer }
+}
+
+test "names that read differently are different people" {
+  var state = State {}
+  others: List<Name> = ["Jo Lee", "Jó Lee", "JoLee", "Jo-Lee", "Jo'Lee", "Jo Lee Jr", "?Jo Lee"]
+  for at, name in others { expect state.enter_root("P{at}", name) == name }
+
+  state.record_death("Jo Lee", date("1970-01-01"))
+  expect others.filter(name => state.person(name).died is not none) == ["Jo Lee"]
 }
