@@ -19,7 +19,8 @@ Each has the answer that the program gives today. Where in doubt, it chose not t
 7. What the server has confirmed is never lost, and what it has refused changes nothing.
 
 ## Other rules
-- The same name is the same person on every parcel, whatever its case, and keeps its first spelling. Two people with one name need telling apart, as with "Jr".
+- The same name is the same person on every parcel, and keeps its first spelling. Case, kinds of space, invisible characters and the style of a letter, a quotation mark or a hyphen don't count. Accents and punctuation do. Two people with one name need telling apart, as with "Jr".
+- Two names that are already on file, and differ only in those ways, stay two owners. Each is reached by its own spelling. A death, or new contact details, applies to both.
 - A known person's name has a letter or a digit before any kind of question mark. Any other name on file stands for owners who haven't been found, and a new one is refused unless it begins with a plain `?`.
 - Deeds of the same day take effect in the order that they were entered. An amended deed keeps its place, unless its date changes.
 - A deed that's dated after its grantor's death is taken as the estate's. Nobody can answer an offer for someone who has died.

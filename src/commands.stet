@@ -31,13 +31,14 @@ pub fn change_route(edit state: State, id: Code, change: RouteChange) -> Reply {
 }
 
 pub fn change_person(edit state: State, name: Name, change: PersonChange) -> Reply {
-  edit person = state.person_to_edit(name)
-  match change {
-    :contact(details) => person.contact = details
-    :died(date) => person.died = date
-  }
+  state.edit_person(name, person => {
+    match change {
+      :contact(details) => person.contact = details
+      :died(date) => person.died = date
+    }
+  })
 
-  views.person(person)
+  views.person(state.person(name))
 }
 
 pub fn change_parcel(edit state: State, id: Code, change: ParcelChange) -> Reply {

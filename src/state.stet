@@ -19,10 +19,21 @@ const max_people = 1_000_000
 // every other record uses.
 pub data Person { name: Name, died: time.Date? = none, contact: Text = "" }
 
+// It isn't unique, since earlier builds saved some names that read alike as different people.
+data PersonIndexes { reading: store.Index<Text> }
+
+PersonIndexes is store.Indexes<Text, Person> {
+  fn add_keys(edit self, _key: Text, person: Person) {
+    @reading.add(names.reading_key(person.name))
+  }
+}
+
 pub type State {
   pub readonly parcels: store.Table<Code, Parcel> = store.Table(),
   pub readonly routes: store.Table<Code, Route> = store.Table(),
-  people: store.Table<Text, Person> = store.Table(),  // by unicode.name_key
+
+  // By unicode.name_key.
+  people: store.Table<Text, Person, store.InMemory, PersonIndexes> = store.Table(),
 }
 
 pub State is store.Tables
@@ -78,9 +89,18 @@ pub fn State.add_route(edit self, id: Code, whole: Span) {
 
 // ## People
 
+// If several on file read alike, the one that's spelled this way comes first, and a death that's
+// recorded for any of them counts.
 pub fn State.find_person(self, name: Str) -> Person? {
   key = unicode.name_key(name)
-  if key == title.untraced { Person { name: title.untraced } } else { @people.get(key) }
+  if key == title.untraced { return Person { name: title.untraced } }
+  alike = @keys_that_read_as(name).filter_map(other => @people.get(other))
+  person = try (@people.get(key) else alike.first())
+  Person { ..person, died: person.died else alike.filter_map(other => other.died).first() }
+}
+
+fn State.keys_that_read_as(self, name: Str) -> List<Text> {
+  @people.all_with_key(it => it.reading, names.reading_key(name)).keys()
 }
 
 pub fn State.person(self, name: Str) -> Person {
@@ -102,10 +122,9 @@ pub fn State.known_person(self, name: Str) -> Person {
   @person(name)
 }
 
-pub fn State.person_to_edit(edit self, name: Str) -> edit Person fails Refusal {
-  _ = @known_person(name)
-  edit person = @people.get_to_edit(unicode.name_key(name)) else panic("it was just found")
-  person
+// Edits everyone on file whose name reads as this one does.
+pub fn State.edit_person(edit self, name: Str, apply: fn(edit Person)) {
+  for key in @keys_that_read_as(@known_person(name).name) { _ = @people.update(key, apply) }
 }
 
 pub fn State.owner(self, name: Str) -> Person {

@@ -24,8 +24,8 @@ test "a parcel can be edited, but not removed" {
 }
 
 test "a person can be edited, but not renamed or removed" {
-  expect is_allowed(state => { state.person_to_edit("Ann").contact = "555-0100" })
-  expect not is_allowed(state => { state.person_to_edit("Ann").name = "ANN" })
+  expect is_allowed(state => state.edit_person("Ann", ann => { ann.contact = "555-0100" }))
+  expect not is_allowed(state => state.edit_person("Ann", ann => { ann.name = "ANN" }))
   expect not is_allowed(state => state.people.remove("ann"))
 }
 
@@ -176,6 +176,13 @@ test "of two on file that read alike, each can still be named, and a death cover
   for name in twins { expect state.verdict_with_owner(name) is :unresolved }
   state.record_death(third.name(), none)
   for name in twins { expect state.verdict_with_owner(name) is :no_offer }
+}
+
+test "a death that an earlier build saved for one of two who read alike covers both" {
+  var state = State {}
+  for name in ["Ann Lee", "Ann\u{a0}Lee"] { state.file_unchecked(name) }
+  state.people.put("ann lee", Person { name: "Ann Lee", died: date("1970-01-01") })
+  expect state.verdict_with_owner("Ann\u{a0}Lee") is :unresolved
 }
 
 test "names that read differently are different people" {
