@@ -621,6 +621,26 @@ test "a report shows the stretches, the title work and each person to contact" {
   })
 }
 
+test "a small holder whom the policy can't do without is marked as having to sign" {
+  with_server(() => {
+    connect("a")
+    prepare("a", [
+      "new P1",
+      "root 1900-01-01 Ann",
+      "convey D1 1950-01-01 1/10 of parcel from Ann to Bo",
+      "signing",
+      "offer 1960-01-01 100",
+      "sign 1 1960-01-01 Ann",
+      "refuse 1 1960-01-01 Bo",
+      "route MAIN 100",
+      "cross MAIN 0 100 P1",
+    ])
+    for question in ["status", "report MAIN"] {
+      expect send("a", question).ends_with(": 1/10, $10.00, refused (must sign)")
+    }
+  })
+}
+
 // ## Against the model
 
 type Foot = Int where 0 <= it < 7
