@@ -10,11 +10,13 @@ with scenarios
 
 const token = "a-token-for-tests-only"
 
-fn with_server(scenario: fn()) {
+fn with_server(scenario: fn()) { with_policy(policy_file, scenario) }
+
+fn with_policy(consent: Str, scenario: fn()) {
   scenarios.run(
     main,
     settings: ["--listen", "127.0.0.1:8090", "--policy", "policy.json", "AGENTS=kim:{token}"],
-    files: [("policy.json", policy_file)],
+    files: [("policy.json", consent)],
     scenario,
   )
 }
@@ -637,6 +639,42 @@ test "a small holder whom the policy can't do without is marked as having to sig
     ])
     for question in ["status", "report MAIN"] {
       expect send("a", question).ends_with(": 1/10, $10.00, refused (must sign)")
+    }
+  })
+}
+
+type Eighths = Int where 1 <= it <= 8
+type Holdings = List<Eighths> where 1 <= it.size <= 4
+
+test "an owner must sign just if all the others' signatures don't clear the parcel" (
+  holdings: Holdings,
+  needed: Eighths,
+  must_exceed: Bool,
+  large: Eighths?,
+) {
+  bound = if must_exceed and needed < 8 { "more_than" } else { "at_least" }
+  limit = if large is some(eighths) { ", \"must_sign_from\": \"{eighths}/8\"" } else { "" }
+  with_policy("\{\"tiers\": [\{\"from_owners\": 1, \"{bound}\": \"{needed}/8\"}]{limit}}", () => {
+    connect("a")
+    prepare("a", ["new P1", "route MAIN 1", "cross MAIN 0 1 P1"])
+    for at, held in holdings {
+      portion = "{held}/{holdings.sum()} of parcel"
+      prepare("a", ["convey D{at} 1900-01-01 {portion} from ?untraced to N{at}"])
+    }
+
+    prepare("a", ["signing", "offer 1960-01-01 100"])
+    marks = ["status", "report MAIN"].map(question => {
+      send("a", question)
+        .lines()
+        .filter(line => line.contains("hasn't answered"))
+        .map(line => line.ends_with("(must sign)"))
+    })
+
+    for at in 0..holdings.size { prepare("a", ["sign 1 1960-01-01 N{at}"]) }
+    for at in 0..holdings.size {
+      prepare("a", ["refuse 1 1960-01-01 N{at}"])
+      for marked in marks { expect marked[at] == (verdict("a") != "ok cleared") }
+      prepare("a", ["sign 1 1960-01-01 N{at}"])
     }
   })
 }

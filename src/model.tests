@@ -154,16 +154,21 @@ fn Parcel.stance(self, owner: Int) -> Str {
   if is_outdated { "signed for a different share" } else { "signed" }
 }
 
-fn Parcel.signed(self) -> Int {
-  @owners().filter(owner => @stance(owner) == "signed").sum(owner => @held()[owner])
-}
+fn Parcel.signers(self) -> List<Int> { @owners().filter(owner => @stance(owner) == "signed") }
+
+fn Parcel.held_by(self, people: [Int]) -> Int { people.sum(person => @held()[person]) }
 
 fn Parcel.needed(self) -> Int {
   if @owners().size < 3 { units } else { units * 3 / 4 }
 }
 
+fn Parcel.are_enough(self, signers: [Int]) -> Bool {
+  @held_by(signers) >= @needed()
+    and @owners().all(owner => signers.has(owner) or @held()[owner] < units / 4)
+}
+
 fn Parcel.is_holding_out(self, owner: Int) -> Bool {
-  @held()[owner] >= units / 4 and @stance(owner) != "signed"
+  @stance(owner) != "signed" and not @are_enough(@owners().filter(other => other != owner))
 }
 
 // Each spare cent goes to whoever is furthest below their exact due.
@@ -191,9 +196,7 @@ fn World.defects(self, parcel: Parcel) -> List<Text> {
 fn World.verdict(self, parcel: Parcel) -> Str {
   if not @defects(parcel).is_empty() { return "ownership unresolved" }
   if parcel.offers.is_empty() { return "no offer made" }
-  is_short =
-    parcel.signed() < parcel.needed() or parcel.owners().any(owner => parcel.is_holding_out(owner))
-  if is_short { "needs signatures" } else { "cleared" }
+  if parcel.are_enough(parcel.signers()) { "cleared" } else { "needs signatures" }
 }
 
 // ## Replies
@@ -208,7 +211,7 @@ fn fraction(parts: Int) -> Text {
 }
 
 fn Parcel.progress(self) -> Text {
-  "{fraction(@signed())} has signed, and the policy needs at least {fraction(@needed())}"
+  "{fraction(@held_by(@signers()))} has signed, and the policy needs at least {fraction(@needed())}"
 }
 
 fn World.terms(self, parcel: Parcel, owner: Int) -> Text {

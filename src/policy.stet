@@ -24,7 +24,22 @@ pub fn Policy.tier_for(self, owners: Ownership) -> Tier {
     else panic("a parcel has an owner, and the first tier starts at one")
 }
 
-pub fn Policy.must_sign(self, share: Fraction) -> Bool {
+pub fn Policy.must_sign(self, owners: Ownership, owner: Str) -> Bool {
+  // If they must, no signatures will do without theirs. If not, the other owners' are enough.
+  claim every signers: Set<Text> {
+    if result and not signers.has(owner) { not @is_met(owners, signers) }
+  }
+
+  claim every signers: Set<Text> {
+    if not result and every other, _ in owners.parts { other == owner or signers.has(other) } {
+      @is_met(owners, signers)
+    }
+  }
+
+  @is_large(owners.share_of(owner))
+}
+
+fn Policy.is_large(self, share: Fraction) -> Bool {
   @must_sign_from is some(limit) and share.compare(limit) >= 0
 }
 
@@ -41,7 +56,7 @@ pub fn Policy.is_met(self, owners: Ownership, signers: Set<Text>) -> Bool {
   tier = @tier_for(owners)
   order = signed_share(owners, signers).compare(tier.share)
   (order > 0 or (order == 0 and not tier.must_exceed))
-    and owners.parts.all((owner, _) => signers.has(owner) or not @must_sign(owners.share_of(owner)))
+    and owners.parts.all((owner, _) => signers.has(owner) or not @is_large(owners.share_of(owner)))
 }
 
 pub fn signed_share(owners: Ownership, signers: Set<Text>) -> Fraction {

@@ -44,14 +44,13 @@ pub fn find(
     invariant requests.all_distinct(request => request.owner)
 
     if standing.signers.has(owner) or not standing.can_answer(owner) { continue }
-    share = standing.owners.share_of(owner)
     requests.push(Request {
       owner,
       parcel: id,
-      share,
+      share: standing.owners.share_of(owner),
       cents: amounts.get(owner),
       stance: standing.stance_of(owner),
-      must_sign: policy.must_sign(share),
+      must_sign: policy.must_sign(standing.owners, owner),
     })
   }
 
@@ -89,10 +88,7 @@ pub spec fn is_right(request: Request, state: State, parcel: Parcel, policy: Pol
       == chain.parts_held(deeds, owner) * share.denominator.value()
     and is_offered(request.cents, owner, parcel)
     and request.stance == parcel.stance_of(owner)
-    and request.must_sign
-      == (policy.must_sign_from is some(limit)
-        and share.numerator.value() * limit.denominator.value()
-          >= limit.numerator.value() * share.denominator.value())
+    and request.must_sign == policy.must_sign(parcel.title.owners(), owner)
 }
 
 // `amount` is this owner's payment under the current offer, or none if there's no offer.

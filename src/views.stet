@@ -117,7 +117,7 @@ fn list_defects(found: [Defect]) -> List<Text> { found.map(defect => "unresolved
 
 fn position_of(owner: Str, standing: Standing, policy: Policy) -> Text {
   if not standing.can_answer(owner) { return "unresolved" }
-  position(standing.stance_of(owner), policy.must_sign(standing.owners.share_of(owner)))
+  position(standing.stance_of(owner), policy.must_sign(standing.owners, owner))
 }
 
 // Says where an owner stands, and whether the policy can't do without them.
