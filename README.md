@@ -61,7 +61,7 @@ Connect with `nc 127.0.0.1 7000`, and type a token. `help` lists the commands.
 - A reply is a line that begins with `ok` or `error:`, then any indented lines, then a prompt.
 
 ## The consent policy
-[policy.json](policy.json) is a sample, for the company to replace. The last tier whose `from_owners` a parcel reaches gives the share that has to sign, as `at_least` or `more_than`. Anyone who holds the optional `must_sign_from` or more has to sign as well. The file is read at startup, and then applies to every parcel.
+[policy.json](policy.json) is a sample, for the company to replace. The last tier whose `from_owners` a parcel reaches gives the share that has to sign, as `at_least` or `more_than`. Anyone who holds the optional `must_sign_from` or more has to sign as well. `(must sign)` marks an owner without whom the policy can't be met, even if everyone else signs. The file is read at startup, and then applies to every parcel.
 
 ## What's proved, checked and tested
 **Proved.** The proofs cover calls that finish without a panic, and take the store's word for the rows that it returns.
@@ -73,7 +73,7 @@ Connect with `nc 127.0.0.1 7000`, and type a token. `help` lists the commands.
 - **Signatures.** An owner is counted exactly when their answer to the current offer is a signature, they hold no more than they signed for, and no deed that's dated after it gives them a share.
 - **Verdicts.** A parcel is unresolved exactly when it has an open dispute, or an owner who isn't found or is recorded as dead. Otherwise it's cleared exactly when it has an offer and the counted signatures meet the policy. `status` is headed "cleared" just then.
 - **Stretches.** A report's stretches cover just what was asked for. Each foot is taken as cleared, blocked or on no parcel according to the stored route and that parcel's verdict. No cleared stretch touches an unresolved parcel, and no foot of a route is on two parcels.
-- **People to contact** are exactly the known, living owners of the uncleared parcels in that part of the route whose signatures don't count, once for each parcel. Each has their own share, payment and answer, and whether they must sign.
+- **People to contact** are exactly the known, living owners of the uncleared parcels in that part of the route whose signatures don't count, once for each parcel. Each has their own share, payment and answer, and is marked as having to sign exactly when the policy can't be met without them.
 
 The proofs about a report stop at its findings, in src/survey.stet. Putting those into words is only tested.
 

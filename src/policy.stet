@@ -25,6 +25,10 @@ pub fn Policy.tier_for(self, owners: Ownership) -> Tier {
 }
 
 pub fn Policy.must_sign(self, owners: Ownership, owner: Str) -> Bool {
+  require owners.parts.has(owner)
+
+  claim result == @needs(owners, owner)
+
   // If they must, no signatures will do without theirs. If not, the other owners' are enough.
   claim every signers: Set<Text> {
     if result and not signers.has(owner) { not @is_met(owners, signers) }
@@ -36,7 +40,18 @@ pub fn Policy.must_sign(self, owners: Ownership, owner: Str) -> Bool {
     }
   }
 
-  @is_large(owners.share_of(owner))
+  prove every signers: Set<Text> { compares_with_rest(owners, owner, signers) } by {
+    others_hold_the_rest(owners, owner, signers)
+  }
+
+  share = owners.share_of(owner)
+  rest = owners.whole.checked_sub(share.numerator) else panic("nobody holds more than the whole")
+  @is_large(share) or not @tier_for(owners).is_reached_by(Fraction { ..share, numerator: rest })
+}
+
+fn Tier.is_reached_by(self, signed: Fraction) -> Bool {
+  order = signed.compare(@share)
+  order > 0 or (order == 0 and not @must_exceed)
 }
 
 fn Policy.is_large(self, share: Fraction) -> Bool {
@@ -53,9 +68,7 @@ pub fn Policy.is_met(self, owners: Ownership, signers: Set<Text>) -> Bool {
     any owner in owners.parts.keys() { signers.has(owner) }
   }
 
-  tier = @tier_for(owners)
-  order = signed_share(owners, signers).compare(tier.share)
-  (order > 0 or (order == 0 and not tier.must_exceed))
+  @tier_for(owners).is_reached_by(signed_share(owners, signers))
     and owners.parts.all((owner, _) => signers.has(owner) or not @is_large(owners.share_of(owner)))
 }
 
@@ -77,6 +90,60 @@ pub fn signed_share(owners: Ownership, signers: Set<Text>) -> Fraction {
 spec fn signed_parts(owners: Ownership, signers: Set<Text>) -> Int {
   owners.parts.entry_list()
     .sum(entry => if signers.has(entry.key) { entry.value.value() } else { 0 })
+}
+
+// What `must_sign` answers, in terms that can't panic, for the claims about a report.
+pub spec fn Policy.needs(self, owners: Ownership, owner: Str) -> Bool {
+  opaque
+
+  (whole, held) = (owners.whole.value(), owners.held(owner))
+  if @must_sign_from is some(limit)
+      and held * limit.denominator.value() >= limit.numerator.value() * whole {
+    return true
+  }
+
+  tier = @tiers
+      .filter(each => each.from_owners <= owners.parts.size)
+      .max_by(each => each.from_owners)
+    else return false
+  rest = (whole - held) * tier.share.denominator.value()
+  needed = tier.share.numerator.value() * whole
+  if tier.must_exceed { rest <= needed } else { rest < needed }
+}
+
+// Without this owner, no more than the rest of the parcel can sign, and all of the rest can.
+spec fn compares_with_rest(owners: Ownership, owner: Str, signers: Set<Text>) -> Bool {
+  signed = signed_parts(owners, signers)
+  rest = owners.whole.value() - owners.held(owner)
+  (signers.has(owner) or signed <= rest)
+    and if every other, _ in owners.parts { other == owner or signers.has(other) } {
+      signed >= rest
+    }
+}
+
+proof fn others_hold_the_rest(owners: Ownership, owner: Str, signers: Set<Text>) {
+  require owners.parts.has(owner)
+  claim compares_with_rest(owners, owner, signers)
+
+  entries = owners.parts.entry_list()
+  at = owners.parts.position(owner) else 0
+  others = entries.without(at)
+  prove entries.sum(entry => entry.value.value()) == owners.whole.value()
+  sum_without(entries, at, entry => entry.value.value())
+  sum_without(entries, at, entry => if signers.has(entry.key) { entry.value.value() } else { 0 })
+  sum_le(
+    others,
+    entry => if signers.has(entry.key) { entry.value.value() } else { 0 },
+    entry => entry.value.value(),
+  )
+  if every other, _ in owners.parts { other == owner or signers.has(other) } {
+    prove every entry in others { signers.has(entry.key) }
+    sum_same(
+      others,
+      entry => if signers.has(entry.key) { entry.value.value() } else { 0 },
+      entry => entry.value.value(),
+    )
+  }
 }
 
 spec fn is_enough(tier: Tier, owners: Ownership, signers: Set<Text>) -> Bool {

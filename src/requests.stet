@@ -42,6 +42,15 @@ pub fn find(
   for owner, _ in standing.owners.parts {
     invariant every request in requests { not _rest.has(request.owner) }
     invariant requests.all_distinct(request => request.owner)
+    invariant every request in requests {
+      request.parcel == id and is_right(request, state, parcel, policy)
+    }
+
+    invariant every person: Text {
+      if has_yet_to_sign(person, state, parcel) and not _rest.has(person) {
+        any request in requests { request.parcel == id and request.owner == person }
+      }
+    }
 
     if standing.signers.has(owner) or not standing.can_answer(owner) { continue }
     requests.push(Request {
@@ -88,7 +97,9 @@ pub spec fn is_right(request: Request, state: State, parcel: Parcel, policy: Pol
       == chain.parts_held(deeds, owner) * share.denominator.value()
     and is_offered(request.cents, owner, parcel)
     and request.stance == parcel.stance_of(owner)
-    and request.must_sign == policy.must_sign(parcel.title.owners(), owner)
+    and any owners: Ownership {
+      chain.leads_to(deeds, owners) and request.must_sign == policy.needs(owners, owner)
+    }
 }
 
 // `amount` is this owner's payment under the current offer, or none if there's no offer.
