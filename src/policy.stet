@@ -40,9 +40,7 @@ pub fn Policy.must_sign(self, owners: Ownership, owner: Str) -> Bool {
     }
   }
 
-  prove every signers: Set<Text> { compares_with_rest(owners, owner, signers) } by {
-    others_hold_the_rest(owners, owner, signers)
-  }
+  prove every signers: Set<Text> { compares_with_rest(owners, owner, signers) }
 
   share = owners.share_of(owner)
   rest = owners.whole.checked_sub(share.numerator) else panic("nobody holds more than the whole")
@@ -119,31 +117,6 @@ spec fn compares_with_rest(owners: Ownership, owner: Str, signers: Set<Text>) ->
     and if every other, _ in owners.parts { other == owner or signers.has(other) } {
       signed >= rest
     }
-}
-
-proof fn others_hold_the_rest(owners: Ownership, owner: Str, signers: Set<Text>) {
-  require owners.parts.has(owner)
-  claim compares_with_rest(owners, owner, signers)
-
-  entries = owners.parts.entry_list()
-  at = owners.parts.position(owner) else 0
-  others = entries.without(at)
-  prove entries.sum(entry => entry.value.value()) == owners.whole.value()
-  sum_without(entries, at, entry => entry.value.value())
-  sum_without(entries, at, entry => if signers.has(entry.key) { entry.value.value() } else { 0 })
-  sum_le(
-    others,
-    entry => if signers.has(entry.key) { entry.value.value() } else { 0 },
-    entry => entry.value.value(),
-  )
-  if every other, _ in owners.parts { other == owner or signers.has(other) } {
-    prove every entry in others { signers.has(entry.key) }
-    sum_same(
-      others,
-      entry => if signers.has(entry.key) { entry.value.value() } else { 0 },
-      entry => entry.value.value(),
-    )
-  }
 }
 
 spec fn is_enough(tier: Tier, owners: Ownership, signers: Set<Text>) -> Bool {

@@ -150,6 +150,7 @@ fn examine(state: State, parcels: Set<Code>, policy: Policy) -> Findings {
 
   var findings = Findings {}
   for id in parcels {
+    // What has been found so far is true, and covers just the parcels that are done.
     invariant findings.are_true(state, policy)
     invariant every done: Code {
       findings.covers(done) == (parcels.has(done) and not _rest.has(done))
