@@ -8,6 +8,10 @@ Each has the answer that the program gives today. Where in doubt, it chose not t
 - **Does a signature carry over to a new offer?** No, even to a higher one.
 - **What does a consent policy look like?** The spec gives no form. It's a file that sets the share of the parcel that has to sign, by the number of owners, and optionally a share so large that its holder has to sign. There's no default policy.
 - **Is a deed that conveys too much refused, or kept as a defect?** Refused. If the county's records really hold such a deed, the agent opens a dispute.
+- **Should "unknown heirs of Cy" or "Estate of Cy" count as a known person?** They do, as does "Cy ?heirs", so a parcel can be cleared while one holds a small share. Only a question mark at the start marks owners who haven't been found. The server could refuse names with such words, at the risk of refusing a real one.
+- **Are "Cy Lee", "Cy Lee." and "Cy A Lee" one person?** No, and nor are names with look-alike letters from another alphabet. A death that's recorded for one misses the others, and they count as several owners under the policy. The only warning is "new name" in a deed's reply. There's no command to merge two people.
+- **May the same signature be entered again, for a larger share?** Yes. If a correction to the deeds stops a signature from counting, repeating its `sign` line makes it count for the new share. The server could ask for a later date, but the owner might really have signed again that day.
+- **Should `erase` bring back the answer before?** It doesn't. A mistaken refusal replaces a signature, which has to be entered again once the refusal is erased.
 
 ## Rules that must always hold
 1. The owners' shares of a parcel are exact fractions, and add up to exactly one.
@@ -34,6 +38,6 @@ Each has the answer that the program gives today. Where in doubt, it chose not t
 - `open` and `new` start in title mode. If either fails, or a line isn't a command, no parcel stays open, so that pasted lines can't land on the wrong one.
 - A wrong token, a line of over 4,096 bytes, a change that can't be saved or an hour's silence ends the session.
 - `amend`, `void`, `erase` and `settle` keep no copy of what they replace. The log says which agent ran each change.
-- A parcel may have 5,000 transfers (a deed makes one for each grantee), a common denominator of 100 digits, 100 open disputes, 100 offers and 20,000 answers. An offer is at most a trillion dollars.
+- A parcel may have 5,000 transfers (a deed makes one for each grantee), a common denominator of 100 digits for all of its past and present shares, 100 open disputes, 100 offers and 20,000 answers. An offer is at most a trillion dollars.
 - A route may have 10,000 crossings and 100,000,000 feet. One report may cover 100,000 transfers and disputes, and a larger route is reported in parts.
 - The server holds up to 100,000 parcels, 1,000,000 names and 1,000 routes, and never removes one. An id takes up to 40 bytes, a name 120, and a description, a reason or contact details 400.

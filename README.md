@@ -73,7 +73,7 @@ Connect with `nc 127.0.0.1 7000`, and type a token. `help` lists the commands.
 - **Signatures.** An owner is counted exactly when their answer to the current offer is a signature, they hold no more than they signed for, and no deed that's dated after it gives them a share.
 - **Verdicts.** A parcel is unresolved exactly when it has an open dispute, or an owner who isn't found or is recorded as dead. Otherwise it's cleared exactly when it has an offer and the counted signatures meet the policy. `status` is headed "cleared" just then.
 - **Stretches.** A report's stretches cover just what was asked for. Each foot is taken as cleared, blocked or on no parcel according to the stored route and that parcel's verdict. No cleared stretch touches an unresolved parcel, and no foot of a route is on two parcels.
-- **People to contact** are exactly the known, living owners of the uncleared parcels in that part of the route whose signatures don't count, once for each parcel. Each has their own share, payment and answer, and is marked as having to sign exactly when the policy can't be met without them.
+- **People to contact** are exactly the known, living owners of the uncleared parcels in that part of the route whose signatures don't count, once for each parcel. Each has their own share, payment and answer, and has to sign exactly when the policy can't be met without them.
 
 The proofs about a report stop at its findings, in src/survey.stet. Putting those into words is only tested.
 
@@ -83,7 +83,9 @@ The proofs about a report stop at its findings, in src/survey.stet. Putting thos
 - The common factors that keep shares exact are checked each time they're used.
 
 **Only tested**
-- Reading commands and the policy file, matching names, and passing each command to the right parcel and person.
+- Reading commands and the policy file, and passing each command to the right parcel and person.
+- Which names are the same person, and which stand for owners who haven't been found.
+- Recording deaths, disputes and crossings. The proofs start from those that are on file.
 - The wording of every reply, which includes a report's total of cleared feet, its title work and its grouping by person, and the lines below a status's heading.
 - Who gets the spare cents, when the limit on digits is reached, and that valid offers, answers and crossings are accepted. So is refusing an answer for someone who has died, or one that's dated before its offer.
 - Signing in, agents who act at once, that a refused command changes nothing, and that confirmed entries survive crashes, power failures and a bad disk.
