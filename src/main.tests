@@ -448,6 +448,67 @@ test "a name that's blank, or begins with another kind of ?, isn't taken for a k
   })
 }
 
+// Opens A, where Ann Lee holds 4/5 and has signed, Bo Lee holds 1/10, and so did the late Cy Lee.
+fn prepare_estate(connection: Str) {
+  prepare(connection, [
+    "new A",
+    "root 1950-01-01 Ann Lee",
+    "convey D1 1960-01-01 1/5 of parcel from Ann Lee to Bo Lee; Cy Lee",
+    "signing",
+    "offer 2025-01-01 10000",
+    "sign 1 2025-01-05 Ann Lee",
+    "died 1999-01-01 Cy Lee",
+    "title",
+  ])
+}
+
+test "unknown heirs have to be entered with a ?, and then leave ownership unresolved" {
+  with_server(() => {
+    connect("a")
+    prepare_estate("a")
+    expect send("a", "convey D2 2000-01-01 all from Cy Lee to unknown heirs of Cy Lee")
+      == "error: for owners who haven't been found, begin the name with a plain ?"
+    expect send("a", "status")
+      .starts_with("ok ownership unresolved\n  unresolved: convey the estate of Cy Lee\n")
+
+    prepare("a", ["convey D2 2000-01-01 all from Cy Lee to ?unknown heirs of Cy Lee"])
+    expect send("a", "status").starts_with(
+      "ok ownership unresolved\n  unresolved: find the owners behind ?unknown heirs of Cy Lee\n"
+    )
+  })
+}
+
+test "a new name that's worded as unknown owners is refused, and one that's only like it isn't" {
+  with_server(() => {
+    connect("a")
+    prepare_estate("a")
+    prepare("a", ["convey D2 2000-01-01 all from Cy Lee to ?unknown heirs of Cy Lee"])
+    before = ["deeds", "status"].map(question => send("a", question))
+    for name in [
+      "Estate of Cy Lee",
+      "CY LEE ESTATE",
+      "Cy Lee's heirs",
+      "Lee (heirs)",
+      "Unknown",
+      "Di Lee et al.",
+      "Di Lee et. ux.",
+      "Di Lee?",
+      "Real Estate of Cy Lee Estate",
+    ] {
+      expect send("a", "amend D2 2000-01-01 all from Cy Lee to {name}")
+        == "error: for owners who haven't been found, begin the name with a plain ?"
+      expect ["deeds", "status"].map(question => send("a", question)) == before
+      expect send("a", "person {name}") == "error: no deed names {name}"
+    }
+
+    for name in ["Acme Real Estate LLC", "Oak Estates LLC", "Janet Al Amin", "LeeHeirs LLC"] {
+      prepare("a", ["amend D2 2000-01-01 all from Cy Lee to {name}"])
+      status = send("a", "status")
+      expect status.starts_with("ok cleared\n") and status.contains("\n  4/5 has signed,")
+    }
+  })
+}
+
 test "a death reaches a parcel where the name was pasted with a no-break space" {
   with_server(() => {
     connect("a")

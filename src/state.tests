@@ -2,8 +2,11 @@ import ./commands
 import ./fraction { Fraction }
 import ./helpers { date, policy_file }
 import ./policy
+import ./protocol
+import ./report
 import ./standing { Verdict, assess }
 import ./title { Deed }
+import ./views { Reply }
 
 // The first two tests break each rule in `State.rules` on purpose, which the commands never do.
 
@@ -65,6 +68,59 @@ test "a name on file with an invisible character before its ? leaves ownership u
   var state = State {}
   state.file_unchecked("\u{200b}?heirs")
   expect state.verdict_with_owner("\u{200b}?heirs") is :unresolved
+}
+
+// Carries out a line as if parcel A were open.
+fn State.run(edit self, line: Str) -> Reply {
+  words = protocol.split_words(line)
+  now = time.parse("2026-01-01T00:00:00Z") else panic("that's a time")
+  consent = policy.read(policy_file)
+  match protocol.read_command(protocol.read_verb(words[0]), words[1..], now) {
+    :change_parcel(change) => commands.change_parcel(edit self, "A", change)
+    :change_person(name, change) => commands.change_person(edit self, name, change)
+    :change_route(id, change) => commands.change_route(edit self, id, change)
+    :show_parcel(view) => views.show_parcel(self, "A", view, consent)
+    :report(id, part) => report.write(self, id, part, consent)
+    :person(name) => views.person(@person(name))
+    else => panic("{line} needs a session")
+  }
+}
+
+test "an estate that's on file as a person leaves ownership unresolved until it's conveyed on" {
+  var state = State {}
+  state.file_unchecked("Estate of Cy Lee")
+  state.add_parcel("A", "")
+  for line in [
+    "root 1950-01-01 Ann Lee",
+    "convey D1 1960-01-01 1/5 of parcel from Ann Lee to Bo Lee; Cy Lee",
+    "offer 2025-01-01 10000",
+    "sign 1 2025-01-05 Ann Lee",
+    "died 1999-01-01 Cy Lee",
+    "convey D2 2000-01-01 all from Cy Lee to Estate of Cy Lee",
+    "route MAIN 100",
+    "cross MAIN 0 100 A",
+  ] {
+    _ = state.run(line)
+  }
+
+  status = state.run("status")
+  expect status.headline == "ownership unresolved"
+  expect status.details[0] == "unresolved: find the owners behind Estate of Cy Lee"
+  expect state.run("report MAIN").details == [
+    "stretches:",
+    "  0-100 ft: A, ownership unresolved",
+    "title work:",
+    "  A: find the owners behind Estate of Cy Lee",
+    "people to contact:",
+    "  Bo Lee (no contact details):",
+    "    A: 1/10, $1,000.00, hasn't answered",
+  ]
+  expect state.run("sign 1 2025-01-06 Estate of Cy Lee") fails Refusal {
+    reason: "Estate of Cy Lee isn't a known person",
+  }
+
+  _ = state.run("convey D3 2001-01-01 all from Estate of Cy Lee to Di Lee")
+  expect state.run("status").headline == "cleared"
 }
 
 const fillers: List<Text> = [
