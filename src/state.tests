@@ -134,14 +134,17 @@ const fillers: List<Text> = [
   "\u{201c}",
 ]
 
-const question_marks = "?¿؟⸮⁇⁈⁉❓❔︖﹖？"
+// Every visible character that Unicode names as a question mark or an interrobang.
+const question_marks = "?¿\u{37e}\u{55e}\u{61f}\u{1367}\u{1945}‽⁇⁈⁉⍰❓❔\u{2cfa}\u{2cfb}⸘⸮\u{2e54}"
+  + "\u{a60f}\u{a6f7}︖﹖？\u{11143}\u{1e95f}\u{1f679}\u{1f67a}\u{1f67b}\u{1fbc4}"
+
 const initials: List<Text> = ["A", "z", "7", "É", "李", "ع"]
 
 type Padding = List<u8> where it.size <= 4
 
 fn pick(choices: [Text], number: u8) -> Text { choices[Int(number) % choices.size] }
 
-test "however a name came to be on file, it's a known owner just if a letter or digit comes before any ?" (
+test "however a name came to be on file, it's a known owner only with a letter or digit, and no ?" (
   before: Padding,
   after: Padding,
   mark: u8,
@@ -153,7 +156,8 @@ test "however a name came to be on file, it's a known owner just if a letter or 
   letter = pick(initials, initial)
   for (name, verdict) in [
     ("{start}{letter}{end}", Verdict.no_offer),
-    ("{start}{letter}{end}{question}", :no_offer),
+    ("{start}{letter}{end}{question}", :unresolved),
+    ("{letter}{start}{question}{end}{letter}", :unresolved),
     ("{start}{question}{end}{letter}", :unresolved),
     ("{start}.{end}", :unresolved),
   ] {
@@ -161,6 +165,79 @@ test "however a name came to be on file, it's a known owner just if a letter or 
     state.file_unchecked(name)
     expect (name, state.verdict_with_owner(name)) == (name, verdict)
   }
+}
+
+test "every kind of question mark leaves ownership unresolved" {
+  for mark in question_marks.chars {
+    var state = State {}
+    state.file_unchecked("Di{mark} Lee")
+    expect (mark, state.verdict_with_owner("Di{mark} Lee")) == (mark, :unresolved)
+  }
+}
+
+// The words that matter, and others that begin or end as they do.
+const vocabulary: List<Text> = [
+  "unknown", "heirs", "estate", "real estate", "real", "et al", "et ux", "et", "al", "ux",
+  "lee", "unknowns", "theirs", "heirs2", "estates", "éestate", "surreal", "janet", "alan", "etal",
+]
+
+const gaps: List<Text> = [
+  " ",
+  "\u{a0}",
+  " \u{200b}",
+  ".",
+  ". ",
+  "-",
+  "/",
+  "_",
+  " (",
+  "\u{2bc}",
+  " & ",
+]
+
+data Wording { phrase: u8, style: u8, gap: u8 }
+type Wordings = List<Wording> where 1 <= it.size <= 4
+
+// As it might be typed or pasted, with what follows it.
+fn Wording.text(self) -> Text {
+  pick(vocabulary, @phrase)
+    .words()
+    .map(word => {
+      styles: List<Text> = [
+        word,
+        unicode.upper(word),
+        word.replace("e", "e\u{ad}"),
+        word.replace("s", "\u{200d}S"),
+        word.replace("a", "\u{ff41}"),
+      ]
+
+      "{pick(styles, @style)}{pick(gaps, @gap)}"
+    })
+    .join("")
+}
+
+test "a name stands for unknown owners just if it has one of the words, however it's written" (
+  wordings: Wordings,
+) {
+  name = Name.of(wordings.map(wording => wording.text()).join("")) else panic("it's short enough")
+  plain =
+    wordings.map(wording => "<{pick(vocabulary, wording.phrase)}>").join("").replace(" ", "><")
+  is_unknown = ["<unknown>", "<heirs>", "<estate>", "<et><al>", "<et><ux>"].any(
+    words => plain.replace("<real><estate>", "<land>").contains(words)
+  )
+
+  var state = State {}
+  is_refused = {
+    state.add_person(name)
+    false
+  } catch _ {
+    true
+  }
+
+  expect (name, is_refused) == (name, is_unknown)
+
+  state.file_unchecked(name)
+  expect (name, state.verdict_with_owner(name) is :unresolved) == (name, is_unknown)
 }
 
 // ## Spellings of one name
