@@ -8,7 +8,6 @@ Each has the answer that the program gives today. Where in doubt, it chose not t
 - **Does a signature carry over to a new offer?** No, even to a higher one.
 - **What does a consent policy look like?** The spec gives no form. It's a file that sets the share of the parcel that has to sign, by the number of owners, and optionally a share so large that its holder has to sign. There's no default policy.
 - **Is a deed that conveys too much refused, or kept as a defect?** Refused. If the county's records really hold such a deed, the agent opens a dispute.
-- **Should "unknown heirs of Cy" or "Estate of Cy" count as a known person?** They do, as does "Cy ?heirs", so a parcel can be cleared while one holds a small share. Only a question mark at the start marks owners who haven't been found. The server could refuse names with such words, at the risk of refusing a real one.
 - **Are "Cy Lee", "Cy Lee." and "Cy A Lee" one person?** No, and nor are names with look-alike letters from another alphabet. A death that's recorded for one misses the others, and they count as several owners under the policy. The only warning is "new name" in a deed's reply. There's no command to merge two people.
 - **May the same signature be entered again, for a larger share?** Yes. If a correction to the deeds stops a signature from counting, repeating its `sign` line makes it count for the new share. The server could ask for a later date, but the owner might really have signed again that day.
 - **Should `erase` bring back the answer before?** It doesn't. A mistaken refusal replaces a signature, which has to be entered again once the refusal is erased.
@@ -21,11 +20,12 @@ Each has the answer that the program gives today. Where in doubt, it chose not t
 5. A parcel is cleared only if its current owners' signatures on its current offer meet the company's policy.
 6. A stretch of a route is shown as cleared only if every foot of it lies on a cleared parcel.
 7. What the server has confirmed is never lost, and what it has refused changes nothing.
+8. A parcel is never cleared while any of it is held under a name that stands for owners who haven't been found, whenever that name was saved.
 
 ## Other rules
 - The same name is the same person on every parcel, and keeps its first spelling. Case, kinds of space, invisible characters and the style of a letter, a quotation mark or a hyphen don't count. Accents and punctuation do. Two people with one name need telling apart, as with "Jr".
 - Two names that are already on file, and differ only in those ways, stay two owners. Each is reached by its own spelling. A death, or new contact details, applies to both.
-- A known person's name has a letter or a digit before any kind of question mark. Any other name on file stands for owners who haven't been found, and a new one is refused unless it begins with a plain `?`.
+- A name with no letter or digit also stands for owners who haven't been found, like those that README.md lists. Any such name that's on file can convey and receive shares. It can't answer an offer or have an answer erased, and takes no death or contact details.
 - Deeds of the same day take effect in the order that they were entered. An amended deed keeps its place, unless its date changes.
 - A deed that's dated after its grantor's death is taken as the estate's. Nobody can answer an offer for someone who has died.
 - No date may be in the future. A date is allowed once it has begun anywhere on Earth.

@@ -60,6 +60,21 @@ Connect with `nc 127.0.0.1 7000`, and type a token. `help` lists the commands.
 - Ownership is unresolved while such a name or someone who has `died` holds a share, or while a `dispute` is open. Convey the share on, or `settle` the dispute.
 - A reply is a line that begins with `ok` or `error:`, then any indented lines, then a prompt.
 
+## Names that stand for unknown owners
+A name also stands for owners who haven't been found if it has a question mark of any kind anywhere, or any of these as whole words:
+
+- `unknown`
+- `heirs`
+- `estate`, unless the word before it is `real`
+- `et al`
+- `et ux`
+
+Words are runs of letters and digits, and case and invisible characters don't count. A new name like that is refused unless it begins with a plain `?`, as in `?Estate of Cy Lee`. One that's already on file leaves ownership unresolved until its share is conveyed on.
+
+**Other wording isn't caught.** `Heir of Cy Lee` and `Di Lee and others` pass for known owners, so begin such a name with `?` yourself.
+
+To enter a real name that has one of the words, join the word to its neighbor: write `Lee Heirs LLC` as `LeeHeirs LLC`. If it's already on file with the space, `amend` its deeds to the joined name, which then has to sign.
+
 ## The consent policy
 [policy.json](policy.json) is a sample, for the company to replace. The last tier whose `from_owners` a parcel reaches gives the share that has to sign, as `at_least` or `more_than`. Anyone who holds the optional `must_sign_from` or more has to sign as well. `(must sign)` marks an owner without whom the policy can't be met, even if everyone else signs. The file is read at startup, and then applies to every parcel.
 

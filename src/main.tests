@@ -433,7 +433,9 @@ test "a name that only looks as if it begins with ? isn't taken for a known owne
     heirs = each("\u{200b}?heirs", "\u{feff}?heirs", "\u{3164} ?heirs", "\u{ff1f}heirs", "(?heirs)")
     expect send("a", "convey D2 1961-01-01 all from Cy to {heirs}")
       == "error: for owners who haven't been found, begin the name with a plain ?"
-    prepare("a", ["convey D2 1961-01-01 all from Cy to Di (Diana?) Lee"])
+    expect send("a", "convey D2 1961-01-01 all from Cy to Di (Diana?) Lee")
+      == "error: for owners who haven't been found, begin the name with a plain ?"
+    prepare("a", ["convey D2 1961-01-01 all from Cy to Di (Diana) Lee"])
   })
 }
 
