@@ -546,6 +546,60 @@ test "a curly apostrophe doesn't make two owners of one, and so lower the policy
   })
 }
 
+test "a full stop doesn't make two owners of one, or hide a death" {
+  with_server(() => {
+    connect("a")
+    prepare("a", [
+      "new B",
+      "root 1950-01-01 Al Ray",
+      "convey D1 1960-01-01 1/10 of parcel from Al Ray to Tom Ray Jr",
+    ])
+    play(
+      "a",
+      """
+        > convey D2 1961-01-01 1/10 of parcel from Al Ray to Tom Ray Jr.
+        ok recorded D2 1961-01-01 1/10 of parcel from Al Ray to Tom Ray Jr
+        > signing
+        ok B is in signing mode
+        > offer 2025-01-01 10000
+        ok offer 1 is $10,000.00
+        > sign 1 2025-01-05 Al Ray
+        ok Al Ray signed offer 1
+        > status
+        ok needs signatures
+          offer 1 of 2025-01-01 is $10,000.00
+          4/5 has signed, and the policy needs at least 1
+          Al Ray: 4/5, $8,000.00, signed
+          Tom Ray Jr: 1/5, $2,000.00, hasn't answered (must sign)
+        > died 2025-02-01 TOM RAY JR.
+        ok Tom Ray Jr, died 2025-02-01 (no contact details)
+        """,
+    )
+    expect verdict("a") == "ok ownership unresolved"
+  })
+}
+
+test "initials are the same with stops or spaces, but not run together or added to" {
+  play_alone("""
+    > new P1
+    ok opened P1
+    > root 1950-01-01 J.R. Fox; J R Fox
+    error: J R Fox is listed twice
+    > root 1950-01-01 J.R. Fox; JR Fox; J. R. A. Fox
+    ok recorded ROOT 1950-01-01 all from ?untraced to J.R. Fox; JR Fox; J. R. A. Fox
+      new name: J.R. Fox
+      new name: JR Fox
+      new name: J. R. A. Fox
+    > owners
+    ok 3 owners
+      J. R. A. Fox: 1/3
+      J.R. Fox: 1/3
+      JR Fox: 1/3
+    > person j. r. fox
+    ok J.R. Fox (no contact details)
+    """)
+}
+
 test "a signature stops counting if the offer changes, or it would cover other land" {
   with_server(() => {
     connect("a")

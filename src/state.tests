@@ -318,6 +318,15 @@ test "a death that an earlier build saved for one of two who read alike covers b
   expect state.verdict_with_owner("Ann\u{a0}Lee") is :unresolved
 }
 
+test "a name that an earlier build saved with a full stop is found without it" {
+  var state = State {}
+  state.file_unchecked("Tom Ray Jr.")
+  state.add_parcel("A", "")
+  expect state.run("person Tom Ray Jr").headline == "Tom Ray Jr. (no contact details)"
+  expect state.run("root 1950-01-01 Tom Ray Jr")
+    == Reply { headline: "recorded ROOT 1950-01-01 all from ?untraced to Tom Ray Jr." }
+}
+
 test "names that read differently are different people" {
   var state = State {}
   others: List<Name> = ["Jo Lee", "Jó Lee", "JoLee", "Jo-Lee", "Jo'Lee", "Jo Lee Jr", "?Jo Lee"]
