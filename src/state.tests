@@ -250,7 +250,13 @@ const spaces: List<Text> = [
   "\u{3000}",
   " \u{a0}",
   " \u{200b} ",
+  ".",
+  ". ",
+  " . ",
+  "\u{ff0e}",
 ]
+
+const stops: List<Text> = ["", ".", " .", "..", "\u{2026}"]
 
 const invisibles: List<Text> = ["", "\u{ad}", "\u{200b}", "\u{200d}", "\u{2060}", "\u{feff}"]
 const apostrophes: List<Text> = ["'", "\u{2018}", "\u{2019}", "\u{2bc}", "\u{b4}", "`"]
@@ -258,14 +264,22 @@ const hyphens: List<Text> = ["-", "\u{2010}", "\u{2011}", "\u{2013}", "\u{2014}"
 const quotes: List<Text> = ["\"", "\u{201c}", "\u{201d}"]
 const first_names: List<Text> = ["José", "JOSÉ", "Jose\u{301}", "Jo\u{ad}sé", "\u{ff2a}osé"]
 
-data Spelling { first: u8, space: u8, quote: u8, apostrophe: u8, hyphen: u8, ends: (u8, u8) }
+data Spelling {
+  first: u8,
+  space: u8,
+  quote: u8,
+  apostrophe: u8,
+  hyphen: u8,
+  stop: u8,
+  ends: (u8, u8),
+}
 
 // José "Bud" O'Lee-Ray, as it might be typed or pasted.
 fn Spelling.name(self) -> Name {
   (space, quote) = (pick(spaces, @space), pick(quotes, @quote))
   surname = "O{pick(apostrophes, @apostrophe)}Lee{pick(hyphens, @hyphen)}Ray"
   whole = "{pick(first_names, @first)}{space}{quote}Bud{quote}{space}{surname}"
-  "{pick(invisibles, @ends.0)}{whole}{pick(invisibles, @ends.1)}"
+  "{pick(invisibles, @ends.0)}{whole}{pick(stops, @stop)}{pick(invisibles, @ends.1)}"
 }
 
 // Adds a parcel with this one owner, as an agent would, and returns the name that it's under.
@@ -318,6 +332,31 @@ test "a death that an earlier build saved for one of two who read alike covers b
   expect state.verdict_with_owner("Ann\u{a0}Lee") is :unresolved
 }
 
+test "whatever a name is, a full stop for a space or at its end is the same person" (
+  start: Text,
+  end: Text,
+) {
+  spellings = ["{start} {end}", "{start}.{end}", "{start} {end}.", "{start}.{end}."].filter_map(
+    spelling => Name.of(spelling)
+  )
+  for first in spellings {
+    var state = State {}
+    state.file_unchecked(first)
+    for other in spellings { expect state.person(other).name == first }
+  }
+}
+
+// It's the one name that isn't in the table of people.
+test "every spelling of ?untraced is the same holder, unless it's on file as another" {
+  spelling: Name = each("?untraced.", "?UNTRACED .", "?un\u{ad}traced")
+  var state = State {}
+  expect state.enter_root("P1", spelling) == "?untraced"
+
+  state.file_unchecked(spelling)
+  expect state.enter_root("P2", spelling) == spelling
+  expect state.enter_root("P3", "?untraced") == "?untraced"
+}
+
 test "a name that an earlier build saved with a full stop is found without it" {
   var state = State {}
   state.file_unchecked("Tom Ray Jr.")
@@ -329,7 +368,10 @@ test "a name that an earlier build saved with a full stop is found without it" {
 
 test "names that read differently are different people" {
   var state = State {}
-  others: List<Name> = ["Jo Lee", "Jó Lee", "JoLee", "Jo-Lee", "Jo'Lee", "Jo Lee Jr", "?Jo Lee"]
+  others: List<Name> = [
+    "Jo Lee", "Jó Lee", "JoLee", "Jo-Lee", "Jo'Lee", "Jo Lee Jr", "?Jo Lee", "Jo A. Lee", "J.o Lee",
+    "Jo Lee!",
+  ]
   for at, name in others { expect state.enter_root("P{at}", name) == name }
 
   state.record_death("Jo Lee", date("1970-01-01"))
