@@ -8,7 +8,6 @@ Each has the answer that the program gives today. Where in doubt, it chose not t
 - **Does a signature carry over to a new offer?** No, even to a higher one.
 - **What does a consent policy look like?** The spec gives no form. It's a file that sets the share of the parcel that has to sign, by the number of owners, and optionally a share so large that its holder has to sign. There's no default policy.
 - **Is a deed that conveys too much refused, or kept as a defect?** Refused. If the county's records really hold such a deed, the agent opens a dispute.
-- **Are "Cy Lee", "Cy Lee." and "Cy A Lee" one person?** No, and nor are names with look-alike letters from another alphabet. A death that's recorded for one misses the others, and they count as several owners under the policy. The only warning is "new name" in a deed's reply. There's no command to merge two people.
 - **May the same signature be entered again, for a larger share?** Yes. If a correction to the deeds stops a signature from counting, repeating its `sign` line makes it count for the new share. The server could ask for a later date, but the owner might really have signed again that day.
 - **Should `erase` bring back the answer before?** It doesn't. A mistaken refusal replaces a signature, which has to be entered again once the refusal is erased.
 
@@ -21,9 +20,11 @@ Each has the answer that the program gives today. Where in doubt, it chose not t
 6. A stretch of a route is shown as cleared only if every foot of it lies on a cleared parcel.
 7. What the server has confirmed is never lost, and what it has refused changes nothing.
 8. A parcel is never cleared while any of it is held under a name that stands for owners who haven't been found, whenever that name was saved.
+9. Writing a full stop for a space, or at the end of a name, never makes a new person.
 
 ## Other rules
-- The same name is the same person on every parcel, and keeps its first spelling. Case, kinds of space, invisible characters and the style of a letter, a quotation mark or a hyphen don't count. Accents and punctuation do. Two people with one name need telling apart, as with "Jr".
+- The same name is the same person on every parcel, and keeps its first spelling. Case, kinds of space, invisible characters and the style of a letter, a quotation mark or a hyphen don't count. A full stop counts as a space. Other punctuation, accents, middle initials and look-alike letters from another alphabet tell people apart. Two people with one name need telling apart, as with "Jr".
+- The only warning of a misspelled name is "new name" in a deed's reply. There's no command to merge two people.
 - Two names that are already on file, and differ only in those ways, stay two owners. Each is reached by its own spelling. A death, or new contact details, applies to both.
 - A name with no letter or digit also stands for owners who haven't been found, like those that README.md lists. Any such name that's on file can convey and receive shares. It can't answer an offer or have an answer erased, and takes no death or contact details.
 - Deeds of the same day take effect in the order that they were entered. An amended deed keeps its place, unless its date changes.

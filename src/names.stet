@@ -45,14 +45,15 @@ fn has_telling_word(name: Str) -> Bool {
 }
 
 // Two names have the same key if they differ only in case, in spacing, in characters that can't be
-// seen, or in the style of a letter, a quotation mark or a hyphen.
+// seen, or in the style of a letter, a quotation mark or a hyphen. A full stop counts as a space.
 pub fn reading_key(name: Str) -> Text {
   var plain = ""
   for char in name.chars {
     if not unicode.is_default_ignorable(char) { plain.push_char(plain_mark(char)) }
   }
 
-  unicode.name_key(unicode.words(unicode.nfkc(plain)).join(" "))
+  // NFKC comes first, since it turns other styles of full stop into the plain one.
+  unicode.name_key(unicode.words(unicode.nfkc(plain).replace(".", " ")).join(" "))
 }
 
 // Undoes what a word processor does to punctuation.

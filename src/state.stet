@@ -95,6 +95,10 @@ pub fn State.find_person(self, name: Str) -> Person? {
   key = unicode.name_key(name)
   if key == title.untraced { return Person { name: title.untraced } }
   alike = @keys_that_read_as(name).filter_map(other => @people.get(other))
+  if alike.is_empty() and names.reading_key(name) == title.untraced {
+    return Person { name: title.untraced }
+  }
+
   person = try (@people.get(key) else alike.first())
   Person { ..person, died: person.died else alike.filter_map(other => other.died).first() }
 }

@@ -341,8 +341,10 @@ test "whatever a name is, a full stop for a space or at its end is the same pers
   )
   for first in spellings {
     var state = State {}
-    state.file_unchecked(first)
-    for other in spellings { expect state.person(other).name == first }
+    is_new = state.find_person(first) is none
+    if is_new { state.file_unchecked(first) }
+    expected = if is_new { first } else { title.untraced }
+    for other in spellings { expect state.person(other).name == expected }
   }
 }
 
