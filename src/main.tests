@@ -623,6 +623,61 @@ test "a signature stops counting if the offer changes, or it would cover other l
   })
 }
 
+// Opens C, where Gus Oak signed for 1/4, and has since turned out to hold 1/2.
+fn prepare_outgrown_signature(connection: Str) {
+  prepare(connection, [
+    "new C",
+    "root 1950-01-01 Gus Oak; Hal Oak; Ida Oak; Jo Oak",
+    "signing",
+    "offer 2025-01-01 1000",
+    "sign 1 2025-01-05 Gus Oak",
+    "sign 1 2025-01-05 Hal Oak",
+    "sign 1 2025-01-05 Jo Oak",
+    "title",
+    "convey D1 1990-01-01 all from Ida Oak to Gus Oak",
+    "signing",
+  ])
+}
+
+test "a signature that's entered again doesn't grow to cover a larger share" {
+  with_server(() => {
+    connect("a")
+    prepare_outgrown_signature("a")
+    play(
+      "a",
+      """
+        > sign 1 2025-01-05 Hal Oak
+        ok Hal Oak signed offer 1
+        > sign 1 2025-01-05 Gus Oak
+        error: Gus Oak signed for only 1/4 on 2025-01-05, so this needs a later date, or an erase first if they really signed again that day
+        > status
+        ok needs signatures
+          offer 1 of 2025-01-01 is $1,000.00
+          1/2 has signed, and the policy needs at least 3/4
+          Gus Oak: 1/2, $500.00, signed for a different share (must sign)
+          Hal Oak: 1/4, $250.00, signed
+          Jo Oak: 1/4, $250.00, signed
+        """,
+    )
+  })
+}
+
+test "an owner can sign for a larger share on a later day, or after an erase" {
+  with_server(() => {
+    connect("a")
+    prepare_outgrown_signature("a")
+    expect send("a", "sign 1 2025-01-05 Gus Oak").starts_with("error: ")
+    prepare(
+      "a",
+      each<List<Str>>(
+        ["sign 1 2025-01-06 Gus Oak"],
+        ["erase 1 Gus Oak", "sign 1 2025-01-05 Gus Oak"],
+      ),
+    )
+    expect verdict("a") == "ok cleared"
+  })
+}
+
 test "a signature still covers what its signer keeps" {
   with_server(() => {
     connect("a")
