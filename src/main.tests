@@ -4,7 +4,7 @@ import server/scenarios {
   checkpoint, power_loss, send_sigterm, set_disk_fault, start, wait, write_bytes,
 }
 import ./helpers { policy_file }
-import ./model { Deed, Entry, Lot, World }
+import ./model { Day, Deed, Divisor, Entry, Living, Lot, World }
 
 with scenarios
 
@@ -910,6 +910,28 @@ test "the server agrees with the model on every refusal, status and report" (
     for lot in 0..2 {
       prepare("b", ["open P{lot}"])
       expect send("b", "status") == world.status(lot)
+    }
+  })
+}
+
+// A deed between Ann and Bo turns up or is amended, and then one of them answers.
+data Correction { day: Day, divisor: Divisor, is_to_ann: Bool, answer_day: Day, is_refusal: Bool }
+type Corrections = List<Correction> where it.size <= 5
+
+// Random entries seldom change a signer's share and then repeat their signature, so these do.
+test "the server agrees with the model when owners answer again after a correction" (
+  corrections: Corrections,
+  is_ann_answering: Bool,
+) {
+  with_server(() => {
+    var world = open_with_model()
+    owner: Living = if is_ann_answering { 2 } else { 3 }
+    for Correction { day, divisor, is_to_ann, answer_day, is_refusal } in corrections {
+      (from, to): (Living, Living) = if is_to_ann { (3, 2) } else { (2, 3) }
+      enter(edit world, 1, :deed(1, Deed { day, divisor, is_of_share: true, from, to: [to, to] }))
+      answer: Entry = if is_refusal { :refuse(answer_day, owner) } else { :sign(answer_day, owner) }
+      enter(edit world, 1, answer)
+      expect send("a", "status") == world.status(1)
     }
   })
 }

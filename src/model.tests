@@ -104,6 +104,10 @@ pub fn World.after(self, lot: Lot, entry: Entry) -> World? {
       if held == 0 or @dead.has(person) or parcel.acquired_after(person, day) { return none }
       edit offer = parcel.offers.last() else return none
       if day < offer.day or day < (offer.answers.get(person)?.day else day) { return none }
+      if entry is :sign(_, _) and offer.answers.get(person) is some(known) and known.day == day {
+        if (known.signed_for else held) < held { return none }
+      }
+
       offer.answers[person] = Answer {
         day,
         signed_for: if entry is :sign(_, _) { held } else { none },

@@ -79,6 +79,13 @@ pub fn Offers.record_answer(edit self, number: Int, owner: Str, answer: Answer) 
   // An old signature never undoes a later refusal.
   claim if succeeds and (old self).answer_of(owner) is some(known) { known.date <= answer.date }
 
+  // **Entering a recorded signature again never makes it count for more.**
+  claim if succeeds and (old self).answer_of(owner) is some(known) and known.date == answer.date {
+    if known.decision is :signed(was) and @answer_of(owner)?.decision is some(:signed(now)) {
+      now.compare(was) <= 0
+    }
+  }
+
   is_full = @history.sum(offer => offer.answers.size) >= max_answers
   edit offer = @current_to_edit(number)
   if answer.date < offer.date {

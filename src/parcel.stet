@@ -65,6 +65,11 @@ pub fn Parcel.record_answer(
       == chain.parts_held(@title.deeds, owner) * share.denominator.value()
   }
 
+  // The harm: a signature that has stopped counting is never revived without a later date.
+  claim if succeeds and (old @offers).answer_of(owner) is some(known) {
+    if (old self).stance_of(owner) is :outdated and @signature_counts(owner) { known.date < date }
+  }
+
   owners = @title.owners()
   proof chain.same_owners(@title.deeds, owners)
   share = owners.share_of(owner)
