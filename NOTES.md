@@ -8,7 +8,6 @@ Each has the answer that the program gives today. Where in doubt, it chose not t
 - **Does a signature carry over to a new offer?** No, even to a higher one.
 - **What does a consent policy look like?** The spec gives no form. It's a file that sets the share of the parcel that has to sign, by the number of owners, and optionally a share so large that its holder has to sign. There's no default policy.
 - **Is a deed that conveys too much refused, or kept as a defect?** Refused. If the county's records really hold such a deed, the agent opens a dispute.
-- **May the same signature be entered again, for a larger share?** Yes. If a correction to the deeds stops a signature from counting, repeating its `sign` line makes it count for the new share. The server could ask for a later date, but the owner might really have signed again that day.
 - **Should `erase` bring back the answer before?** It doesn't. A mistaken refusal replaces a signature, which has to be entered again once the refusal is erased.
 
 ## Rules that must always hold
@@ -21,6 +20,7 @@ Each has the answer that the program gives today. Where in doubt, it chose not t
 7. What the server has confirmed is never lost, and what it has refused changes nothing.
 8. A parcel is never cleared while any of it is held under a name that stands for owners who haven't been found, whenever that name was saved.
 9. Writing a full stop for a space, or at the end of a name, never makes a new person.
+10. Entering a recorded signature again never makes it count for more.
 
 ## Other rules
 - The same name is the same person on every parcel, and keeps its first spelling. Case, kinds of space, invisible characters and the style of a letter, a quotation mark or a hyphen don't count. A full stop counts as a space. Other punctuation, accents, middle initials and look-alike letters from another alphabet tell people apart. Two people with one name need telling apart, as with "Jr".
@@ -32,6 +32,7 @@ Each has the answer that the program gives today. Where in doubt, it chose not t
 - No date may be in the future. A date is allowed once it has begun anywhere on Earth.
 - Only a current owner can answer, and not with a date before the offer, their latest acquisition or their previous answer. A later answer replaces an earlier one, so a refusal withdraws a signature.
 - A signature stops counting if its signer acquires any share after its date, or turns out to hold more than when it was recorded. It goes on counting if they hold less.
+- A `sign` is refused if the owner's recorded answer to that offer is a signature of the same date, for less than they now hold. It needs a later date, or an `erase` first. Only the recorded answer is looked at, so once an `erase` or a `refuse` of that date has replaced it, the `sign` is a new signature.
 - A refusal doesn't block a parcel, unless the policy needs that owner.
 - A new offer has to differ in amount from the current one, and can't be dated before it. Only an offer with no answers can be retracted.
 - Spare cents go to the largest remainders, and ties go by name. A tiny share may get $0.00.

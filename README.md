@@ -84,7 +84,7 @@ To enter a real name that has one of the words, join the word to its neighbor: w
 - **Deeds.** A deed conveys exactly the portion that it states, in equal parts to its grantees, and changes nobody else's share. The owners on any date are those that the deeds up to that date lead to.
 - **Nobody conveys more than they held on that date,** after any entering, amending or voiding of deeds. Each edit changes just the deed that it names, and keeps the deeds in order of date. One that leaves a sound chain is refused only for a repeated or unknown id, or for the limit on transfers or on digits.
 - **Payments** add up to the offer. Each owner gets one, which is less than a cent from their exact due.
-- **Answers.** A new offer starts with none. Recording or erasing one changes nobody else's, and an earlier one never replaces a later one. A signature is recorded for just the share that its signer holds.
+- **Answers.** A new offer starts with none. Recording or erasing one changes nobody else's, and an earlier one never replaces a later one. A signature is recorded for just the share that its signer holds. While it's the owner's recorded answer, entering it again never makes it cover more, or count again once it has stopped counting.
 - **Signatures.** An owner is counted exactly when their answer to the current offer is a signature, they hold no more than they signed for, and no deed that's dated after it gives them a share.
 - **Verdicts.** A parcel is unresolved exactly when it has an open dispute, or an owner who isn't found or is recorded as dead. Otherwise it's cleared exactly when it has an offer and the counted signatures meet the policy. `status` is headed "cleared" just then.
 - **Stretches.** A report's stretches cover just what was asked for. Each foot is taken as cleared, blocked or on no parcel according to the stored route and that parcel's verdict. No cleared stretch touches an unresolved parcel, and no foot of a route is on two parcels.

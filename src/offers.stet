@@ -95,6 +95,13 @@ pub fn Offers.record_answer(edit self, number: Int, owner: Str, answer: Answer) 
   match offer.answers.get(owner) {
     some(known) => if known.date > answer.date {
       fail refusal("{owner} gave a later answer, on {known.date}")
+    } else if known.date == answer.date
+        and (known.decision, answer.decision) is (:signed(was), :signed(now))
+        and was.compare(now) < 0 {
+      fail refusal(
+        "{owner} signed for only {was} on {known.date}, so this needs a later date, "
+          + "or an erase first if they really signed again that day"
+      )
     }
     none => if is_full {
       fail refusal("a parcel can't have over {max_answers} answers")
