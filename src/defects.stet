@@ -13,18 +13,31 @@ pub spec fn is_resolved(owners: Ownership, dead: Set<Text>, disputes: [Dispute])
 
 pub fn find(owners: Ownership, dead: Set<Text>, disputes: [Dispute]) -> List<Defect> {
   claim result.is_empty() == is_resolved(owners, dead, disputes)
+  claim every owner, _ in owners.parts {
+    (any defect in result { defect.owner() == owner }) == (is_placeholder(owner) or dead.has(owner))
+  }
 
   owners.parts.keys().sorted().filter_map(owner => of_owner(owner, dead))
     + disputes.map(dispute => Defect.disputed(dispute))
 }
 
-pub fn of_owner(owner: Str, dead: Set<Text>) -> Defect? {
+fn of_owner(owner: Str, dead: Set<Text>) -> Defect? {
+  claim (result is none) == (not is_placeholder(owner) and not dead.has(owner))
+  claim if result is some(defect) { defect.owner() == owner }
+
   if is_placeholder(owner) {
     :not_found(owner)
   } else if dead.has(owner) {
     :dead(owner)
   } else {
     none
+  }
+}
+
+pub fn Defect.owner(self) -> Text? {
+  match self {
+    :not_found(owner) | :dead(owner) => owner
+    :disputed(_) => none
   }
 }
 

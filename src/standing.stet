@@ -23,13 +23,13 @@ pub type Standing {
   pub readonly defects: List<Defect>,
   pub readonly signers: Set<Text>,  // the owners whose signatures count
   stances: Map<Text, Stance>,
-  dead: Set<Text>,
+  unreachable: Set<Text>,  // the owners who aren't found, or have died
 }
 
 pub fn Standing.stance_of(self, owner: Str) -> Stance { @stances.get(owner) else :unanswered }
 
 // Whether this owner is someone that an agent could talk to.
-pub fn Standing.can_answer(self, owner: Str) -> Bool { defects.of_owner(owner, @dead) is none }
+pub fn Standing.can_answer(self, owner: Str) -> Bool { not @unreachable.has(owner) }
 
 pub data Progress { signed: Fraction, needed: Tier }
 
@@ -90,8 +90,8 @@ pub fn assess(state: State, parcel: Parcel, policy: Policy) -> Standing {
 
   owners = parcel.title.owners()
   proof chain.same_owners(parcel.title.deeds, owners)
-  dead = state.dead_among(owners)
-  found = defects.find(owners, dead, parcel.disputes)
+  found = defects.find(owners, state.dead_among(owners), parcel.disputes)
+  unreachable = Set.of(found.filter_map(defect => defect.owner()))
   stances = parcel.stances(owners)
   signers = Set.of(stances.keys().filter(owner => stances.get(owner) is some(:signed)))
   verdict: Verdict = if not found.is_empty() {
@@ -104,5 +104,5 @@ pub fn assess(state: State, parcel: Parcel, policy: Policy) -> Standing {
     :short
   }
 
-  Standing { verdict, owners, defects: found, signers, stances, dead }
+  Standing { verdict, owners, defects: found, signers, stances, unreachable }
 }
