@@ -1,14 +1,7 @@
 # Notes
 
 ## Open questions about the spec
-Each has the answer that the program gives today. Where in doubt, it chose not to show a parcel as cleared.
-
-- **What makes ownership "unresolved"?** Any of these, however small the share: part of the parcel isn't traced to a known person, a current owner is recorded as dead, or an agent has opened a dispute that isn't settled.
-- **Does a signature pass with the land?** No. Whoever receives a share has to sign for it, even if the grantor had signed, and a signer's death makes the parcel unresolved. The company's lawyers may want a signed easement to bind successors.
-- **Does a signature carry over to a new offer?** No, even to a higher one.
-- **What does a consent policy look like?** The spec gives no form. It's a file that sets the share of the parcel that has to sign, by the number of owners, and optionally a share so large that its holder has to sign. There's no default policy.
-- **Is a deed that conveys too much refused, or kept as a defect?** Refused. If the county's records really hold such a deed, the agent opens a dispute.
-- **Should `erase` bring back the answer before?** It doesn't. A mistaken refusal replaces a signature, which has to be entered again once the refusal is erased.
+None.
 
 ## Rules that must always hold
 1. The owners' shares of a parcel are exact fractions, and add up to exactly one.
@@ -23,16 +16,22 @@ Each has the answer that the program gives today. Where in doubt, it chose not t
 10. Entering a recorded signature again never makes it count for more.
 
 ## Other rules
+- Ownership is unresolved if part of the parcel isn't traced to a known person, a current owner is recorded as dead, or a dispute isn't settled, however small the share.
+- The consent policy is a file that sets the share of the parcel that has to sign, by the number of owners, and optionally a share so large that its holder has to sign. There's no default policy.
 - The same name is the same person on every parcel, and keeps its first spelling. Case, kinds of space, invisible characters and the style of a letter, a quotation mark or a hyphen don't count. A full stop counts as a space. Other punctuation, accents, middle initials and look-alike letters from another alphabet tell people apart. Two people with one name need telling apart, as with "Jr".
 - The only warning of a misspelled name is "new name" in a deed's reply. There's no command to merge two people.
 - Two names that are already on file, and differ only in those ways, stay two owners. Each is reached by its own spelling. A death, or new contact details, applies to both.
 - A name with no letter or digit also stands for owners who haven't been found, like those that README.md lists. Any such name that's on file can convey and receive shares. It can't answer an offer or have an answer erased, and takes no death or contact details.
+- A deed that conveys too much is refused. If the county's records really hold such a deed, the agent opens a dispute.
 - Deeds of the same day take effect in the order that they were entered. An amended deed keeps its place, unless its date changes.
 - A deed that's dated after its grantor's death is taken as the estate's. Nobody can answer an offer for someone who has died.
 - No date may be in the future. A date is allowed once it has begun anywhere on Earth.
 - Only a current owner can answer, and not with a date before the offer, their latest acquisition or their previous answer. A later answer replaces an earlier one, so a refusal withdraws a signature.
+- A signature doesn't pass with the land. Whoever receives a share has to sign for it, even if the grantor had signed, and a signer's death makes the parcel unresolved.
+- A signature doesn't carry over to a new offer, even a higher one.
 - A signature stops counting if its signer acquires any share after its date, or turns out to hold more than when it was recorded. It goes on counting if they hold less.
 - A `sign` is refused if the owner's recorded answer to that offer is a signature of the same date, for less than they now hold. It needs a later date, or an `erase` first. Only the recorded answer is looked at, so once an `erase` or a `refuse` of that date has replaced it, the `sign` is a new signature.
+- `erase` doesn't bring back an earlier answer. A signature that a mistaken refusal replaced has to be entered again.
 - A refusal doesn't block a parcel, unless the policy needs that owner.
 - A new offer has to differ in amount from the current one, and can't be dated before it. Only an offer with no answers can be retracted.
 - Spare cents go to the largest remainders, and ties go by name. A tiny share may get $0.00.
