@@ -20,7 +20,7 @@ None.
 - The consent policy is a file that sets the share of the parcel that has to sign, by the number of owners, and optionally a share so large that its holder has to sign. There's no default policy.
 - The same name is the same person on every parcel, and keeps its first spelling. Case, kinds of space, invisible characters and the style of a letter, a quotation mark or a hyphen don't count. A full stop counts as a space. Other punctuation, accents, middle initials and look-alike letters from another alphabet tell people apart. Two people with one name need telling apart, as with "Jr".
 - The only warning of a misspelled name is "new name" in a deed's reply. There's no command to merge two people.
-- Two names that are already on file, and differ only in those ways, stay two owners. Each is reached by its own spelling. A death, or new contact details, applies to both.
+- Two names that are already on file, and would now be taken for one person, stay two owners. Each is reached by its own spelling, and any other spelling reaches one of them. A death, or new contact details, applies to both.
 - A name with no letter or digit also stands for owners who haven't been found, like those that README.md lists. Any such name that's on file can convey and receive shares. It can't answer an offer or have an answer erased, and takes no death or contact details.
 - A deed that conveys too much is refused. If the county's records really hold such a deed, the agent opens a dispute.
 - Deeds of the same day take effect in the order that they were entered. An amended deed keeps its place, unless its date changes.
