@@ -6,7 +6,7 @@ None.
 ## Rules that must always hold
 1. The owners' shares of a parcel are exact fractions, and add up to exactly one.
 2. Nobody conveys more than they held on that date, in whatever order deeds are entered, amended or voided.
-3. The owners' payments add up to the offer, to the cent, and nobody's is off by a cent or more.
+3. The owners' parts of an offer add up to it, to the cent, and nobody's is off by a cent or more.
 4. A parcel with unresolved ownership is never shown as cleared.
 5. A parcel is cleared only if its current owners' signatures on its current offer meet the company's policy.
 6. A stretch of a route is shown as cleared only if every foot of it lies on a cleared parcel.
@@ -14,6 +14,9 @@ None.
 8. A parcel is never cleared while any of it is held under a name that stands for owners who haven't been found, whenever that name was saved.
 9. Writing a full stop for a space, or at the end of a name, never makes a new person.
 10. Entering a recorded signature again never makes it count for more.
+11. A parcel is shown as closed only if its closing met the policy when it was entered, and isn't in doubt. The same goes for every foot of a closed stretch.
+12. No new deed or death that's dated after a closing changes the parcel's `status`, and a closing's dues always add up to its offer.
+13. No payment is accepted beyond what its payee is still owed, and only `unpay` removes one.
 
 ## Other rules
 - Ownership is unresolved if part of the parcel isn't traced to a known person, a current owner is recorded as dead, or a dispute isn't settled, however small the share.
@@ -27,7 +30,7 @@ None.
 - A deed that's dated after its grantor's death is taken as the estate's. Nobody can answer an offer for someone who has died.
 - No date may be in the future. A date is allowed once it has begun anywhere on Earth.
 - Only a current owner can answer, and not with a date before the offer, their latest acquisition or their previous answer. A later answer replaces an earlier one, so a refusal withdraws a signature.
-- A signature doesn't pass with the land. Whoever receives a share has to sign for it, even if the grantor had signed, and a signer's death makes the parcel unresolved.
+- A signature doesn't pass with the land. Whoever receives a share has to sign for it, even if the grantor had signed, and a signer's death makes the parcel unresolved. Only a closing outlasts those.
 - A signature doesn't carry over to a new offer, even a higher one.
 - A signature stops counting if its signer acquires any share after its date, or turns out to hold more than when it was recorded. It goes on counting if they hold less.
 - A `sign` is refused if the owner's recorded answer to that offer is a signature of the same date, for less than they now hold. It needs a later date, or an `erase` first. Only the recorded answer is looked at, so once an `erase` or a `refuse` of that date has replaced it, the `sign` is a new signature.
@@ -35,10 +38,18 @@ None.
 - A refusal doesn't block a parcel, unless the policy needs that owner.
 - A new offer has to differ in amount from the current one, and can't be dated before it. Only an offer with no answers can be retracted.
 - Spare cents go to the largest remainders, and ties go by name. A tiny share may get $0.00.
-- The people to contact are the known, living owners of uncleared parcels whose signatures don't count, including those who refused. Nobody is listed for a cleared parcel.
+- The people to contact are the known, living owners of uncleared parcels whose signatures don't count, including those who refused. Nobody is listed for a cleared parcel, or for one with a closing.
+- `close` is accepted just when the parcel has no closing, the offer is current, no answer to it is dated after the closing, and the parcel would be cleared without the later deeds and deaths. An answer from someone who no longer owns a share counts as an answer.
+- A closing fixes its date's owners, their shares and their dues, whether or not they signed. Until `reopen`, offers and answers can't be changed, and the policy doesn't matter.
+- A closing is in doubt just while the deeds give other owners or shares on its date, one of its owners is recorded as dead by then, or a dispute is open.
+- A second `died` for one person corrects the date, and isn't a new death. So it can end a doubt, as `amend` can. If two names on file read alike and have different dates of death, a closing goes by the earlier.
+- A signature is for the share that its signer held when it was entered. So a signature that's entered after a later sale doesn't cover the part that was sold, even for a closing that's dated before the sale.
+- A payment needs a closing that isn't in doubt, a date that isn't before it, and an id that no other payment on the parcel has. It's at most the payee's due, less their payments. Someone who has since sold or died is paid under their own name.
+- Payments outlast `reopen`, and count toward the next closing, even one of a later date or for another offer. Overpaying one person doesn't lower what another is owed.
+- The people to pay are those who are still owed a cent or more on a closed parcel.
 - `open` and `new` start in title mode. If either fails, or a line isn't a command, no parcel stays open, so that pasted lines can't land on the wrong one.
 - A wrong token, a line of over 4,096 bytes, a change that can't be saved or an hour's silence ends the session.
-- `amend`, `void`, `erase` and `settle` keep no copy of what they replace. The log says which agent ran each change.
-- A parcel may have 5,000 transfers (a deed makes one for each grantee), a common denominator of 100 digits for all of its past and present shares, 100 open disputes, 100 offers and 20,000 answers. An offer is at most a trillion dollars.
-- A route may have 10,000 crossings and 100,000,000 feet. One report may cover 100,000 transfers and disputes, and a larger route is reported in parts.
+- `amend`, `void`, `erase`, `settle`, `reopen` and `unpay` keep no copy of what they replace. The log says which agent ran each change.
+- A parcel may have 5,000 transfers (a deed makes one for each grantee), a common denominator of 100 digits for all of its past and present shares, 100 open disputes, 100 offers, 20,000 answers and 20,000 payments. An offer is at most a trillion dollars.
+- A route may have 10,000 crossings and 100,000,000 feet. One report may cover 100,000 transfers, disputes and payments, with or without a closing, and a larger route is reported in parts.
 - The server holds up to 100,000 parcels, 1,000,000 names and 1,000 routes, and never removes one. An id takes up to 40 bytes, a name 120, and a description, a reason or contact details 400.
