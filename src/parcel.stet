@@ -19,6 +19,11 @@ pub data Parcel {
   disputes_opened: Int = 0,      // A number is never reused, so a repeated `settle` does no harm.
 }
 
+// The parcel without the deeds that are dated after that day.
+pub fn Parcel.as_of(self, date: time.Date) -> Parcel {
+  Parcel { ..self, title: @title.as_of(date) }
+}
+
 // ## Disputes
 
 // Returns the dispute's number.

@@ -1,4 +1,5 @@
 // Whether a parcel is cleared, and why. It's worked out afresh each time, and never stored.
+import time
 import ./chain
 import ./defects { Defect }
 import ./fraction { Fraction }
@@ -16,7 +17,7 @@ pub table Verdict | label: Str {
   cleared         | "cleared"
 }
 
-// Only `assess` makes one.
+// Only `judge` makes one.
 pub type Standing {
   pub readonly verdict: Verdict,
   pub readonly owners: Ownership,
@@ -90,7 +91,21 @@ pub fn assess(state: State, parcel: Parcel, policy: Policy) -> Standing {
 
   owners = parcel.title.owners()
   proof chain.same_owners(parcel.title.deeds, owners)
-  found = defects.find(owners, state.dead_among(owners), parcel.disputes)
+  judge(parcel, owners, state.dead_among(owners), policy)
+}
+
+// As `assess`, with the deeds and deaths that are dated after `date` left out.
+pub fn assess_on(state: State, parcel: Parcel, policy: Policy, date: time.Date) -> Standing {
+  earlier = parcel.as_of(date)
+  owners = earlier.title.owners()
+  dead = Set.of(owners.parts.keys().filter(owner => state.had_died_by(owner, date)))
+  judge(earlier, owners, dead, policy)
+}
+
+fn judge(parcel: Parcel, take owners: Ownership, dead: Set<Text>, policy: Policy) -> Standing {
+  proved require chain.leads_to(parcel.title.deeds, owners)
+
+  found = defects.find(owners, dead, parcel.disputes)
   unreachable = Set.of(found.filter_map(defect => defect.owner()))
   stances = parcel.stances(owners)
   signers = Set.of(stances.keys().filter(owner => stances.get(owner) is some(:signed)))

@@ -149,3 +149,8 @@ pub fn State.dead_among(self, owners: Ownership) -> Set<Text> {
 
   dead
 }
+
+// Of several on file who read alike, the earliest death counts.
+pub fn State.had_died_by(self, name: Str, date: time.Date) -> Bool {
+  @keys_that_read_as(name).any(key => @people.get(key)?.died is some(day) and day <= date)
+}

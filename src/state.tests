@@ -4,7 +4,7 @@ import ./helpers { date, policy_file }
 import ./policy
 import ./protocol
 import ./report
-import ./standing { Verdict, assess }
+import ./standing { Verdict, assess, assess_on }
 import ./title { Deed }
 import ./views { Reply }
 
@@ -378,4 +378,41 @@ test "names that read differently are different people" {
 
   state.record_death("Jo Lee", date("1970-01-01"))
   expect others.filter(name => state.person(name).died is not none) == ["Jo Lee"]
+}
+
+// ## Verdicts on an earlier day
+
+fn State.verdict_on(self, day: Str) -> Verdict {
+  assess_on(self, @parcel("A"), policy.read(policy_file), date(day)).verdict
+}
+
+// Opens A, where Ann Lee is the only owner, and has signed.
+fn State.enter_signed_parcel(edit self) {
+  @add_parcel("A", "")
+  for line in ["root 1950-01-01 Ann Lee", "offer 2025-01-01 5", "sign 1 2025-01-05 Ann Lee"] {
+    _ = @run(line)
+  }
+}
+
+test "a deed or a death counts from its own day on" {
+  var state = State {}
+  state.enter_signed_parcel()
+  (line, verdict) = each(
+    ("died 2025-03-01 Ann Lee", Verdict.unresolved),
+    ("convey D1 2025-03-01 all from Ann Lee to ?buyer", Verdict.unresolved),
+    ("convey D1 2025-03-01 1/9 of share from Ann Lee to Bo Lee", Verdict.short),
+  )
+  _ = state.run(line)
+  expect state.verdict_on("2025-02-28") is :cleared
+  expect state.verdict_on("2025-03-01") == verdict
+}
+
+test "of two on file who read alike and have different deaths, the earlier counts" {
+  var state = State {}
+  state.enter_signed_parcel()
+  (first, second) = each(("2025-02-01", "2025-03-01"), ("2025-03-01", "2025-02-01"))
+  state.people.put("ann lee", Person { name: "Ann Lee", died: date(first) })
+  state.people.put("ann lee.", Person { name: "Ann Lee.", died: date(second) })
+  expect state.verdict_on("2025-01-31") is :cleared
+  expect state.verdict_on("2025-02-01") is :unresolved
 }

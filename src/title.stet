@@ -58,6 +58,13 @@ pub fn Title.owners_on(self, date: time.Date) -> Ownership {
   replay_accepted(@deeds[..count_through(@deeds, date)])
 }
 
+// The title without the deeds that are dated after that day.
+pub fn Title.as_of(self, date: time.Date) -> Title {
+  claim result.deeds == chain.dated_through(@deeds, date)
+
+  Title { deeds: @deeds[..count_through(@deeds, date)] }
+}
+
 // The latest day on which each holder acquired any share from someone else.
 pub fn Title.acquisition_dates(self) -> Map<Text, time.Date> {
   claim every person: Text { chain.last_acquired(@deeds, person, result.get(person)) }
