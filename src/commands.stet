@@ -1,6 +1,8 @@
 // The commands that write. Each edits a draft of the State, which is discarded if the command is
 // refused, so a command doesn't have to undo its earlier edits.
+import ./closing
 import ./fields { Code, Name, write_amount }
+import ./policy { Policy }
 import ./protocol { ParcelChange, PersonChange, RouteChange, write_deed }
 import ./refusal { refusal }
 import ./state { State }
@@ -41,7 +43,7 @@ pub fn change_person(edit state: State, name: Name, change: PersonChange) -> Rep
   views.person(state.person(name))
 }
 
-pub fn change_parcel(edit state: State, id: Code, change: ParcelChange) -> Reply {
+pub fn change_parcel(edit state: State, id: Code, change: ParcelChange, policy: Policy) -> Reply {
   match change {
     :convey(typed) => {
       (deed, notes) = enroll_parties(edit state, typed)
@@ -67,7 +69,7 @@ pub fn change_parcel(edit state: State, id: Code, change: ParcelChange) -> Reply
       Reply { headline: "settled dispute {number} ({dispute.reason})" }
     }
     :offer(date, cents) => {
-      edit offers = state.parcel_to_edit(id).offers
+      edit offers = state.parcel_to_edit(id).offers_to_edit()
       notes: List<Text> = if offers.current() is some(replaced) {
         ["it replaces offer {replaced.number}, whose signatures no longer count"]
       } else {
@@ -80,7 +82,7 @@ pub fn change_parcel(edit state: State, id: Code, change: ParcelChange) -> Reply
       }
     }
     :retract(offer) => {
-      state.parcel_to_edit(id).offers.retract(offer)
+      state.parcel_to_edit(id).offers_to_edit().retract(offer)
       Reply { headline: "retracted offer {offer}" }
     }
     :answer(offer, date, name, response) => {
@@ -95,8 +97,16 @@ pub fn change_parcel(edit state: State, id: Code, change: ParcelChange) -> Reply
     }
     :erase(offer, name) => {
       owner = state.known_person(name).name
-      state.parcel_to_edit(id).offers.erase_answer(offer, owner)
+      state.parcel_to_edit(id).offers_to_edit().erase_answer(offer, owner)
       Reply { headline: "erased the answer of {owner} to offer {offer}" }
+    }
+    :close(offer, date) => {
+      made = closing.close(state, state.parcel(id), policy, offer, date)
+      state.parcel_to_edit(id).closing = made
+      Reply { headline: "closed offer {offer} on {date}" }
+    }
+    :reopen => {
+      Reply { headline: "removed the closing of {state.parcel_to_edit(id).reopen().date}" }
     }
   }
 }

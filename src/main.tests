@@ -851,6 +851,110 @@ test "an owner must sign just if all the others' signatures don't clear the parc
   })
 }
 
+// ## Closings
+
+// Sends commands that each have to be refused.
+fn refuse_all(connection: Str, commands: [Str]) {
+  for command in commands {
+    expect (command, send(connection, command).cut(' ').0) == (command, "error:")
+  }
+}
+
+// Opens A, where Ann Lee holds 1/2 and has signed, Bo Lee holds 3/10, and Cy Lee holds 1/5.
+fn prepare_lee_farm(connection: Str) {
+  prepare(connection, [
+    "new A",
+    "root 1950-01-01 Ann Lee",
+    "convey D1 1960-01-01 3/10 of parcel from Ann Lee to Bo Lee",
+    "convey D2 1961-01-01 1/5 of parcel from Ann Lee to Cy Lee",
+    "signing",
+    "offer 2025-01-01 10000.01",
+    "sign 1 2025-01-05 Ann Lee",
+  ])
+}
+
+fn prepare_closed_farm(connection: Str) {
+  prepare_lee_farm(connection)
+  prepare(connection, ["sign 1 2025-01-10 Bo Lee", "close 1 2025-02-01"])
+}
+
+// After the closing, Ann Lee dies and Bo Lee sells.
+fn prepare_sold_farm(connection: Str) {
+  prepare_closed_farm(connection)
+  prepare(connection, [
+    "died 2025-03-01 Ann Lee",
+    "title",
+    "convey D3 2025-04-01 all from Bo Lee to ?buyer",
+    "signing",
+  ])
+}
+
+test "a cleared parcel is closed once, and its offer and answers are then fixed" {
+  with_server(() => {
+    connect("a")
+    prepare_lee_farm("a")
+    play(
+      "a",
+      """
+        > close 1 2025-02-01
+        error: the parcel isn't cleared as of 2025-02-01 (needs signatures)
+        > sign 1 2025-01-10 Bo Lee
+        ok Bo Lee signed offer 1
+        > close 1 2025-01-09
+        error: Bo Lee answered later, on 2025-01-10
+        > close 2 2025-02-01
+        error: the current offer is number 1
+        > close 1 9999-01-01
+        error: 9999-01-01 is in the future
+        > reopen
+        error: this parcel has no closing
+        > close 1 2025-02-01
+        ok closed offer 1 on 2025-02-01
+        """,
+    )
+    for line in [
+      "close 1 2025-02-01",
+      "offer 2025-03-01 20000",
+      "retract 1",
+      "sign 1 2025-03-01 Cy Lee",
+      "refuse 1 2025-03-01 Bo Lee",
+      "erase 1 Bo Lee",
+    ] {
+      expect send("a", line) == "error: this parcel has a closing, dated 2025-02-01"
+    }
+
+    expect send("a", "reopen") == "ok removed the closing of 2025-02-01"
+    expect verdict("a") == "ok cleared"
+    prepare("a", ["sign 1 2025-03-01 Cy Lee"])
+  })
+}
+
+test "a parcel can be closed for a day before a sale or a death, but not for that day" {
+  with_server(() => {
+    connect("a")
+    prepare_sold_farm("a")
+    prepare("a", ["reopen"])
+    expect verdict("a") == "ok ownership unresolved"
+    refuse_all("a", ["close 1 2025-03-01"])
+    prepare("a", ["alive Ann Lee"])
+    refuse_all("a", ["close 1 2025-04-01"])
+    prepare("a", ["close 1 2025-03-31"])
+  })
+}
+
+test "a closing waits for a dispute, and for any later answer, even a former owner's" {
+  with_server(() => {
+    connect("a")
+    prepare_lee_farm("a")
+    prepare("a", ["sign 1 2025-01-10 Bo Lee", "refuse 1 2025-01-20 Cy Lee", "title"])
+    prepare("a", ["convey D3 1990-01-01 all from Cy Lee to Di Lee", "dispute a lien", "signing"])
+    refuse_all("a", ["close 1 2025-01-20"])
+    prepare("a", ["title", "settle 1", "signing"])
+    expect send("a", "close 1 2025-01-19") == "error: Cy Lee answered later, on 2025-01-20"
+    prepare("a", ["close 1 2025-01-20"])
+  })
+}
+
 // ## Against the model
 
 type Foot = Int where 0 <= it < 7

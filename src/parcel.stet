@@ -1,9 +1,10 @@
 // All that agents have recorded about one parcel.
 import time
 import ./chain
+import ./closing { Closing }
 import ./offers { Answer, Decision, Offers, Stance }
 import ./ownership { Ownership }
-import ./refusal { refusal }
+import ./refusal { Refusal, refusal }
 import ./title { Title }
 
 const max_open_disputes = 100
@@ -17,6 +18,7 @@ pub data Parcel {
   offers: Offers = Offers(),
   disputes: List<Dispute> = [],  // those that are open
   disputes_opened: Int = 0,      // A number is never reused, so a repeated `settle` does no harm.
+  closing: Closing? = none,
 }
 
 // The parcel without the deeds that are dated after that day.
@@ -41,6 +43,24 @@ pub fn Parcel.settle_dispute(edit self, number: Int) -> Dispute {
   at = @disputes.find_where(dispute => dispute.number == number)
     else fail refusal("there is no open dispute {number}")
   @disputes.remove(at)
+}
+
+// ## The closing
+
+pub fn Parcel.check_has_no_closing(self) {
+  if @closing is some(closed) {
+    fail refusal("this parcel has a closing, dated {closed.date}")
+  }
+}
+
+// A closing rests on the offer and its answers, so they can't change while there is one.
+pub fn Parcel.offers_to_edit(edit self) -> edit Offers fails Refusal {
+  @check_has_no_closing()
+  @offers
+}
+
+pub fn Parcel.reopen(edit self) -> Closing {
+  @closing.take() else fail refusal("this parcel has no closing")
 }
 
 // ## Answers
@@ -75,6 +95,7 @@ pub fn Parcel.record_answer(
     if (old self).stance_of(owner) is :outdated and @signature_counts(owner) { known.date < date }
   }
 
+  @check_has_no_closing()
   owners = @title.owners()
   proof chain.same_owners(@title.deeds, owners)
   share = owners.share_of(owner)

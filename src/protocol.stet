@@ -45,6 +45,8 @@ pub table Verb | mode: Mode? | arguments: Str         | summary: Str {
   sign         | :signing    | "OFFER DATE NAME"      | "record a signature"
   refuse       | :signing    | "OFFER DATE NAME"      | "record a refusal"
   erase        | :signing    | "OFFER NAME"           | "remove a mistaken answer"
+  close        | :signing    | "OFFER DATE"           | "fix that day's owners and their dues"
+  reopen       | :signing    | ""                     | "remove the closing"
 }
 
 const deed_form = "DEED DATE SHARE from NAME to NAME[; ...]"
@@ -80,6 +82,8 @@ pub type ParcelChange =
   | retract(offer: Int)
   | answer(offer: Int, date: time.Date, owner: Name, response: Response)
   | erase(offer: Int, owner: Name)
+  | close(offer: Int, date: time.Date)
+  | reopen
 
 pub type ParcelView = deeds | owners(on: time.Date?) | status
 
@@ -147,6 +151,8 @@ pub fn read_command(verb: Verb, words: [Text], now: Moment) -> Command {
     (:erase, [offer, _, ..]) => {
       :change_parcel(:erase(read_number(offer), read_name(words[1..].join(" "))))
     }
+    (:close, [offer, date]) => :change_parcel(:close(read_number(offer), read_past_date(date, now)))
+    (:reopen, []) => :change_parcel(:reopen)
     (:routes, []) => :routes
     (:report, [route]) => :report(read_code(route), none)
     (:report, [route, from, to]) => :report(read_code(route), read_span(from, to))

@@ -76,7 +76,7 @@ fn State.run(edit self, line: Str) -> Reply {
   now = time.parse("2026-01-01T00:00:00Z") else panic("that's a time")
   consent = policy.read(policy_file)
   match protocol.read_command(protocol.read_verb(words[0]), words[1..], now) {
-    :change_parcel(change) => commands.change_parcel(edit self, "A", change)
+    :change_parcel(change) => commands.change_parcel(edit self, "A", change, consent)
     :change_person(name, change) => commands.change_person(edit self, name, change)
     :change_route(id, change) => commands.change_route(edit self, id, change)
     :show_parcel(view) => views.show_parcel(self, "A", view, consent)
@@ -285,7 +285,7 @@ fn Spelling.name(self) -> Name {
 // Adds a parcel with this one owner, as an agent would, and returns the name that it's under.
 fn State.enter_root(edit self, id: Code, owner: Name) -> Name {
   @add_parcel(id, "")
-  _ = commands.change_parcel(edit self, id, :convey(root_deed(owner)))
+  _ = commands.change_parcel(edit self, id, :convey(root_deed(owner)), policy.read(policy_file))
   @parcel(id).title.deeds[0].grantees[0]
 }
 

@@ -160,7 +160,7 @@ fn Session.run(
     }
     :change_parcel(change) => {
       id = @open_parcel()
-      @save(verb, id, state => commands.change_parcel(edit state, id, change))
+      @save(verb, id, state => commands.change_parcel(edit state, id, change, @policy))
     }
     :show_parcel(view) => {
       id = @open_parcel()
