@@ -2,8 +2,10 @@
 // what each of them is due.
 import time
 import server/store
-import ./fields { Cents }
+import ./defects { Defect }
+import ./fields { Cents, Code }
 import ./fraction { Fraction }
+import ./ledger { Check }
 import ./ownership { Ownership }
 import ./parcel { Parcel }
 import ./payments
@@ -18,6 +20,10 @@ pub data Stake { share: Fraction, due: Cents }
 pub type Closing { pub readonly date: time.Date, pub readonly stakes: Map<Text, Stake> }
 
 pub Closing is store.Row
+
+pub fn Closing.due_to(self, person: Str) -> Cents { @stakes.get(person)?.due else 0 }
+
+// ## Closing a parcel
 
 pub fn close(
   state: State,
@@ -48,4 +54,35 @@ fn stakes_in(offer: Cents, owners: Ownership) -> Map<Text, Stake> {
   }
 
   stakes
+}
+
+// ## Doubts
+
+// The reasons to doubt it. They're worked out afresh each time, and never stored.
+pub fn Closing.doubts(self, state: State, parcel: Parcel) -> List<Defect> {
+  is_changed = not @has_shares_of(parcel.title.owners_on(@date))
+  changed: List<Defect> = if is_changed { [:owners_changed(@date)] } else { [] }
+  dead = @stakes.keys().filter(owner => state.had_died_by(owner, @date))
+  changed
+    + dead.sorted().map(owner => Defect.had_died(owner, @date))
+    + parcel.disputes.map(dispute => Defect.disputed(dispute))
+}
+
+fn Closing.has_shares_of(self, owners: Ownership) -> Bool {
+  owners.parts.all((owner, _) => @stakes.has(owner))
+    and @stakes.all((owner, stake) => stake.share.compare(owners.share_of(owner)) == 0)
+}
+
+// ## Paying
+
+pub fn pay(edit state: State, id: Code, check: Check) {
+  parcel = state.parcel(id)
+  closing = parcel.closing else fail refusal("this parcel has no closing")
+  if closing.doubts(state, parcel).first() is some(doubt) {
+    fail refusal("the closing is in doubt: {doubt}")
+  }
+
+  if check.date < closing.date { fail refusal("the closing wasn't until {closing.date}") }
+  due = closing.due_to(check.payee)
+  state.parcel_to_edit(id).ledger.record(check, due)
 }

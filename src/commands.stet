@@ -2,6 +2,7 @@
 // refused, so a command doesn't have to undo its earlier edits.
 import ./closing
 import ./fields { Code, Name, write_amount }
+import ./ledger { Check, write_check }
 import ./policy { Policy }
 import ./protocol { ParcelChange, PersonChange, RouteChange, write_deed }
 import ./refusal { refusal }
@@ -107,6 +108,15 @@ pub fn change_parcel(edit state: State, id: Code, change: ParcelChange, policy: 
     }
     :reopen => {
       Reply { headline: "removed the closing of {state.parcel_to_edit(id).reopen().date}" }
+    }
+    :pay(typed) => {
+      check = Check { ..typed, payee: state.known_person(typed.payee).name }
+      closing.pay(edit state, id, check)
+      Reply { headline: "recorded payment {write_check(check)}" }
+    }
+    :unpay(check) => {
+      removed = state.parcel_to_edit(id).ledger.remove(check)
+      Reply { headline: "removed payment {write_check(removed)}" }
     }
   }
 }

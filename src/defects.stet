@@ -1,9 +1,15 @@
-// What leaves a parcel's ownership unresolved.
+// What leaves a parcel's ownership unresolved, or its closing in doubt.
+import time
 import ./names { is_placeholder }
 import ./ownership { Ownership }
 import ./parcel { Dispute }
 
-pub type Defect = not_found(owner: Text) | dead(owner: Text) | disputed(Dispute)
+pub type Defect =
+  | not_found(owner: Text)
+  | dead(owner: Text)
+  | disputed(Dispute)
+  | owners_changed(on: time.Date)
+  | had_died(owner: Text, closed_on: time.Date)
 
 // Every owner is a known, living person, and nobody disputes the title.
 pub spec fn is_resolved(owners: Ownership, dead: Set<Text>, disputes: [Dispute]) -> Bool {
@@ -36,8 +42,8 @@ fn of_owner(owner: Str, dead: Set<Text>) -> Defect? {
 
 pub fn Defect.owner(self) -> Text? {
   match self {
-    :not_found(owner) | :dead(owner) => owner
-    :disputed(_) => none
+    :not_found(owner) | :dead(owner) | :had_died(owner, _) => owner
+    :disputed(_) | :owners_changed(_) => none
   }
 }
 
@@ -47,6 +53,8 @@ pub Defect is Shown {
       :not_found(owner) => "find the owners behind {owner}"
       :dead(owner) => "convey the estate of {owner}"
       :disputed(dispute) => "settle dispute {dispute.number} ({dispute.reason})"
+      :owners_changed(date) => "the owners on {date} have changed"
+      :had_died(owner, date) => "{owner} had died by {date}"
     }
   }
 }

@@ -955,6 +955,115 @@ test "a closing waits for a dispute, and for any later answer, even a former own
   })
 }
 
+// ## Payments
+
+// Ann Lee is then owed a cent, Bo Lee nothing, and Cy Lee all of their due.
+const farm_payments: List<Str> = [
+  "pay K1 2025-02-02 1000 Bo Lee",
+  "pay K3 2025-04-02 5000 Ann Lee",
+  "pay K2 2025-02-01 2000 bo lee",
+]
+
+test "a closing's owners are paid up to their dues, even after they've sold or died" {
+  with_server(() => {
+    connect("a")
+    prepare_sold_farm("a")
+    play(
+      "a",
+      """
+        > pay K1 2025-02-02 1000 Bo Lee
+        ok recorded payment K1 2025-02-02 $1,000.00 Bo Lee
+        > pay K1 2025-02-02 1000 Bo Lee
+        error: there is already a payment K1
+        > pay k1 2025-02-02 1 Cy Lee
+        error: there is already a payment K1
+        > pay K2 2025-02-03 2000.01 Bo Lee
+        error: Bo Lee is owed only $2,000.00
+        > pay K2 2025-01-31 2000 Bo Lee
+        error: the closing wasn't until 2025-02-01
+        > pay K2 9999-01-01 2000 Bo Lee
+        error: 9999-01-01 is in the future
+        > pay K2 2025-02-03 0 Bo Lee
+        error: an amount is like 1250.50, from 0.01 to 1000000000000.00
+        > pay K2 2025-04-02 1 ?buyer
+        error: ?buyer isn't a known person
+        > pay K2 2025-04-02 1
+        error: usage: pay CHECK DATE DOLLARS NAME
+        > unpay K2
+        error: there is no payment K2
+        """,
+    )
+    prepare("a", farm_payments[1..])
+    listing = """
+      ok 3 payments
+        K1 2025-02-02 $1,000.00 Bo Lee
+        K3 2025-04-02 $5,000.00 Ann Lee
+        K2 2025-02-01 $2,000.00 Bo Lee
+      """
+    expect send("a", "payments") == listing
+
+    power_loss()
+    start([])
+    connect("b")
+    prepare("b", ["open A"])
+    expect send("b", "payments") == listing
+  })
+}
+
+test "paying needs a closing, and listing or removing a payment doesn't" {
+  with_server(() => {
+    connect("a")
+    prepare_lee_farm("a")
+    prepare("a", ["sign 1 2025-01-10 Bo Lee"])
+    expect send("a", "pay K1 2025-02-02 1 Bo Lee") == "error: this parcel has no closing"
+    prepare("a", ["close 1 2025-02-01", "pay K1 2025-02-02 1 Bo Lee", "reopen"])
+    play(
+      "a",
+      """
+        > payments
+        ok 1 payment
+          K1 2025-02-02 $1.00 Bo Lee
+        > unpay k1
+        ok removed payment K1 2025-02-02 $1.00 Bo Lee
+        > payments
+        ok 0 payments
+        """,
+    )
+  })
+}
+
+test "nobody is paid while the closing is in doubt" {
+  with_server(() => {
+    connect("a")
+    prepare_closed_farm("a")
+    (cause, reason, cure) = each(
+      ("dispute a lien", "settle dispute 1 (a lien)", "settle 1"),
+      ("died 2025-02-01 Cy Lee", "Cy Lee had died by 2025-02-01", "died 2025-02-02 Cy Lee"),
+      (
+        "convey D3 2025-02-01 1/9 of share from Ann Lee to Cy Lee",
+        "the owners on 2025-02-01 have changed",
+        "amend D3 2025-02-02 1/9 of share from Ann Lee to Cy Lee",
+      ),
+    )
+    prepare("a", ["title", cause, "signing"])
+    expect send("a", "pay K1 2025-02-02 1 Bo Lee") == "error: the closing is in doubt: {reason}"
+    prepare("a", ["title", cure, "signing", "pay K1 2025-02-02 1 Bo Lee"])
+  })
+}
+
+test "closing and paying are for signing mode, and help lists them there" {
+  with_server(() => {
+    connect("a")
+    prepare("a", ["new A"])
+    (both, signing) = send("a", "help").cut_text("in signing mode:")
+    expect both.contains("\n  payments ")
+    for usage in ["close OFFER DATE", "reopen", "pay CHECK DATE DOLLARS NAME", "unpay CHECK"] {
+      expect signing?.contains("\n    {usage} ") == true
+      expect send("a", usage) == "error: type signing first, to switch to that mode"
+    }
+  })
+}
+
 // ## Against the model
 
 type Foot = Int where 0 <= it < 7

@@ -2,6 +2,7 @@
 import time
 import ./chain
 import ./closing { Closing }
+import ./ledger { Ledger }
 import ./offers { Answer, Decision, Offers, Stance }
 import ./ownership { Ownership }
 import ./refusal { Refusal, refusal }
@@ -19,6 +20,7 @@ pub data Parcel {
   disputes: List<Dispute> = [],  // those that are open
   disputes_opened: Int = 0,      // A number is never reused, so a repeated `settle` does no harm.
   closing: Closing? = none,
+  ledger: Ledger = Ledger(),
 }
 
 // The parcel without the deeds that are dated after that day.

@@ -5,6 +5,7 @@ import ./fields {
   read_past_date,
 }
 import ./fraction { Fraction }
+import ./ledger { Check }
 import ./parcel { Response }
 import ./refusal { Refusal, refusal }
 import ./route { Crossing, Span }
@@ -24,7 +25,8 @@ pub table Verb | mode: Mode? | arguments: Str         | summary: Str {
   signing      | none        | ""                     | "switch to offers and signatures"
   deeds        | none        | ""                     | "list the deeds"
   owners       | none        | "[DATE]"               | "list the owners and shares"
-  status       | none        | ""                     | "show whether it's cleared"
+  status       | none        | ""                     | "show whether it's cleared or closed"
+  payments     | none        | ""                     | "list the payments"
   person       | none        | "NAME"                 | "show what's on file"
   contact      | none        | "NAME; DETAILS"        | "record how to reach someone"
   died         | none        | "DATE NAME"            | "record a death, for all parcels"
@@ -47,9 +49,12 @@ pub table Verb | mode: Mode? | arguments: Str         | summary: Str {
   erase        | :signing    | "OFFER NAME"           | "remove a mistaken answer"
   close        | :signing    | "OFFER DATE"           | "fix that day's owners and their dues"
   reopen       | :signing    | ""                     | "remove the closing"
+  pay          | :signing    | payment_form           | "record a payment"
+  unpay        | :signing    | "CHECK"                | "remove a mistaken payment"
 }
 
 const deed_form = "DEED DATE SHARE from NAME to NAME[; ...]"
+const payment_form = "CHECK DATE DOLLARS NAME"
 pub const share_forms = "SHARE is like 1/4 of parcel, 1/2 of share (the grantor's) or all"
 
 pub type Command =
@@ -84,8 +89,10 @@ pub type ParcelChange =
   | erase(offer: Int, owner: Name)
   | close(offer: Int, date: time.Date)
   | reopen
+  | pay(Check)
+  | unpay(check: Code)
 
-pub type ParcelView = deeds | owners(on: time.Date?) | status
+pub type ParcelView = deeds | owners(on: time.Date?) | status | payments
 
 pub fn Verb.usage(self) -> Text { "{@name} {@arguments}".trim_end() }
 
@@ -153,6 +160,18 @@ pub fn read_command(verb: Verb, words: [Text], now: Moment) -> Command {
     }
     (:close, [offer, date]) => :change_parcel(:close(read_number(offer), read_past_date(date, now)))
     (:reopen, []) => :change_parcel(:reopen)
+    (:pay, [id, date, amount, _, ..]) => {
+      check = Check {
+        id: read_code(id),
+        date: read_past_date(date, now),
+        cents: read_amount(amount),
+        payee: read_name(words[3..].join(" ")),
+      }
+
+      :change_parcel(:pay(check))
+    }
+    (:unpay, [id]) => :change_parcel(:unpay(read_code(id)))
+    (:payments, []) => :show_parcel(:payments)
     (:routes, []) => :routes
     (:report, [route]) => :report(read_code(route), none)
     (:report, [route, from, to]) => :report(read_code(route), read_span(from, to))

@@ -1,6 +1,7 @@
 // What the console prints about parcels, routes and people.
 import ./defects { Defect }
 import ./fields { Code, write_amount }
+import ./ledger { write_check }
 import ./offers { Stance }
 import ./ownership { Ownership }
 import ./parcel { Parcel }
@@ -84,6 +85,10 @@ pub fn show_parcel(state: State, id: Code, view: ParcelView, policy: Policy) -> 
     }
     :owners(some(date)) => list_owners(parcel.title.owners_on(date))
     :status => status(state, parcel, policy)
+    :payments => Reply {
+      headline: parcel.ledger.checks.size.with_noun("payment", "payments"),
+      details: parcel.ledger.checks.map(check => write_check(check)),
+    }
   }
 }
 
