@@ -19,6 +19,16 @@ pub fn Ledger.paid_to(self, payee: Str) -> Int {
   @checks.sum(check => if check.payee == payee { check.cents } else { 0 })
 }
 
+// What `paid_to` gives, for everyone who has been paid.
+pub fn Ledger.totals(self) -> Map<Text, Int> {
+  var totals = Map<Text, Int>()
+  for check in @checks {
+    totals[check.payee] = (totals.get(check.payee) else 0) + check.cents
+  }
+
+  totals
+}
+
 // `due` is all that the payee is to get, which includes what they've been paid.
 pub fn Ledger.record(edit self, check: Check, due: Cents) {
   if @checks.any(other => other.id == check.id) {

@@ -1,7 +1,7 @@
 // These tests run the real main on a simulated network, disk and clock.
 import tasks
 import server/scenarios {
-  checkpoint, power_loss, send_sigterm, set_disk_fault, start, wait, write_bytes,
+  checkpoint, power_loss, send_sigterm, set_disk_fault, start, wait, write_bytes, write_file,
 }
 import ./helpers { policy_file }
 import ./model { Day, Deed, Divisor, Entry, Living, Lot, World }
@@ -878,6 +878,15 @@ fn prepare_closed_farm(connection: Str) {
   prepare(connection, ["sign 1 2025-01-10 Bo Lee", "close 1 2025-02-01"])
 }
 
+const closed_farm_status = """
+  ok closed
+    offer 1 of 2025-01-01 is $10,000.01
+    closed on 2025-02-01
+    Ann Lee: 1/2, due $5,000.01, paid $0.00
+    Bo Lee: 3/10, due $3,000.00, paid $0.00
+    Cy Lee: 1/5, due $2,000.00, paid $0.00
+  """
+
 // After the closing, Ann Lee dies and Bo Lee sells.
 fn prepare_sold_farm(connection: Str) {
   prepare_closed_farm(connection)
@@ -923,6 +932,7 @@ test "a cleared parcel is closed once, and its offer and answers are then fixed"
       expect send("a", line) == "error: this parcel has a closing, dated 2025-02-01"
     }
 
+    expect send("a", "status") == closed_farm_status
     expect send("a", "reopen") == "ok removed the closing of 2025-02-01"
     expect verdict("a") == "ok cleared"
     prepare("a", ["sign 1 2025-03-01 Cy Lee"])
@@ -936,7 +946,10 @@ test "a parcel can be closed for a day before a sale or a death, but not for tha
     prepare("a", ["reopen"])
     expect verdict("a") == "ok ownership unresolved"
     refuse_all("a", ["close 1 2025-03-01"])
-    prepare("a", ["alive Ann Lee"])
+    prepare("a", ["close 1 2025-02-01"])
+    expect send("a", "status") == closed_farm_status
+
+    prepare("a", ["reopen", "alive Ann Lee"])
     refuse_all("a", ["close 1 2025-04-01"])
     prepare("a", ["close 1 2025-03-31"])
   })
@@ -952,6 +965,71 @@ test "a closing waits for a dispute, and for any later answer, even a former own
     prepare("a", ["title", "settle 1", "signing"])
     expect send("a", "close 1 2025-01-19") == "error: Cy Lee answered later, on 2025-01-20"
     prepare("a", ["close 1 2025-01-20"])
+  })
+}
+
+test "a later death or sale, or a stricter policy, doesn't change a closed parcel's status" {
+  with_server(() => {
+    connect("a")
+    prepare_sold_farm("a")
+    expect send("a", "status") == closed_farm_status
+    play(
+      "a",
+      """
+        > owners
+        ok 3 owners
+          ?buyer: 3/10
+          Ann Lee: 1/2
+          Cy Lee: 1/5
+          unresolved: find the owners behind ?buyer
+          unresolved: convey the estate of Ann Lee
+        """,
+    )
+
+    send_sigterm()
+    write_file("policy.json", `{"tiers": [{"from_owners": 1, "at_least": "1"}]}`)
+    start([])
+    connect("b")
+    prepare("b", ["open A", "signing"])
+    expect send("b", "status") == closed_farm_status
+    prepare("b", ["reopen"])
+    refuse_all("b", ["close 1 2025-02-01"])
+  })
+}
+
+test "old deeds that leave everyone's share as it was don't put a closing in doubt" {
+  with_server(() => {
+    connect("a")
+    prepare_closed_farm("a")
+    prepare("a", ["title", "convey D3 1990-01-01 1/7 of share from Ann Lee to Ed Ray"])
+    expect verdict("a") == "ok closing in doubt"
+    prepare("a", ["convey D4 2025-02-01 all from Ed Ray to Ann Lee", "died 2025-02-01 Ed Ray"])
+    expect send("a", "status") == closed_farm_status
+  })
+}
+
+test "a closing's own owners are listed if they had died, by name, whatever the deeds now say" {
+  with_server(() => {
+    connect("a")
+    prepare("a", ["new A", "root 1950-01-01 Cy; Bo; Ann", "signing", "offer 1960-01-01 1"])
+    for owner in ["Ann", "Bo", "Cy"] { prepare("a", ["sign 1 1960-01-01 {owner}"]) }
+    prepare("a", ["close 1 1960-01-01", "title", "void ROOT"])
+    prepare("a", ["died 1940-01-01 Cy", "died 1960-01-02 Ann", "died 1960-01-01 Bo"])
+    play(
+      "a",
+      """
+        > status
+        ok closing in doubt
+          unresolved: the owners on 1960-01-01 have changed
+          unresolved: Bo had died by 1960-01-01
+          unresolved: Cy had died by 1960-01-01
+          offer 1 of 1960-01-01 is $1.00
+          closed on 1960-01-01
+          Ann: 1/3, due $0.34, paid $0.00
+          Bo: 1/3, due $0.33, paid $0.00
+          Cy: 1/3, due $0.33, paid $0.00
+        """,
+    )
   })
 }
 
@@ -994,6 +1072,7 @@ test "a closing's owners are paid up to their dues, even after they've sold or d
         """,
     )
     prepare("a", farm_payments[1..])
+    expect send("a", "status").lines().has("  Bo Lee: 3/10, due $3,000.00, paid $3,000.00")
     listing = """
       ok 3 payments
         K1 2025-02-02 $1,000.00 Bo Lee
@@ -1048,6 +1127,42 @@ test "nobody is paid while the closing is in doubt" {
     prepare("a", ["title", cause, "signing"])
     expect send("a", "pay K1 2025-02-02 1 Bo Lee") == "error: the closing is in doubt: {reason}"
     prepare("a", ["title", cure, "signing", "pay K1 2025-02-02 1 Bo Lee"])
+  })
+}
+
+test "payments count toward the next closing, which shows who was overpaid" {
+  with_server(() => {
+    connect("a")
+    prepare_closed_farm("a")
+    prepare("a", [
+      "pay K1 2025-02-02 3000 Bo Lee",
+      "pay K2 2025-02-02 2000 Cy Lee",
+      "title",
+      "convey D3 1990-01-01 all from Cy Lee to Ed Ray",
+      "convey D4 1991-01-01 1/3 of share from Bo Lee to Ed Ray",
+      "signing",
+    ])
+    expect verdict("a") == "ok closing in doubt"
+    prepare("a", ["reopen"])
+    expect verdict("a") == "ok needs signatures"
+    expect send("a", "status").contains("\n  7/10 has signed,")
+    expect send("a", "payments")
+      == "ok 2 payments\n  K1 2025-02-02 $3,000.00 Bo Lee\n  K2 2025-02-02 $2,000.00 Cy Lee"
+
+    prepare("a", ["sign 1 2025-03-01 Ed Ray", "close 1 2025-03-02"])
+    refuse_all("a", ["pay K3 2025-03-03 0.01 Bo Lee", "pay K3 2025-03-03 0.01 Cy Lee"])
+    status = """
+      ok closed
+        offer 1 of 2025-01-01 is $10,000.01
+        closed on 2025-03-02
+        Ann Lee: 1/2, due $5,000.01, paid $0.00
+        Bo Lee: 1/5, due $2,000.00, paid $3,000.00 (overpaid)
+        Cy Lee: 0, due $0.00, paid $2,000.00 (overpaid)
+        Ed Ray: 3/10, due $3,000.00, paid $0.00
+      """
+    expect send("a", "status") == status
+    prepare("a", ["unpay K2"])
+    expect send("a", "status").lines() == status.lines().filter(line => not line.contains("Cy Lee"))
   })
 }
 

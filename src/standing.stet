@@ -10,11 +10,14 @@ import ./parcel { Parcel }
 import ./policy { Policy, Tier, signed_share }
 import ./state { State }
 
+// A parcel with a closing has one of the last two, which closing.stet decides.
 pub table Verdict | label: Str {
   unresolved      | "ownership unresolved"
   no_offer        | "no offer made"
   short           | "needs signatures"
   cleared         | "cleared"
+  in_doubt        | "closing in doubt"
+  closed          | "closed"
 }
 
 // Only `judge` makes one.
@@ -64,6 +67,7 @@ pub spec fn Standing.describes(self, state: State, parcel: Parcel) -> Bool {
     }
 }
 
+// It takes no notice of a closing, so look for one first.
 pub fn assess(state: State, parcel: Parcel, policy: Policy) -> Standing {
   claim identical(result.owners, parcel.title.owners())
   claim result.describes(state, parcel)

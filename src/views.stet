@@ -1,14 +1,15 @@
 // What the console prints about parcels, routes and people.
+import ./closing { Closing }
 import ./defects { Defect }
 import ./fields { Code, write_amount }
 import ./ledger { write_check }
-import ./offers { Stance }
+import ./offers { Offer, Stance }
 import ./ownership { Ownership }
 import ./parcel { Parcel }
 import ./payments
 import ./policy { Policy }
 import ./protocol { Mode, ParcelView, Verb }
-import ./standing { Standing, assess }
+import ./standing { Standing, Verdict, assess }
 import ./state { Person, State }
 
 const page_size = 100
@@ -100,13 +101,15 @@ fn list_owners(owners: Ownership) -> Reply {
 }
 
 fn status(state: State, parcel: Parcel, policy: Policy) -> Reply {
-  claim (result.headline == "cleared") == (assess(state, parcel, policy).verdict is :cleared)
+  claim (result.headline == "cleared")
+    == (parcel.closing is none and assess(state, parcel, policy).verdict is :cleared)
 
+  if parcel.closing is some(closing) { return closing_status(state, parcel, closing) }
   standing = assess(state, parcel, policy)
   owners = standing.owners
   var details = list_defects(standing.defects)
   if parcel.offers.current() is some(offer) {
-    details.push("offer {offer.number} of {offer.date} is {write_amount(offer.cents)}")
+    details.push(write_offer(offer))
     details.push("{standing.progress(policy)}")
     for paid in payments.apportion(offer.cents, owners).sorted_by(payment => payment.owner) {
       share = owners.share_of(paid.owner)
@@ -116,6 +119,26 @@ fn status(state: State, parcel: Parcel, policy: Policy) -> Reply {
   }
 
   Reply { headline: standing.verdict.label, details }
+}
+
+fn closing_status(state: State, parcel: Parcel, closing: Closing) -> Reply {
+  doubts = closing.doubts(state, parcel)
+  offer = parcel.offers.current() else panic("a closing's offer can't be retracted")
+  var details = list_defects(doubts) + [write_offer(offer), "closed on {closing.date}"]
+  totals = parcel.ledger.totals()
+  for name in Set.of(closing.stakes.keys() + totals.keys()).keys().sorted() {
+    share = if closing.stakes.get(name) is some(stake) { "{stake.share}" } else { "0" }
+    (due, paid) = (closing.due_to(name), totals.get(name) else 0)
+    mark = if paid > due { " (overpaid)" } else { "" }
+    details.push("{name}: {share}, due {write_amount(due)}, paid {write_amount(paid)}{mark}")
+  }
+
+  verdict: Verdict = if doubts.is_empty() { :closed } else { :in_doubt }
+  Reply { headline: verdict.label, details }
+}
+
+fn write_offer(offer: Offer) -> Text {
+  "offer {offer.number} of {offer.date} is {write_amount(offer.cents)}"
 }
 
 fn list_defects(found: [Defect]) -> List<Text> { found.map(defect => "unresolved: {defect}") }
