@@ -1179,6 +1179,93 @@ test "closing and paying are for signing mode, and help lists them there" {
   })
 }
 
+// ## Closings on a route
+
+// Route R crosses the sold farm A, then B, which is closed, and C, which is cleared.
+fn prepare_closed_route(connection: Str) {
+  prepare_sold_farm(connection)
+  prepare(connection, farm_payments)
+  for (parcel, owner) in [("C", "Di Ray"), ("B", "Cy Lee")] {
+    prepare(connection, ["new {parcel}", "root 1950-01-01 {owner}", "signing"])
+    prepare(connection, ["offer 2025-01-01 500", "sign 1 2025-01-05 {owner}"])
+  }
+
+  prepare(connection, [
+    "close 1 2025-01-05",
+    "route R 400",
+    "cross R 0 100 A",
+    "cross R 100 200 B",
+    "cross R 200 300 C",
+    "open A",
+  ])
+}
+
+test "a report joins closed stretches, and counts them apart from cleared ones" {
+  with_server(() => {
+    connect("a")
+    prepare_closed_route("a")
+    play(
+      "a",
+      """
+        > report R 200 400
+        ok R has 100 of 200 ft cleared
+          stretches:
+            200-300 ft: cleared
+            300-400 ft: no parcel entered
+        > report R
+        ok R has 100 of 400 ft cleared, and 200 ft closed
+          stretches:
+            0-200 ft: closed
+            200-300 ft: cleared
+            300-400 ft: no parcel entered
+        """,
+    )
+  })
+}
+
+test "a closing in doubt blocks its stretch, until every reason has been dealt with" {
+  with_server(() => {
+    connect("a")
+    prepare_closed_route("a")
+    closed = send("a", "status")
+    prepare("a", [
+      "dispute forged will",
+      "died 2025-02-01 Cy Lee",
+      "convey D4 2025-02-01 1/2 of share from Ann Lee to Ed Ray",
+      "signing",
+    ])
+    heading = """
+      ok closing in doubt
+        unresolved: the owners on 2025-02-01 have changed
+        unresolved: Cy Lee had died by 2025-02-01
+        unresolved: settle dispute 1 (forged will)
+      """
+    expect send("a", "status") == closed.replace("ok closed", heading)
+    refuse_all("a", ["pay K4 2025-04-02 0.01 Ann Lee"])
+    play(
+      "a",
+      """
+        > report R
+        ok R has 100 of 400 ft cleared, and 100 ft closed
+          stretches:
+            0-100 ft: A, closing in doubt
+            100-200 ft: closed
+            200-300 ft: cleared
+            300-400 ft: no parcel entered
+          title work:
+            A: the owners on 2025-02-01 have changed
+            A: Cy Lee had died by 2025-02-01
+            A: settle dispute 1 (forged will)
+        """,
+    )
+
+    prepare("a", ["title", "settle 1", "alive Cy Lee"])
+    expect verdict("a") == "ok closing in doubt"
+    prepare("a", ["void D4"])
+    expect send("a", "status") == closed
+  })
+}
+
 // ## Against the model
 
 type Foot = Int where 0 <= it < 7

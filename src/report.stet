@@ -1,21 +1,21 @@
-// The words of a route report: which stretches are cleared, what title work is left, and whom to
-// contact.
+// The words of a route report: which stretches are cleared or closed, what title work is left, and
+// whom to contact.
 import ./fields { Code, write_amount }
 import ./policy { Policy }
 import ./requests { Request }
 import ./route { Span }
 import ./state { State }
-import ./stretches { Stretch }
+import ./stretches { Ground, Stretch }
 import ./survey { Obstacle }
 import ./views { Reply }
 
 pub fn write(state: State, route: Code, wanted: Span?, policy: Policy) -> Reply {
   found = survey.survey(state, route, wanted, policy)
-  cleared_feet = found.stretches
-    .filter(stretch => stretch.ground is :cleared)
-    .sum(stretch => stretch.span.length())
+  (cleared_feet, closed_feet) =
+    (feet_of(:cleared, found.stretches), feet_of(:closed, found.stretches))
+  closed = if closed_feet > 0 { ", and {closed_feet} ft closed" } else { "" }
   Reply {
-    headline: "{route} has {cleared_feet} of {found.part.length()} ft cleared",
+    headline: "{route} has {cleared_feet} of {found.part.length()} ft cleared{closed}",
     details: section(
       "stretches",
       found.stretches.map(stretch => describe(stretch, found.obstacles)),
@@ -25,9 +25,14 @@ pub fn write(state: State, route: Code, wanted: Span?, policy: Policy) -> Reply 
   }
 }
 
+fn feet_of(ground: Ground, stretches: [Stretch]) -> Int {
+  stretches.filter(stretch => stretch.ground == ground).sum(stretch => stretch.span.length())
+}
+
 fn describe(stretch: Stretch, obstacles: Map<Code, Obstacle>) -> Text {
   match stretch.ground {
     :cleared => "{stretch.span}: cleared"
+    :closed => "{stretch.span}: closed"
     :blocked(parcel) => "{stretch.span}: {parcel}, {explain(obstacles[parcel])}"
     :unmapped => "{stretch.span}: no parcel entered"
   }
@@ -35,7 +40,11 @@ fn describe(stretch: Stretch, obstacles: Map<Code, Obstacle>) -> Text {
 
 fn explain(obstacle: Obstacle) -> Text {
   label = obstacle.verdict.label
-  if obstacle.verdict is :short { "{label} ({obstacle.progress})" } else { label }
+  if obstacle.verdict is :short and obstacle.progress is some(progress) {
+    "{label} ({progress})"
+  } else {
+    label
+  }
 }
 
 fn title_work(obstacles: Map<Code, Obstacle>) -> List<Text> {

@@ -1,19 +1,22 @@
-// Divides part of a route into the stretches that are cleared, and those that aren't.
+// Divides part of a route into the stretches that are cleared or closed, and those that aren't.
 import ./fields { Code }
 import ./route { Crossing, Span, are_in_order }
 
 // `:unmapped` is where no agent has said which parcel the route is on.
-pub type Ground = cleared | blocked(parcel: Code) | unmapped
+pub type Ground = cleared | closed | blocked(parcel: Code) | unmapped
 pub data Stretch { span: Span, ground: Ground }
 
+// The parcels that aren't in the way.
+pub data Done { cleared: Set<Code> = Set(), closed: Set<Code> = Set() }
+
 // Neighbors with the same ground are joined into one stretch.
-pub fn divide(part: Span, crossings: [Crossing], cleared: Set<Code>) -> List<Stretch> {
+pub fn divide(part: Span, crossings: [Crossing], done: Done) -> List<Stretch> {
   proved require are_in_order(crossings)
 
   // **Every foot of a cleared stretch lies on a cleared parcel,** and the others are as they say
   // too.
-  claim every stretch in result { is_honest(stretch, crossings, cleared) }
-  claim every stretch in result { touches_only_cleared(stretch, crossings, cleared) }
+  claim every stretch in result { is_honest(stretch, crossings, done) }
+  claim every stretch in result { touches_only_its_kind(stretch, crossings, done) }
 
   // The stretches cover the part exactly, so nothing that's in the way is left out.
   claim covers(result, part.from, part.to)
@@ -25,7 +28,7 @@ pub fn divide(part: Span, crossings: [Crossing], cleared: Set<Code>) -> List<Str
   while at < part.to {
     invariant covers(stretches, part.from, at)
 
-    next = first_stretch(Span { from: at, to: part.to }, crossings, cleared)
+    next = first_stretch(Span { from: at, to: part.to }, crossings, done)
     if edit stretches.last() is some(last) and last.ground == next.ground {
       last.span = Span { from: last.span.from, to: next.span.to }
     } else {
@@ -39,10 +42,10 @@ pub fn divide(part: Span, crossings: [Crossing], cleared: Set<Code>) -> List<Str
 }
 
 // Returns the start of `rest`, up to where it enters or leaves a parcel.
-fn first_stretch(rest: Span, crossings: [Crossing], cleared: Set<Code>) -> Stretch {
+fn first_stretch(rest: Span, crossings: [Crossing], done: Done) -> Stretch {
   proved require are_in_order(crossings)
   claim result.span.from == rest.from and result.span.to <= rest.to
-  claim is_honest(result, crossings, cleared) and touches_only_cleared(result, crossings, cleared)
+  claim is_honest(result, crossings, done) and touches_only_its_kind(result, crossings, done)
 
   Crossing { span, parcel } = crossings.first_where(crossing => crossing.span.to > rest.from)
     else return Stretch { span: rest, ground: :unmapped }
@@ -50,30 +53,44 @@ fn first_stretch(rest: Span, crossings: [Crossing], cleared: Set<Code>) -> Stret
     return Stretch { span: Span { ..rest, to: min(span.from, rest.to) }, ground: :unmapped }
   }
 
-  ground: Ground = if cleared.has(parcel) { :cleared } else { :blocked(parcel) }
+  ground: Ground = if done.cleared.has(parcel) {
+    :cleared
+  } else if done.closed.has(parcel) {
+    :closed
+  } else {
+    :blocked(parcel)
+  }
+
   Stretch { span: Span { ..rest, to: min(span.to, rest.to) }, ground }
 }
 
-spec fn is_honest(stretch: Stretch, crossings: [Crossing], cleared: Set<Code>) -> Bool {
+spec fn is_honest(stretch: Stretch, crossings: [Crossing], done: Done) -> Bool {
   every foot in stretch.span.from..stretch.span.to {
-    is_ground_at(stretch.ground, foot, crossings, cleared)
+    is_ground_at(stretch.ground, foot, crossings, done)
   }
 }
 
-spec fn is_ground_at(ground: Ground, foot: Int, crossings: [Crossing], cleared: Set<Code>) -> Bool {
+spec fn is_ground_at(ground: Ground, foot: Int, crossings: [Crossing], done: Done) -> Bool {
   match ground {
     :cleared => any crossing in crossings {
-      crossing.span.has(foot) and cleared.has(crossing.parcel)
+      crossing.span.has(foot) and done.cleared.has(crossing.parcel)
     }
-    :blocked(parcel) => not cleared.has(parcel)
+    :closed => any crossing in crossings {
+      crossing.span.has(foot) and done.closed.has(crossing.parcel)
+    }
+    :blocked(parcel) => not done.cleared.has(parcel)
+      and not done.closed.has(parcel)
       and any crossing in crossings { crossing.span.has(foot) and crossing.parcel == parcel }
     :unmapped => every crossing in crossings { not crossing.span.has(foot) }
   }
 }
 
-spec fn touches_only_cleared(stretch: Stretch, crossings: [Crossing], cleared: Set<Code>) -> Bool {
-  stretch.ground is not :cleared or every crossing in crossings {
-    cleared.has(crossing.parcel) or not crossing.span.overlaps(stretch.span)
+spec fn touches_only_its_kind(stretch: Stretch, crossings: [Crossing], done: Done) -> Bool {
+  every crossing in crossings {
+    if crossing.span.overlaps(stretch.span) {
+      (stretch.ground is not :cleared or done.cleared.has(crossing.parcel))
+        and (stretch.ground is not :closed or done.closed.has(crossing.parcel))
+    }
   }
 }
 

@@ -2,7 +2,7 @@ import ./route { Route }
 
 type Foot = Int where 0 <= it < 12
 type Length = Int where 1 <= it <= 3
-type Lot = a | b | c | d  // The first two are cleared.
+type Lot = a | b | c | d | e | f  // The first two are cleared, and the last two closed.
 
 test "the stretches agree with a map of each foot" (
   wanted: [(Foot, Length, Lot)],
@@ -19,12 +19,17 @@ test "the stretches agree with a map of each foot" (
 
     expect is_free
     for foot in from..from + length {
-      map[foot] = if lot is :a | :b { :cleared } else { :blocked(lot.name) }
+      map[foot] = match lot {
+        :a | :b => :cleared
+        :c | :d => :blocked(lot.name)
+        :e | :f => :closed
+      }
     }
   }
 
   part = Span { from: min(a, b), to: max(a, b) + 1 }
-  found = divide(part, route.crossings, Set<Code>.of(["a", "b"]))
+  done = Done { cleared: Set<Code>.of(["a", "b"]), closed: Set<Code>.of(["e", "f"]) }
+  found = divide(part, route.crossings, done)
   expect found.flat_map(stretch => List.filled(stretch.span.to - stretch.span.from, stretch.ground))
     == map[part.from..part.to]
   for i in 1..found.size { expect found[i - 1].ground != found[i].ground }

@@ -8,7 +8,7 @@ import ./requests { Request, asks_everyone, is_right }
 import ./route { Crossing, Span }
 import ./standing { Progress, Verdict, assess, has_clean_title }
 import ./state { State }
-import ./stretches { Ground, Stretch }
+import ./stretches { Done, Ground, Stretch }
 
 // This bounds one report's time and memory. Any one parcel is well within it.
 const max_entries = 100_000
@@ -48,8 +48,8 @@ fn crossed_parcel(state: State, id: Code) -> Parcel {
 
 // ## The survey
 
-// Why a parcel isn't cleared.
-pub data Obstacle { verdict: Verdict, defects: List<Defect>, progress: Progress }
+// Why a parcel is neither cleared nor closed. It has `progress` unless it has a closing.
+pub data Obstacle { verdict: Verdict, defects: List<Defect>, progress: Progress? }
 
 pub data Survey {
   part: Span,
@@ -94,13 +94,14 @@ pub fn survey(state: State, route: Code, wanted: Span?, policy: Policy) -> Surve
     every id, obstacle in result.obstacles { verdict_of(state, id, policy) == obstacle.verdict }
   }
 
-  // **The people to contact** are those whose signatures are missing from the parcels in the way.
-  // Nobody else is listed, and nobody twice for one parcel.
+  // **The people to contact** are those whose signatures are missing from the parcels in the way
+  // that have no closing. Nobody else is listed, and nobody twice for one parcel.
   claim if succeeds {
     every crossing in crossings_of(state, route) {
       if crossing.span.overlaps(result.part) and is_in_the_way(state, crossing.parcel, policy) {
         state.parcels.row(crossing.parcel) is some(parcel)
-          and asks_everyone(result.requests, crossing.parcel, state, parcel)
+          and (parcel.closing is not none
+            or asks_everyone(result.requests, crossing.parcel, state, parcel))
       }
     }
   }
@@ -112,6 +113,7 @@ pub fn survey(state: State, route: Code, wanted: Span?, policy: Policy) -> Surve
           crossing.parcel == request.parcel and crossing.span.overlaps(result.part)
         }
         and state.parcels.row(request.parcel) is some(parcel)
+        and parcel.closing is none
         and is_right(request, state, parcel, policy)
     }
   }
@@ -121,10 +123,12 @@ pub fn survey(state: State, route: Code, wanted: Span?, policy: Policy) -> Surve
   }
 
   covered = scope(state, route, wanted)
-  Findings { cleared, obstacles, missing } = take examine(state, covered.parcels, policy)
+  Findings { done, obstacles, missing } = take examine(state, covered.parcels, policy)
   prove every crossing in covered.crossed {
-    if cleared.has(crossing.parcel) {
+    if done.cleared.has(crossing.parcel) {
       verdict_of(state, crossing.parcel, policy) is some(:cleared)
+    } else if done.closed.has(crossing.parcel) {
+      verdict_of(state, crossing.parcel, policy) is some(:closed)
     } else {
       is_in_the_way(state, crossing.parcel, policy)
     }
@@ -132,14 +136,14 @@ pub fn survey(state: State, route: Code, wanted: Span?, policy: Policy) -> Surve
 
   Survey {
     part: covered.part,
-    stretches: stretches.divide(covered.part, covered.crossed, cleared),
+    stretches: stretches.divide(covered.part, covered.crossed, done),
     obstacles,
     requests: missing,
   }
 }
 
 type Findings {
-  cleared: Set<Code> = Set(),
+  done: Done = Done {},
   obstacles: Map<Code, Obstacle> = Map(),
   missing: List<Request> = [],
 }
@@ -152,8 +156,8 @@ fn examine(state: State, parcels: Set<Code>, policy: Policy) -> Findings {
   for id in parcels {
     // What has been found so far is true, and covers just the parcels that are done.
     invariant findings.are_true(state, policy)
-    invariant every done: Code {
-      findings.covers(done) == (parcels.has(done) and not _rest.has(done))
+    invariant every seen: Code {
+      findings.covers(seen) == (parcels.has(seen) and not _rest.has(seen))
     }
 
     findings.add(state, id, policy)
@@ -168,9 +172,20 @@ fn Findings.add(edit self, state: State, id: Code, policy: Policy) {
   claim every other: Code { @covers(other) == (other == id or (old self).covers(other)) }
 
   parcel = crossed_parcel(state, id)
+  if parcel.closing is some(closing) {
+    doubts = closing.doubts(state, parcel)
+    if doubts.is_empty() {
+      @done.closed.add(id)
+    } else {
+      @obstacles[id] = Obstacle { verdict: :in_doubt, defects: doubts, progress: none }
+    }
+
+    return
+  }
+
   standing = assess(state, parcel, policy)
   if standing.verdict is :cleared {
-    @cleared.add(id)
+    @done.cleared.add(id)
     return
   }
 
@@ -185,23 +200,27 @@ fn Findings.add(edit self, state: State, id: Code, policy: Policy) {
 
 // ## Terms for the claims
 
-spec fn Findings.covers(self, id: Code) -> Bool { @cleared.has(id) or @obstacles.has(id) }
+spec fn Findings.covers(self, id: Code) -> Bool {
+  @done.cleared.has(id) or @done.closed.has(id) or @obstacles.has(id)
+}
 
 spec fn Findings.are_true(self, state: State, policy: Policy) -> Bool {
-  every id in @cleared {
+  every id in @done.cleared {
     verdict_of(state, id, policy) is some(:cleared)
       and state.parcels.row(id) is some(parcel)
       and has_clean_title(state, parcel)
   }
+    and every id in @done.closed { verdict_of(state, id, policy) is some(:closed) }
     and every id, obstacle in @obstacles {
-      obstacle.verdict is not :cleared
+      obstacle.verdict is not :cleared | :closed
         and verdict_of(state, id, policy) == obstacle.verdict
         and state.parcels.row(id) is some(parcel)
-        and asks_everyone(@missing, id, state, parcel)
+        and (parcel.closing is not none or asks_everyone(@missing, id, state, parcel))
     }
     and every request in @missing {
       @obstacles.has(request.parcel)
         and state.parcels.row(request.parcel) is some(parcel)
+        and parcel.closing is none
         and is_right(request, state, parcel, policy)
     }
     and @missing.all_distinct(request => (request.parcel, request.owner))
@@ -213,11 +232,13 @@ spec fn crossings_of(state: State, route: Code) -> [Crossing] {
 }
 
 spec fn verdict_of(state: State, id: Code, policy: Policy) -> Verdict? {
-  assess(state, try state.parcels.row(id), policy).verdict
+  parcel = try state.parcels.row(id)
+  closing = parcel.closing else return assess(state, parcel, policy).verdict
+  if closing.doubts(state, parcel).is_empty() { :closed } else { :in_doubt }
 }
 
 spec fn is_in_the_way(state: State, id: Code, policy: Policy) -> Bool {
-  verdict_of(state, id, policy) is some(verdict) and verdict is not :cleared
+  verdict_of(state, id, policy) is some(verdict) and verdict is not :cleared | :closed
 }
 
 spec fn is_true_at(ground: Ground, foot: Int, state: State, route: Code, policy: Policy) -> Bool {
@@ -225,6 +246,9 @@ spec fn is_true_at(ground: Ground, foot: Int, state: State, route: Code, policy:
   match ground {
     :cleared => any crossing in crossings {
       crossing.span.has(foot) and verdict_of(state, crossing.parcel, policy) is some(:cleared)
+    }
+    :closed => any crossing in crossings {
+      crossing.span.has(foot) and verdict_of(state, crossing.parcel, policy) is some(:closed)
     }
     :blocked(parcel) => is_in_the_way(state, parcel, policy)
       and any crossing in crossings { crossing.span.has(foot) and crossing.parcel == parcel }
