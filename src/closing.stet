@@ -5,7 +5,7 @@ import server/store
 import ./defects { Defect }
 import ./fields { Cents, Code }
 import ./fraction { Fraction }
-import ./ledger { Check }
+import ./ledger { Check, Ledger }
 import ./ownership { Ownership }
 import ./parcel { Parcel }
 import ./payments
@@ -74,6 +74,20 @@ fn Closing.has_shares_of(self, owners: Ownership) -> Bool {
 }
 
 // ## Paying
+
+// What someone is still owed on one parcel.
+pub data Debt { payee: Text, parcel: Code, cents: Int }
+
+pub fn Closing.debts(self, id: Code, ledger: Ledger) -> List<Debt> {
+  totals = ledger.totals()
+  var debts = List<Debt>()
+  for payee, stake in @stakes {
+    cents = stake.due - (totals.get(payee) else 0)
+    if cents > 0 { debts.push(Debt { payee, parcel: id, cents }) }
+  }
+
+  debts
+}
 
 pub fn pay(edit state: State, id: Code, check: Check) {
   parcel = state.parcel(id)

@@ -1200,7 +1200,7 @@ fn prepare_closed_route(connection: Str) {
   ])
 }
 
-test "a report joins closed stretches, and counts them apart from cleared ones" {
+test "a report joins closed stretches, counts them apart, and lists the people to pay" {
   with_server(() => {
     connect("a")
     prepare_closed_route("a")
@@ -1218,6 +1218,12 @@ test "a report joins closed stretches, and counts them apart from cleared ones" 
             0-200 ft: closed
             200-300 ft: cleared
             300-400 ft: no parcel entered
+          people to pay:
+            Ann Lee, died 2025-03-01 (no contact details):
+              A: $0.01
+            Cy Lee (no contact details):
+              A: $2,000.00
+              B: $500.00
         """,
     )
   })
@@ -1256,6 +1262,9 @@ test "a closing in doubt blocks its stretch, until every reason has been dealt w
             A: the owners on 2025-02-01 have changed
             A: Cy Lee had died by 2025-02-01
             A: settle dispute 1 (forged will)
+          people to pay:
+            Cy Lee, died 2025-02-01 (no contact details):
+              B: $500.00
         """,
     )
 

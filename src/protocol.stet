@@ -35,7 +35,7 @@ pub table Verb | mode: Mode? | arguments: Str         | summary: Str {
   route        | none        | "ROUTE FEET"           | "add a route, or change its length"
   cross        | none        | "ROUTE FROM TO PARCEL" | "put those feet of a route on a parcel"
   uncross      | none        | "ROUTE FROM"           | "remove a crossing"
-  report       | none        | "ROUTE [FROM TO]"      | "show what's cleared, and whom to contact"
+  report       | none        | "ROUTE [FROM TO]"      | "show its stretches, and whom to contact or pay"
   root         | :title      | "DATE NAME[; ...]"     | "enter the first known owners"
   convey       | :title      | deed_form              | "enter a deed"
   amend        | :title      | deed_form              | "correct a deed"

@@ -1,5 +1,6 @@
 // The words of a route report: which stretches are cleared or closed, what title work is left, and
-// whom to contact.
+// whom to contact or pay.
+import ./closing { Debt }
 import ./fields { Code, write_amount }
 import ./policy { Policy }
 import ./requests { Request }
@@ -21,7 +22,8 @@ pub fn write(state: State, route: Code, wanted: Span?, policy: Policy) -> Reply 
       found.stretches.map(stretch => describe(stretch, found.obstacles)),
     )
       + section("title work", title_work(found.obstacles))
-      + section("people to contact", contact_list(state, take found.requests)),
+      + section("people to contact", contact_list(state, take found.requests))
+      + section("people to pay", pay_list(state, take found.debts)),
   }
 }
 
@@ -56,14 +58,27 @@ fn title_work(obstacles: Map<Code, Obstacle>) -> List<Text> {
   lines
 }
 
-// Each person is listed once, so that one visit can cover all of their parcels. The requests are
-// freed as they're written, to stay within the memory that a report reserves.
+// The requests are freed as they're written, to stay within the memory that a report reserves.
 fn contact_list(state: State, take requests: List<Request>) -> List<Text> {
   var lines = Map<Text, List<Text>>()
   for request in take requests {
     lines.get_or_insert(request.owner, []).push(write_request(request))
   }
 
+  by_person(state, lines)
+}
+
+fn pay_list(state: State, take debts: List<Debt>) -> List<Text> {
+  var lines = Map<Text, List<Text>>()
+  for debt in take debts {
+    lines.get_or_insert(debt.payee, []).push("{debt.parcel}: {write_amount(debt.cents)}")
+  }
+
+  by_person(state, lines)
+}
+
+// Each person is listed once, so that one visit can cover all of their parcels.
+fn by_person(state: State, lines: Map<Text, List<Text>>) -> List<Text> {
   lines.keys()
     .sorted()
     .flat_map(name => section(views.person(state.owner(name)).headline, lines[name]))

@@ -1,10 +1,12 @@
 import ./commands
 import ./fraction { Fraction }
 import ./helpers { date, policy_file }
+import ./ledger { Check }
 import ./policy
 import ./protocol
 import ./report
 import ./standing { Verdict, assess, assess_on }
+import ./survey
 import ./title { Deed }
 import ./views { Reply }
 
@@ -415,4 +417,38 @@ test "of two on file who read alike and have different deaths, the earlier count
   state.people.put("ann lee.", Person { name: "Ann Lee.", died: date(second) })
   expect state.verdict_on("2025-01-31") is :cleared
   expect state.verdict_on("2025-02-01") is :unresolved
+}
+
+// ## The size of a report
+
+test "payments count toward a report's limit, even with no closing" {
+  var parcel = Parcel { description: "" }
+  for number in 0..1_000 {
+    parcel.ledger.record(
+      Check { id: "K{number}", date: date("2025-01-01"), cents: 1, payee: "Ann" },
+      1_000,
+    )
+  }
+
+  var state = State {}
+  state.add_parcel("A", "")
+  for line in ["dispute a lien", "route R 101", "cross R 100 101 A"] { _ = state.run(line) }
+  for at in 0..100 {
+    state.parcels.insert("P{at}", parcel)
+    _ = state.run("cross R {at} {at + 1} P{at}")
+  }
+
+  expect survey.memory_needed(state, "R", Span { from: 0, to: 100 }) > 0
+  expect survey.memory_needed(state, "R", none) fails Refusal {
+    reason: "that's too much for one report, so ask for a part: report ROUTE FROM TO",
+  }
+}
+
+test "a report reserves memory for a closing's owners after their deeds are voided" {
+  var state = State {}
+  state.enter_signed_parcel()
+  for line in ["close 1 2025-02-01", "route R 1", "cross R 0 1 A"] { _ = state.run(line) }
+  needed = survey.memory_needed(state, "R", none)
+  _ = state.run("void ROOT")
+  expect survey.memory_needed(state, "R", none) == needed
 }

@@ -1,4 +1,5 @@
 // What a route report has to say, before it's put into words.
+import ./closing { Debt }
 import ./defects { Defect }
 import ./fields { Code }
 import ./parcel { Parcel }
@@ -26,20 +27,26 @@ fn scope(state: State, id: Code, wanted: Span?) -> Scope {
   Scope { part, crossed, parcels: Set.of(crossed.map(crossing => crossing.parcel)) }
 }
 
-// Refuses a report that's too large. An entry, which is a transfer or a dispute, took about 1 KB
-// when measured with the longest names and shares. This leaves room for contact details.
+// Refuses a report that's too large. An entry, which is a transfer, a dispute or a payment, took
+// about 1 KB when measured with the longest names and shares. This leaves room for contact details.
 pub fn memory_needed(state: State, route: Code, wanted: Span?) -> Int {
   covered = scope(state, route, wanted)
-  var entries = 0
+  var entries = 0, leftover_owners = 0
   for id in covered.parcels {
     parcel = crossed_parcel(state, id)
-    entries += parcel.title.transfer_count() + parcel.disputes.size
+    transfers = parcel.title.transfer_count()
+    entries += transfers + parcel.disputes.size + parcel.ledger.checks.size
     if entries > max_entries {
       fail refusal("that's too much for one report, so ask for a part: report ROUTE FROM TO")
     }
+
+    // A closing's owners may be listed as dead even after their deeds have been voided.
+    if parcel.closing is some(closing) {
+      leftover_owners += max(closing.stakes.size - transfers, 0)
+    }
   }
 
-  (entries + covered.crossed.size) * 2_048
+  (entries + leftover_owners + covered.crossed.size) * 2_048
 }
 
 fn crossed_parcel(state: State, id: Code) -> Parcel {
@@ -56,6 +63,7 @@ pub data Survey {
   stretches: List<Stretch>,
   obstacles: Map<Code, Obstacle>,
   requests: List<Request>,
+  debts: List<Debt>,
 }
 
 pub fn survey(state: State, route: Code, wanted: Span?, policy: Policy) -> Survey {
@@ -123,7 +131,7 @@ pub fn survey(state: State, route: Code, wanted: Span?, policy: Policy) -> Surve
   }
 
   covered = scope(state, route, wanted)
-  Findings { done, obstacles, missing } = take examine(state, covered.parcels, policy)
+  Findings { done, obstacles, missing, debts } = take examine(state, covered.parcels, policy)
   prove every crossing in covered.crossed {
     if done.cleared.has(crossing.parcel) {
       verdict_of(state, crossing.parcel, policy) is some(:cleared)
@@ -139,6 +147,7 @@ pub fn survey(state: State, route: Code, wanted: Span?, policy: Policy) -> Surve
     stretches: stretches.divide(covered.part, covered.crossed, done),
     obstacles,
     requests: missing,
+    debts,
   }
 }
 
@@ -146,6 +155,7 @@ type Findings {
   done: Done = Done {},
   obstacles: Map<Code, Obstacle> = Map(),
   missing: List<Request> = [],
+  debts: List<Debt> = [],
 }
 
 fn examine(state: State, parcels: Set<Code>, policy: Policy) -> Findings {
@@ -176,6 +186,7 @@ fn Findings.add(edit self, state: State, id: Code, policy: Policy) {
     doubts = closing.doubts(state, parcel)
     if doubts.is_empty() {
       @done.closed.add(id)
+      @debts += closing.debts(id, parcel.ledger)
     } else {
       @obstacles[id] = Obstacle { verdict: :in_doubt, defects: doubts, progress: none }
     }
