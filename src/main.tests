@@ -12,11 +12,13 @@ const token = "a-token-for-tests-only"
 
 fn with_server(scenario: fn()) { with_policy(policy_file, scenario) }
 
-fn with_policy(consent: Str, scenario: fn()) {
+fn with_policy(consent: Str, scenario: fn()) { with_files([("policy.json", consent)], scenario) }
+
+fn with_files(files: [(Str, [u8])], scenario: fn()) {
   scenarios.run(
     main,
     settings: ["--listen", "127.0.0.1:8090", "--policy", "policy.json", "AGENTS=kim:{token}"],
-    files: [("policy.json", consent)],
+    files: files,
     scenario,
   )
 }
@@ -1030,6 +1032,30 @@ test "a closing's own owners are listed if they had died, by name, whatever the 
           Cy: 1/3, due $0.33, paid $0.00
         """,
     )
+  })
+}
+
+// The last build that had no closings saved these. They hold the Lee farm with Bo Lee's signature,
+// and then `convey D3 2025-04-01 all from Bo Lee to Ed Ray`.
+const old_header: [u8] = embed "old_records/state.0"
+const old_journal: [u8] = embed "old_records/state.1"
+const old_end: [u8] = embed "old_records/state.end"
+
+test "records from before there were closings still open, and can be closed" {
+  files: List<(Str, [u8])> = [
+    ("policy.json", policy_file.bytes),
+    ("data/state.0", old_header),
+    ("data/state.1", old_journal),
+    ("data/state.end", old_end),
+  ]
+  with_files(files, () => {
+    connect("a")
+    prepare("a", ["open A", "signing"])
+    expect verdict("a") == "ok needs signatures"
+    expect send("a", "payments") == "ok 0 payments"
+    refuse_all("a", ["close 1 2025-04-01"])
+    prepare("a", ["close 1 2025-02-01"])
+    expect send("a", "status") == closed_farm_status
   })
 }
 

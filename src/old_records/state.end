@@ -1,0 +1,2 @@
+
+3290465123 3600 12 2 1972
