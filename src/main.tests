@@ -4,7 +4,7 @@ import server/scenarios {
   checkpoint, power_loss, send_sigterm, set_disk_fault, start, wait, write_bytes, write_file,
 }
 import ./helpers { policy_file }
-import ./model { Day, Deed, Divisor, Entry, Living, Lot, World }
+import ./model { Amount, CheckNumber, Day, Deed, Divisor, Entry, Living, Lot, World }
 
 with scenarios
 
@@ -1319,6 +1319,14 @@ const opening: List<(Lot, Entry)> = [
   (1, :sign(3, 3)),
 ]
 
+// Cy is paid in full on P0, and so is Ann on P1, so that a smaller share leaves them overpaid.
+const closings: List<(Lot, Entry)> = [
+  (0, :close(2)),
+  (0, :pay(0, 2, :all_that_is_owed, 4)),
+  (1, :close(3)),
+  (1, :pay(0, 3, :all_that_is_owed, 2)),
+]
+
 fn enter(edit world: World, lot: Lot, entry: Entry) {
   (mode, line) = world.command(lot, entry)
   prepare("a", ["open P{lot}", mode])
@@ -1383,6 +1391,41 @@ test "the server agrees with the model when owners answer again after a correcti
       enter(edit world, 1, answer)
       expect send("a", "status") == world.status(1)
     }
+  })
+}
+
+// Any entry is followed by a payment, and perhaps first by a new closing.
+data Round { lot: Lot, entry: Entry, closes_on: Day?, payment: (CheckNumber, Day, Amount, Living) }
+type Rounds = List<Round> where it.size <= 6
+
+// Random entries seldom close a parcel and then pay for it, so these start with both closed.
+test "the server agrees with the model on closings and payments" (
+  rounds: Rounds,
+  a: Foot,
+  b: Foot,
+) {
+  with_server(() => {
+    var world = open_with_model()
+    for (lot, entry) in closings { enter(edit world, lot, entry) }
+    for Round { lot, entry, closes_on, payment } in rounds {
+      enter(edit world, lot, entry)
+      expect send("a", "status") == world.status(lot)
+      if closes_on is some(day) {
+        enter(edit world, lot, :reopen)
+        enter(edit world, lot, :close(day))
+      }
+
+      enter(edit world, lot, :pay(payment.0, payment.1, payment.2, payment.3))
+      expect send("a", "status") == world.status(lot)
+      expect send("a", "payments") == world.payments(lot)
+      expect send("a", "report MAIN") == world.report(0, model.route.size)
+    }
+
+    power_loss()
+    start([])
+    connect("b")
+    (from, to) = (min(a, b), max(a, b) + 1)
+    expect send("b", "report MAIN {from} {to}") == world.report(from, to)
   })
 }
 

@@ -11,6 +11,8 @@ pub type Day = Int where 1 <= it <= 4
 pub type DeedNumber = Int where 0 <= it < 5
 pub type Divisor = Int where 1 <= it <= 4
 pub type Dollars = Int where 1 <= it <= 3
+pub type CheckNumber = Int where 0 <= it < 4
+pub type Amount = a_cent | a_dime | all_that_is_owed | a_cent_too_much
 
 // It conveys 1/divisor.
 pub data Deed { day: Day, divisor: Divisor, is_of_share: Bool, from: Person, to: [Person; 2] }
@@ -25,11 +27,17 @@ pub type Entry =
   | sign(Day, Living)
   | refuse(Day, Living)
   | erase(Living)
-  | died(Living)
+  | died(Day, Living)
   | alive(Living)
+  | close(Day)
+  | reopen
+  | pay(CheckNumber, Day, Amount, Living)
+  | unpay(CheckNumber)
 
 data Answer { day: Day, signed_for: Int? }
 data Offer { number: Int, day: Day, cents: Int, answers: Map<Int, Answer> = Map() }
+data Closing { day: Day, held: [Int; 6], dues: List<Int> }
+data Check { number: CheckNumber, day: Day, cents: Int, payee: Int }
 
 data Parcel {
   deeds: List<(DeedNumber, Deed)> = [],
@@ -37,9 +45,11 @@ data Parcel {
   disputes_opened: Int = 0,
   offers: List<Offer> = [],
   offers_made: Int = 0,
+  closing: Closing? = none,
+  checks: List<Check> = [],
 }
 
-pub type World { parcels: List<Parcel> = [Parcel {}, Parcel {}], dead: Set<Int> = Set() }
+pub type World { parcels: List<Parcel> = [Parcel {}, Parcel {}], dead: Map<Int, Day> = Map() }
 
 pub fn World.new() -> World { World {} }
 
@@ -64,8 +74,15 @@ pub fn World.command(self, lot: Lot, entry: Entry) -> (Text, Text) {
     :sign(day, person) => ("signing", "sign {offer} {date(day)} {cast[person]}")
     :refuse(day, person) => ("signing", "refuse {offer} {date(day)} {cast[person]}")
     :erase(person) => ("signing", "erase {offer} {cast[person]}")
-    :died(person) => ("title", "died {date(1)} {cast[person]}")
+    :died(day, person) => ("title", "died {date(day)} {cast[person]}")
     :alive(person) => ("title", "alive {cast[person]}")
+    :close(day) => ("signing", "close {offer} {date(day)}")
+    :reopen => ("signing", "reopen")
+    :pay(number, day, amount, person) => {
+      dollars = money(parcel.cents_for(amount, person)).trim_prefix("$")
+      ("signing", "pay K{number} {date(day)} {dollars} {cast[person]}")
+    }
+    :unpay(number) => ("signing", "unpay K{number}")
   }
 }
 
@@ -73,6 +90,11 @@ pub fn World.command(self, lot: Lot, entry: Entry) -> (Text, Text) {
 pub fn World.after(self, lot: Lot, entry: Entry) -> World? {
   var next = copy self
   edit parcel = next.parcels[lot]
+  if parcel.closing is not none
+      and entry is :offer(_, _) | :retract | :sign(_, _) | :refuse(_, _) | :erase(_) | :close(_) {
+    return none
+  }
+
   match entry {
     :deed(number, deed) => {
       if parcel.deeds.find_where(known => known.0 == number and known.1.day == deed.day)
@@ -117,8 +139,26 @@ pub fn World.after(self, lot: Lot, entry: Entry) -> World? {
       edit offer = parcel.offers.last() else return none
       _ = try offer.answers.swap_remove(person)
     }
-    :died(person) => _ = next.dead.add(person)
+    :died(day, person) => next.dead[person] = day
     :alive(person) => _ = next.dead.swap_remove(person)
+    :close(day) => {
+      offer = try parcel.offers.last()
+      then = @on(day)
+      earlier = then.parcels[lot]
+      if offer.answers.any((_, answer) => answer.day > day) { return none }
+      if then.verdict(earlier) != "cleared" { return none }
+      parcel.closing = Closing { day, held: earlier.held(), dues: earlier.payments(offer.cents) }
+    }
+    :reopen => _ = try parcel.closing.take()
+    :pay(number, day, amount, payee) => {
+      cents = parcel.cents_for(amount, payee)
+      if day < (try parcel.closing).day or @verdict(parcel) != "closed" { return none }
+      if cents <= 0 or cents > parcel.owed(payee) { return none }
+      if parcel.checks.any(check => check.number == number) { return none }
+      parcel.checks.push(Check { number, day, cents, payee })
+    }
+    :unpay(number) =>
+      _ = parcel.checks.remove(try parcel.checks.find_where(check => check.number == number))
   }
 
   if next.parcels[lot].holdings() is none { none } else { next }
@@ -147,6 +187,50 @@ fn Parcel.acquired_after(self, person: Int, day: Day) -> Bool {
   @deeds.any(
     ((_, deed)) => deed.day > day and deed.from != person and deed.to.any(to => to == person)
   )
+}
+
+// ## Closings
+
+// The world without the later deeds and deaths.
+fn World.on(self, day: Day) -> World {
+  var then = copy self
+  then.dead.retain((_, died) => died <= day)
+  for edit parcel in then.parcels { parcel.deeds.retain(known => known.1.day <= day) }
+  then
+}
+
+fn World.doubts(self, parcel: Parcel, closing: Closing) -> List<Text> {
+  var doubts = List<Text>()
+  then = Parcel { deeds: parcel.deeds.filter(known => known.1.day <= closing.day) }
+  if then.held() != closing.held {
+    doubts.push("the owners on {date(closing.day)} have changed")
+  }
+
+  for person in 0..6 {
+    if closing.held[person] > 0 and @on(closing.day).dead.has(person) {
+      doubts.push("{cast[person]} had died by {date(closing.day)}")
+    }
+  }
+
+  doubts + parcel.disputes.map(number => "settle dispute {number} (a lien)")
+}
+
+fn Parcel.paid(self, person: Int) -> Int {
+  @checks.filter(check => check.payee == person).sum(check => check.cents)
+}
+
+fn Parcel.owed(self, person: Int) -> Int {
+  closing = @closing else return 0
+  max(closing.dues[person] - @paid(person), 0)
+}
+
+fn Parcel.cents_for(self, amount: Amount, payee: Int) -> Int {
+  match amount {
+    :a_cent => 1
+    :a_dime => 10
+    :all_that_is_owed => @owed(payee)
+    :a_cent_too_much => @owed(payee) + 1
+  }
 }
 
 // ## Verdicts
@@ -192,12 +276,17 @@ fn Parcel.payments(self, cents: Int) -> List<Int> {
 fn World.is_reachable(self, person: Int) -> Bool { person >= 2 and not @dead.has(person) }
 
 fn World.defects(self, parcel: Parcel) -> List<Text> {
+  if parcel.closing is some(closing) { return @doubts(parcel, closing) }
   parcel.owners().filter(owner => not @is_reachable(owner)).map(owner => {
     "{if owner < 2 { "find the owners behind" } else { "convey the estate of" }} {cast[owner]}"
   }) + parcel.disputes.map(number => "settle dispute {number} (a lien)")
 }
 
 fn World.verdict(self, parcel: Parcel) -> Str {
+  if parcel.closing is not none {
+    return if @defects(parcel).is_empty() { "closed" } else { "closing in doubt" }
+  }
+
   if not @defects(parcel).is_empty() { return "ownership unresolved" }
   if parcel.offers.is_empty() { return "no offer made" }
   if parcel.are_enough(parcel.signers()) { "cleared" } else { "needs signatures" }
@@ -231,11 +320,35 @@ pub fn World.status(self, lot: Lot) -> Text {
   var lines = ["ok {@verdict(parcel)}"] + @defects(parcel).map(defect => "unresolved: {defect}")
   if parcel.offers.last() is some(offer) {
     lines.push("offer {offer.number} of {date(offer.day)} is {money(offer.cents)}")
-    lines.push(parcel.progress())
-    lines += parcel.owners().map(owner => "{cast[owner]}: {@terms(parcel, owner)}")
+    if parcel.closing is some(closing) {
+      lines += parcel.accounts(closing)
+    } else {
+      lines.push(parcel.progress())
+      lines += parcel.owners().map(owner => "{cast[owner]}: {@terms(parcel, owner)}")
+    }
   }
 
   lines.join("\n  ")
+}
+
+fn Parcel.accounts(self, closing: Closing) -> List<Text> {
+  var lines: List<Text> = ["closed on {date(closing.day)}"]
+  for person in 0..6 {
+    (held, due, paid) = (closing.held[person], closing.dues[person], @paid(person))
+    if held == 0 and paid == 0 { continue }
+    mark = if paid > due { " (overpaid)" } else { "" }
+    lines.push("{cast[person]}: {fraction(held)}, due {money(due)}, paid {money(paid)}{mark}")
+  }
+
+  lines
+}
+
+pub fn World.payments(self, lot: Lot) -> Text {
+  checks = @parcels[lot].checks
+  lines = checks.map(
+    check => "\n  K{check.number} {date(check.day)} {money(check.cents)} {cast[check.payee]}"
+  )
+  "ok {checks.size} payment{if checks.size == 1 { "" } else { "s" }}{lines.join("")}"
 }
 
 // The parcel that each foot of the route is on.
@@ -246,15 +359,17 @@ fn World.ground(self, foot: Int) -> Text {
   parcel = @parcels[lot]
   match @verdict(parcel) {
     "cleared" => "cleared"
+    "closed" => "closed"
     "needs signatures" => "P{lot}, needs signatures ({parcel.progress()})"
     else => "P{lot}, {@verdict(parcel)}"
   }
 }
 
 pub fn World.report(self, from: Int, to: Int) -> Text {
-  var stretches = List<Text>(), start = from, cleared = 0
+  var stretches = List<Text>(), start = from, cleared = 0, closed = 0
   for foot in from..to {
     if @ground(foot) == "cleared" { cleared += 1 }
+    if @ground(foot) == "closed" { closed += 1 }
     if foot + 1 < to and @ground(foot + 1) == @ground(foot) { continue }
     stretches.push("{start}-{foot + 1} ft: {@ground(foot)}")
     start = foot + 1
@@ -265,20 +380,32 @@ pub fn World.report(self, from: Int, to: Int) -> Text {
     .filter(lot => @verdict(@parcels[lot]) != "cleared")
   title_work = lots.flat_map(lot => @defects(@parcels[lot]).map(defect => "P{lot}: {defect}"))
   people = [2, 3, 4, 5].filter(person => @is_reachable(person)).flat_map(person => {
-    waiting = lots.filter(
-      lot => @parcels[lot].held()[person] > 0 and @parcels[lot].stance(person) != "signed"
-    )
+    waiting = lots
+      .filter(lot => @parcels[lot].closing is none)
+      .filter(lot => @parcels[lot].held()[person] > 0 and @parcels[lot].stance(person) != "signed")
     section(
       "{cast[person]} (no contact details)",
       waiting.map(lot => "P{lot}: {@terms(@parcels[lot], person)}"),
     )
   })
 
+  payees = [2, 3, 4, 5].flat_map(person => {
+    owing =
+      lots.filter(lot => @verdict(@parcels[lot]) == "closed" and @parcels[lot].owed(person) > 0)
+    death = if @dead.get(person) is some(day) { ", died {date(day)}" } else { "" }
+    section(
+      "{cast[person]}{death} (no contact details)",
+      owing.map(lot => "P{lot}: {money(@parcels[lot].owed(person))}"),
+    )
+  })
+
+  ending = if closed > 0 { ", and {closed} ft closed" } else { "" }
   (
-    ["ok MAIN has {cleared} of {to - from} ft cleared"]
+    ["ok MAIN has {cleared} of {to - from} ft cleared{ending}"]
       + section("stretches", stretches)
       + section("title work", title_work)
       + section("people to contact", people)
+      + section("people to pay", payees)
   ).join("\n  ")
 }
 
