@@ -1552,6 +1552,55 @@ test "a signature that races with a new offer never clears the new one" {
   })
 }
 
+test "of two agents who pay the same debt at once, one succeeds" {
+  with_server(() => {
+    for connection in ["a", "b"] { connect(connection) }
+    prepare_closed_farm("a")
+    prepare("b", ["open A", "signing"])
+    replies = simulate(only: [], () => tasks.map(["a", "b"], agent => {
+      send(agent, "pay {agent} 2025-02-02 2000 Bo Lee")
+    }))
+
+    expect replies.count(reply => reply == "error: Bo Lee is owed only $1,000.00") == 1
+    expect send("a", "status").contains("Bo Lee: 3/10, due $3,000.00, paid $2,000.00\n")
+  })
+}
+
+test "of a closing and a refusal that race, one succeeds" {
+  with_server(() => {
+    for connection in ["a", "b"] { connect(connection) }
+    prepare_lee_farm("a")
+    prepare("a", ["sign 1 2025-01-10 Bo Lee"])
+    prepare("b", ["open A", "signing"])
+    (closed, refused) = simulate(
+      only: [],
+      () => tasks.all(
+        () => send("a", "close 1 2025-02-01"),
+        () => send("b", "refuse 1 2025-01-20 Bo Lee"),
+      ),
+    )
+
+    is_closed = closed.starts_with("ok ")
+    expect refused.starts_with(if is_closed { "error: " } else { "ok " })
+    expect verdict("a") == if is_closed { "ok closed" } else { "ok needs signatures" }
+  })
+}
+
+test "whatever fails, a confirmed payment is kept, and one that's sent again counts once" {
+  with_server(() => {
+    payment = "pay K1 2025-02-02 1000 Bo Lee"
+    connect("a")
+    prepare_closed_farm("a")
+    reply = simulate(() => send("a", payment))
+
+    connect("b")
+    prepare("b", ["open A", "signing"])
+    retry = send("b", payment)
+    if reply.starts_with("ok ") { expect retry == "error: there is already a payment K1" }
+    expect send("b", "payments") == "ok 1 payment\n  K1 2025-02-02 $1,000.00 Bo Lee"
+  })
+}
+
 test "every kind of record survives a power failure" {
   with_server(() => {
     connect("before")
