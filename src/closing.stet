@@ -79,7 +79,7 @@ fn Closing.has_shares_of(self, owners: Ownership) -> Bool {
 pub data Debt { payee: Text, parcel: Code, cents: Int }
 
 pub fn Closing.debts(self, id: Code, ledger: Ledger) -> List<Debt> {
-  totals = ledger.totals()
+  totals = ledger.totals(id)
   var debts = List<Debt>()
   for payee, stake in @stakes {
     cents = stake.due - (totals.get(payee) else 0)
@@ -97,6 +97,5 @@ pub fn pay(edit state: State, id: Code, check: Check) {
   }
 
   if check.date < closing.date { fail refusal("the closing wasn't until {closing.date}") }
-  due = closing.due_to(check.payee)
-  state.parcel_to_edit(id).ledger.record(check, due)
+  state.ledger.record(id, check, closing.due_to(check.payee))
 }

@@ -115,7 +115,7 @@ pub fn change_parcel(edit state: State, id: Code, change: ParcelChange, policy: 
       Reply { headline: "recorded payment {write_check(check)}" }
     }
     :unpay(check) => {
-      removed = state.parcel_to_edit(id).ledger.remove(check)
+      removed = state.ledger.remove(id, check)
       Reply { headline: "removed payment {write_check(removed)}" }
     }
   }

@@ -1,8 +1,7 @@
-// All that agents have recorded about one parcel.
+// All that agents have recorded about one parcel, apart from its payments.
 import time
 import ./chain
 import ./closing { Closing }
-import ./ledger { Ledger }
 import ./offers { Answer, Decision, Offers, Stance }
 import ./ownership { Ownership }
 import ./refusal { Refusal, refusal }
@@ -20,7 +19,6 @@ pub data Parcel {
   disputes: List<Dispute> = [],  // those that are open
   disputes_opened: Int = 0,      // A number is never reused, so a repeated `settle` does no harm.
   closing: Closing? = none,
-  ledger: Ledger = Ledger(),
 }
 
 // The parcel without the deeds that are dated after that day.

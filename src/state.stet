@@ -4,6 +4,7 @@ import unicode
 import server/saved_state
 import server/store
 import ./fields { Code, Name }
+import ./ledger { Ledger }
 import ./names
 import ./ownership { Ownership }
 import ./parcel { Parcel }
@@ -31,6 +32,7 @@ PersonIndexes is store.Indexes<Text, Person> {
 pub type State {
   pub readonly parcels: store.Table<Code, Parcel> = store.Table(),
   pub readonly routes: store.Table<Code, Route> = store.Table(),
+  pub ledger: Ledger = Ledger(),
 
   // By unicode.name_key.
   people: store.Table<Text, Person, store.InMemory, PersonIndexes> = store.Table(),

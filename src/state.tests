@@ -422,23 +422,19 @@ test "of two on file who read alike and have different deaths, the earlier count
 // ## The size of a report
 
 test "payments count toward a report's limit, even with no closing" {
-  var parcel = Parcel { description: "" }
-  for number in 0..1_000 {
-    parcel.ledger.record(
-      Check { id: "K{number}", date: date("2025-01-01"), cents: 1, payee: "Ann" },
-      1_000,
-    )
-  }
-
   var state = State {}
   state.add_parcel("A", "")
-  for line in ["dispute a lien", "route R 101", "cross R 100 101 A"] { _ = state.run(line) }
-  for at in 0..100 {
-    state.parcels.insert("P{at}", parcel)
+  for line in ["dispute a lien", "route R 1001", "cross R 1000 1001 A"] { _ = state.run(line) }
+  check = Check { id: "K", date: date("2025-01-01"), cents: 1, payee: "Ann" }
+  for at in 0..1_000 {
+    state.add_parcel("P{at}", "")
     _ = state.run("cross R {at} {at + 1} P{at}")
+    for number in 0..100 {
+      state.ledger.record("P{at}", Check { ..check, id: "K{number}" }, 100)
+    }
   }
 
-  expect survey.memory_needed(state, "R", Span { from: 0, to: 100 }) > 0
+  expect survey.memory_needed(state, "R", Span { from: 0, to: 1_000 }) > 0
   expect survey.memory_needed(state, "R", none) fails Refusal {
     reason: "that's too much for one report, so ask for a part: report ROUTE FROM TO",
   }

@@ -35,7 +35,7 @@ pub fn memory_needed(state: State, route: Code, wanted: Span?) -> Int {
   for id in covered.parcels {
     parcel = crossed_parcel(state, id)
     transfers = parcel.title.transfer_count()
-    entries += transfers + parcel.disputes.size + parcel.ledger.checks.size
+    entries += transfers + parcel.disputes.size + state.ledger.count_for(id)
     if entries > max_entries {
       fail refusal("that's too much for one report, so ask for a part: report ROUTE FROM TO")
     }
@@ -186,7 +186,7 @@ fn Findings.add(edit self, state: State, id: Code, policy: Policy) {
     doubts = closing.doubts(state, parcel)
     if doubts.is_empty() {
       @done.closed.add(id)
-      @debts += closing.debts(id, parcel.ledger)
+      @debts += closing.debts(id, state.ledger)
     } else {
       @obstacles[id] = Obstacle { verdict: :in_doubt, defects: doubts, progress: none }
     }

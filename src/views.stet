@@ -85,10 +85,10 @@ pub fn show_parcel(state: State, id: Code, view: ParcelView, policy: Policy) -> 
       reply
     }
     :owners(some(date)) => list_owners(parcel.title.owners_on(date))
-    :status => status(state, parcel, policy)
-    :payments => Reply {
-      headline: parcel.ledger.checks.size.with_noun("payment", "payments"),
-      details: parcel.ledger.checks.map(check => write_check(check)),
+    :status => status(state, id, parcel, policy)
+    :payments => {
+      details = state.ledger.checks_for(id).map(check => write_check(check))
+      Reply { headline: details.size.with_noun("payment", "payments"), details }
     }
   }
 }
@@ -100,11 +100,11 @@ fn list_owners(owners: Ownership) -> Reply {
   }
 }
 
-fn status(state: State, parcel: Parcel, policy: Policy) -> Reply {
+fn status(state: State, id: Code, parcel: Parcel, policy: Policy) -> Reply {
   claim (result.headline == "cleared")
     == (parcel.closing is none and assess(state, parcel, policy).verdict is :cleared)
 
-  if parcel.closing is some(closing) { return closing_status(state, parcel, closing) }
+  if parcel.closing is some(closing) { return closing_status(state, id, parcel, closing) }
   standing = assess(state, parcel, policy)
   owners = standing.owners
   var details = list_defects(standing.defects)
@@ -121,11 +121,11 @@ fn status(state: State, parcel: Parcel, policy: Policy) -> Reply {
   Reply { headline: standing.verdict.label, details }
 }
 
-fn closing_status(state: State, parcel: Parcel, closing: Closing) -> Reply {
+fn closing_status(state: State, id: Code, parcel: Parcel, closing: Closing) -> Reply {
   doubts = closing.doubts(state, parcel)
   offer = parcel.offers.current() else panic("a closing's offer can't be retracted")
   var details = list_defects(doubts) + [write_offer(offer), "closed on {closing.date}"]
-  totals = parcel.ledger.totals()
+  totals = state.ledger.totals(id)
   for name in Set.of(closing.stakes.keys() + totals.keys()).keys().sorted() {
     share = if closing.stakes.get(name) is some(stake) { "{stake.share}" } else { "0" }
     (due, paid) = (closing.due_to(name), totals.get(name) else 0)
