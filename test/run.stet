@@ -1,14 +1,9 @@
 // Runs the built server at its largest sizes, which a simulation can't show.
 //
 // It starts in an empty folder, with the program's path in PROGRAM and a free port in PORT.
-import exec
-import io
 import net
-import settings
 import tasks
-
-const token: Literal = "a-token-for-tests-only"
-const policy = `{"tiers": [{"from_owners": 1, "more_than": "1/2"}]}`
+import ./console { close_for_ann, run, send, sign_in, with_server }
 
 // With its root, each large parcel has 4,981 transfers. So one report can cover 20, and not 21.
 const large_parcels = 21
@@ -17,27 +12,15 @@ const heirs_per_deed = 30
 const max_crossings = 10_000
 
 fn main() {
-  program = Env.get("PROGRAM") else panic("PROGRAM isn't set")
-  port = settings.port("PORT") else panic("PORT isn't set")
-  io.save("policy.json", policy)
-  command = exec.any_program(program, ["--listen", "127.0.0.1:{port}", "--policy", "policy.json"])
-  start = exec.Start {
-    output: :pipe,
-    error: :inherit,
-    settings: [exec.EnvVar { name: "AGENTS", value: "kim:{token}" }],
-  }
-
-  :started(server) = exec.start(command, start) else panic("the server didn't start")
-  if Exec.stream(server, :output)?.next() is none { panic("the server didn't start") }
-
-  agent = sign_in(port)
-  _ = run(agent, "route MAIN 100000000")
-  _ = tasks.map_index(large_parcels, number => enter_large_parcel(sign_in(port), number))
-  check_payments(agent)
-  check_largest_report(agent)
-  check_longest_route(agent)
-
-  if exec.stop(server, :term, 10s) is not :exited(0) { panic("the server didn't stop cleanly") }
+  with_server(port => {
+    agent = sign_in(port)
+    _ = run(agent, "route MAIN 100000000")
+    _ = tasks.map_index(large_parcels, number => enter_large_parcel(sign_in(port), number))
+    check_payments(agent)
+    check_largest_report(agent)
+    check_longest_route(agent)
+    check_largest_closing(agent)
+  })
 }
 
 // Names are as long as they can be, and the shares' denominator has over 90 digits.
@@ -45,9 +28,11 @@ fn enter_large_parcel(agent: net.Conn, number: Int) {
   _ = run(agent, "new P{number}")
   _ = run(agent, "root 1900-01-01 Ann")
   for deed in 0..deeds_per_parcel {
-    heirs = List<Text>.filled_by(heirs_per_deed, heir => "{number}-{deed}-{heir}".pad_end(120, 'x'))
     share = "1/{deeds_per_parcel + 1 - deed}"
-    _ = run(agent, "convey D{deed} 1950-01-01 {share} of share from Ann to {heirs.join(";")}")
+    _ = run(
+      agent,
+      "convey D{deed} 1950-01-01 {share} of share from Ann to {heirs(number, deed).join(";")}",
+    )
   }
 
   // This lengthens every share at once. Doing it last keeps the earlier deeds quick to enter.
@@ -60,11 +45,20 @@ fn enter_large_parcel(agent: net.Conn, number: Int) {
   _ = run(agent, "cross MAIN {number * 100} {number * 100 + 100} P{number}")
 }
 
+fn heirs(parcel: Int, deed: Int) -> List<Text> {
+  List<Text>.filled_by(heirs_per_deed, heir => "{parcel}-{deed}-{heir}".pad_end(120, 'x'))
+}
+
 fn check_payments(agent: net.Conn) {
   _ = run(agent, "open P0")
+  check_total(run(agent, "status"), ", $")
+}
+
+// The amounts that follow `label` have to add up to the largest offer.
+fn check_total(reply: Str, label: Str) {
   var cents = 0
-  for line in run(agent, "status").lines() {
-    amount = (line.cut_text(", $").1 else continue).cut_text(", ").0
+  for line in reply.lines() {
+    amount = (line.cut_text(label).1 else continue).cut_text(", ").0
     cents += amount.replace(",", "").replace(".", "").to_int() else panic("{amount} isn't money")
   }
 
@@ -102,26 +96,18 @@ fn check_longest_route(agent: net.Conn) {
   }
 }
 
-fn sign_in(port: net.Port) -> net.Conn {
-  agent = net.connect("127.0.0.1", port)
-  _ = read_to_prompt(agent)
-  _ = run(agent, token)
-  agent
-}
+// Ann keeps enough to close it alone.
+fn check_largest_closing(agent: net.Conn) {
+  for line in ["new L", "root 1900-01-01 Ann"] { _ = run(agent, line) }
+  for deed in 0..deeds_per_parcel {
+    _ = run(
+      agent,
+      "convey D{deed} 1950-01-01 1/401 of parcel from Ann to {heirs(0, deed).join(";")}",
+    )
+  }
 
-fn run(agent: net.Conn, command: Str) -> Text {
-  reply = send(agent, command)
-  if not reply.starts_with("ok ") { panic("{command.first_bytes(60)}: {reply}") }
-  reply
-}
-
-fn send(agent: net.Conn, command: Str) -> Text {
-  agent.add("{command}\n".bytes)
-  read_to_prompt(agent)
-}
-
-fn read_to_prompt(agent: net.Conn) -> Text {
-  var received = List<u8>()
-  while not received.ends_with("> ") { received.extend(agent.next() else panic("it hung up")) }
-  received.utf8_lossy()
+  close_for_ann(agent, "L")
+  check_total(run(agent, "status"), ", due $")
+  check_total(run(agent, "report L"), " L: $")
+  _ = run(agent, "pay K1 1960-01-01 0.01 {heirs(0, 0)[0]}")
 }
