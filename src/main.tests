@@ -1319,10 +1319,13 @@ const opening: List<(Lot, Entry)> = [
   (1, :sign(3, 3)),
 ]
 
-// Cy is paid in full on P0, and so is Ann on P1, so that a smaller share leaves them overpaid.
+// On P0, Cy is paid in full, turns out to hold less, and is overpaid at the second closing.
 const closings: List<(Lot, Entry)> = [
   (0, :close(2)),
   (0, :pay(0, 2, :all_that_is_owed, 4)),
+  (0, :deed(2, Deed { day: 1, divisor: 2, is_of_share: true, from: 4, to: [5, 5] })),
+  (0, :reopen),
+  (0, :close(2)),
   (1, :close(3)),
   (1, :pay(0, 3, :all_that_is_owed, 2)),
 ]
