@@ -80,6 +80,11 @@ pub spec fn leads_to(deeds: [Deed], owners: Ownership) -> Bool {
   }
 }
 
+pub spec fn holds_exactly(deeds: [Deed], person: Str, share: Fraction) -> Bool {
+  share.numerator.value() * parts_in_all(deeds)
+    == parts_held(deeds, person) * share.denominator.value()
+}
+
 // `latest` is the last day on which this person acquired a share, or none if they never did.
 pub spec fn last_acquired(deeds: [Deed], person: Str, latest: time.Date?) -> Bool {
   date = latest else return every deed in deeds { not acquires(deed, person) }
@@ -109,6 +114,11 @@ pub spec fn with_amendment(deeds: [Deed], at: Int, new: Deed) -> [Deed] {
   }
 }
 
+pub proof fn earlier_deeds_stay(deeds: [Deed], new: Deed, date: time.Date) {
+  require new.date > date
+  claim dated_through(with_deed(deeds, new), date) == dated_through(deeds, date)
+}
+
 // The harm that rule 2 is there to prevent: at no point has anyone given up more than they ever
 // got.
 pub proof fn nobody_is_overdrawn(deeds: [Deed], count: Int, person: Str) {
@@ -132,4 +142,11 @@ pub proof fn compares_alike(deeds: [Deed], owners: Ownership, person: Str, share
   spec (held, whole) = (owners.held(person), owners.whole.value())
   spec (parts, all) = (parts_held(deeds, person), parts_in_all(deeds))
   claim (top * whole < held * bottom) == (top * all < parts * bottom)
+}
+
+pub proof fn equals_alike(deeds: [Deed], owners: Ownership, person: Str, share: Fraction) {
+  require leads_to(deeds, owners)
+  claim (share.numerator.value() * owners.whole.value()
+      == owners.held(person) * share.denominator.value())
+    == holds_exactly(deeds, person, share)
 }

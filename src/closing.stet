@@ -2,6 +2,7 @@
 // what each of them is due.
 import time
 import server/store
+import ./chain
 import ./defects { Defect }
 import ./fields { Cents, Code }
 import ./fraction { Fraction }
@@ -13,6 +14,7 @@ import ./policy { Policy }
 import ./refusal { refusal }
 import ./standing { assess_on }
 import ./state { State }
+import ./title { Deed, Title }
 
 pub data Stake { share: Fraction, due: Cents }
 
@@ -32,6 +34,22 @@ pub fn close(
   number: Int,
   date: time.Date,
 ) -> Closing {
+  // **A closing meets the policy when it's entered,** and nothing else stands in its way.
+  claim succeeds
+    == (parcel.closing is none
+      and parcel.offers.current() is some(offer)
+      and offer.number == number
+      and every _, answer in offer.answers { answer.date <= date }
+      and assess_on(state, parcel, policy, date).verdict is :cleared)
+
+  // It fixes that day's owners and shares, so it doesn't start out in doubt.
+  claim if succeeds { result.date == date and result.stands(state, parcel) }
+
+  // **The dues add up to the offer,** and none is off by as much as a cent.
+  claim if succeeds {
+    parcel.offers.current() is some(offer) and divides(result.stakes, offer.cents)
+  }
+
   parcel.check_has_no_closing()
   offer = parcel.offers.current() else fail refusal("no offer has been made")
   if offer.number != number { fail refusal("the current offer is number {offer.number}") }
@@ -44,31 +62,100 @@ pub fn close(
     fail refusal("the parcel isn't cleared as of {date} ({standing.verdict.label})")
   }
 
+  proof chain.same_owners(chain.dated_through(parcel.title.deeds, date), standing.owners)
   Closing { date, stakes: stakes_in(offer.cents, standing.owners) }
 }
 
 fn stakes_in(offer: Cents, owners: Ownership) -> Map<Text, Stake> {
+  claim divides(result, offer)
+  claim every person: Text { result.has(person) == owners.parts.has(person) }
+  claim every owner, stake in result { stake.share == owners.share_of(owner) }
+
+  amounts = payments.apportion(offer, owners)
   var stakes = Map<Text, Stake>()
-  for payment in payments.apportion(offer, owners) {
+  for at, payment in amounts {
+    invariant stakes.keys() == amounts[..at].map(done => done.owner)
+    invariant stakes.values().sum(stake => stake.due) == amounts[..at].sum(done => done.cents)
+    invariant every owner, stake in stakes {
+      stake.share == owners.share_of(owner) and is_within_a_cent(stake, offer)
+    }
+
+    prove not stakes.has(payment.owner)
     stakes[payment.owner] = Stake { share: owners.share_of(payment.owner), due: payment.cents }
   }
 
   stakes
 }
 
+spec fn divides(stakes: Map<Text, Stake>, offer: Int) -> Bool {
+  stakes.values().sum(stake => stake.due) == offer
+    and every _, stake in stakes { is_within_a_cent(stake, offer) }
+}
+
+spec fn is_within_a_cent(stake: Stake, offer: Int) -> Bool {
+  whole = stake.share.denominator.value()
+  -whole < stake.due * whole - offer * stake.share.numerator.value() < whole
+}
+
 // ## Doubts
+
+// There's no dispute, none of its owners had died, and the deeds up to its date give just its
+// shares.
+pub spec fn Closing.stands(self, state: State, parcel: Parcel) -> Bool {
+  parcel.disputes.is_empty()
+    and every owner, _ in @stakes { not state.had_died_by(owner, @date) }
+    and @follows_from(chain.dated_through(parcel.title.deeds, @date))
+}
+
+spec fn Closing.follows_from(self, deeds: [Deed]) -> Bool {
+  every owner, stake in @stakes { chain.holds_exactly(deeds, owner, stake.share) }
+    and every person: Text {
+      if chain.parts_held(deeds, person) > 0 { @stakes.has(person) }
+    }
+}
+
+// **A deed that's dated after a closing neither puts it in doubt nor ends a doubt.**
+pub proof fn later_deeds_dont_matter(
+  closing: Closing,
+  state: State,
+  before: Parcel,
+  after: Parcel,
+  deed: Deed,
+) {
+  require deed.date > closing.date, after.disputes == before.disputes
+  require after.title.deeds == chain.with_deed(before.title.deeds, deed)
+  claim closing.stands(state, after) == closing.stands(state, before)
+
+  chain.earlier_deeds_stay(before.title.deeds, deed, closing.date)
+}
 
 // The reasons to doubt it. They're worked out afresh each time, and never stored.
 pub fn Closing.doubts(self, state: State, parcel: Parcel) -> List<Defect> {
-  is_changed = not @has_shares_of(parcel.title.owners_on(@date))
-  changed: List<Defect> = if is_changed { [:owners_changed(@date)] } else { [] }
-  dead = @stakes.keys().filter(owner => state.had_died_by(owner, @date))
+  claim result.is_empty() == @stands(state, parcel)
+
+  changed: List<Defect> = if @matches(parcel.title) { [] } else { [:owners_changed(@date)] }
+  dead = state.dead_by(@stakes.keys(), @date).keys()
+  prove if dead.first() is some(name) { @stakes.has(name) and state.had_died_by(name, @date) }
   changed
     + dead.sorted().map(owner => Defect.had_died(owner, @date))
     + parcel.disputes.map(dispute => Defect.disputed(dispute))
 }
 
-fn Closing.has_shares_of(self, owners: Ownership) -> Bool {
+// Whether the deeds up to its date still give just its owners and shares.
+fn Closing.matches(self, title: Title) -> Bool {
+  spec deeds = chain.dated_through(title.deeds, @date)
+  claim result == @follows_from(deeds)
+
+  owners = title.owners_on(@date)
+  proof chain.same_owners(deeds, owners)
+  prove every owner, stake in @stakes {
+    (stake.share.numerator.value() * owners.whole.value()
+        == owners.held(owner) * stake.share.denominator.value())
+      == chain.holds_exactly(deeds, owner, stake.share)
+  } by {
+    chain.equals_alike(deeds, owners, owner, stake.share)
+  }
+
   owners.parts.all((owner, _) => @stakes.has(owner))
     and @stakes.all((owner, stake) => stake.share.compare(owners.share_of(owner)) == 0)
 }

@@ -71,6 +71,7 @@ pub spec fn Standing.describes(self, state: State, parcel: Parcel) -> Bool {
 pub fn assess(state: State, parcel: Parcel, policy: Policy) -> Standing {
   claim identical(result.owners, parcel.title.owners())
   claim result.describes(state, parcel)
+  claim result.verdict is not :in_doubt | :closed
 
   // **A parcel with unresolved ownership is never cleared.**
   claim if result.verdict is :cleared {
@@ -100,15 +101,49 @@ pub fn assess(state: State, parcel: Parcel, policy: Policy) -> Standing {
 
 // As `assess`, with the deeds and deaths that are dated after `date` left out.
 pub fn assess_on(state: State, parcel: Parcel, policy: Policy, date: time.Date) -> Standing {
+  spec deeds = chain.dated_through(parcel.title.deeds, date)
+  claim chain.leads_to(deeds, result.owners)
+  claim every person: Text {
+    result.signers.has(person) == parcel.as_of(date).signature_counts(person)
+  }
+
+  claim (result.verdict is :cleared)
+    == (parcel.disputes.is_empty()
+      and every person: Text {
+        if chain.parts_held(deeds, person) > 0 {
+          not names.is_placeholder(person) and not state.had_died_by(person, date)
+        }
+      }
+      and parcel.offers.current() is not none
+      and policy.is_met(result.owners, result.signers))
+
   earlier = parcel.as_of(date)
   owners = earlier.title.owners()
-  dead = Set.of(owners.parts.keys().filter(owner => state.had_died_by(owner, date)))
-  judge(earlier, owners, dead, policy)
+  proof chain.same_owners(earlier.title.deeds, owners)
+  judge(earlier, owners, state.dead_by(owners.parts.keys(), date), policy)
 }
 
 fn judge(parcel: Parcel, take owners: Ownership, dead: Set<Text>, policy: Policy) -> Standing {
   proved require chain.leads_to(parcel.title.deeds, owners)
+  claim identical(result.owners, old owners)
+  claim every person: Text {
+    result.signers.has(person) == parcel.signature_counts(person)
+  }
 
+  claim every owner, _ in result.owners.parts {
+    result.stance_of(owner) == parcel.stance_of(owner)
+      and result.can_answer(owner) == (not names.is_placeholder(owner) and not dead.has(owner))
+  }
+
+  claim result.verdict is not :in_doubt | :closed
+  claim (result.verdict is :unresolved)
+    == not defects.is_resolved(result.owners, dead, parcel.disputes)
+  claim (result.verdict is :cleared)
+    == (result.verdict is not :unresolved
+      and parcel.offers.current() is not none
+      and policy.is_met(result.owners, result.signers))
+
+  proof chain.same_owners(parcel.title.deeds, owners)
   found = defects.find(owners, dead, parcel.disputes)
   unreachable = Set.of(found.filter_map(defect => defect.owner()))
   stances = parcel.stances(owners)

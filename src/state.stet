@@ -156,3 +156,15 @@ pub fn State.dead_among(self, owners: Ownership) -> Set<Text> {
 pub fn State.had_died_by(self, name: Str, date: time.Date) -> Bool {
   @keys_that_read_as(name).any(key => @people.get(key)?.died is some(day) and day <= date)
 }
+
+pub fn State.dead_by(self, owners: [Text], date: time.Date) -> Set<Text> {
+  claim every name in owners { result.has(name) == @had_died_by(name, date) }
+  claim every name in result { owners.has(name) }
+
+  var dead = Set<Text>()
+  for name in owners {
+    if @had_died_by(name, date) { dead.add(name) }
+  }
+
+  dead
+}

@@ -97,6 +97,17 @@ pub fn survey(state: State, route: Code, wanted: Span?, policy: Policy) -> Surve
     }
   }
 
+  // Nor does a closed stretch touch a parcel that has no closing, or one that's in doubt.
+  claim if succeeds {
+    every stretch in result.stretches {
+      every crossing in crossings_of(state, route) {
+        if stretch.ground is :closed and crossing.span.overlaps(stretch.span) {
+          verdict_of(state, crossing.parcel, policy) is some(:closed)
+        }
+      }
+    }
+  }
+
   // A parcel that's in the way is shown with its own verdict.
   claim if succeeds {
     every id, obstacle in result.obstacles { verdict_of(state, id, policy) == obstacle.verdict }
@@ -245,7 +256,7 @@ spec fn crossings_of(state: State, route: Code) -> [Crossing] {
 spec fn verdict_of(state: State, id: Code, policy: Policy) -> Verdict? {
   parcel = try state.parcels.row(id)
   closing = parcel.closing else return assess(state, parcel, policy).verdict
-  if closing.doubts(state, parcel).is_empty() { :closed } else { :in_doubt }
+  if closing.stands(state, parcel) { :closed } else { :in_doubt }
 }
 
 spec fn is_in_the_way(state: State, id: Code, policy: Policy) -> Bool {

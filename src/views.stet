@@ -104,6 +104,10 @@ fn status(state: State, id: Code, parcel: Parcel, policy: Policy) -> Reply {
   claim (result.headline == "cleared")
     == (parcel.closing is none and assess(state, parcel, policy).verdict is :cleared)
 
+  // **It's shown as closed only while it has a closing that isn't in doubt.**
+  claim (result.headline == "closed")
+    == (parcel.closing is some(closing) and closing.stands(state, parcel))
+
   if parcel.closing is some(closing) { return closing_status(state, id, parcel, closing) }
   standing = assess(state, parcel, policy)
   owners = standing.owners
