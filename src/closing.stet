@@ -102,6 +102,8 @@ spec fn is_within_a_cent(stake: Stake, offer: Int) -> Bool {
 // There's no dispute, none of its owners had died, and the deeds up to its date give just its
 // shares.
 pub spec fn Closing.stands(self, state: State, parcel: Parcel) -> Bool {
+  opaque
+
   parcel.disputes.is_empty()
     and every owner, _ in @stakes { not state.had_died_by(owner, @date) }
     and @follows_from(chain.dated_through(parcel.title.deeds, @date))
@@ -166,9 +168,24 @@ fn Closing.matches(self, title: Title) -> Bool {
 pub data Debt { payee: Text, parcel: Code, cents: Int }
 
 pub fn Closing.debts(self, id: Code, ledger: Ledger) -> List<Debt> {
+  claim every debt in result { debt.parcel == id and @is_owed(debt, ledger) }
+  claim @is_all_listed(result, id, ledger)
+  claim result.all_distinct(debt => debt.payee)
+
   totals = ledger.totals(id)
   var debts = List<Debt>()
   for payee, stake in @stakes {
+    invariant every debt in debts {
+      debt.parcel == id and @is_owed(debt, ledger) and not _rest.has(debt.payee)
+    }
+
+    invariant debts.all_distinct(debt => debt.payee)
+    invariant every person, _ in @stakes {
+      if @due_to(person) > ledger.paid_to(id, person) and not _rest.has(person) {
+        any debt in debts { debt.parcel == id and debt.payee == person }
+      }
+    }
+
     cents = stake.due - (totals.get(payee) else 0)
     if cents > 0 { debts.push(Debt { payee, parcel: id, cents }) }
   }
@@ -176,7 +193,33 @@ pub fn Closing.debts(self, id: Code, ledger: Ledger) -> List<Debt> {
   debts
 }
 
+pub spec fn Closing.is_owed(self, debt: Debt, ledger: Ledger) -> Bool {
+  debt.cents > 0 and debt.cents == @due_to(debt.payee) - ledger.paid_to(debt.parcel, debt.payee)
+}
+
+pub spec fn Closing.is_all_listed(self, debts: [Debt], id: Code, ledger: Ledger) -> Bool {
+  every person, _ in @stakes {
+    if @due_to(person) > ledger.paid_to(id, person) {
+      any debt in debts { debt.parcel == id and debt.payee == person }
+    }
+  }
+}
+
 pub fn pay(edit state: State, id: Code, check: Check) {
+  claim succeeds
+    == ((old state).parcels.row(id) is some(parcel)
+      and parcel.closing is some(closing)
+      and closing.stands(old state, parcel)
+      and check.date >= closing.date
+      and (old state).ledger.has_room_for(id, check, closing.due_to(check.payee)))
+  claim if succeeds { state.ledger.adds((old state).ledger, id, check) }
+
+  // The harm: **no payment takes its payee past their due.**
+  claim if succeeds {
+    state.parcels.row(id)?.closing is some(closing)
+      and (old state).ledger.paid_to(id, check.payee) + check.cents <= closing.due_to(check.payee)
+  }
+
   parcel = state.parcel(id)
   closing = parcel.closing else fail refusal("this parcel has no closing")
   if closing.doubts(state, parcel).first() is some(doubt) {

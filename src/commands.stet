@@ -11,6 +11,8 @@ import ./title { Deed }
 import ./views { Reply }
 
 pub fn change_route(edit state: State, id: Code, change: RouteChange) -> Reply {
+  claim state.ledger.keeps((old state).ledger)
+
   match change {
     :measure(whole) => {
       if state.routes.has(id) {
@@ -34,6 +36,8 @@ pub fn change_route(edit state: State, id: Code, change: RouteChange) -> Reply {
 }
 
 pub fn change_person(edit state: State, name: Name, change: PersonChange) -> Reply {
+  claim state.ledger.keeps((old state).ledger)
+
   state.edit_person(name, person => {
     match change {
       :contact(details) => person.contact = details
@@ -45,6 +49,18 @@ pub fn change_person(edit state: State, name: Name, change: PersonChange) -> Rep
 }
 
 pub fn change_parcel(edit state: State, id: Code, change: ParcelChange, policy: Policy) -> Reply {
+  // **Only `unpay` removes a payment.**
+  claim if change is not :unpay(_) { state.ledger.keeps((old state).ledger) }
+
+  // Only `reopen` changes a closing, or the offer and the answers that it rests on.
+  claim if succeeds and change is not :reopen and (old state).parcels.row(id) is some(was) {
+    if was.closing is not none {
+      state.parcels.row(id) is some(now)
+        and identical(now.closing, was.closing)
+        and identical(now.offers, was.offers)
+    }
+  }
+
   match change {
     :convey(typed) => {
       (deed, notes) = enroll_parties(edit state, typed)

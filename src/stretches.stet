@@ -64,7 +64,7 @@ fn first_stretch(rest: Span, crossings: [Crossing], done: Done) -> Stretch {
   Stretch { span: Span { ..rest, to: min(span.to, rest.to) }, ground }
 }
 
-spec fn is_honest(stretch: Stretch, crossings: [Crossing], done: Done) -> Bool {
+pub spec fn is_honest(stretch: Stretch, crossings: [Crossing], done: Done) -> Bool {
   every foot in stretch.span.from..stretch.span.to {
     is_ground_at(stretch.ground, foot, crossings, done)
   }

@@ -6,7 +6,7 @@ import ./parcel { Parcel }
 import ./policy { Policy }
 import ./refusal { refusal }
 import ./requests { Request, asks_everyone, is_right }
-import ./route { Crossing, Span }
+import ./route { Crossing, Span, are_in_order }
 import ./standing { Progress, Verdict, assess, has_clean_title }
 import ./state { State }
 import ./stretches { Done, Ground, Stretch }
@@ -20,6 +20,14 @@ const max_entries = 100_000
 type Scope { part: Span, crossed: List<Crossing>, parcels: Set<Code> }
 
 fn scope(state: State, id: Code, wanted: Span?) -> Scope {
+  claim succeeds
+    == (state.routes.row(id) is some(found) and (wanted else found.whole).to <= found.whole.to)
+  claim if succeeds {
+    state.routes.row(id) is some(found)
+      and result.part == (wanted else found.whole)
+      and result.is_part_of(found.crossings)
+  }
+
   route = state.route(id)
   part = wanted else route.whole
   route.check_reaches(part)
@@ -141,25 +149,49 @@ pub fn survey(state: State, route: Code, wanted: Span?, policy: Policy) -> Surve
     result.requests.all_distinct(request => (request.parcel, request.owner))
   }
 
-  covered = scope(state, route, wanted)
-  Findings { done, obstacles, missing, debts } = take examine(state, covered.parcels, policy)
-  prove every crossing in covered.crossed {
-    if done.cleared.has(crossing.parcel) {
-      verdict_of(state, crossing.parcel, policy) is some(:cleared)
-    } else if done.closed.has(crossing.parcel) {
-      verdict_of(state, crossing.parcel, policy) is some(:closed)
-    } else {
-      is_in_the_way(state, crossing.parcel, policy)
+  // **The people to pay** are those who are still owed something on its closed parcels, each with
+  // what they're owed, and once for each parcel.
+  claim if succeeds {
+    every crossing in crossings_of(state, route) {
+      if crossing.span.overlaps(result.part)
+          and verdict_of(state, crossing.parcel, policy) is some(:closed) {
+        lists_every_debt(result.debts, state, crossing.parcel)
+      }
     }
   }
 
-  Survey {
-    part: covered.part,
-    stretches: stretches.divide(covered.part, covered.crossed, done),
-    obstacles,
-    requests: missing,
-    debts,
+  claim if succeeds {
+    every debt in result.debts {
+      is_owed(debt, state)
+        and verdict_of(state, debt.parcel, policy) is some(:closed)
+        and any crossing in crossings_of(state, route) {
+          crossing.parcel == debt.parcel and crossing.span.overlaps(result.part)
+        }
+    }
   }
+
+  claim if succeeds { result.debts.all_distinct(debt => (debt.parcel, debt.payee)) }
+
+  covered = scope(state, route, wanted)
+  Findings { done, obstacles, missing, debts } = take examine(state, covered.parcels, policy)
+  prove every crossing in covered.crossed { is_sorted_right(crossing.parcel, done, state, policy) }
+
+  prove every id in done.closed {
+    any crossing in crossings_of(state, route) {
+      crossing.parcel == id and crossing.span.overlaps(covered.part)
+    }
+  }
+
+  divided = stretches.divide(covered.part, covered.crossed, done)
+  prove every stretch in divided {
+    every foot in stretch.span.from..stretch.span.to {
+      is_true_at(stretch.ground, foot, state, route, policy)
+    }
+  } by {
+    true_of_the_route(stretch, covered, done, state, route, policy)
+  }
+
+  Survey { part: covered.part, stretches: divided, obstacles, requests: missing, debts }
 }
 
 type Findings {
@@ -222,6 +254,19 @@ fn Findings.add(edit self, state: State, id: Code, policy: Policy) {
 
 // ## Terms for the claims
 
+spec fn Scope.is_part_of(self, crossings: [Crossing]) -> Bool {
+  are_in_order(@crossed)
+    and every crossing in @crossed {
+      crossings.has(crossing) and crossing.span.overlaps(@part) and @parcels.has(crossing.parcel)
+    }
+    and every crossing in crossings {
+      if crossing.span.overlaps(@part) { @crossed.has(crossing) }
+    }
+    and every id in @parcels {
+      any crossing in @crossed { crossing.parcel == id }
+    }
+}
+
 spec fn Findings.covers(self, id: Code) -> Bool {
   @done.cleared.has(id) or @done.closed.has(id) or @obstacles.has(id)
 }
@@ -232,7 +277,11 @@ spec fn Findings.are_true(self, state: State, policy: Policy) -> Bool {
       and state.parcels.row(id) is some(parcel)
       and has_clean_title(state, parcel)
   }
-    and every id in @done.closed { verdict_of(state, id, policy) is some(:closed) }
+    and every id in @done.closed {
+      verdict_of(state, id, policy) is some(:closed) and lists_every_debt(@debts, state, id)
+    }
+    and every debt in @debts { @done.closed.has(debt.parcel) and is_owed(debt, state) }
+    and @debts.all_distinct(debt => (debt.parcel, debt.payee))
     and every id, obstacle in @obstacles {
       obstacle.verdict is not :cleared | :closed
         and verdict_of(state, id, policy) == obstacle.verdict
@@ -248,12 +297,26 @@ spec fn Findings.are_true(self, state: State, policy: Policy) -> Bool {
     and @missing.all_distinct(request => (request.parcel, request.owner))
 }
 
+spec fn is_owed(debt: Debt, state: State) -> Bool {
+  opaque
+
+  state.parcels.row(debt.parcel)?.closing is some(closing) and closing.is_owed(debt, state.ledger)
+}
+
+spec fn lists_every_debt(debts: [Debt], state: State, id: Code) -> Bool {
+  opaque
+
+  state.parcels.row(id)?.closing is some(closing) and closing.is_all_listed(debts, id, state.ledger)
+}
+
 spec fn crossings_of(state: State, route: Code) -> [Crossing] {
   found = state.routes.row(route) else return []
   found.crossings
 }
 
 spec fn verdict_of(state: State, id: Code, policy: Policy) -> Verdict? {
+  opaque
+
   parcel = try state.parcels.row(id)
   closing = parcel.closing else return assess(state, parcel, policy).verdict
   if closing.stands(state, parcel) { :closed } else { :in_doubt }
@@ -275,5 +338,32 @@ spec fn is_true_at(ground: Ground, foot: Int, state: State, route: Code, policy:
     :blocked(parcel) => is_in_the_way(state, parcel, policy)
       and any crossing in crossings { crossing.span.has(foot) and crossing.parcel == parcel }
     :unmapped => every crossing in crossings { not crossing.span.has(foot) }
+  }
+}
+
+spec fn is_sorted_right(id: Code, done: Done, state: State, policy: Policy) -> Bool {
+  done.cleared.has(id) == (verdict_of(state, id, policy) is some(:cleared))
+    and done.closed.has(id) == (verdict_of(state, id, policy) is some(:closed))
+    and verdict_of(state, id, policy) is not none
+}
+
+// What holds of the crossings in the scope holds of the stored route.
+proof fn true_of_the_route(
+  stretch: Stretch,
+  covered: Scope,
+  done: Done,
+  state: State,
+  route: Code,
+  policy: Policy,
+) {
+  require covered.is_part_of(crossings_of(state, route))
+  require covered.part.from <= stretch.span.from and stretch.span.to <= covered.part.to
+  require every crossing in covered.crossed {
+    is_sorted_right(crossing.parcel, done, state, policy)
+  }
+
+  require stretches.is_honest(stretch, covered.crossed, done)
+  claim every foot in stretch.span.from..stretch.span.to {
+    is_true_at(stretch.ground, foot, state, route, policy)
   }
 }
