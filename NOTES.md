@@ -1,7 +1,7 @@
 # Notes
 
 ## Open questions about the spec
-None.
+- Should a second `died` for one person be able to end a doubt? No new death after a closing may change its `status`, and deaths are entered as before, which is by replacing the date. So a second `died` is taken as a correction and not as a new death. Moving the date past a closing ends that doubt, as `amend` can for a deed.
 
 ## Rules that must always hold
 1. The owners' shares of a parcel are exact fractions, and add up to exactly one.
@@ -42,7 +42,7 @@ None.
 - `close` is accepted just when the parcel has no closing, the offer is current, no answer to it is dated after the closing, and the parcel would be cleared without the later deeds and deaths. An answer from someone who no longer owns a share counts as an answer.
 - A closing fixes its date's owners, their shares and their dues, whether or not they signed. Until `reopen`, offers and answers can't be changed, and the policy doesn't matter.
 - A closing is in doubt just while the deeds give other owners or shares on its date, one of its owners is recorded as dead by then, or a dispute is open.
-- A second `died` for one person corrects the date, and isn't a new death. So it can end a doubt, as `amend` can. If two names on file read alike and have different dates of death, a closing goes by the earlier.
+- If two names on file read alike and have different dates of death, a closing goes by the earlier.
 - A signature is for the share that its signer held when it was entered. So a signature that's entered after a later sale doesn't cover the part that was sold, even for a closing that's dated before the sale.
 - A payment needs a closing that isn't in doubt, a date that isn't before it, and an id that no other payment on the parcel has. It's at most the payee's due, less their payments. Someone who has since sold or died is paid under their own name.
 - Payments outlast `reopen`, and count toward the next closing, even one of a later date or for another offer. Overpaying one person doesn't lower what another is owed.

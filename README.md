@@ -1,6 +1,6 @@
 # Easement Signature Tracker
 
-A TCP console where land agents trace who owns each parcel on a pipeline's route, and learn whose signatures are still needed. Agents enter dated deeds, offers and signatures. The server derives the owners, apportions each offer, applies the company's consent policy, and reports the cleared stretches and the people to contact.
+A TCP console where land agents trace who owns each parcel on a pipeline's route, and learn whose signatures are still needed. Agents enter dated deeds, offers and signatures. The server derives the owners, apportions each offer, applies the company's consent policy, and reports the cleared stretches and the people to contact. Once a parcel is closed, it tracks who has been paid.
 
 ## Running it
 
@@ -61,6 +61,39 @@ Connect with `nc 127.0.0.1 7000`, and type a token. `help` lists the commands.
 - Ownership is unresolved while such a name or someone who has `died` holds a share, or while a `dispute` is open. Convey the share on, or `settle` the dispute.
 - A reply is a line that begins with `ok` or `error:`, then any indented lines, then a prompt.
 
+## Closing and paying
+A cleared parcel is judged afresh after every deed or death. A granted easement stays with the land, so close it:
+
+    P1 signing> close 1 2025-04-01
+    ok closed offer 1 on 2025-04-01
+    P1 signing> pay 1001 2025-04-02 5000 Bo Lee
+    ok recorded payment 1001 2025-04-02 $5,000.00 Bo Lee
+    P1 signing> status
+    ok closed
+      offer 1 of 2025-03-01 is $10,000.00
+      closed on 2025-04-01
+      Bo Lee: 1/2, due $5,000.00, paid $5,000.00
+      Cy Lee: 1/6, due $1,666.67, paid $0.00
+      Di Ray: 1/3, due $3,333.33, paid $0.00
+    P1 signing> report MAIN
+    ok MAIN has 0 of 2000 ft cleared, and 1320 ft closed
+      stretches:
+        0-1320 ft: closed
+        1320-2000 ft: no parcel entered
+      people to pay:
+        Cy Lee (no contact details):
+          P1: $1,666.67
+        Di Ray (555-0100):
+          P1: $3,333.33
+
+- `close OFFER DATE` needs the parcel to be cleared without the deeds and deaths after that date, and no answer to the offer to be later. It fixes that day's owners and each one's due, whether or not they signed. Later sales and deaths, and a changed policy, don't affect it.
+- While there's a closing, `offer`, `retract`, `sign`, `refuse` and `erase` are refused. `reopen` removes it.
+- A closing is **in doubt** while the deeds give other owners or shares on its date, one of its owners is recorded as dead by then, or a dispute is open. It then blocks its stretch, and nobody can be paid. Correct the records, or `reopen` and close again.
+- `pay CHECK DATE DOLLARS NAME` records up to what that person is still owed, even if they've since sold or died. `payments` lists the payments, and `unpay CHECK` removes a mistaken one.
+- Payments outlast `reopen`, and count toward the next closing. `status` marks anyone who has had more than their due as `(overpaid)`.
+
+Records from before there were closings open as they are. Once they hold a closing or a payment, an earlier build won't start on them.
+
 ## Names that stand for unknown owners
 A name also stands for owners who haven't been found if it has a question mark of any kind anywhere, or any of these as whole words:
 
@@ -77,19 +110,23 @@ Words are runs of letters and digits, and case and invisible characters don't co
 To enter a real name that has one of the words, join the word to its neighbor: write `Lee Heirs LLC` as `LeeHeirs LLC`. If it's already on file with the space, `amend` its deeds to the joined name, which then has to sign.
 
 ## The consent policy
-[policy.json](policy.json) is a sample, for the company to replace. The last tier whose `from_owners` a parcel reaches gives the share that has to sign, as `at_least` or `more_than`. Anyone who holds the optional `must_sign_from` or more has to sign as well. `(must sign)` marks an owner without whom the policy can't be met, even if everyone else signs. The file is read at startup, and then applies to every parcel.
+[policy.json](policy.json) is a sample, for the company to replace. The last tier whose `from_owners` a parcel reaches gives the share that has to sign, as `at_least` or `more_than`. Anyone who holds the optional `must_sign_from` or more has to sign as well. `(must sign)` marks an owner without whom the policy can't be met, even if everyone else signs. The file is read at startup, and then applies to every parcel that has no closing.
 
 ## What's proved, checked and tested
 **Proved.** The proofs cover calls that finish without a panic, and take the store's word for the rows that it returns.
 - **Shares.** The owners' shares always add up to exactly one.
 - **Deeds.** A deed conveys exactly the portion that it states, in equal parts to its grantees, and changes nobody else's share. The owners on any date are those that the deeds up to that date lead to.
 - **Nobody conveys more than they held on that date,** after any entering, amending or voiding of deeds. Each edit changes just the deed that it names, and keeps the deeds in order of date. One that leaves a sound chain is refused only for a repeated or unknown id, or for the limit on transfers or on digits.
-- **Payments** add up to the offer. Each owner gets one, which is less than a cent from their exact due.
+- **The parts of an offer** add up to it. Each owner gets one, which is less than a cent from their exact due.
 - **Answers.** A new offer starts with none. Recording or erasing one changes nobody else's, and an earlier one never replaces a later one. A signature is recorded for just the share that its signer holds. While it's the owner's recorded answer, entering it again never makes it cover more, or count again once it has stopped counting.
 - **Signatures.** An owner is counted exactly when their answer to the current offer is a signature, they hold no more than they signed for, and no deed that's dated after it gives them a share.
-- **Verdicts.** A parcel is unresolved exactly when it has an open dispute, or an owner who isn't found or is recorded as dead. Otherwise it's cleared exactly when it has an offer and the counted signatures meet the policy. `status` is headed "cleared" just then.
-- **Stretches.** A report's stretches cover just what was asked for. Each foot is taken as cleared, blocked or on no parcel according to the stored route and that parcel's verdict. No cleared stretch touches an unresolved parcel, and no foot of a route is on two parcels.
-- **People to contact** are exactly the known, living owners of the uncleared parcels in that part of the route whose signatures don't count, once for each parcel. Each has their own share, payment and answer, and has to sign exactly when the policy can't be met without them.
+- **Verdicts.** A parcel with no closing is unresolved exactly when it has an open dispute, or an owner who isn't found or is recorded as dead. Otherwise it's cleared exactly when it has an offer and the counted signatures meet the policy. `status` is headed "cleared" just then.
+- **Closing** is accepted exactly when the parcel has no closing, the offer is current, no answer to it is later, and the parcel is cleared without the later deeds and deaths. It fixes the shares that the deeds give on its date. The dues add up to the offer, and each is less than a cent from exact. No command on the parcel but `reopen` changes its closing, or the offer and answers while it has one.
+- **Doubts.** `status` is headed "closed" exactly when there's a closing, the deeds up to its date give just its shares, none of its owners had died by then, and no dispute is open. A new deed that's dated later never changes whether that holds. Finding who had died by a date is only tested.
+- **A payment** is accepted exactly when the parcel is closed, its date isn't before the closing, its id is new, there's room for it, and its payee is still owed that much. It adds just that payment. No command that edits a parcel, a person or a route removes or alters one, apart from `unpay`, which removes just the one that it names.
+- **Stretches.** A report's stretches cover just what was asked for. Each foot is taken as cleared, closed, blocked or on no parcel according to the stored route and that parcel's verdict. No cleared stretch touches an unresolved parcel, a closed stretch touches only closed parcels, and no foot of a route is on two parcels.
+- **People to contact** are exactly the known, living owners whose signatures don't count, of the parcels in that part of the route that aren't cleared and have no closing, once for each parcel. Each has their own share, payment and answer, and has to sign exactly when the policy can't be met without them.
+- **People to pay** are exactly those whose due is more than their payments on a closed parcel in that part of the route, once for each parcel, and with the difference.
 
 The proofs about a report stop at its findings, in src/survey.stet. Putting those into words is only tested.
 
@@ -102,8 +139,12 @@ The proofs about a report stop at its findings, in src/survey.stet. Putting thos
 - Reading commands and the policy file, and passing each command to the right parcel and person.
 - Which names are the same person, and which stand for owners who haven't been found.
 - Recording deaths, disputes and crossings. The proofs start from those that are on file.
-- The wording of every reply, which includes a report's total of cleared feet, its title work and its grouping by person, and the lines below a status's heading.
+- That a death after a closing leaves its `status` alone, which reasons for doubt are listed, and the order of the payments.
+- That records from before there were closings still open.
+- The wording of every reply, which includes a report's totals of cleared and closed feet, its title work and its grouping by person, and the lines below a status's heading.
 - Who gets the spare cents, when the limit on digits is reached, and that valid offers, answers and crossings are accepted. So is refusing an answer for someone who has died, or one that's dated before its offer.
 - Signing in, agents who act at once, that a refused command changes nothing, and that confirmed entries survive crashes, power failures and a bad disk.
 
-Generated sessions of deeds, offers, answers, disputes and deaths are run on both the server and a plain model (src/model.tests). The two have to agree on what's refused, and on every word of each status and report.
+Generated sessions of deeds, offers, answers, disputes, deaths, closings and payments are run on both the server and a plain model (src/model.tests). The two have to agree on what's refused, and on every word of each status and report.
+
+test/run.stet runs the built server at its largest sizes. slow/payments.stet enters a parcel's 20,000 payments, and is run by hand.
