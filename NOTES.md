@@ -1,7 +1,8 @@
 # Notes
 
 ## Open questions about the spec
-- Should a second `died` for one person be able to end a doubt? No new death after a closing may change its `status`, and deaths are entered as before, which is by replacing the date. So a second `died` is taken as a correction and not as a new death. Moving the date past a closing ends that doubt, as `amend` can for a deed.
+- May `mileposts` show a few feet as cleared or closed that aren't? Its ticket asks for the nearest milepost, and for short stretches to be left out and their neighbors joined. That could put up to 26 feet of other ground at each end of a cleared line, and hide a small unresolved parcel inside one. Rules 4, 6 and 11 forbid it, so they win on just those hundredths of a mile, as the other rules below say.
+- May a cleared or closed line run past the end of the route? Those feet are on no parcel, so it doesn't: a route of 5,000 feet that's all cleared is shown as `0.00-0.94 mi`, and not 0.95.
 
 ## Rules that must always hold
 1. The owners' shares of a parcel are exact fractions, and add up to exactly one.
@@ -17,6 +18,9 @@
 11. A parcel is shown as closed only if its closing met the policy when it was entered, and isn't in doubt. The same goes for every foot of a closed stretch.
 12. No new deed or death that's dated after a closing changes the parcel's `status`, and a closing's dues always add up to its offer.
 13. No payment is accepted beyond what its payee is still owed, and only `unpay` removes one.
+14. Every milepost shown is less than a hundredth of a mile from the place that it stands for.
+15. The lines of `mileposts` are in order along the route, and never overlap.
+16. `mileposts` changes nothing. Rules 4, 6 and 11 hold for every foot between a line's two mileposts.
 
 ## Other rules
 - Ownership is unresolved if part of the parcel isn't traced to a known person, a current owner is recorded as dead, or a dispute isn't settled, however small the share.
@@ -42,11 +46,15 @@
 - `close` is accepted just when the parcel has no closing, the offer is current, no answer to it is dated after the closing, and the parcel would be cleared without the later deeds and deaths. An answer from someone who no longer owns a share counts as an answer.
 - A closing fixes its date's owners, their shares and their dues, whether or not they signed. Until `reopen`, offers and answers can't be changed, and the policy doesn't matter.
 - A closing is in doubt just while the deeds give other owners or shares on its date, one of its owners is recorded as dead by then, or a dispute is open.
+- A second `died` for the same person is a correction of the date, and not a new death. It may begin or end a closing's doubt.
 - If two names on file read alike and have different dates of death, a closing goes by the earlier.
 - A signature is for the share that its signer held when it was entered. So a signature that's entered after a later sale doesn't cover the part that was sold, even for a closing that's dated before the sale.
 - A payment needs a closing that isn't in doubt, a date that isn't before it, and an id that no other payment on the parcel has. It's at most the payee's due, less their payments. Someone who has since sold or died is paid under their own name.
 - Payments outlast `reopen`, and count toward the next closing, even one of a later date or for another offer. Overpaying one person doesn't lower what another is owed.
 - The people to pay are those who are still owed a cent or more on a closed parcel.
+- `mileposts` takes each end of a report's stretch to the nearest hundredth of a mile, and exactly halfway goes up. A stretch whose ends then meet is left out, and lines that touch and have the same words are joined.
+- But a hundredth of a mile is shown as cleared, or as closed, only if all of it is. That takes in any feet of it that are outside FROM and TO. Otherwise it goes to the first of the report's stretches in it that's neither cleared nor closed, however short. If there's none, as where cleared meets closed, it's on no line.
+- `mileposts` is refused just when `report` would be, which includes the limit on one report.
 - `open` and `new` start in title mode. If either fails, or a line isn't a command, no parcel stays open, so that pasted lines can't land on the wrong one.
 - A wrong token, a line of over 4,096 bytes, a change that can't be saved or an hour's silence ends the session.
 - `amend`, `void`, `erase`, `settle`, `reopen` and `unpay` keep no copy of what they replace. The log says which agent ran each change.
