@@ -1035,6 +1035,17 @@ test "a closing's own owners are listed if they had died, by name, whatever the 
   })
 }
 
+test "a second death corrects the date, which may begin or end a closing's doubt" {
+  with_server(() => {
+    connect("a")
+    prepare_sold_farm("a")
+    prepare("a", ["died 2025-01-20 Ann Lee"])
+    expect verdict("a") == "ok closing in doubt"
+    prepare("a", ["died 2025-02-02 Ann Lee"])
+    expect send("a", "status") == closed_farm_status
+  })
+}
+
 // The last build that had no closings saved these. They hold the Lee farm with Bo Lee's signature,
 // and then `convey D3 2025-04-01 all from Bo Lee to Ed Ray`.
 const old_header: [u8] = embed "old_records/state.0"
