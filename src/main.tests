@@ -1312,6 +1312,136 @@ test "a closing in doubt blocks its stretch, until every reason has been dealt w
   })
 }
 
+// ## Mileposts
+
+// A and B are cleared, C has no offer, D has no deeds, and E is closed.
+fn prepare_five_parcels(connection: Str) {
+  prepare(connection, ["new D", "new C", "root 1950-01-01 Ann Lee"])
+  for parcel in ["A", "B", "E"] {
+    prepare(connection, ["new {parcel}", "root 1950-01-01 Ann Lee", "signing"])
+    prepare(connection, ["offer 2025-01-01 500", "sign 1 2025-01-05 Ann Lee"])
+  }
+
+  prepare(connection, ["close 1 2025-02-01"])
+}
+
+// Each crossing is written as "FROM TO PARCEL".
+fn prepare_route(connection: Str, id: Str, feet: Int, crossings: [Str]) {
+  prepare(connection, ["route {id} {feet}"])
+  for crossing in crossings { prepare(connection, ["cross {id} {crossing}"]) }
+}
+
+fn with_route_r(scenario: fn()) {
+  with_server(() => {
+    connect("a")
+    prepare_five_parcels("a")
+    crossings = ["0 1320 A", "1320 2640 B", "2640 4000 C", "4000 5280 D", "5280 7920 E"]
+    prepare_route("a", "R", 10_560, crossings)
+    scenario()
+  })
+}
+
+test "a route, or a part of it, is shown by milepost in either mode or with no parcel open" {
+  with_route_r(() => {
+    connect("b")
+    prepare("b", ["open A", "signing"][..each(0, 1, 2)])
+    play(
+      "b",
+      """
+        > mileposts R
+        ok R by milepost
+          0.00-0.50 mi: cleared
+          0.50-0.76 mi: C, no offer made
+          0.76-1.00 mi: D, ownership unresolved
+          1.00-1.50 mi: closed
+          1.50-2.00 mi: no parcel entered
+        > mileposts R 1320 4500
+        ok R by milepost
+          0.25-0.50 mi: cleared
+          0.50-0.76 mi: C, no offer made
+          0.76-0.85 mi: D, ownership unresolved
+        """,
+    )
+    expect send("b", "help").cut_text("in title mode:").0.contains("\n  mileposts ROUTE [FROM TO] ")
+  })
+}
+
+test "a stretch within one milepost is left out, and its neighbors are joined" {
+  with_route_r(() => {
+    prepare_route("a", "S", 5_000, ["0 132 C", "132 1000 D", "1000 1020 C", "1020 2000 D"])
+    prepare_route("a", "T", 100_000_000, ["1000 1500 A", "1700 1710 B"])
+    play(
+      "a",
+      """
+        > mileposts S 1000 1020
+        ok S by milepost
+        > mileposts S
+        ok S by milepost
+          0.00-0.03 mi: C, no offer made
+          0.03-0.38 mi: D, ownership unresolved
+          0.38-0.95 mi: no parcel entered
+        > mileposts T
+        ok T by milepost
+          0.00-0.19 mi: no parcel entered
+          0.19-0.28 mi: cleared
+          0.28-18939.39 mi: no parcel entered
+        """,
+    )
+  })
+}
+
+test "a small unresolved parcel isn't hidden inside a cleared line" {
+  with_route_r(() => {
+    prepare_route("a", "S", 2_640, ["0 1310 A", "1310 1330 D", "1330 2640 B"])
+    play(
+      "a",
+      """
+        > mileposts S
+        ok S by milepost
+          0.00-0.24 mi: cleared
+          0.24-0.26 mi: D, ownership unresolved
+          0.26-0.50 mi: cleared
+        """,
+    )
+  })
+}
+
+test "mileposts follow the records, also after a restart" {
+  with_route_r(() => {
+    prepare("a", ["open B", "signing", "refuse 1 2025-01-06 Ann Lee"])
+    prepare("a", ["open E", "dispute forged will"])
+    transcript = """
+      > mileposts R 0 7920
+      ok R by milepost
+        0.00-0.25 mi: cleared
+        0.25-0.50 mi: B, needs signatures (0 has signed, and the policy needs at least 1)
+        0.50-0.76 mi: C, no offer made
+        0.76-1.00 mi: D, ownership unresolved
+        1.00-1.50 mi: E, closing in doubt
+      """
+    play("a", transcript)
+
+    power_loss()
+    start([])
+    connect("b")
+    play("b", transcript)
+  })
+}
+
+test "mileposts is refused as a report is, and changes nothing" {
+  with_route_r(() => {
+    before = exchange("a", "report R\n")
+    for arguments in ["", "NOWHERE", "R 100", "R 500 500", "R 0 10561", "R 0.25 0.50"] {
+      refused = send("a", "report {arguments}")
+      expect refused.starts_with("error: ")
+      expect send("a", "mileposts {arguments}") == refused.replace("report", "mileposts")
+    }
+
+    prepare("a", ["mileposts R"])
+    expect exchange("a", "report R\n") == before
+  })
+}
+
 // ## Against the model
 
 type Foot = Int where 0 <= it < 7

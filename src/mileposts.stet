@@ -24,7 +24,7 @@ fn is_done(ground: Ground) -> Bool { ground is :cleared | :closed }
 
 // Each end goes to its nearest milepost, except that a cleared or closed stretch never grows. It
 // gives up any hundredth that it doesn't fill, to the first stretch there that's neither.
-fn lay_out(found: [Stretch]) -> List<Line> {
+pub fn lay_out(found: [Stretch]) -> List<Line> {
   first = found.first() else return []
   var lines = List<Line>(), free_from = nearest_post(first.span.from)
   for at, Stretch { span, ground } in found {

@@ -36,6 +36,7 @@ pub table Verb | mode: Mode? | arguments: Str         | summary: Str {
   cross        | none        | "ROUTE FROM TO PARCEL" | "put those feet of a route on a parcel"
   uncross      | none        | "ROUTE FROM"           | "remove a crossing"
   report       | none        | "ROUTE [FROM TO]"      | "show its stretches, and whom to contact or pay"
+  mileposts    | none        | "ROUTE [FROM TO]"      | "show its stretches in miles (FROM and TO are feet)"
   root         | :title      | "DATE NAME[; ...]"     | "enter the first known owners"
   convey       | :title      | deed_form              | "enter a deed"
   amend        | :title      | deed_form              | "correct a deed"
@@ -67,6 +68,7 @@ pub type Command =
   | switch_to(Mode)
   | routes
   | report(route: Code, part: Span?)
+  | mileposts(route: Code, part: Span?)
   | change_route(Code, RouteChange)
   | person(Name)
   | change_person(Name, PersonChange)
@@ -175,6 +177,8 @@ pub fn read_command(verb: Verb, words: [Text], now: Moment) -> Command {
     (:routes, []) => :routes
     (:report, [route]) => :report(read_code(route), none)
     (:report, [route, from, to]) => :report(read_code(route), read_span(from, to))
+    (:mileposts, [route]) => :mileposts(read_code(route), none)
+    (:mileposts, [route, from, to]) => :mileposts(read_code(route), read_span(from, to))
     (:route, [route, length]) => :change_route(read_code(route), :measure(read_span("0", length)))
     (:cross, [route, from, to, parcel]) => {
       crossing = Crossing { span: read_span(from, to), parcel: read_code(parcel) }

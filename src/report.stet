@@ -2,6 +2,7 @@
 // whom to contact or pay.
 import ./closing { Debt }
 import ./fields { Code, write_amount }
+import ./mileposts
 import ./policy { Policy }
 import ./requests { Request }
 import ./route { Span }
@@ -19,7 +20,7 @@ pub fn write(state: State, route: Code, wanted: Span?, policy: Policy) -> Reply 
     headline: "{route} has {cleared_feet} of {found.part.length()} ft cleared{closed}",
     details: section(
       "stretches",
-      found.stretches.map(stretch => describe(stretch, found.obstacles)),
+      found.stretches.map(stretch => "{stretch.span}: {describe(stretch.ground, found.obstacles)}"),
     )
       + section("title work", title_work(found.obstacles))
       + section("people to contact", contact_list(state, take found.requests))
@@ -27,16 +28,25 @@ pub fn write(state: State, route: Code, wanted: Span?, policy: Policy) -> Reply 
   }
 }
 
+pub fn by_milepost(state: State, route: Code, wanted: Span?, policy: Policy) -> Reply {
+  found = survey.survey(state, route, wanted, policy)
+  lines = mileposts.lay_out(found.stretches)
+  Reply {
+    headline: "{route} by milepost",
+    details: lines.map(line => "{line.place()}: {describe(line.ground, found.obstacles)}"),
+  }
+}
+
 fn feet_of(ground: Ground, stretches: [Stretch]) -> Int {
   stretches.filter(stretch => stretch.ground == ground).sum(stretch => stretch.span.length())
 }
 
-fn describe(stretch: Stretch, obstacles: Map<Code, Obstacle>) -> Text {
-  match stretch.ground {
-    :cleared => "{stretch.span}: cleared"
-    :closed => "{stretch.span}: closed"
-    :blocked(parcel) => "{stretch.span}: {parcel}, {explain(obstacles[parcel])}"
-    :unmapped => "{stretch.span}: no parcel entered"
+fn describe(ground: Ground, obstacles: Map<Code, Obstacle>) -> Text {
+  match ground {
+    :cleared => "cleared"
+    :closed => "closed"
+    :blocked(parcel) => "{parcel}, {explain(obstacles[parcel])}"
+    :unmapped => "no parcel entered"
   }
 }
 

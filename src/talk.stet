@@ -13,6 +13,7 @@ import ./policy { Policy }
 import ./protocol { Command, Mode, Verb }
 import ./refusal { Refusal, refusal }
 import ./report
+import ./route { Span }
 import ./state { State, database }
 import ./survey
 import ./views { Reply }
@@ -147,11 +148,10 @@ fn Session.run(
       Reply { headline: "{id} is in {mode.name} mode" }
     }
     :routes => long_read(database.state(), state => views.routes(state))
-    :report(id, part) => {
-      snapshot = database.state()
-      connection.reserve_memory(long_read(snapshot, state => survey.memory_needed(state, id, part)))
-      long_read(snapshot, state => report.write(state, id, part, @policy))
-    }
+    :report(id, part) =>
+      read_route(edit connection, id, part, state => report.write(state, id, part, @policy))
+    :mileposts(id, part) =>
+      read_route(edit connection, id, part, state => report.by_milepost(state, id, part, @policy))
     :change_route(id, change) =>
       @save(verb, id, state => commands.change_route(edit state, id, change))
     :person(name) => views.person(database.state().person(name))
@@ -189,6 +189,18 @@ fn long_read<T: Copy + Owned>(
   view: pure fn(State) -> T fails Refusal uses nothing,
 ) -> T {
   cores.compute(() => view(state)) else fail listener.EndReason.aborted
+}
+
+// Runs a view that surveys part of a route, if that's within a report's limit.
+fn read_route(
+  edit connection: listener.Connection,
+  id: Code,
+  part: Span?,
+  view: pure fn(State) -> Reply fails Refusal uses nothing,
+) -> Reply {
+  snapshot = database.state()
+  connection.reserve_memory(long_read(snapshot, state => survey.memory_needed(state, id, part)))
+  long_read(snapshot, view)
 }
 
 fn Session.open_parcel(self) -> Code { @parcel else fail refusal("open a parcel first") }
