@@ -1406,6 +1406,35 @@ test "a small unresolved parcel isn't hidden inside a cleared line" {
   })
 }
 
+test "a cleared or closed line runs past FROM or TO only over ground of its own kind" {
+  with_route_r(() => {
+    prepare_route("a", "S", 5_000, ["0 1280 D", "1280 2630 A", "2630 3950 E", "4000 5000 B"])
+    play(
+      "a",
+      """
+        > mileposts R 1280 1300
+        ok R by milepost
+          0.24-0.25 mi: cleared
+        > mileposts R 1330 2630
+        ok R by milepost
+          0.25-0.50 mi: cleared
+        > mileposts R 5290 7910
+        ok R by milepost
+          1.00-1.50 mi: closed
+        > mileposts S 1285 2625
+        ok S by milepost
+          0.25-0.49 mi: cleared
+        > mileposts S 2650 3945
+        ok S by milepost
+          0.50-0.74 mi: closed
+        > mileposts S 4020 5000
+        ok S by milepost
+          0.76-0.94 mi: cleared
+        """,
+    )
+  })
+}
+
 test "mileposts follow the records, also after a restart" {
   with_route_r(() => {
     prepare("a", ["open B", "signing", "refuse 1 2025-01-06 Ann Lee"])

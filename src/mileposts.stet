@@ -1,6 +1,10 @@
 // Puts a report's stretches between mileposts, which are a hundredth of a mile apart.
-import ./fields { Feet }
+import ./fields { Code, Feet }
+import ./policy { Policy }
+import ./route { Span }
+import ./state { State }
 import ./stretches { Ground, Stretch }
+import ./survey
 
 const feet_per_mile = 5_280
 
@@ -22,9 +26,36 @@ expect [0, 26, 27, 131, 132, 5_280].map(feet => nearest_post(feet)) == [0, 0, 1,
 
 fn is_done(ground: Ground) -> Bool { ground is :cleared | :closed }
 
+// `found` is what a survey of part of this route found.
+pub fn find(state: State, route: Code, found: [Stretch], policy: Policy) -> List<Line> {
+  lay_out(widen(state, route, found, policy))
+}
+
+// The part may begin or end in the middle of cleared or closed ground. If that ground goes on to
+// the nearest milepost, the stretch is taken out to it, and so needn't be rounded inward.
+fn widen(state: State, route: Code, take found: List<Stretch>, policy: Policy) -> List<Stretch> {
+  if edit found.first() is some(first) {
+    from = nearest_post(first.span.from) * feet_per_mile / 100
+    if from < first.span.from
+        and survey.is_done_as(first.ground, from, first.span.from, state, route, policy) {
+      first.span = Span { ..first.span, from }
+    }
+  }
+
+  if edit found.last() is some(last) {
+    to = (nearest_post(last.span.to) * feet_per_mile).ceil_div(100)
+    if last.span.to < to
+        and survey.is_done_as(last.ground, last.span.to, to, state, route, policy) {
+      last.span = Span { ..last.span, to }
+    }
+  }
+
+  found
+}
+
 // Each end goes to its nearest milepost, except that a cleared or closed stretch never grows. It
 // gives up any hundredth that it doesn't fill, to the first stretch there that's neither.
-pub fn lay_out(found: [Stretch]) -> List<Line> {
+fn lay_out(found: [Stretch]) -> List<Line> {
   first = found.first() else return []
   var lines = List<Line>(), free_from = nearest_post(first.span.from)
   for at, Stretch { span, ground } in found {

@@ -30,7 +30,7 @@ pub fn write(state: State, route: Code, wanted: Span?, policy: Policy) -> Reply 
 
 pub fn by_milepost(state: State, route: Code, wanted: Span?, policy: Policy) -> Reply {
   found = survey.survey(state, route, wanted, policy)
-  lines = mileposts.lay_out(found.stretches)
+  lines = mileposts.find(state, route, found.stretches, policy)
   Reply {
     headline: "{route} by milepost",
     details: lines.map(line => "{line.place()}: {describe(line.ground, found.obstacles)}"),

@@ -252,6 +252,43 @@ fn Findings.add(edit self, state: State, id: Code, policy: Policy) {
   @missing += requests.find(state, id, parcel, standing, policy)
 }
 
+// ## Just outside the scope
+
+// Whether `ground` is cleared or closed, and so is each of a few feet. Their parcels don't count
+// toward a report's limit, so they're judged one at a time, and nothing is kept.
+pub fn is_done_as(
+  ground: Ground,
+  from: Int,
+  to: Int,
+  state: State,
+  route: Code,
+  policy: Policy,
+) -> Bool {
+  wanted: Verdict = match ground {
+    :cleared => :cleared
+    :closed => :closed
+    :blocked(_) | :unmapped => return false
+  }
+
+  crossings = state.route(route).crossings
+  var parcels = Set<Code>()
+  for foot in from..to {
+    crossing = crossings.first_where(crossing => crossing.span.from <= foot < crossing.span.to)
+      else return false
+    if parcels.add(crossing.parcel) and verdict(state, crossing.parcel, policy) != wanted {
+      return false
+    }
+  }
+
+  true
+}
+
+fn verdict(state: State, id: Code, policy: Policy) -> Verdict {
+  parcel = crossed_parcel(state, id)
+  closing = parcel.closing else return assess(state, parcel, policy).verdict
+  if closing.doubts(state, parcel).is_empty() { :closed } else { :in_doubt }
+}
+
 // ## Terms for the claims
 
 spec fn Scope.is_part_of(self, crossings: [Crossing]) -> Bool {
