@@ -1602,6 +1602,42 @@ test "the server agrees with the model on closings and payments" (
   })
 }
 
+table Plot | parcel: Str? | words: Str {
+  a        | "A"          | "cleared"
+  b        | "B"          | "cleared"
+  c        | "C"          | "C, no offer made"
+  d        | "D"          | "D, ownership unresolved"
+  e        | "E"          | "closed"
+  gap      | none         | "no parcel entered"
+}
+
+// A hundredth of a mile may hold several short pieces, and a long one may fill a hundredth.
+type Width = Int where 1 <= it <= 30
+data Piece { plot: Plot, width: Width, is_long: Bool }
+type Pieces = List<Piece> where 1 <= it.size <= 12
+type Place = Int where 0 <= it < 1_000
+
+test "the server agrees with the model on mileposts" (pieces: Pieces, parts: [(Place, Place); 8]) {
+  with_server(() => {
+    connect("a")
+    prepare_five_parcels("a")
+    prepare("a", ["route R 10000"])
+    var feet = List<Text>()
+    for Piece { plot, width, is_long } in pieces {
+      from = feet.size
+      feet.grow_by(if is_long { 30 + 3 * width } else { width }, plot.words)
+      if plot.parcel is some(id) { prepare("a", ["cross R {from} {feet.size} {id}"]) }
+    }
+
+    prepare("a", ["route R {feet.size}"])
+    expect send("a", "mileposts R") == model.mileposts("R", feet, 0, feet.size)
+    for (a, b) in parts {
+      (from, to) = (min(a % feet.size, b % feet.size), max(a % feet.size, b % feet.size) + 1)
+      expect send("a", "mileposts R {from} {to}") == model.mileposts("R", feet, from, to)
+    }
+  })
+}
+
 // ## Failures and races
 
 test "a confirmed parcel survives a power failure" {

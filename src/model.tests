@@ -412,3 +412,37 @@ pub fn World.report(self, from: Int, to: Int) -> Text {
 fn section(heading: Str, lines: [Text]) -> List<Text> {
   if lines.is_empty() { [] } else { ["{heading}:"] + lines.map(line => "  {line}") }
 }
+
+// ## Mileposts
+
+// A hundredth of a mile is 528 tenths of a foot.
+fn milepost(feet: Int) -> Int {
+  feet * 10 / 528 + if feet * 10 % 528 >= 264 { 1 } else { 0 }
+}
+
+fn miles(post: Int) -> Text { "{post / 100}.{(post % 100).zero_pad(2)}" }
+
+// The words for the hundredth of a mile that follows `post`, if it's on a line.
+fn words_after(post: Int, feet: [Text], from: Int, to: Int) -> Text? {
+  inside = List<Int>
+    .filled_by(feet.size + 53, foot => foot)
+    .filter(foot => post * 528 < (foot + 1) * 10 and foot * 10 < (post + 1) * 528)
+  asked = inside.filter(foot => from <= foot < to)
+  middle = try asked.first_where(foot => milepost(foot) == post and milepost(foot + 1) > post)
+  if feet[middle] is not "cleared" | "closed" { return feet[middle] }
+  if inside.all(foot => foot < feet.size and feet[foot] == feet[middle]) { return feet[middle] }
+  feet[try asked.first_where(foot => feet[foot] is not "cleared" | "closed")]
+}
+
+// `feet` has a report's words for each foot of the route.
+pub fn mileposts(id: Str, feet: [Text], from: Int, to: Int) -> Text {
+  var lines: List<Text> = ["ok {id} by milepost"], start = 0
+  for post in 0..milepost(feet.size) {
+    words = words_after(post, feet, from, to)
+    if words_after(post + 1, feet, from, to) == words { continue }
+    if words is some(shown) { lines.push("{miles(start)}-{miles(post + 1)} mi: {shown}") }
+    start = post + 1
+  }
+
+  lines.join("\n  ")
+}
