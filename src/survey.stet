@@ -264,15 +264,23 @@ pub fn is_done_as(
   route: Code,
   policy: Policy,
 ) -> Bool {
+  claim if result {
+    ground is :cleared | :closed
+      and every foot in from..to { is_true_at(ground, foot, state, route, policy) }
+  }
+
   wanted: Verdict = match ground {
     :cleared => :cleared
     :closed => :closed
     :blocked(_) | :unmapped => return false
   }
 
-  crossings = state.route(route).crossings
+  crossings = (state.routes.get(route) else panic("the route has just been surveyed")).crossings
   var parcels = Set<Code>()
   for foot in from..to {
+    invariant every id in parcels { verdict_of(state, id, policy) == wanted }
+    invariant every done in from..foot { is_true_at(ground, done, state, route, policy) }
+
     crossing = crossings.first_where(crossing => crossing.span.from <= foot < crossing.span.to)
       else return false
     if parcels.add(crossing.parcel) and verdict(state, crossing.parcel, policy) != wanted {
@@ -284,6 +292,8 @@ pub fn is_done_as(
 }
 
 fn verdict(state: State, id: Code, policy: Policy) -> Verdict {
+  claim verdict_of(state, id, policy) == result
+
   parcel = crossed_parcel(state, id)
   closing = parcel.closing else return assess(state, parcel, policy).verdict
   if closing.doubts(state, parcel).is_empty() { :closed } else { :in_doubt }
@@ -363,7 +373,13 @@ spec fn is_in_the_way(state: State, id: Code, policy: Policy) -> Bool {
   verdict_of(state, id, policy) is some(verdict) and verdict is not :cleared | :closed
 }
 
-spec fn is_true_at(ground: Ground, foot: Int, state: State, route: Code, policy: Policy) -> Bool {
+pub spec fn is_true_at(
+  ground: Ground,
+  foot: Int,
+  state: State,
+  route: Code,
+  policy: Policy,
+) -> Bool {
   crossings = crossings_of(state, route)
   match ground {
     :cleared => any crossing in crossings {
