@@ -66,12 +66,19 @@ fn check_total(reply: Str, label: Str) {
 }
 
 fn check_largest_report(agent: net.Conn) {
-  if not send(agent, "report MAIN").starts_with("error: that's too much for one report") {
-    panic("a report over the limit wasn't refused")
+  for verb in ["report", "mileposts"] {
+    if not send(agent, "{verb} MAIN").starts_with("error: that's too much for one report") {
+      panic("{verb} over the limit wasn't refused")
+    }
   }
 
   listed = run(agent, "report MAIN 0 2000").count("hasn't answered")
   if listed != 20 * (1 + deeds_per_parcel * heirs_per_deed) { panic("{listed} owners were listed") }
+
+  // The nearest milepost is on the next parcel, which mustn't count toward the limit.
+  if not run(agent, "mileposts MAIN 0 2000").contains("\n  0.36-0.38 mi: P19, ownership unres") {
+    panic("the largest report's mileposts are wrong")
+  }
 }
 
 fn check_longest_route(agent: net.Conn) {
@@ -94,6 +101,12 @@ fn check_longest_route(agent: net.Conn) {
   if not run(agent, "report LONG").starts_with("ok LONG has 10000 of 20000 ft cleared\n") {
     panic("the long route's report is wrong")
   }
+
+  // Every other foot is cleared, so no hundredth of a mile is.
+  if run(agent, "mileposts LONG")
+      != "ok LONG by milepost\n  0.00-3.79 mi: no parcel entered\nQ signing> " {
+    panic("the long route's mileposts are wrong")
+  }
 }
 
 // Ann keeps enough to close it alone.
@@ -110,4 +123,16 @@ fn check_largest_closing(agent: net.Conn) {
   check_total(run(agent, "status"), ", due $")
   check_total(run(agent, "report L"), " L: $")
   _ = run(agent, "pay K1 1960-01-01 0.01 {heirs(0, 0)[0]}")
+
+  // The part is on no large parcel, but the feet up to its nearest milepost are.
+  for line in [
+    "open Q", "signing", "close 1 1960-01-01", "route EDGE 60", "cross EDGE 0 30 Q",
+    "cross EDGE 30 60 L",
+  ] {
+    _ = run(agent, line)
+  }
+
+  if not run(agent, "mileposts EDGE 0 30").contains("\n  0.00-0.01 mi: closed\n") {
+    panic("the mileposts beside a large closing are wrong")
+  }
 }
