@@ -46,7 +46,7 @@
 - `close` is accepted just when the parcel has no closing, the offer is current, no answer to it is dated after the closing, and the parcel would be cleared without the later deeds and deaths. An answer from someone who no longer owns a share counts as an answer.
 - A closing fixes its date's owners, their shares and their dues, whether or not they signed. Until `reopen`, offers and answers can't be changed, and the policy doesn't matter.
 - A closing is in doubt just while the deeds give other owners or shares on its date, one of its owners is recorded as dead by then, or a dispute is open.
-- A second `died` for the same person is a correction of the date, and not a new death. It may begin or end a closing's doubt.
+- A second `died` for the same person is a correction of the date, and not a new death under rule 12. It may begin or end a closing's doubt.
 - If two names on file read alike and have different dates of death, a closing goes by the earlier.
 - A signature is for the share that its signer held when it was entered. So a signature that's entered after a later sale doesn't cover the part that was sold, even for a closing that's dated before the sale.
 - A payment needs a closing that isn't in doubt, a date that isn't before it, and an id that no other payment on the parcel has. It's at most the payee's due, less their payments. Someone who has since sold or died is paid under their own name.

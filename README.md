@@ -61,6 +61,18 @@ Connect with `nc 127.0.0.1 7000`, and type a token. `help` lists the commands.
 - Ownership is unresolved while such a name or someone who has `died` holds a share, or while a `dispute` is open. Convey the share on, or `settle` the dispute.
 - A reply is a line that begins with `ok` or `error:`, then any indented lines, then a prompt.
 
+## A route by milepost
+`mileposts ROUTE [FROM TO]` gives a report's stretches in miles, for schedules and permit filings. FROM and TO are still in feet, and it's refused just when `report` would be.
+
+    P1 signing> mileposts MAIN
+    ok MAIN by milepost
+      0.00-0.25 mi: cleared
+      0.25-0.38 mi: no parcel entered
+
+- Each end goes to the nearest hundredth of a mile (52.8 ft), and exactly halfway goes up. A stretch whose ends then meet is left out, and lines that touch and have the same words are joined. So a short stretch may be missing, and `report` has them all.
+- **A cleared or closed line never takes in a foot that isn't.** Where the nearest milepost would do that, or lies past the route's end, the line stops at the one before. Had P1 ended at 1300 ft, the first line would be `0.00-0.24 mi: cleared`.
+- The hundredth that it gives up goes to the first stretch there that's neither cleared nor closed, however short. So 20 unresolved feet between two cleared parcels get a line. If there's no such stretch, as where cleared meets closed between two mileposts, that hundredth is on no line.
+
 ## Closing and paying
 A cleared parcel is judged afresh after every deed or death. A granted easement stays with the land, so close it:
 
@@ -88,7 +100,7 @@ A cleared parcel is judged afresh after every deed or death. A granted easement 
 
 - `close OFFER DATE` needs the parcel to be cleared without the deeds and deaths after that date, and no answer to the offer to be later. It fixes that day's owners and each one's due, whether or not they signed. Later sales and deaths, and a changed policy, don't affect it.
 - While there's a closing, `offer`, `retract`, `sign`, `refuse` and `erase` are refused. `reopen` removes it.
-- A closing is **in doubt** while the deeds give other owners or shares on its date, one of its owners is recorded as dead by then, or a dispute is open. It then blocks its stretch, and nobody can be paid. Correct the records, or `reopen` and close again.
+- A closing is **in doubt** while the deeds give other owners or shares on its date, one of its owners is recorded as dead by then, or a dispute is open. It then blocks its stretch, and nobody can be paid. Correct the records, or `reopen` and close again. A second `died` for one person corrects the date, and so may begin or end a doubt.
 - `pay CHECK DATE DOLLARS NAME` records up to what that person is still owed, even if they've since sold or died. `payments` lists the payments, and `unpay CHECK` removes a mistaken one.
 - Payments outlast `reopen`, and count toward the next closing. `status` marks anyone who has had more than their due as `(overpaid)`.
 
@@ -125,10 +137,11 @@ To enter a real name that has one of the words, join the word to its neighbor: w
 - **Doubts.** `status` is headed "closed" exactly when there's a closing, the deeds up to its date give just its shares, none of its owners had died by then, and no dispute is open. A new deed that's dated later never changes whether that holds. Finding who had died by a date is only tested.
 - **A payment** is accepted exactly when the parcel is closed, its date isn't before the closing, its id is new, there's room for it, and its payee is still owed that much. It adds just that payment. No command that edits a parcel, a person or a route removes or alters one, apart from `unpay`, which removes just the one that it names.
 - **Stretches.** A report's stretches cover just what was asked for. Each foot is taken as cleared, closed, blocked or on no parcel according to the stored route and that parcel's verdict. No cleared stretch touches an unresolved parcel, a closed stretch touches only closed parcels, and no foot of a route is on two parcels.
+- **Mileposts.** Every foot between a cleared line's mileposts is on a cleared parcel, and likewise for a closed one. Each end of a line is less than a hundredth of a mile from that end of a stretch of its kind. The lines are in order, have some length and never overlap, and two that touch are never of one kind. A stretch is shown on every hundredth that rounding gives it, or if it's cleared or closed, on every hundredth that it fills.
 - **People to contact** are exactly the known, living owners whose signatures don't count, of the parcels in that part of the route that aren't cleared and have no closing, once for each parcel. Each has their own share, payment and answer, and has to sign exactly when the policy can't be met without them.
 - **People to pay** are exactly those whose due is more than their payments on a closed parcel in that part of the route, once for each parcel, and with the difference.
 
-The proofs about a report stop at its findings, in src/survey.stet. Putting those into words is only tested.
+The proofs about a report stop at its findings, in src/survey.stet and src/mileposts.stet. Putting those into words is only tested.
 
 **Checked as the server runs**
 - Every edit replays the parcel's deeds in full, which is the check that's proved above. So does every reading of its owners, so a saved chain that didn't hold would give no answer.
@@ -140,11 +153,12 @@ The proofs about a report stop at its findings, in src/survey.stet. Putting thos
 - Which names are the same person, and which stand for owners who haven't been found.
 - Recording deaths, disputes and crossings. The proofs start from those that are on file.
 - That a death after a closing leaves its `status` alone, which reasons for doubt are listed, and the order of the payments.
+- That `mileposts` is refused just when `report` is and changes nothing, which stretch gets a hundredth that a cleared or closed one gives up, and that such a line keeps its nearest milepost where its ground goes on past FROM or TO.
 - That records from before there were closings still open.
 - The wording of every reply, which includes a report's totals of cleared and closed feet, its title work and its grouping by person, and the lines below a status's heading.
 - Who gets the spare cents, when the limit on digits is reached, and that valid offers, answers and crossings are accepted. So is refusing an answer for someone who has died, or one that's dated before its offer.
 - Signing in, agents who act at once, that a refused command changes nothing, and that confirmed entries survive crashes, power failures and a bad disk.
 
-Generated sessions of deeds, offers, answers, disputes, deaths, closings and payments are run on both the server and a plain model (src/model.tests). The two have to agree on what's refused, and on every word of each status and report.
+Generated sessions of deeds, offers, answers, disputes, deaths, closings and payments are run on both the server and a plain model (src/model.tests). The two have to agree on what's refused, and on every word of each status and report. They also have to agree on the mileposts of generated routes.
 
 test/run.stet runs the built server at its largest sizes. slow/payments.stet enters a parcel's 20,000 payments, and is run by hand.
