@@ -125,37 +125,38 @@ To enter a real name that has one of the words, join the word to its neighbor: w
 [policy.json](policy.json) is a sample, for the company to replace. The last tier whose `from_owners` a parcel reaches gives the share that has to sign, as `at_least` or `more_than`. Anyone who holds the optional `must_sign_from` or more has to sign as well. `(must sign)` marks an owner without whom the policy can't be met, even if everyone else signs. The file is read at startup, and then applies to every parcel that has no closing.
 
 ## What's proved, checked and tested
-**Proved.** The proofs cover calls that finish without a panic, and take the store's word for the rows that it returns.
+**Proved.** These rules hold whenever a command finishes without crashing, and they trust the store to return what was saved. They share four gaps, which are only tested:
+- **Names.** Which spellings are one person, and which names stand for owners who haven't been found. A parcel can be wrongly cleared if one person is taken for two, or unknown heirs for a known owner.
+- **Deaths.** Recording one, and looking up whether an owner has died, or had by a closing's date.
+- **What someone has been paid.** The total is proved to miss none of the parcel's payments. That it counts each just once, and none from another parcel, is only tested.
+- **What's typed and printed.** Reading commands and the policy file, passing each command to the right parcel and person, and putting the answers into words. That includes a report's totals of feet, its title work and its grouping by person, and the lines below a status's heading.
+
+The rules are:
 - **Shares.** The owners' shares always add up to exactly one.
 - **Deeds.** A deed conveys exactly the portion that it states, in equal parts to its grantees, and changes nobody else's share. The owners on any date are those that the deeds up to that date lead to.
-- **Nobody conveys more than they held on that date,** after any entering, amending or voiding of deeds. Each edit changes just the deed that it names, and keeps the deeds in order of date. One that leaves a sound chain is refused only for a repeated or unknown id, or for the limit on transfers or on digits.
+- **Nobody conveys more than they held on that date,** after any entering, amending or voiding of deeds. Each edit changes just the deed that it names, and keeps the deeds in order of date. If its names are accepted and nobody would convey too much, it's refused only for a repeated or unknown id, or for the limit on transfers or on digits.
 - **The parts of an offer** add up to it. Each owner gets one, which is less than a cent from their exact due.
-- **Answers.** A new offer starts with none. Recording or erasing one changes nobody else's, and an earlier one never replaces a later one. A signature is recorded for just the share that its signer holds. While it's the owner's recorded answer, entering it again never makes it cover more, or count again once it has stopped counting.
+- **Answers.** A new offer starts with none. Recording or erasing one changes nobody else's, and an earlier one never replaces a later one. A signature is recorded for just the share that its signer holds when it's entered. While it's the owner's recorded answer, entering it again never makes it cover more, or count again once it has stopped counting.
 - **Signatures.** An owner is counted exactly when their answer to the current offer is a signature, they hold no more than they signed for, and no deed that's dated after it gives them a share.
 - **Verdicts.** A parcel with no closing is unresolved exactly when it has an open dispute, or an owner who isn't found or is recorded as dead. Otherwise it's cleared exactly when it has an offer and the counted signatures meet the policy. `status` is headed "cleared" just then.
 - **Closing** is accepted exactly when the parcel has no closing, the offer is current, no answer to it is later, and the parcel is cleared without the later deeds and deaths. It fixes the shares that the deeds give on its date. The dues add up to the offer, and each is less than a cent from exact. No command on the parcel but `reopen` changes its closing, or the offer and answers while it has one.
-- **Doubts.** `status` is headed "closed" exactly when there's a closing, the deeds up to its date give just its shares, none of its owners had died by then, and no dispute is open. A new deed that's dated later never changes whether that holds. Finding who had died by a date is only tested.
-- **A payment** is accepted exactly when the parcel is closed, its date isn't before the closing, its id is new, there's room for it, and its payee is still owed that much. It adds just that payment. No command that edits a parcel, a person or a route removes or alters one, apart from `unpay`, which removes just the one that it names.
+- **Doubts.** `status` is headed "closed" exactly when there's a closing, the deeds up to its date give just its shares, none of its owners had died by then, and no dispute is open. A new deed that's dated after the closing never begins or ends a doubt.
+- **A payment** is accepted exactly when the parcel is closed, its date isn't before the closing, its id is new on that parcel, the limit on payments isn't reached, and its payee is still owed that much. It adds just that payment. No command that edits a parcel, a person or a route removes or alters one, apart from `unpay`, which removes just the one that it names.
 - **Stretches.** A report's stretches cover just what was asked for. Each foot is taken as cleared, closed, blocked or on no parcel according to the stored route and that parcel's verdict. No cleared stretch touches an unresolved parcel, a closed stretch touches only closed parcels, and no foot of a route is on two parcels.
-- **Mileposts.** Every foot between a cleared line's mileposts is on a cleared parcel, and likewise for a closed one. Each end of a line is less than a hundredth of a mile from that end of a stretch of its kind. The lines are in order, have some length and never overlap, and two that touch are never of one kind. A stretch is shown on every hundredth that rounding gives it, or if it's cleared or closed, on every hundredth that it fills.
-- **People to contact** are exactly the known, living owners whose signatures don't count, of the parcels in that part of the route that aren't cleared and have no closing, once for each parcel. Each has their own share, payment and answer, and has to sign exactly when the policy can't be met without them.
-- **People to pay** are exactly those whose due is more than their payments on a closed parcel in that part of the route, once for each parcel, and with the difference.
-
-The proofs about a report stop at its findings, in src/survey.stet and src/mileposts.stet. Putting those into words is only tested.
+- **Mileposts.** Every foot between a cleared line's mileposts is on a cleared parcel, and likewise for a closed one. Each milepost is less than a hundredth of a mile from the place that it stands for. The lines are in order, have some length and never overlap, and neighbors that touch are joined if they say the same. A cleared or closed stretch is shown on every hundredth that it fills, and any other on every hundredth that rounding gives it. So a short stretch may be missing, even an unresolved one.
+- **People to contact** come from the report's parcels that aren't cleared and have no closing. They're exactly the known, living owners whose signatures don't count, once for each parcel. Each has the right share, part of the offer and answer, and is marked as having to sign exactly when the policy can't be met without them.
+- **People to pay** are exactly those who are still owed something on one of the report's closed parcels, once for each parcel, with the amount that's owed.
 
 **Checked as the server runs**
-- Every edit replays the parcel's deeds in full, which is the check that's proved above. So does every reading of its owners, so a saved chain that didn't hold would give no answer.
+- A parcel's deeds are replayed in full whenever they're edited or its owners are read. So saved deeds that conveyed too much would give no answer, and not a wrong one.
 - Every change is checked not to remove a parcel, or to remove or rename a person.
 - The common factors that keep shares exact are checked each time they're used.
 
-**Only tested**
-- Reading commands and the policy file, and passing each command to the right parcel and person.
-- Which names are the same person, and which stand for owners who haven't been found.
-- Recording deaths, disputes and crossings. The proofs start from those that are on file.
+**Only tested,** besides the four gaps above
+- Recording disputes and crossings. The proofs start from those that are on file.
 - That a death after a closing leaves its `status` alone, which reasons for doubt are listed, and the order of the payments.
 - That `mileposts` is refused just when `report` is and changes nothing, which stretch gets a hundredth that a cleared or closed one gives up, and that such a line keeps its nearest milepost where its ground goes on past FROM or TO.
 - That records from before there were closings still open.
-- The wording of every reply, which includes a report's totals of cleared and closed feet, its title work and its grouping by person, and the lines below a status's heading.
 - Who gets the spare cents, when the limit on digits is reached, and that valid offers, answers and crossings are accepted. So is refusing an answer for someone who has died, or one that's dated before its offer.
 - Signing in, agents who act at once, that a refused command changes nothing, and that confirmed entries survive crashes, power failures and a bad disk.
 
