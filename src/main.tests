@@ -680,6 +680,53 @@ test "an owner can sign for a larger share on a later day, or after an erase" {
   })
 }
 
+// Opens a new parcel with these owners and an offer of $500, in signing mode.
+fn prepare_offer(connection: Str, id: Str, owners: Str) {
+  prepare(connection, ["new {id}", "root 1950-01-01 {owners}", "signing", "offer 2025-01-01 500"])
+}
+
+test "a signature doesn't undo a refusal of the same day, unless that's erased" {
+  with_server(() => {
+    connect("a")
+    prepare_offer("a", "A", "Jo")
+    prepare("a", ["sign 1 2025-01-05 Jo", "refuse 1 2025-01-05 Jo"])
+    transcript = """
+      > sign 1 2025-01-05 Jo
+      error: Jo refused on 2025-01-05, so this needs a later date, or an erase first if they really signed afterward
+      > status
+      ok needs signatures
+        offer 1 of 2025-01-01 is $500.00
+        0 has signed, and the policy needs at least 1
+        Jo: 1, $500.00, refused (must sign)
+      """
+    play("a", transcript)
+
+    power_loss()
+    start([])
+    connect("b")
+    prepare("b", ["open A", "signing"])
+    play("b", transcript)
+    prepare("b", each<List<Str>>(["sign 1 2025-01-06 Jo"], ["erase 1 Jo", "sign 1 2025-01-05 Jo"]))
+    expect verdict("b") == "ok cleared"
+  })
+}
+
+test "a refusal and a signature of one day don't enlarge that day's signature" {
+  with_server(() => {
+    connect("a")
+    prepare_offer("a", "B", "Al Oak; Bo Oak")
+    prepare("a", [
+      "sign 1 2025-01-05 Al Oak",
+      "title",
+      "convey D1 1990-03-01 all from Bo Oak to Al Oak",
+      "signing",
+      "refuse 1 2025-01-05 Al Oak",
+    ])
+    refuse_all("a", ["sign 1 2025-01-05 Al Oak"])
+    expect verdict("a") == "ok needs signatures"
+  })
+}
+
 test "a signature still covers what its signer keeps" {
   with_server(() => {
     connect("a")
