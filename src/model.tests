@@ -127,7 +127,7 @@ pub fn World.after(self, lot: Lot, entry: Entry) -> World? {
       edit offer = parcel.offers.last() else return none
       if day < offer.day or day < (offer.answers.get(person)?.day else day) { return none }
       if entry is :sign(_, _) and offer.answers.get(person) is some(known) and known.day == day {
-        if (known.signed_for else held) < held { return none }
+        if (try known.signed_for) < held { return none }
       }
 
       offer.answers[person] = Answer {

@@ -76,13 +76,13 @@ pub fn Offers.retract(edit self, number: Int) {
 pub fn Offers.record_answer(edit self, number: Int, owner: Str, answer: Answer) {
   claim if succeeds { changes_one_answer(old self, self, number, owner, answer) }
 
-  // An old signature never undoes a later refusal.
+  // An answer never replaces a later one.
   claim if succeeds and (old self).answer_of(owner) is some(known) { known.date <= answer.date }
 
-  // **Entering a recorded signature again never makes it count for more.**
+  // **Only a later date can undo a refusal or enlarge a signature.**
   claim if succeeds and (old self).answer_of(owner) is some(known) and known.date == answer.date {
-    if known.decision is :signed(was) and @answer_of(owner)?.decision is some(:signed(now)) {
-      now.compare(was) <= 0
+    if @answer_of(owner)?.decision is some(:signed(now)) {
+      known.decision is :signed(was) and now.compare(was) <= 0
     }
   }
 

@@ -90,9 +90,9 @@ pub fn Parcel.record_answer(
       == chain.parts_held(@title.deeds, owner) * share.denominator.value()
   }
 
-  // The harm: a signature that has stopped counting is never revived without a later date.
+  // The harm: an owner whose answer doesn't count as consent is never counted without a later date.
   claim if succeeds and (old @offers).answer_of(owner) is some(known) {
-    if (old self).stance_of(owner) is :outdated and @signature_counts(owner) { known.date < date }
+    if not (old self).signature_counts(owner) and @signature_counts(owner) { known.date < date }
   }
 
   @check_has_no_closing()

@@ -2,6 +2,7 @@ import ./commands
 import ./fraction { Fraction }
 import ./helpers { date, policy_file }
 import ./ledger { Check }
+import ./offers { Answer }
 import ./policy
 import ./protocol
 import ./report
@@ -417,6 +418,60 @@ test "of two on file who read alike and have different deaths, the earlier count
   state.people.put("ann lee.", Person { name: "Ann Lee.", died: date(second) })
   expect state.verdict_on("2025-01-31") is :cleared
   expect state.verdict_on("2025-02-01") is :unresolved
+}
+
+// ## Answers, among deeds and deaths
+
+type Day = Int where 1 <= it <= 3
+type Divisor = Int where 1 <= it <= 3
+type Event = signs(Day) | refuses(Day) | buys(Day, Divisor) | sells(Day, Divisor) | dies(Day)
+type Events = List<Event> where it.size <= 8
+
+// What an agent types about Ann. `at` gives a deed its id.
+fn Event.line(self, at: Int) -> Text {
+  match self {
+    :signs(day) => "sign 1 2025-01-0{day} Ann"
+    :refuses(day) => "refuse 1 2025-01-0{day} Ann"
+    :buys(day, divisor) => "convey D{at} 2025-01-0{day} 1/{divisor} of share from Bo to Ann"
+    :sells(day, divisor) => "convey D{at} 2025-01-0{day} 1/{divisor} of share from Ann to Bo"
+    :dies(day) => "died 2025-01-0{day} Ann"
+  }
+}
+
+// Ann and Bo share A, which has an offer.
+fn shared_parcel() -> State {
+  var state = State {}
+  state.add_parcel("A", "")
+  for line in ["root 1950-01-01 Ann; Bo", "offer 2025-01-01 5"] { _ = state.run(line) }
+  state
+}
+
+// As in the server, a line that's refused changes nothing.
+fn State.accepts(edit self, line: Str) -> Bool {
+  var draft = copy self
+  _ = draft.run(line) catch _ { return false }
+  self = draft
+  true
+}
+
+fn State.anns_answer(self) -> Answer? { @parcel("A").offers.current()?.answers.get("Ann") }
+
+test "repeating accepted answers never undoes a refusal or enlarges a signature" (events: Events) {
+  var state = shared_parcel(), accepted = List<Text>()
+  for at, event in events {
+    if state.accepts(event.line(at)) and event is :signs(_) | :refuses(_) {
+      accepted.push(event.line(at))
+    }
+
+    before = state.anns_answer()?.decision else continue
+    var pasted = copy state
+    for line in accepted + accepted.reversed() {
+      _ = pasted.accepts(line)
+      if pasted.anns_answer()?.decision is some(:signed(now)) {
+        expect before is :signed(was) and now.compare(was) <= 0
+      }
+    }
+  }
 }
 
 // ## The size of a report
