@@ -14,7 +14,7 @@
 7. What the server has confirmed is never lost, and what it has refused changes nothing.
 8. A parcel is never cleared while any of it is held under a name that stands for owners who haven't been found, whenever that name was saved.
 9. Writing a full stop for a space, or at the end of a name, never makes a new person.
-10. Entering a recorded signature again never makes it count for more.
+10. Without an `erase`, repeating accepted answers never undoes a refusal, or makes a signature count for more.
 11. A parcel is shown as closed only if its closing met the policy when it was entered, and isn't in doubt. The same goes for every foot of a closed stretch.
 12. No new deed or death that's dated after a closing changes the parcel's `status`, and a closing's dues always add up to its offer.
 13. No payment is accepted beyond what its payee is still owed, and only `unpay` removes one.
@@ -37,8 +37,8 @@
 - A signature doesn't pass with the land. Whoever receives a share has to sign for it, even if the grantor had signed, and a signer's death makes the parcel unresolved. Only a closing outlasts those.
 - A signature doesn't carry over to a new offer, even a higher one.
 - A signature stops counting if its signer acquires any share after its date, or turns out to hold more than when it was recorded. It goes on counting if they hold less.
-- A `sign` is refused if the owner's recorded answer to that offer is a signature of the same date, for less than they now hold. It needs a later date, or an `erase` first. Only the recorded answer is looked at, so once an `erase` or a `refuse` of that date has replaced it, the `sign` is a new signature.
-- `erase` doesn't bring back an earlier answer. A signature that a mistaken refusal replaced has to be entered again.
+- A `sign` is refused if the owner's recorded answer to that offer has the same date, and is a refusal, or a signature for less than they now hold. It needs a later date, or an `erase` first. A refusal does replace a signature of the same date.
+- `erase` doesn't bring back an earlier answer. A signature that a mistaken refusal replaced has to be entered again, after the `erase`.
 - A refusal doesn't block a parcel, unless the policy needs that owner.
 - A new offer has to differ in amount from the current one, and can't be dated before it. Only an offer with no answers can be retracted.
 - Spare cents go to the largest remainders, and ties go by name. A tiny share may get $0.00.

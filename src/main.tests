@@ -895,7 +895,7 @@ test "an owner must sign just if all the others' signatures don't clear the parc
     for at in 0..holdings.size {
       prepare("a", ["refuse 1 1960-01-01 N{at}"])
       for marked in marks { expect marked[at] == (verdict("a") != "ok cleared") }
-      prepare("a", ["sign 1 1960-01-01 N{at}"])
+      prepare("a", ["sign 1 1960-01-02 N{at}"])
     }
   })
 }

@@ -93,22 +93,28 @@ pub fn Offers.record_answer(edit self, number: Int, owner: Str, answer: Answer) 
   }
 
   match offer.answers.get(owner) {
-    some(known) => if known.date > answer.date {
-      fail refusal("{owner} gave a later answer, on {known.date}")
-    } else if known.date == answer.date
-        and (known.decision, answer.decision) is (:signed(was), :signed(now))
-        and was.compare(now) < 0 {
-      fail refusal(
-        "{owner} signed for only {was} on {known.date}, so this needs a later date, "
-          + "or an erase first if they really signed again that day"
-      )
-    }
+    some(known) => check_may_follow(known, answer, owner)
     none => if is_full {
       fail refusal("a parcel can't have over {max_answers} answers")
     }
   }
 
   offer.answers[owner] = answer
+}
+
+// Nothing tells a second signature of one day from an old line that's pasted again.
+fn check_may_follow(known: Answer, answer: Answer, owner: Str) {
+  if known.date > answer.date { fail refusal("{owner} gave a later answer, on {known.date}") }
+  if known.date < answer.date { return }
+
+  cure = "so this needs a later date, or an erase first if they really signed"
+  match (known.decision, answer.decision) {
+    (_, :refused) => {}
+    (:refused, :signed(_)) => fail refusal("{owner} refused on {known.date}, {cure} afterward")
+    (:signed(was), :signed(now)) => if was.compare(now) < 0 {
+      fail refusal("{owner} signed for only {was} on {known.date}, {cure} again that day")
+    }
+  }
 }
 
 pub fn Offers.erase_answer(edit self, number: Int, owner: Str) {
