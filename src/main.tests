@@ -602,6 +602,76 @@ test "initials are the same with stops or spaces, but not run together or added 
     """)
 }
 
+// Opens a new parcel with these owners and an offer of $500, in signing mode.
+fn prepare_offer(connection: Str, id: Str, owners: Str) {
+  prepare(connection, ["new {id}", "root 1950-01-01 {owners}", "signing", "offer 2025-01-01 500"])
+}
+
+// The first spelling owns P and signs. The second owns Q, and dies.
+fn expect_one_person(first: Str, second: Str, are_one: Bool) {
+  with_server(() => {
+    connect("a")
+    prepare_offer("a", "P", first)
+    prepare("a", ["sign 1 2025-01-05 {first}", "new Q"])
+    expect send("a", "root 1950-01-01 {second}").contains("new name") == not are_one
+    prepare("a", ["died 2025-02-01 {second}", "open P"])
+    expect verdict("a") == if are_one { "ok ownership unresolved" } else { "ok cleared" }
+  })
+}
+
+test "a death reaches a name with another kind of i, quotation mark or hyphen" {
+  (first, second) = each(
+    ("Ayşe Yılmaz", "AYŞE YILMAZ"),
+    ("Ali Demir", "ALİ DEMİR"),
+    (`Al "Bud" Ray`, "Al 'Bud' Ray"),
+    (`Al "Bud" Ray`, "Al „Bud“ Ray"),
+    (`Al "Bud" Ray`, "Al «Bud» Ray"),
+    ("O'Brien", "O\u{201b}Brien"),
+    ("O'Brien", "O\u{2032}Brien"),
+    ("Ka'ai", "Ka\u{2bb}ai"),
+    ("Mary Smith-Jones", "Mary Smith\u{2043}Jones"),
+    ("Mary Smith-Jones", "Mary Smith\u{fe58}Jones"),
+  )
+  expect_one_person(first, second, are_one: true)
+}
+
+test "a death doesn't reach a name with other accents, marks or spaces" {
+  (first, second) =
+    each(("José", "Jose"), ("Mary Smith-Jones", "Mary Smith Jones"), ("A & B Farms", "A&B Farms"))
+  expect_one_person(first, second, are_one: false)
+}
+
+// The last build that told i, ı and İ apart saved these. Each root is dated 1950-01-01, each offer
+// is for $500 on 2025-01-01, and each signature is dated 2025-01-05.
+// - Ayşe Yılmaz owns P, and has signed.
+// - AYŞE YILMAZ, who died on 2025-02-01, shares Q with Di and Dı.
+// - On C, Al Ray has signed, and conveyed 1/10 to Ali Demir by D1 and 1/10 to ALİ DEMİR by D2.
+// - D is the same as C, and was closed on 2025-02-01.
+fn with_old_spellings(scenario: fn()) {
+  with_files(
+    [
+      ("policy.json", policy_file.bytes),
+      ("data/state.0", spellings_header),
+      ("data/state.1", spellings_journal),
+      ("data/state.end", spellings_end),
+    ],
+    scenario,
+  )
+}
+
+const spellings_header: [u8] = embed "old_spellings/state.0"
+const spellings_journal: [u8] = embed "old_spellings/state.1"
+const spellings_end: [u8] = embed "old_spellings/state.end"
+
+test "a death that an earlier build saved for a name in capitals reaches the other spelling" {
+  with_old_spellings(() => {
+    connect("a")
+    prepare("a", ["open P"])
+    expect send("a", "status")
+      .starts_with("ok ownership unresolved\n  unresolved: convey the estate of Ayşe Yılmaz\n")
+  })
+}
+
 test "a signature stops counting if the offer changes, or it would cover other land" {
   with_server(() => {
     connect("a")
@@ -678,11 +748,6 @@ test "an owner can sign for a larger share on a later day, or after an erase" {
     )
     expect verdict("a") == "ok cleared"
   })
-}
-
-// Opens a new parcel with these owners and an offer of $500, in signing mode.
-fn prepare_offer(connection: Str, id: Str, owners: Str) {
-  prepare(connection, ["new {id}", "root 1950-01-01 {owners}", "signing", "offer 2025-01-01 500"])
 }
 
 test "a signature doesn't undo a refusal of the same day, unless that's erased" {
