@@ -212,6 +212,7 @@ fn Wording.text(self) -> Text {
         word.replace("e", "e\u{ad}"),
         word.replace("s", "\u{200d}S"),
         word.replace("a", "\u{ff41}"),
+        unicode.upper(word.replace("i", "İ")),
       ]
 
       "{pick(styles, @style)}{pick(gaps, @gap)}"
@@ -262,26 +263,39 @@ const spaces: List<Text> = [
 const stops: List<Text> = ["", ".", " .", "..", "\u{2026}"]
 
 const invisibles: List<Text> = ["", "\u{ad}", "\u{200b}", "\u{200d}", "\u{2060}", "\u{feff}"]
-const apostrophes: List<Text> = ["'", "\u{2018}", "\u{2019}", "\u{2bc}", "\u{b4}", "`"]
-const hyphens: List<Text> = ["-", "\u{2010}", "\u{2011}", "\u{2013}", "\u{2014}", "\u{2212}"]
-const quotes: List<Text> = ["\"", "\u{201c}", "\u{201d}"]
+const apostrophes: List<Text> = ["'", "\u{2018}", "\u{2019}", "\u{2bc}", "\u{b4}", "`", "\u{2bb}"]
+
+const hyphens: List<Text> = [
+  "-",
+  "\u{2010}",
+  "\u{2011}",
+  "\u{2013}",
+  "\u{2014}",
+  "\u{2212}",
+  "\u{2043}",
+]
+
+const quotes: List<Text> = ["\"", "\u{201c}", "\u{201d}", "'", "«", "\u{2033}"]
+const nicknames: List<Text> = ["Kid", "KID", "Kıd", "KİD"]
 const first_names: List<Text> = ["José", "JOSÉ", "Jose\u{301}", "Jo\u{ad}sé", "\u{ff2a}osé"]
 
 data Spelling {
   first: u8,
   space: u8,
   quote: u8,
+  nickname: u8,
   apostrophe: u8,
   hyphen: u8,
   stop: u8,
   ends: (u8, u8),
 }
 
-// José "Bud" O'Lee-Ray, as it might be typed or pasted.
+// José "Kid" O'Lee-Ray, as it might be typed or pasted.
 fn Spelling.name(self) -> Name {
   (space, quote) = (pick(spaces, @space), pick(quotes, @quote))
   surname = "O{pick(apostrophes, @apostrophe)}Lee{pick(hyphens, @hyphen)}Ray"
-  whole = "{pick(first_names, @first)}{space}{quote}Bud{quote}{space}{surname}"
+  nickname = "{quote}{pick(nicknames, @nickname)}{quote}"
+  whole = "{pick(first_names, @first)}{space}{nickname}{space}{surname}"
   "{pick(invisibles, @ends.0)}{whole}{pick(stops, @stop)}{pick(invisibles, @ends.1)}"
 }
 
