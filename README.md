@@ -56,7 +56,8 @@ Connect with `nc 127.0.0.1 7000`, and type a token. `help` lists the commands.
         1320-2000 ft: no parcel entered
 
 - A deed conveys `1/4 of parcel`, `1/2 of share` (of what the grantor held then) or `all`, in equal parts to its grantees. Its id is yours to choose, such as its book and page.
-- Case doesn't make a new person, and a full stop counts as a space, so `J.R. Fox` is `j r fox`.
+- Case doesn't make a new person, and a full stop counts as a space, so `J.R. Fox` is `j r fox`. `i`, `I`, `ı` and `İ` are one letter. All quotation marks and apostrophes are one mark, and so are all hyphens and dashes.
+- **Other spellings stay apart,** such as `A&B` for `A & B`, `Jose` for `José` and `Smith Jones` for `Smith-Jones`. A death that's recorded for one misses the other, so watch for `new name` in a deed's reply.
 - A name that begins with `?`, such as `?heirs of Cy`, stands for owners who haven't been found. A new parcel belongs to `?untraced`.
 - Ownership is unresolved while such a name or someone who has `died` holds a share, or while a `dispute` is open. Convey the share on, or `settle` the dispute.
 - A reply is a line that begins with `ok` or `error:`, then any indented lines, then a prompt.

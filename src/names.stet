@@ -47,21 +47,43 @@ fn has_telling_word(name: Str) -> Bool {
 // Two names have the same key if they differ only in case, in spacing, in characters that can't be
 // seen, or in the style of a letter, a quotation mark or a hyphen. A full stop counts as a space.
 pub fn reading_key(name: Str) -> Text {
-  var plain = ""
-  for char in name.chars {
-    if not unicode.is_default_ignorable(char) { plain.push_char(plain_mark(char)) }
+  // NFKD turns other styles of a character into the plain one, and parts each letter from its
+  // accents. It would split these two marks as well.
+  decomposed = unicode.nfkd(name.replace("\u{b4}", "'").replace("\u{2033}", "'"))
+
+  var plain = "", is_on_i = false
+  for char in decomposed.chars {
+    if unicode.is_default_ignorable(char) { continue }
+
+    // Turkish pairs i with İ and ı with I, so a dot above an i doesn't count.
+    if is_on_i and char == '\u{307}' { continue }
+    is_on_i = char is 'i' | 'I' | 'ı' or (is_on_i and unicode.category(char) is :nonspacing_mark)
+    plain.push_char(plain_character(char))
   }
 
-  // NFKC comes first, since it turns other styles of full stop into the plain one.
-  unicode.name_key(unicode.words(unicode.nfkc(plain).replace(".", " ")).join(" "))
+  unicode.name_key(unicode.words(plain).join(" "))
 }
 
-// Undoes what a word processor does to punctuation.
-fn plain_mark(char: Char) -> Char {
+fn plain_character(char: Char) -> Char {
   match char {
-    '\u{2018}' | '\u{2019}' | '\u{2bc}' | '\u{b4}' | '`' => '\''
-    '\u{201c}' | '\u{201d}' => '"'
-    '\u{2010}'..='\u{2015}' | '\u{2212}' => '-'
-    else => char
+    'a'..='z' | 'A'..='Z' | '0'..='9' => char  // This only saves time.
+    'ı' => 'i'
+    '.' => ' '
+    else => plain_marks.get(char) else char
   }
+}
+
+const plain_marks = Map.of_pairs(
+  marks_like('\'', "Quotation_Mark", "`\u{2bb}\u{2bc}\u{2032}")
+    + marks_like('-', "Dash", "\u{2043}")
+)
+
+// Pairs `plain` with each character that Unicode gives this property, and with each of `others`.
+fn marks_like(plain: Char, property: Str, others: Str) -> List<(Char, Char)> {
+  var marks = others.char_list()
+  for range in (unicode.property_ranges(property) else panic("Unicode has it")).chunks(2) {
+    for code in range[0]..=range[1] { marks.push(Char.of(u32(code)) else panic("it's assigned")) }
+  }
+
+  marks.map(mark => (mark, plain))
 }
