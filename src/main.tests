@@ -672,6 +672,69 @@ test "a death that an earlier build saved for a name in capitals reaches the oth
   })
 }
 
+test "two owners whose names read alike leave ownership unresolved, and can still answer" {
+  with_old_spellings(() => {
+    connect("a")
+    prepare("a", ["open D"])
+    expect verdict("a") == "ok closed"
+    prepare("a", ["open C", "signing", "route R 200", "cross R 0 100 C", "cross R 100 200 D"])
+    play(
+      "a",
+      """
+        > status
+        ok ownership unresolved
+          unresolved: ALİ DEMİR and Ali Demir may be one person
+          offer 1 of 2025-01-01 is $500.00
+          4/5 has signed, and the policy needs at least 3/4
+          ALİ DEMİR: 1/10, $50.00, hasn't answered
+          Al Ray: 4/5, $400.00, signed
+          Ali Demir: 1/10, $50.00, hasn't answered
+        > close 1 2025-02-01
+        error: the parcel isn't cleared as of 2025-02-01 (ownership unresolved)
+        > refuse 1 2025-01-06 ALİ DEMİR
+        ok ALİ DEMİR refused offer 1
+        > report R 0 100
+        ok R has 0 of 100 ft cleared
+          stretches:
+            0-100 ft: C, ownership unresolved
+          title work:
+            C: ALİ DEMİR and Ali Demir may be one person
+          people to contact:
+            ALİ DEMİR (no contact details):
+              C: 1/10, $50.00, refused
+            Ali Demir (no contact details):
+              C: 1/10, $50.00, hasn't answered
+        """,
+    )
+
+    prepare("a", ["sign 1 2025-01-07 ALİ DEMİR", "sign 1 2025-01-07 Ali Demir"])
+    expect send("a", "report R").starts_with("ok R has 0 of 200 ft cleared, and 100 ft closed\n")
+  })
+}
+
+test "two spellings are resolved by a deed that makes them one owner, or tells them apart" {
+  with_old_spellings(() => {
+    connect("a")
+    must_sign = "Ali Demir: 1/5, $100.00, hasn't answered (must sign)"
+    (cure, heading, last_line) = each(
+      (
+        "amend D2 1961-01-01 1/10 of parcel from Al Ray to Ali Demir",
+        "needs signatures",
+        must_sign,
+      ),
+      ("convey D3 1961-01-01 all from ALİ DEMİR to Ali Demir", "needs signatures", must_sign),
+      (
+        "amend D2 1961-01-01 1/10 of parcel from Al Ray to Ali Demir Jr",
+        "cleared",
+        "Ali Demir Jr: 1/10, $50.00, hasn't answered",
+      ),
+    )
+    prepare("a", ["open C", cure])
+    status = send("a", "status")
+    expect status.starts_with("ok {heading}\n") and status.ends_with("\n  {last_line}")
+  })
+}
+
 test "a signature stops counting if the offer changes, or it would cover other land" {
   with_server(() => {
     connect("a")
