@@ -1697,11 +1697,24 @@ fn open_with_model() -> World {
 
 test "the server agrees with the model on every refusal, status and report" (
   steps: Steps,
+  splits_on: Day?,
   a: Foot,
   b: Foot,
 ) {
-  with_server(() => {
+  with_old_spellings(() => {
     var world = open_with_model()
+
+    // Random deeds seldom give a share to both Di and Dı.
+    if splits_on is some(day) {
+      enter(edit world, 0, :deed(2, Deed {
+        day,
+        divisor: 1,
+        is_of_share: true,
+        from: 5,
+        to: [5, 6],
+      }))
+    }
+
     for (lot, entry) in steps {
       enter(edit world, lot, entry)
       expect send("a", "status") == world.status(lot)
@@ -1729,7 +1742,7 @@ test "the server agrees with the model when owners answer again after a correcti
   corrections: Corrections,
   is_ann_answering: Bool,
 ) {
-  with_server(() => {
+  with_old_spellings(() => {
     var world = open_with_model()
     owner: Living = if is_ann_answering { 2 } else { 3 }
     for Correction { day, divisor, is_to_ann, answer_day, is_refusal } in corrections {
@@ -1752,7 +1765,7 @@ test "the server agrees with the model on closings and payments" (
   a: Foot,
   b: Foot,
 ) {
-  with_server(() => {
+  with_old_spellings(() => {
     var world = open_with_model()
     for (lot, entry) in closings { enter(edit world, lot, entry) }
     for Round { lot, entry, closes_on, payment } in rounds {

@@ -2,10 +2,13 @@
 // and shares no code with the server. main.tests compares the two.
 
 const units = 32_768 * 243  // 2^15 * 3^5 is so fine that five deeds never split one.
-const cast: List<Text> = ["?heirs", "?untraced", "Ann", "Bo", "Cy", "Di"]  // in order of name
 
-pub type Person = Int where 0 <= it < 6
-pub type Living = Int where 2 <= it < 6
+// In order of name. The last two read alike, and have to be on file from an earlier build.
+const cast: List<Text> = ["?heirs", "?untraced", "Ann", "Bo", "Cy", "Di", "Dı"]
+const alike: List<Int> = [5, 6]
+
+pub type Person = Int where 0 <= it < 7
+pub type Living = Int where 2 <= it < 7
 pub type Lot = Int where 0 <= it < 2
 pub type Day = Int where 1 <= it <= 4
 pub type DeedNumber = Int where 0 <= it < 5
@@ -36,7 +39,7 @@ pub type Entry =
 
 data Answer { day: Day, signed_for: Int? }
 data Offer { number: Int, day: Day, cents: Int, answers: Map<Int, Answer> = Map() }
-data Closing { day: Day, held: [Int; 6], dues: List<Int> }
+data Closing { day: Day, held: [Int; 7], dues: List<Int> }
 data Check { number: CheckNumber, day: Day, cents: Int, payee: Int }
 
 data Parcel {
@@ -139,8 +142,8 @@ pub fn World.after(self, lot: Lot, entry: Entry) -> World? {
       edit offer = parcel.offers.last() else return none
       _ = try offer.answers.swap_remove(person)
     }
-    :died(day, person) => next.dead[person] = day
-    :alive(person) => _ = next.dead.swap_remove(person)
+    :died(day, person) => for spelling in spellings_of(person) { next.dead[spelling] = day }
+    :alive(person) => for spelling in spellings_of(person) { _ = next.dead.swap_remove(spelling) }
     :close(day) => {
       offer = try parcel.offers.last()
       then = @on(day)
@@ -164,11 +167,15 @@ pub fn World.after(self, lot: Lot, entry: Entry) -> World? {
   if next.parcels[lot].holdings() is none { none } else { next }
 }
 
+fn spellings_of(person: Int) -> List<Int> {
+  if alike.has(person) { alike } else { [person] }
+}
+
 fn Deed.grantees(self) -> List<Person> { Set.of(@to).keys() }
 
 // Returns none if someone conveys what they don't hold.
-fn Parcel.holdings(self) -> [Int; 6]? {
-  var held = [0, units, 0, 0, 0, 0]
+fn Parcel.holdings(self) -> [Int; 7]? {
+  var held = [0, units, 0, 0, 0, 0, 0]
   for (_, deed) in @deeds.sorted_by(known => known.1.day) {
     amount = (if deed.is_of_share { held[deed.from] } else { units }) / deed.divisor
     if amount == 0 or amount > held[deed.from] { return none }
@@ -179,9 +186,9 @@ fn Parcel.holdings(self) -> [Int; 6]? {
   held
 }
 
-fn Parcel.held(self) -> [Int; 6] { @holdings() else panic("the model accepted these deeds") }
+fn Parcel.held(self) -> [Int; 7] { @holdings() else panic("the model accepted these deeds") }
 
-fn Parcel.owners(self) -> List<Int> { [0, 1, 2, 3, 4, 5].filter(person => @held()[person] > 0) }
+fn Parcel.owners(self) -> List<Int> { [0, 1, 2, 3, 4, 5, 6].filter(person => @held()[person] > 0) }
 
 fn Parcel.acquired_after(self, person: Int, day: Day) -> Bool {
   @deeds.any(
@@ -206,7 +213,7 @@ fn World.doubts(self, parcel: Parcel, closing: Closing) -> List<Text> {
     doubts.push("the owners on {date(closing.day)} have changed")
   }
 
-  for person in 0..6 {
+  for person in 0..7 {
     if closing.held[person] > 0 and @on(closing.day).dead.has(person) {
       doubts.push("{cast[person]} had died by {date(closing.day)}")
     }
@@ -277,9 +284,12 @@ fn World.is_reachable(self, person: Int) -> Bool { person >= 2 and not @dead.has
 
 fn World.defects(self, parcel: Parcel) -> List<Text> {
   if parcel.closing is some(closing) { return @doubts(parcel, closing) }
-  parcel.owners().filter(owner => not @is_reachable(owner)).map(owner => {
+  var defects = parcel.owners().filter(owner => not @is_reachable(owner)).map(owner => {
     "{if owner < 2 { "find the owners behind" } else { "convey the estate of" }} {cast[owner]}"
-  }) + parcel.disputes.map(number => "settle dispute {number} (a lien)")
+  })
+
+  if alike.all(person => parcel.held()[person] > 0) { defects.push("Di and Dı may be one person") }
+  defects + parcel.disputes.map(number => "settle dispute {number} (a lien)")
 }
 
 fn World.verdict(self, parcel: Parcel) -> Str {
@@ -333,7 +343,7 @@ pub fn World.status(self, lot: Lot) -> Text {
 
 fn Parcel.accounts(self, closing: Closing) -> List<Text> {
   var lines: List<Text> = ["closed on {date(closing.day)}"]
-  for person in 0..6 {
+  for person in 0..7 {
     (held, due, paid) = (closing.held[person], closing.dues[person], @paid(person))
     if held == 0 and paid == 0 { continue }
     mark = if paid > due { " (overpaid)" } else { "" }
@@ -379,7 +389,7 @@ pub fn World.report(self, from: Int, to: Int) -> Text {
     .keys()
     .filter(lot => @verdict(@parcels[lot]) != "cleared")
   title_work = lots.flat_map(lot => @defects(@parcels[lot]).map(defect => "P{lot}: {defect}"))
-  people = [2, 3, 4, 5].filter(person => @is_reachable(person)).flat_map(person => {
+  people = [2, 3, 4, 5, 6].filter(person => @is_reachable(person)).flat_map(person => {
     waiting = lots
       .filter(lot => @parcels[lot].closing is none)
       .filter(lot => @parcels[lot].held()[person] > 0 and @parcels[lot].stance(person) != "signed")
@@ -389,7 +399,7 @@ pub fn World.report(self, from: Int, to: Int) -> Text {
     )
   })
 
-  payees = [2, 3, 4, 5].flat_map(person => {
+  payees = [2, 3, 4, 5, 6].flat_map(person => {
     owing =
       lots.filter(lot => @verdict(@parcels[lot]) == "closed" and @parcels[lot].owed(person) > 0)
     death = if @dead.get(person) is some(day) { ", died {date(day)}" } else { "" }

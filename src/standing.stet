@@ -9,6 +9,7 @@ import ./ownership { Ownership }
 import ./parcel { Parcel }
 import ./policy { Policy, Tier, signed_share }
 import ./state { State }
+import ./title { Deed }
 
 // A parcel with a closing has one of the last two, which closing.stet decides.
 pub table Verdict | label: Str {
@@ -46,10 +47,24 @@ pub fn Standing.progress(self, policy: Policy) -> Progress {
 }
 
 // Nobody disputes the title, no deed conveys too much, and the deeds leave all of the parcel with
-// known, living people.
+// known, living people, who can be told apart.
 pub spec fn has_clean_title(state: State, parcel: Parcel) -> Bool {
-  parcel.disputes.is_empty() and chain.is_sound(parcel.title.deeds) and every person: Text {
-    if parcel.is_owned_by(person) { is_reachable(state, person) }
+  parcel.disputes.is_empty()
+    and chain.is_sound(parcel.title.deeds)
+    and every person: Text {
+      if parcel.is_owned_by(person) { is_reachable(state, person) }
+    }
+    and leave_distinct_owners(parcel.title.deeds)
+}
+
+// No two of the owners that these deeds lead to have names that read alike.
+spec fn leave_distinct_owners(deeds: [Deed]) -> Bool {
+  every one: Text {
+    every other: Text {
+      if one != other and chain.parts_held(deeds, one) > 0 and chain.parts_held(deeds, other) > 0 {
+        names.reading_key(one) != names.reading_key(other)
+      }
+    }
   }
 }
 
@@ -80,7 +95,10 @@ pub fn assess(state: State, parcel: Parcel, policy: Policy) -> Standing {
     }
   }
 
-  // The same, by what the deeds themselves say.
+  // Nor can one person, under two spellings, be counted twice in a parcel that's cleared.
+  claim if result.verdict is :cleared { leave_distinct_owners(parcel.title.deeds) }
+
+  // Ownership is unresolved just when the deeds, deaths and disputes say so.
   claim (result.verdict is :unresolved) == not has_clean_title(state, parcel)
 
   // Otherwise it's cleared exactly when there's an offer, and its signers meet the policy.
@@ -114,6 +132,7 @@ pub fn assess_on(state: State, parcel: Parcel, policy: Policy, date: time.Date) 
           not names.is_placeholder(person) and not state.had_died_by(person, date)
         }
       }
+      and leave_distinct_owners(deeds)
       and parcel.offers.current() is not none
       and policy.is_met(result.owners, result.signers))
 

@@ -342,6 +342,36 @@ test "of two on file that read alike, each can still be named, and a death cover
   for name in twins { expect state.verdict_with_owner(name) is :no_offer }
 }
 
+type Spellings = List<Spelling> where 1 <= it.size <= 4
+
+test "however many spellings of one name own a parcel, they're all shown, and it isn't cleared" (
+  spellings: Spellings,
+) {
+  var state = State {}
+  twins = Map.of(spellings, each => (unicode.name_key(each.name()), each.name())).values()
+  for name in twins { state.file_unchecked(name) }
+  state.add_parcel("A", "")
+  _ = state.run("root 1950-01-01 Ann")
+  deed = Deed { ..root_deed("Bo"), id: "D1", date: date("1960-01-01"), grantor: "Ann" }
+  state.parcel_to_edit("A").title.record(Deed { ..deed, grantees: twins + ["Ann"] })
+  _ = state.run("offer 2025-01-01 5")
+  for name in twins + ["Ann"] {
+    signature = protocol.ParcelChange.answer(1, date("2025-01-05"), name, :signs)
+    _ = commands.change_parcel(edit state, "A", signature, policy.read(policy_file))
+  }
+
+  status = state.run("status")
+  warnings = status.details.filter(line => line.ends_with(" may be one person"))
+  if twins.size == 1 {
+    expect status.headline == "cleared" and warnings == []
+  } else {
+    expect status.headline == "ownership unresolved" and warnings.size == 1
+    for name in twins { expect warnings[0].contains(name) }
+  }
+
+  expect state.accepts("close 1 2025-02-01") == (twins.size == 1)
+}
+
 test "a death that an earlier build saved for one of two who read alike covers both" {
   var state = State {}
   for name in ["Ann Lee", "Ann\u{a0}Lee"] { state.file_unchecked(name) }
