@@ -21,14 +21,15 @@
 14. Every milepost shown is less than a hundredth of a mile from the place that it stands for.
 15. The lines of `mileposts` are in order along the route, and never overlap.
 16. `mileposts` changes nothing. Rules 4, 6 and 11 hold for every foot between a line's two mileposts.
+17. A parcel is never cleared while two of its owners' names read alike.
 
 ## Other rules
-- Ownership is unresolved if part of the parcel isn't traced to a known person, a current owner is recorded as dead, or a dispute isn't settled, however small the share.
+- Ownership is unresolved if part of the parcel isn't traced to a known person, a current owner is recorded as dead, two current owners' names read alike, or a dispute isn't settled, however small the share.
 - The consent policy is a file that sets the share of the parcel that has to sign, by the number of owners, and optionally a share so large that its holder has to sign. There's no default policy.
 - The same name is the same person on every parcel, and keeps its first spelling. Case, kinds of space, invisible characters and the style of a letter, a quotation mark or a hyphen don't count. A full stop counts as a space. Other punctuation, accents, middle initials and look-alike letters from another alphabet tell people apart. Two people with one name need telling apart, as with "Jr".
 - `i`, `I`, `ı` and `İ` are one letter, however the dot is typed. The quotation marks are Unicode's Quotation_Mark, with the grave and acute accents, U+02BB, U+02BC, U+2032 and U+2033. The dashes are its Dash, with U+2043. A soft hyphen is invisible, and isn't a dash. Two marks in a row aren't one, so `''` isn't `"`.
 - The only warning of a misspelled name is "new name" in a deed's reply. There's no command to merge two people.
-- Two names that are already on file, and would now be taken for one person, stay two owners. Each is reached by its own spelling, and any other spelling reaches one of them. A death, or new contact details, applies to both.
+- Two names that are already on file, and would now be taken for one person, stay two owners. Each is reached by its own spelling, and any other spelling reaches one of them. A death, or new contact details, applies to both. Where several own one parcel, one line gives all of their spellings, in `status`, `owners` and a report's title work. A new closing goes by the owners on its date.
 - A name with no letter or digit also stands for owners who haven't been found, like those that README.md lists. Any such name that's on file can convey and receive shares. It can't answer an offer or have an answer erased, and takes no death or contact details.
 - A deed that conveys too much is refused. If the county's records really hold such a deed, the agent opens a dispute.
 - Deeds of the same day take effect in the order that they were entered. An amended deed keeps its place, unless its date changes.

@@ -59,7 +59,7 @@ Connect with `nc 127.0.0.1 7000`, and type a token. `help` lists the commands.
 - Case doesn't make a new person, and a full stop counts as a space, so `J.R. Fox` is `j r fox`. `i`, `I`, `ı` and `İ` are one letter. All quotation marks and apostrophes are one mark, and so are all hyphens and dashes.
 - **Other spellings stay apart,** such as `A&B` for `A & B`, `Jose` for `José` and `Smith Jones` for `Smith-Jones`. A death that's recorded for one misses the other, so watch for `new name` in a deed's reply.
 - A name that begins with `?`, such as `?heirs of Cy`, stands for owners who haven't been found. A new parcel belongs to `?untraced`.
-- Ownership is unresolved while such a name or someone who has `died` holds a share, or while a `dispute` is open. Convey the share on, or `settle` the dispute.
+- Ownership is unresolved while such a name or someone who has `died` holds a share, while a `dispute` is open, or while two owners' names read alike. Convey the share on, `settle` the dispute, or see [two spellings](#two-spellings-on-one-parcel).
 - A reply is a line that begins with `ok` or `error:`, then any indented lines, then a prompt.
 
 ## A route by milepost
@@ -122,6 +122,20 @@ Words are runs of letters and digits, and case and invisible characters don't co
 
 To enter a real name that has one of the words, join the word to its neighbor: write `Lee Heirs LLC` as `LeeHeirs LLC`. If it's already on file with the space, `amend` its deeds to the joined name, which then has to sign.
 
+## Two spellings on one parcel
+An earlier build may have saved two names that now read alike. While both own a share of one parcel, its ownership is unresolved, since counting one person twice could lower the policy's bar. Both can still answer, and are listed to contact. An existing closing isn't affected.
+
+If they're one person, `amend` the deed to the other spelling:
+
+    C title> status
+    ok ownership unresolved
+      unresolved: ALİ DEMİR and Ali Demir may be one person
+    C title> amend D2 1961-01-01 1/10 of parcel from Al Ray to Ali Demir
+    ok amended D2 1961-01-01 1/10 of parcel from Al Ray to Ali Demir
+      was: D2 1961-01-01 1/10 of parcel from Al Ray to ALİ DEMİR
+
+If they're two people, amend it to a name that tells them apart, such as `Ali Demir Jr`. Where a later deed is from the old spelling, `amend` is refused, so convey what's left, as in `convey D3 1961-01-01 all from ALİ DEMİR to Ali Demir`, dated no earlier than that spelling's last deed. Either way, a signature that was for just one of the shares doesn't cover both.
+
 ## The consent policy
 [policy.json](policy.json) is a sample, for the company to replace. The last tier whose `from_owners` a parcel reaches gives the share that has to sign, as `at_least` or `more_than`. Anyone who holds the optional `must_sign_from` or more has to sign as well. `(must sign)` marks an owner without whom the policy can't be met, even if everyone else signs. The file is read at startup, and then applies to every parcel that has no closing.
 
@@ -139,7 +153,7 @@ The rules are:
 - **The parts of an offer** add up to it. Each owner gets one, which is less than a cent from their exact due.
 - **Answers.** A new offer starts with none. Recording or erasing one changes nobody else's, and an earlier one never replaces a later one. A signature is recorded for just the share that its signer holds when it's entered. While an answer is on record, only a later date can undo a refusal, enlarge a signature, or make one count again once it has stopped counting.
 - **Signatures.** An owner is counted exactly when their answer to the current offer is a signature, they hold no more than they signed for, and no deed that's dated after it gives them a share.
-- **Verdicts.** A parcel with no closing is unresolved exactly when it has an open dispute, or an owner who isn't found or is recorded as dead. Otherwise it's cleared exactly when it has an offer and the counted signatures meet the policy. `status` is headed "cleared" just then.
+- **Verdicts.** A parcel with no closing is unresolved exactly when it has an open dispute, an owner who isn't found or is recorded as dead, or two owners whose names read alike. Otherwise it's cleared exactly when it has an offer and the counted signatures meet the policy. `status` is headed "cleared" just then.
 - **Closing** is accepted exactly when the parcel has no closing, the offer is current, no answer to it is later, and the parcel is cleared without the later deeds and deaths. It fixes the shares that the deeds give on its date. The dues add up to the offer, and each is less than a cent from exact. No command on the parcel but `reopen` changes its closing, or the offer and answers while it has one.
 - **Doubts.** `status` is headed "closed" exactly when there's a closing, the deeds up to its date give just its shares, none of its owners had died by then, and no dispute is open. A new deed that's dated after the closing never begins or ends a doubt.
 - **A payment** is accepted exactly when the parcel is closed, its date isn't before the closing, its id is new on that parcel, the limit on payments isn't reached, and its payee is still owed that much. It adds just that payment. No command that edits a parcel, a person or a route removes or alters one, apart from `unpay`, which removes just the one that it names.
