@@ -1132,6 +1132,71 @@ test "a parcel can be closed for a day before a sale or a death, but not for tha
   })
 }
 
+test "a seller's signature can be entered after the sale, and the parcel closed before it" {
+  with_server(() => {
+    connect("a")
+    prepare_offer("a", "E", "Lu; Mo")
+    prepare("a", ["title", "convey D1 2025-06-01 all from Lu to Mo", "signing"])
+    refuse_all("a", ["sign 1 2025-06-01 Lu"])
+    play(
+      "a",
+      """
+        > sign 1 2025-01-05 Lu
+        ok Lu signed offer 1
+        > sign 1 2025-01-05 Mo
+        ok Mo signed offer 1
+        > status
+        ok needs signatures
+          offer 1 of 2025-01-01 is $500.00
+          0 has signed, and the policy needs at least 1
+          Mo: 1, $500.00, signed for a different share (must sign)
+        > close 1 2025-02-01
+        ok closed offer 1 on 2025-02-01
+        > status
+        ok closed
+          offer 1 of 2025-01-01 is $500.00
+          closed on 2025-02-01
+          Lu: 1/2, due $250.00, paid $0.00
+          Mo: 1/2, due $250.00, paid $0.00
+        """,
+    )
+  })
+}
+
+test "a signature can be entered after its signer's death, if it's dated before it" {
+  with_server(() => {
+    connect("a")
+    prepare_offer("a", "F", "Vi")
+    prepare("a", ["died 2025-03-01 Vi"])
+    refuse_all("a", ["sign 1 2025-03-01 Vi"])
+    prepare("a", ["sign 1 2025-01-05 Vi"])
+    expect verdict("a") == "ok ownership unresolved"
+    prepare("a", ["close 1 2025-02-01"])
+    expect verdict("a") == "ok closed"
+  })
+}
+
+// Gil signs for all of G, and later sells half. The signature is entered again, and G is closed.
+fn prepare_half_sold_parcel(connection: Str) {
+  prepare_offer(connection, "G", "Gil")
+  prepare(connection, [
+    "sign 1 2025-01-05 Gil",
+    "title",
+    "convey D1 2025-06-01 1/2 of parcel from Gil to Hal",
+    "signing",
+    "sign 1 2025-01-05 Gil",
+    "close 1 2025-02-01",
+  ])
+}
+
+test "a signature that's entered again after a sale doesn't shrink" {
+  with_server(() => {
+    connect("a")
+    prepare_half_sold_parcel("a")
+    expect send("a", "status").ends_with("\n  Gil: 1, due $500.00, paid $0.00")
+  })
+}
+
 test "a closing waits for a dispute, and for any later answer, even a former owner's" {
   with_server(() => {
     connect("a")
