@@ -125,12 +125,13 @@ pub fn World.after(self, lot: Lot, entry: Entry) -> World? {
     }
     :retract => if not (try parcel.offers.pop()).answers.is_empty() { return none }
     :sign(day, person) | :refuse(day, person) => {
-      held = parcel.held()[person]
-      if held == 0 or @dead.has(person) or parcel.acquired_after(person, day) { return none }
+      then = @on(day)
+      held = then.parcels[lot].held()[person]
+      if held == 0 or then.dead.has(person) { return none }
       edit offer = parcel.offers.last() else return none
       if day < offer.day or day < (offer.answers.get(person)?.day else day) { return none }
       if entry is :sign(_, _) and offer.answers.get(person) is some(known) and known.day == day {
-        if (try known.signed_for) < held { return none }
+        return if (try known.signed_for) < held { none } else { self }
       }
 
       offer.answers[person] = Answer {

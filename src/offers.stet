@@ -73,6 +73,15 @@ pub fn Offers.retract(edit self, number: Int) {
   _ = @history.pop()
 }
 
+// That's the current offer, neither it nor the owner's last answer is later, and there's room.
+pub spec fn Offers.is_open_to(self, number: Int, owner: Str, date: time.Date) -> Bool {
+  offer = @current() else return false
+  offer.number == number and offer.date <= date and match @answer_of(owner) {
+    some(known) => known.date <= date
+    none => @history.sum(each => each.answers.size) < max_answers
+  }
+}
+
 pub fn Offers.record_answer(edit self, number: Int, owner: Str, answer: Answer) {
   claim if succeeds { changes_one_answer(old self, self, number, owner, answer) }
 

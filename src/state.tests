@@ -500,19 +500,41 @@ fn State.accepts(edit self, line: Str) -> Bool {
 
 fn State.anns_answer(self) -> Answer? { @parcel("A").offers.current()?.answers.get("Ann") }
 
-test "repeating accepted answers never undoes a refusal or enlarges a signature" (events: Events) {
+test "repeating accepted answers never undoes a refusal, or enlarges or shrinks a signature" (
+  events: Events,
+) {
   var state = shared_parcel(), accepted = List<Text>()
   for at, event in events {
     if state.accepts(event.line(at)) and event is :signs(_) | :refuses(_) {
       accepted.push(event.line(at))
     }
 
-    before = state.anns_answer()?.decision else continue
     var pasted = copy state
     for line in accepted + accepted.reversed() {
       _ = pasted.accepts(line)
-      if pasted.anns_answer()?.decision is some(:signed(now)) {
-        expect before is :signed(was) and now.compare(was) <= 0
+      expect pasted.anns_answer() == state.anns_answer()
+    }
+  }
+}
+
+test "a deed or death that's dated after an answer makes no difference to it" (
+  events: Events,
+  day: Day,
+) {
+  var state = shared_parcel(), without_later = shared_parcel()
+  for at, event in events {
+    line = event.line(at)
+    match event {
+      :signs(on) | :refuses(on) => if on <= day {
+        expect state.accepts(line) == without_later.accepts(line)
+        expect state.anns_answer() == without_later.anns_answer()
+      }
+      :buys(on, _) | :sells(on, _) => if state.accepts(line) and on <= day {
+        _ = without_later.run(line)
+      }
+      :dies(on) => {
+        _ = state.run(line)
+        _ = without_later.run(if on <= day { line } else { "alive Ann" })
       }
     }
   }
