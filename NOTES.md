@@ -14,7 +14,7 @@
 7. What the server has confirmed is never lost, and what it has refused changes nothing.
 8. A parcel is never cleared while any of it is held under a name that stands for owners who haven't been found, whenever that name was saved.
 9. Writing a full stop for a space, or at the end of a name, never makes a new person.
-10. Without an `erase`, repeating accepted answers never undoes a refusal, or makes a signature count for more.
+10. Without an `erase`, repeating accepted answers never undoes a refusal or enlarges a signature. Entering a recorded signature again never changes it.
 11. A parcel is shown as closed only if its closing met the policy when it was entered, and isn't in doubt. The same goes for every foot of a closed stretch.
 12. No new deed or death that's dated after a closing changes the parcel's `status`, and a closing's dues always add up to its offer.
 13. No payment is accepted beyond what its payee is still owed, and only `unpay` removes one.
@@ -22,6 +22,7 @@
 15. The lines of `mileposts` are in order along the route, and never overlap.
 16. `mileposts` changes nothing. Rules 4, 6 and 11 hold for every foot between a line's two mileposts.
 17. A parcel is never cleared while two of its owners' names read alike.
+18. A deed or death that's dated after an answer makes no difference to whether it's accepted, or to its share.
 
 ## Other rules
 - Ownership is unresolved if part of the parcel isn't traced to a known person, a current owner is recorded as dead, two current owners' names read alike, or a dispute isn't settled, however small the share.
@@ -33,13 +34,13 @@
 - A name with no letter or digit also stands for owners who haven't been found, like those that README.md lists. Any such name that's on file can convey and receive shares. It can't answer an offer or have an answer erased, and takes no death or contact details.
 - A deed that conveys too much is refused. If the county's records really hold such a deed, the agent opens a dispute.
 - Deeds of the same day take effect in the order that they were entered. An amended deed keeps its place, unless its date changes.
-- A deed that's dated after its grantor's death is taken as the estate's. Nobody can answer an offer for someone who has died.
+- A deed that's dated after its grantor's death is taken as the estate's.
 - No date may be in the future. A date is allowed once it has begun anywhere on Earth.
-- Only a current owner can answer, and not with a date before the offer, their latest acquisition or their previous answer. A later answer replaces an earlier one, so a refusal withdraws a signature.
+- An answer is judged as of the end of its own date. The person has to own a share then, and not be recorded as dead by then. It can't be dated before the offer or their previous answer. A later answer replaces an earlier one, so a refusal withdraws a signature.
 - A signature doesn't pass with the land. Whoever receives a share has to sign for it, even if the grantor had signed, and a signer's death makes the parcel unresolved. Only a closing outlasts those.
 - A signature doesn't carry over to a new offer, even a higher one.
-- A signature stops counting if its signer acquires any share after its date, or turns out to hold more than when it was recorded. It goes on counting if they hold less.
-- A `sign` is refused if the owner's recorded answer to that offer has the same date, and is a refusal, or a signature for less than they now hold. It needs a later date, or an `erase` first. A refusal does replace a signature of the same date.
+- A signature stops counting if its signer acquires any share after its date, or turns out to hold more than it's for. It goes on counting if they hold less.
+- A `sign` is refused if the owner's recorded answer to that offer has the same date, and is a refusal, or a signature for less than they turn out to have held that day. It needs a later date, or an `erase` first. A refusal does replace a signature of the same date.
 - `erase` doesn't bring back an earlier answer. A signature that a mistaken refusal replaced has to be entered again, after the `erase`.
 - A refusal doesn't block a parcel, unless the policy needs that owner.
 - A new offer has to differ in amount from the current one, and can't be dated before it. Only an offer with no answers can be retracted.
@@ -49,8 +50,8 @@
 - A closing fixes its date's owners, their shares and their dues, whether or not they signed. Until `reopen`, offers and answers can't be changed, and the policy doesn't matter.
 - A closing is in doubt just while the deeds give other owners or shares on its date, one of its owners is recorded as dead by then, or a dispute is open.
 - A second `died` for the same person is a correction of the date, and not a new death under rule 12. It may begin or end a closing's doubt.
-- If two names on file read alike and have different dates of death, a closing goes by the earlier.
-- A signature is for the share that its signer held when it was entered. So a signature that's entered after a later sale doesn't cover the part that was sold, even for a closing that's dated before the sale.
+- If two names on file read alike and have different dates of death, a closing or an answer goes by the earlier.
+- A signature is for the share that its signer held on its date, by the deeds on file when it's first entered. One that an earlier build saved keeps the share that it was saved with, which may leave out a part that was sold later. To correct that, `erase` it and enter it again.
 - A payment needs a closing that isn't in doubt, a date that isn't before it, and an id that no other payment on the parcel has. It's at most the payee's due, less their payments. Someone who has since sold or died is paid under their own name.
 - Payments outlast `reopen`, and count toward the next closing, even one of a later date or for another offer. Overpaying one person doesn't lower what another is owed.
 - The people to pay are those who are still owed a cent or more on a closed parcel.

@@ -60,6 +60,7 @@ Connect with `nc 127.0.0.1 7000`, and type a token. `help` lists the commands.
 - **Other spellings stay apart,** such as `A&B` for `A & B`, `Jose` for `José` and `Smith Jones` for `Smith-Jones`. A death that's recorded for one misses the other, so watch for `new name` in a deed's reply.
 - A name that begins with `?`, such as `?heirs of Cy`, stands for owners who haven't been found. A new parcel belongs to `?untraced`.
 - Ownership is unresolved while such a name or someone who has `died` holds a share, while a `dispute` is open, or while two owners' names read alike. Convey the share on, `settle` the dispute, or see [two spellings](#two-spellings-on-one-parcel).
+- `sign` and `refuse` are judged as of their own date, so they can be entered after a later sale or death. Entering a signature again never changes it. To undo a refusal, or to sign for more, takes a later date or an `erase`.
 - A reply is a line that begins with `ok` or `error:`, then any indented lines, then a prompt.
 
 ## A route by milepost
@@ -142,7 +143,7 @@ If they're two people, amend it to a name that tells them apart, such as `Ali De
 ## What's proved, checked and tested
 **Proved.** These rules hold whenever a command finishes without crashing, and they trust the store to return what was saved. They share four gaps, which are only tested:
 - **Names.** Which spellings are one person, and which names stand for owners who haven't been found. A parcel can be wrongly cleared if one person is taken for two, or unknown heirs for a known owner.
-- **Deaths.** Recording one, and looking up whether an owner has died, or had by a closing's date.
+- **Deaths.** Recording one, and looking up whether an owner has died, or had by a closing's or an answer's date.
 - **What someone has been paid.** The total is proved to miss none of the parcel's payments. That it counts each just once, and none from another parcel, is only tested.
 - **What's typed and printed.** Reading commands and the policy file, passing each command to the right parcel and person, and putting the answers into words. That includes a report's totals of feet, its title work and its grouping by person, and the lines below a status's heading.
 
@@ -151,7 +152,7 @@ The rules are:
 - **Deeds.** A deed conveys exactly the portion that it states, in equal parts to its grantees, and changes nobody else's share. The owners on any date are those that the deeds up to that date lead to.
 - **Nobody conveys more than they held on that date,** after any entering, amending or voiding of deeds. Each edit changes just the deed that it names, and keeps the deeds in order of date. If its names are accepted and nobody would convey too much, it's refused only for a repeated or unknown id, or for the limit on transfers or on digits.
 - **The parts of an offer** add up to it. Each owner gets one, which is less than a cent from their exact due.
-- **Answers.** A new offer starts with none. Recording or erasing one changes nobody else's, and an earlier one never replaces a later one. A signature is recorded for just the share that its signer holds when it's entered. While an answer is on record, only a later date can undo a refusal, enlarge a signature, or make one count again once it has stopped counting.
+- **Answers.** A new offer starts with none. Recording or erasing one changes nobody else's, and an earlier one never replaces a later one. An answer from a known person who was alive on its date is accepted exactly when the parcel has no closing, the deeds up to that date give them a share, the offer is current, neither it nor their last answer is later, and the limit on answers isn't reached. If their last answer has the same date, a signature also needs that to be a signature for all that they held, and leaves it as it was. Any other signature is recorded for just the share that those deeds give. While an answer is on record, only a later date can undo a refusal, enlarge a signature, or make one count again once it has stopped counting.
 - **Signatures.** An owner is counted exactly when their answer to the current offer is a signature, they hold no more than they signed for, and no deed that's dated after it gives them a share.
 - **Verdicts.** A parcel with no closing is unresolved exactly when it has an open dispute, an owner who isn't found or is recorded as dead, or two owners whose names read alike. Otherwise it's cleared exactly when it has an offer and the counted signatures meet the policy. `status` is headed "cleared" just then.
 - **Closing** is accepted exactly when the parcel has no closing, the offer is current, no answer to it is later, and the parcel is cleared without the later deeds and deaths. It fixes the shares that the deeds give on its date. The dues add up to the offer, and each is less than a cent from exact. No command on the parcel but `reopen` changes its closing, or the offer and answers while it has one.
@@ -172,7 +173,7 @@ The rules are:
 - That a death after a closing leaves its `status` alone, which reasons for doubt are listed, and the order of the payments.
 - That `mileposts` is refused just when `report` is and changes nothing, which stretch gets a hundredth that a cleared or closed one gives up, and that such a line keeps its nearest milepost where its ground goes on past FROM or TO.
 - That records from before there were closings still open.
-- Who gets the spare cents, when the limit on digits is reached, and that valid offers, answers and crossings are accepted. So is refusing an answer for someone who has died, or one that's dated before its offer.
+- Who gets the spare cents, when the limit on digits is reached, and that valid offers and crossings are accepted. So is refusing an answer just if it's dated on or after a death.
 - Signing in, agents who act at once, that a refused command changes nothing, and that confirmed entries survive crashes, power failures and a bad disk.
 
 Generated sessions of deeds, offers, answers, disputes, deaths, closings and payments are run on both the server and a plain model (src/model.tests). The two have to agree on what's refused, and on every word of each status and report. They also have to agree on the mileposts of generated routes.

@@ -104,7 +104,7 @@ pub fn change_parcel(edit state: State, id: Code, change: ParcelChange, policy: 
     }
     :answer(offer, date, name, response) => {
       owner = state.known_person(name)
-      if owner.died is not none {
+      if state.had_died_by(owner.name, date) {
         fail refusal("{owner.name} has died, so the heirs have to answer")
       }
 

@@ -347,7 +347,7 @@ test "an offer is apportioned, and each owner's answer is shown" {
   })
 }
 
-test "only a living, known, current owner can sign, and only for what they already held" {
+test "only a known person can sign, who was alive and owned a share on that day" {
   with_server(() => {
     connect("a")
     prepare("a", [
@@ -362,13 +362,13 @@ test "only a living, known, current owner can sign, and only for what they alrea
       "a",
       """
         > sign 1 1966-01-01 Ann
-        error: Ann doesn't own a share of this parcel
+        error: Ann didn't own a share of this parcel on 1966-01-01
         > sign 1 1966-01-01 Bo
         error: Bo has died, so the heirs have to answer
         > sign 1 1966-01-01 ?heirs
         error: ?heirs isn't a known person
         > sign 1 1964-12-31 Cy
-        error: Cy acquired a share later, on 1965-01-01, and has to answer for that
+        error: Cy didn't own a share of this parcel on 1964-12-31
         > sign 1 1965-01-01 Cy
         ok Cy signed offer 1
         """,

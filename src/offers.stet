@@ -8,7 +8,7 @@ import ./refusal { Refusal, refusal }
 const max_offers = 100
 const max_answers = 20_000  // to all of a parcel's offers together
 
-// A signature keeps the share that its signer held, so that it never comes to cover more.
+// A signature keeps the share that its signer held that day, so that it never comes to cover more.
 pub type Decision = signed(share: Fraction) | refused
 pub data Answer { date: time.Date, decision: Decision }
 
@@ -83,7 +83,12 @@ pub spec fn Offers.is_open_to(self, number: Int, owner: Str, date: time.Date) ->
 }
 
 pub fn Offers.record_answer(edit self, number: Int, owner: Str, answer: Answer) {
-  claim if succeeds { changes_one_answer(old self, self, number, owner, answer) }
+  // A signature that's entered again stays as it was. Any other answer is recorded as it's given.
+  spec recorded = (old self).answer_of(owner)
+  spec is_repeat = answer.decision is :signed(_) and recorded?.date == answer.date
+  claim if succeeds {
+    changes_one_answer(old self, self, number, owner, if is_repeat { recorded } else { answer })
+  }
 
   // An answer never replaces a later one.
   claim if succeeds and (old self).answer_of(owner) is some(known) { known.date <= answer.date }
@@ -102,7 +107,7 @@ pub fn Offers.record_answer(edit self, number: Int, owner: Str, answer: Answer) 
   }
 
   match offer.answers.get(owner) {
-    some(known) => check_may_follow(known, answer, owner)
+    some(known) => if not replaces(answer, known, owner) { return }
     none => if is_full {
       fail refusal("a parcel can't have over {max_answers} answers")
     }
@@ -111,18 +116,19 @@ pub fn Offers.record_answer(edit self, number: Int, owner: Str, answer: Answer) 
   offer.answers[owner] = answer
 }
 
+// Returns false if `answer` only repeats the `known` signature, and fails if it can't follow it.
 // Nothing tells a second signature of one day from an old line that's pasted again.
-fn check_may_follow(known: Answer, answer: Answer, owner: Str) {
+fn replaces(answer: Answer, known: Answer, owner: Str) -> Bool {
   if known.date > answer.date { fail refusal("{owner} gave a later answer, on {known.date}") }
-  if known.date < answer.date { return }
+  if known.date < answer.date { return true }
 
   cure = "so this needs a later date, or an erase first if they really signed"
   match (known.decision, answer.decision) {
-    (_, :refused) => {}
+    (_, :refused) => true
     (:refused, :signed(_)) => fail refusal("{owner} refused on {known.date}, {cure} afterward")
-    (:signed(was), :signed(now)) => if was.compare(now) < 0 {
+    (:signed(was), :signed(now)) if was.compare(now) < 0 =>
       fail refusal("{owner} signed for only {was} on {known.date}, {cure} again that day")
-    }
+    (:signed(_), :signed(_)) => false
   }
 }
 

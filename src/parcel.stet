@@ -108,13 +108,14 @@ pub fn Parcel.record_answer(
   }
 
   @check_has_no_closing()
-  owners = @title.owners()
-  proof chain.same_owners(@title.deeds, owners)
+  owners = @title.owners_on(date)
+  proof chain.same_owners(deeds, owners)
   share = owners.share_of(owner)
-  if share.numerator.is_zero() { fail refusal("{owner} doesn't own a share of this parcel") }
-  if @title.acquisition_dates().get(owner) is some(acquired) and date < acquired {
-    fail refusal("{owner} acquired a share later, on {acquired}, and has to answer for that")
+  if share.numerator.is_zero() {
+    fail refusal("{owner} didn't own a share of this parcel on {date}")
   }
+
+  proof if known?.decision is some(:signed(was)) { chain.compares_alike(deeds, owners, owner, was) }
 
   decision: Decision = if response is :signs { :signed(share) } else { :refused }
   @offers.record_answer(offer, owner, Answer { date, decision })

@@ -462,6 +462,8 @@ test "of two on file who read alike and have different deaths, the earlier count
   state.people.put("ann lee.", Person { name: "Ann Lee.", died: date(second) })
   expect state.verdict_on("2025-01-31") is :cleared
   expect state.verdict_on("2025-02-01") is :unresolved
+  expect state.accepts("sign 1 2025-01-31 Ann Lee")
+  expect not state.accepts("sign 1 2025-02-01 Ann Lee")
 }
 
 // ## Answers, among deeds and deaths
