@@ -1506,6 +1506,48 @@ test "a report joins closed stretches, counts them apart, and lists the people t
   })
 }
 
+test "a debt comes with a warning while anyone is overpaid on its parcel" {
+  with_server(() => {
+    connect("a")
+    prepare_half_sold_parcel("a")
+    prepare_offer("a", "H", "Ann")
+    prepare("a", [
+      "sign 1 2025-01-05 Ann",
+      "close 1 2025-02-01",
+      "pay K1 2025-02-02 500 Ann",
+      "title",
+      "amend ROOT 1950-01-01 all from ?untraced to Ann Lee",
+      "signing",
+      "reopen",
+      "sign 1 2025-01-05 Ann Lee",
+      "close 1 2025-02-01",
+    ])
+    prepare_route("a", "R", 200, ["0 100 G", "100 200 H"])
+    play(
+      "a",
+      """
+        > report R
+        ok R has 0 of 200 ft cleared, and 200 ft closed
+          stretches:
+            0-200 ft: closed
+          people to pay:
+            Ann Lee (no contact details):
+              H: $500.00 ($500.00 overpaid on this parcel)
+            Gil (no contact details):
+              G: $500.00
+        > pay K2 2025-02-03 100 Ann Lee
+        ok recorded payment K2 2025-02-03 $100.00 Ann Lee
+          $500.00 overpaid on this parcel
+        > unpay K1
+        ok removed payment K1 2025-02-02 $500.00 Ann
+        """,
+    )
+    expect send("a", "report R").lines().has("      H: $400.00")
+    expect send("a", "pay K1 2025-02-02 400 Ann Lee")
+      == "ok recorded payment K1 2025-02-02 $400.00 Ann Lee"
+  })
+}
+
 test "a closing in doubt blocks its stretch, until every reason has been dealt with" {
   with_server(() => {
     connect("a")
