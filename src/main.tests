@@ -1786,8 +1786,10 @@ fn enter(edit world: World, lot: Lot, entry: Entry) {
   (mode, line) = world.command(lot, entry)
   prepare("a", ["open P{lot}", mode])
   next = world.after(lot, entry)
-  expect (line, send("a", line).cut(' ').0) == (line, if next is none { "error:" } else { "ok" })
+  reply = send("a", line)
+  expect (line, reply.cut(' ').0) == (line, if next is none { "error:" } else { "ok" })
   world = next else return
+  if entry is :pay(_, _, _, _) { expect reply.cut_text("\n  ").1 == world.warning(lot) }
 }
 
 fn open_with_model() -> World {

@@ -232,6 +232,14 @@ fn Parcel.owed(self, person: Int) -> Int {
   max(closing.dues[person] - @paid(person), 0)
 }
 
+// The warning that goes with a debt or a payment, if anyone has had more than their due.
+pub fn World.warning(self, lot: Lot) -> Text? {
+  parcel = @parcels[lot]
+  closing = try parcel.closing
+  cents = [2, 3, 4, 5, 6].sum(person => max(parcel.paid(person) - closing.dues[person], 0))
+  if cents > 0 { "{money(cents)} overpaid on this parcel" } else { none }
+}
+
 fn Parcel.cents_for(self, amount: Amount, payee: Int) -> Int {
   match amount {
     :a_cent => 1
@@ -404,10 +412,10 @@ pub fn World.report(self, from: Int, to: Int) -> Text {
     owing =
       lots.filter(lot => @verdict(@parcels[lot]) == "closed" and @parcels[lot].owed(person) > 0)
     death = if @dead.get(person) is some(day) { ", died {date(day)}" } else { "" }
-    section(
-      "{cast[person]}{death} (no contact details)",
-      owing.map(lot => "P{lot}: {money(@parcels[lot].owed(person))}"),
-    )
+    section("{cast[person]}{death} (no contact details)", owing.map(lot => {
+      warning = if @warning(lot) is some(words) { " ({words})" } else { "" }
+      "P{lot}: {money(@parcels[lot].owed(person))}{warning}"
+    }))
   })
 
   ending = if closed > 0 { ", and {closed} ft closed" } else { "" }

@@ -542,6 +542,46 @@ test "a deed or death that's dated after an answer makes no difference to it" (
   }
 }
 
+// ## Money that has gone to the wrong name
+
+type Dollars = Int where 1 <= it <= 9
+type Payee = Int where 0 <= it < 4
+
+// The deed is corrected to these owners, who close on this offer. Then some payments are tried.
+data Reclosing { owners: [Payee; 2], offer: Dollars, payments: [(Payee, Dollars); 2] }
+type Reclosings = List<Reclosing> where it.size <= 4
+
+// The first amount in `text`, in cents.
+fn cents_in(text: Str) -> Int {
+  amount = (text.cut('$').1 else return 0).cut(' ').0
+  amount.replace(".", "").to_int() else panic("{amount} isn't money")
+}
+
+test "a report never asks for more than is left of the offer, but for the amount that it warns of" (
+  reclosings: Reclosings,
+) {
+  var state = shared_parcel(), paid = 0
+  for line in ["route R 1", "cross R 0 1 A"] { _ = state.run(line) }
+  for round, Reclosing { owners, offer, payments } in reclosings {
+    grantees = Set.of(owners).map(owner => "N{owner}")
+    _ = state.accepts("reopen")
+    _ = state.run("amend ROOT 1950-01-01 all from ?untraced to {grantees.join("; ")}")
+    _ = state.accepts("offer 2025-01-01 {offer}")
+    number = state.parcel("A").offers.current()?.number else panic("it has an offer")
+    for name in grantees { _ = state.run("sign {number} 2025-01-1{round} {name}") }
+    _ = state.run("close {number} 2025-02-01")
+
+    for at, (payee, dollars) in payments {
+      if state.accepts("pay K{round}-{at} 2025-02-01 {dollars} N{payee}") { paid += dollars * 100 }
+      debts = state.run("report R").details.filter(line => line.starts_with("    A: "))
+      for debt in debts {
+        overpaid = cents_in(debt.cut('(').1 else "")
+        expect debts.sum(each => cents_in(each)) - overpaid == offer * 100 - paid
+      }
+    }
+  }
+}
+
 // ## The size of a report
 
 test "payments count toward a report's limit, even with no closing" {
