@@ -53,7 +53,7 @@
 - If two names on file read alike and have different dates of death, a closing or an answer goes by the earlier.
 - A signature is for the share that its signer held on its date, by the deeds on file when it's first entered. One that an earlier build saved keeps the share that it was saved with, which may leave out a part that was sold later. To correct that, `erase` it and enter it again.
 - A payment needs a closing that isn't in doubt, a date that isn't before it, and an id that no other payment on the parcel has. It's at most the payee's due, less their payments. Someone who has since sold or died is paid under their own name.
-- Payments outlast `reopen`, and count toward the next closing, even one of a later date or for another offer. Overpaying one person doesn't lower what another is owed.
+- Payments outlast `reopen`, and count toward the next closing, even one of a later date or for another offer. Overpaying one person doesn't lower what another is owed. The total overpaid on a parcel is the sum of what each person has had beyond their due, including those who are no longer due anything.
 - The people to pay are those who are still owed a cent or more on a closed parcel.
 - `mileposts` takes each end of a report's stretch to the nearest hundredth of a mile, and exactly halfway goes up. A stretch whose ends then meet is left out, and lines that touch and have the same words are joined.
 - But a hundredth of a mile is shown as cleared, or as closed, only if all of it is. That takes in any feet of it that are outside FROM and TO. Otherwise it goes to the first of the report's stretches in it that's neither cleared nor closed, however short. If there's none, as where cleared meets closed, it's on no line.

@@ -105,6 +105,21 @@ A cleared parcel is judged afresh after every deed or death. A granted easement 
 - A closing is **in doubt** while the deeds give other owners or shares on its date, one of its owners is recorded as dead by then, or a dispute is open. It then blocks its stretch, and nobody can be paid. Correct the records, or `reopen` and close again. A second `died` for one person corrects the date, and so may begin or end a doubt.
 - `pay CHECK DATE DOLLARS NAME` records up to what that person is still owed, even if they've since sold or died. `payments` lists the payments, and `unpay CHECK` removes a mistaken one.
 - Payments outlast `reopen`, and count toward the next closing. `status` marks anyone who has had more than their due as `(overpaid)`.
+- While anyone is overpaid on a parcel, each of its lines under people to pay gives the total overpaid, and so does each accepted `pay`. The debt stands, since the server can't tell whether the two names are one person.
+
+A payment stays under the name that it was made to. Say that Ann was paid by K1, her deed was corrected to Ann Lee, and the parcel was closed again. To move the payment, `unpay` it and enter it under the new name, with a date that isn't before the new closing:
+
+    H signing> report R
+    ok R has 0 of 100 ft cleared, and 100 ft closed
+      stretches:
+        0-100 ft: closed
+      people to pay:
+        Ann Lee (no contact details):
+          H: $500.00 ($500.00 overpaid on this parcel)
+    H signing> unpay K1
+    ok removed payment K1 2025-02-02 $500.00 Ann
+    H signing> pay K1 2025-02-02 500 Ann Lee
+    ok recorded payment K1 2025-02-02 $500.00 Ann Lee
 
 Records from before there were closings open as they are. Once they hold a closing or a payment, an earlier build won't start on them.
 
@@ -161,7 +176,7 @@ The rules are:
 - **Stretches.** A report's stretches cover just what was asked for. Each foot is taken as cleared, closed, blocked or on no parcel according to the stored route and that parcel's verdict. No cleared stretch touches an unresolved parcel, a closed stretch touches only closed parcels, and no foot of a route is on two parcels.
 - **Mileposts.** Every foot between a cleared line's mileposts is on a cleared parcel, and likewise for a closed one. Each milepost is less than a hundredth of a mile from the place that it stands for. The lines are in order, have some length and never overlap, and neighbors that touch are joined if they say the same. A cleared or closed stretch is shown on every hundredth that it fills, and any other on every hundredth that rounding gives it. So a short stretch may be missing, even an unresolved one.
 - **People to contact** come from the report's parcels that aren't cleared and have no closing. They're exactly the known, living owners whose signatures don't count, once for each parcel. Each has the right share, part of the offer and answer, and is marked as having to sign exactly when the policy can't be met without them.
-- **People to pay** are exactly those who are still owed something on one of the report's closed parcels, once for each parcel, with the amount that's owed.
+- **People to pay** are exactly those who are still owed something on one of the report's closed parcels, once for each parcel, with the amount that's owed. Each comes with an amount overpaid, which is above zero just if someone is overpaid on that parcel, and is no less than any one person's excess.
 
 **Checked as the server runs**
 - A parcel's deeds are replayed in full whenever they're edited or its owners are read. So saved deeds that conveyed too much would give no answer, and not a wrong one.
@@ -172,7 +187,8 @@ The rules are:
 - Recording disputes and crossings. The proofs start from those that are on file.
 - That a death after a closing leaves its `status` alone, which reasons for doubt are listed, and the order of the payments.
 - That `mileposts` is refused just when `report` is and changes nothing, which stretch gets a hundredth that a cleared or closed one gives up, and that such a line keeps its nearest milepost where its ground goes on past FROM or TO.
-- That records from before there were closings still open.
+- That the amount overpaid is the exact total, and that `pay` gives it.
+- That records from earlier builds still open.
 - Who gets the spare cents, when the limit on digits is reached, and that valid offers and crossings are accepted. So is refusing an answer just if it's dated on or after a death.
 - Signing in, agents who act at once, that a refused command changes nothing, and that confirmed entries survive crashes, power failures and a bad disk.
 

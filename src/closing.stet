@@ -164,8 +164,8 @@ fn Closing.matches(self, title: Title) -> Bool {
 
 // ## Paying
 
-// What someone is still owed on one parcel.
-pub data Debt { payee: Text, parcel: Code, cents: Int }
+// What someone is still owed on one parcel, and how much others have been overpaid there in all.
+pub data Debt { payee: Text, parcel: Code, cents: Int, overpaid: Int }
 
 pub fn Closing.debts(self, id: Code, ledger: Ledger) -> List<Debt> {
   claim every debt in result { debt.parcel == id and @is_owed(debt, ledger) }
@@ -173,6 +173,7 @@ pub fn Closing.debts(self, id: Code, ledger: Ledger) -> List<Debt> {
   claim result.all_distinct(debt => debt.payee)
 
   totals = ledger.totals(id)
+  overpaid = @overpaid(id, ledger)
   var debts = List<Debt>()
   for payee, stake in @stakes {
     invariant every debt in debts {
@@ -187,14 +188,28 @@ pub fn Closing.debts(self, id: Code, ledger: Ledger) -> List<Debt> {
     }
 
     cents = stake.due - (totals.get(payee) else 0)
-    if cents > 0 { debts.push(Debt { payee, parcel: id, cents }) }
+    if cents > 0 { debts.push(Debt { payee, parcel: id, cents, overpaid }) }
   }
 
   debts
 }
 
+// All that has been paid beyond people's dues. Some may have gone to a debt's payee, under an old
+// name.
+pub fn Closing.overpaid(self, id: Code, ledger: Ledger) -> Int {
+  // **No overpayment goes unmentioned,** and none is made up.
+  claim every person: Text { result >= ledger.paid_to(id, person) - @due_to(person) }
+  claim result == 0 or any person: Text { ledger.paid_to(id, person) > @due_to(person) }
+
+  var cents = 0
+  for payee, paid in ledger.totals(id) { cents += max(paid - @due_to(payee), 0) }
+  cents
+}
+
 pub spec fn Closing.is_owed(self, debt: Debt, ledger: Ledger) -> Bool {
-  debt.cents > 0 and debt.cents == @due_to(debt.payee) - ledger.paid_to(debt.parcel, debt.payee)
+  debt.cents > 0
+    and debt.cents == @due_to(debt.payee) - ledger.paid_to(debt.parcel, debt.payee)
+    and debt.overpaid == @overpaid(debt.parcel, ledger)
 }
 
 pub spec fn Closing.is_all_listed(self, debts: [Debt], id: Code, ledger: Ledger) -> Bool {
@@ -205,7 +220,8 @@ pub spec fn Closing.is_all_listed(self, debts: [Debt], id: Code, ledger: Ledger)
   }
 }
 
-pub fn pay(edit state: State, id: Code, check: Check) {
+// Returns how much has been overpaid on the parcel.
+pub fn pay(edit state: State, id: Code, check: Check) -> Int {
   claim succeeds
     == ((old state).parcels.row(id) is some(parcel)
       and parcel.closing is some(closing)
@@ -228,4 +244,5 @@ pub fn pay(edit state: State, id: Code, check: Check) {
 
   if check.date < closing.date { fail refusal("the closing wasn't until {closing.date}") }
   state.ledger.record(id, check, closing.due_to(check.payee))
+  closing.overpaid(id, state.ledger)
 }

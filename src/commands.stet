@@ -127,8 +127,9 @@ pub fn change_parcel(edit state: State, id: Code, change: ParcelChange, policy: 
     }
     :pay(typed) => {
       check = Check { ..typed, payee: state.known_person(typed.payee).name }
-      closing.pay(edit state, id, check)
-      Reply { headline: "recorded payment {write_check(check)}" }
+      overpaid = closing.pay(edit state, id, check)
+      notes: List<Text> = if overpaid > 0 { [views.overpayment(overpaid)] } else { [] }
+      Reply { headline: "recorded payment {write_check(check)}", details: notes }
     }
     :unpay(check) => {
       removed = state.ledger.remove(id, check)

@@ -52,6 +52,9 @@ expect read_amount(each("0", "-1", "1.005", "1,000", "$5", "1000000000000.01")) 
 
 pub fn write_amount(cents: Int) -> Text { "${Dollars.units(cents).text().with_commas()}" }
 
+// The most that can be overpaid on one parcel.
+expect write_amount(20_000 * max_cents) == "$20,000,000,000,000,000.00"
+
 pub type Feet = Int where 0 <= it <= max_feet
 
 pub fn read_feet(word: Str) -> Feet {

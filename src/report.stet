@@ -80,9 +80,7 @@ fn contact_list(state: State, take requests: List<Request>) -> List<Text> {
 
 fn pay_list(state: State, take debts: List<Debt>) -> List<Text> {
   var lines = Map<Text, List<Text>>()
-  for debt in take debts {
-    lines.get_or_insert(debt.payee, []).push("{debt.parcel}: {write_amount(debt.cents)}")
-  }
+  for debt in take debts { lines.get_or_insert(debt.payee, []).push(write_debt(debt)) }
 
   by_person(state, lines)
 }
@@ -102,6 +100,11 @@ fn write_request(request: Request) -> Text {
   }
 
   "{request.parcel}: {request.share}, {terms}"
+}
+
+fn write_debt(debt: Debt) -> Text {
+  warning = if debt.overpaid > 0 { " ({views.overpayment(debt.overpaid)})" } else { "" }
+  "{debt.parcel}: {write_amount(debt.cents)}{warning}"
 }
 
 fn section(heading: Str, lines: [Text]) -> List<Text> {

@@ -141,6 +141,8 @@ fn closing_status(state: State, id: Code, parcel: Parcel, closing: Closing) -> R
   Reply { headline: verdict.label, details }
 }
 
+pub fn overpayment(cents: Int) -> Text { "{write_amount(cents)} overpaid on this parcel" }
+
 fn write_offer(offer: Offer) -> Text {
   "offer {offer.number} of {offer.date} is {write_amount(offer.cents)}"
 }
