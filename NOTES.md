@@ -1,8 +1,7 @@
 # Notes
 
 ## Open questions about the spec
-- May `mileposts` show a few feet as cleared or closed that aren't? Its ticket asks for the nearest milepost, and for short stretches to be left out and their neighbors joined. That could put up to 26 feet of other ground at each end of a cleared line, and hide a small unresolved parcel inside one. Rules 4, 6 and 11 forbid it, so they win on just those hundredths of a mile, as the other rules below say.
-- May a cleared or closed line run past the end of the route? Those feet are on no parcel, so it doesn't: a route of 5,000 feet that's all cleared is shown as `0.00-0.94 mi`, and not 0.95.
+None.
 
 ## Rules that must always hold
 1. The owners' shares of a parcel are exact fractions, and add up to exactly one.
@@ -56,7 +55,7 @@
 - Payments outlast `reopen`, and count toward the next closing, even one of a later date or for another offer. Overpaying one person doesn't lower what another is owed. The total overpaid on a parcel is the sum of what each person has had beyond their due, including those who are no longer due anything.
 - The people to pay are those who are still owed a cent or more on a closed parcel.
 - `mileposts` takes each end of a report's stretch to the nearest hundredth of a mile, and exactly halfway goes up. A stretch whose ends then meet is left out, and lines that touch and have the same words are joined.
-- But a hundredth of a mile is shown as cleared, or as closed, only if all of it is. That takes in any feet of it that are outside FROM and TO. Otherwise it goes to the first of the report's stretches in it that's neither cleared nor closed, however short. If there's none, as where cleared meets closed, it's on no line.
+- But a hundredth of a mile is shown as cleared, or as closed, only if all of it is. That takes in any feet of it that are outside FROM and TO, or past the end of the route. So a route of 5,000 feet that's all cleared is shown as `0.00-0.94 mi`. Any other hundredth of such a line goes to the first of the report's stretches in it that's neither cleared nor closed, however short. If there's none, as where cleared meets closed, it's on no line.
 - `mileposts` is refused just when `report` would be, which includes the limit on one report.
 - `open` and `new` start in title mode. If either fails, or a line isn't a command, no parcel stays open, so that pasted lines can't land on the wrong one.
 - A wrong token, a line of over 4,096 bytes, a change that can't be saved or an hour's silence ends the session.
