@@ -19,7 +19,7 @@ pub spec fn is_resolved(owners: Ownership, dead: Set<Text>, disputes: [Dispute])
     and read_differently(owners.parts.keys())
 }
 
-spec fn read_differently(owners: [Text]) -> Bool {
+pub spec fn read_differently(owners: [Text]) -> Bool {
   every one in owners {
     every other in owners { one == other or reading_key(one) != reading_key(other) }
   }

@@ -59,6 +59,8 @@ pub spec fn has_clean_title(state: State, parcel: Parcel) -> Bool {
 
 // No two of the owners that these deeds lead to have names that read alike.
 spec fn leave_distinct_owners(deeds: [Deed]) -> Bool {
+  opaque
+
   every one: Text {
     every other: Text {
       if one != other and chain.parts_held(deeds, one) > 0 and chain.parts_held(deeds, other) > 0 {
@@ -66,6 +68,13 @@ spec fn leave_distinct_owners(deeds: [Deed]) -> Bool {
       }
     }
   }
+}
+
+proof fn same_spellings(deeds: [Deed], owners: Ownership) {
+  require chain.leads_to(deeds, owners)
+  claim leave_distinct_owners(deeds) == defects.read_differently(owners.parts.keys())
+
+  chain.same_owners(deeds, owners)
 }
 
 pub spec fn is_reachable(state: State, person: Str) -> Bool {
@@ -114,6 +123,7 @@ pub fn assess(state: State, parcel: Parcel, policy: Policy) -> Standing {
 
   owners = parcel.title.owners()
   proof chain.same_owners(parcel.title.deeds, owners)
+  proof same_spellings(parcel.title.deeds, owners)
   judge(parcel, owners, state.dead_among(owners), policy)
 }
 
@@ -139,6 +149,7 @@ pub fn assess_on(state: State, parcel: Parcel, policy: Policy, date: time.Date) 
   earlier = parcel.as_of(date)
   owners = earlier.title.owners()
   proof chain.same_owners(earlier.title.deeds, owners)
+  proof same_spellings(deeds, owners)
   judge(earlier, owners, state.dead_by(owners.parts.keys(), date), policy)
 }
 
