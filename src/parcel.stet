@@ -115,8 +115,6 @@ pub fn Parcel.record_answer(
     fail refusal("{owner} didn't own a share of this parcel on {date}")
   }
 
-  proof if known?.decision is some(:signed(was)) { chain.compares_alike(deeds, owners, owner, was) }
-
   decision: Decision = if response is :signs { :signed(share) } else { :refused }
   @offers.record_answer(offer, owner, Answer { date, decision })
 }
