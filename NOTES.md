@@ -1,7 +1,7 @@
 # Notes
 
 ## Open questions about the spec
-None.
+- May a payment that's moved to a corrected name keep its date, if the new closing is dated after it? Today it can't, since no payment may be dated before the closing. It has to be entered with the closing's date, or a later one.
 
 ## Rules that must always hold
 1. The owners' shares of a parcel are exact fractions, and add up to exactly one.
@@ -55,7 +55,7 @@ None.
 - Payments outlast `reopen`, and count toward the next closing, even one of a later date or for another offer. Overpaying one person doesn't lower what another is owed. The total overpaid on a parcel is the sum of what each person has had beyond their due, including those who are no longer due anything.
 - The people to pay are those who are still owed a cent or more on a closed parcel.
 - `mileposts` takes each end of a report's stretch to the nearest hundredth of a mile, and exactly halfway goes up. A stretch whose ends then meet is left out, and lines that touch and have the same words are joined.
-- But a hundredth of a mile is shown as cleared, or as closed, only if all of it is. That takes in any feet of it that are outside FROM and TO, or past the end of the route. So a route of 5,000 feet that's all cleared is shown as `0.00-0.94 mi`. Any other hundredth of such a line goes to the first of the report's stretches in it that's neither cleared nor closed, however short. If there's none, as where cleared meets closed, it's on no line.
+- But a hundredth of a mile is shown as cleared, or as closed, only if all of it is. That takes in any feet of it that are outside FROM and TO, or past the end of the route. Otherwise it goes to the first of the report's stretches in it that's neither cleared nor closed, however short. If there's none, as where cleared meets closed, it's on no line. So a route of 5,000 feet that's all cleared is shown as `0.00-0.94 mi`.
 - `mileposts` is refused just when `report` would be, which includes the limit on one report.
 - `open` and `new` start in title mode. If either fails, or a line isn't a command, no parcel stays open, so that pasted lines can't land on the wrong one.
 - A wrong token, a line of over 4,096 bytes, a change that can't be saved or an hour's silence ends the session.

@@ -167,7 +167,7 @@ The rules are:
 - **Deeds.** A deed conveys exactly the portion that it states, in equal parts to its grantees, and changes nobody else's share. The owners on any date are those that the deeds up to that date lead to.
 - **Nobody conveys more than they held on that date,** after any entering, amending or voiding of deeds. Each edit changes just the deed that it names, and keeps the deeds in order of date. If its names are accepted and nobody would convey too much, it's refused only for a repeated or unknown id, or for the limit on transfers or on digits.
 - **The parts of an offer** add up to it. Each owner gets one, which is less than a cent from their exact due.
-- **Answers.** A new offer starts with none. Recording or erasing one changes nobody else's, and an earlier one never replaces a later one. An answer from a known person who was alive on its date is accepted exactly when the parcel has no closing, the deeds up to that date give them a share, the offer is current, neither it nor their last answer is later, and the limit on answers isn't reached. If their last answer has the same date, a signature also needs that to be a signature for all that they held, and leaves it as it was. Any other signature is recorded for just the share that those deeds give. While an answer is on record, only a later date can undo a refusal, enlarge a signature, or make one count again once it has stopped counting.
+- **Answers.** A new offer starts with none. Recording or erasing one changes nobody else's, and an earlier one never replaces a later one. An answer from a known person who was alive on its date is accepted exactly when the parcel has no closing, the deeds up to that date give them a share, the offer is current, neither it nor their last answer is later, and the limit on answers isn't reached. If their last answer has the same date, a signature also needs that to be a signature for no less than they held, and leaves it as it was. Any other signature is recorded for just the share that those deeds give. While an answer is on record, only a later date can undo a refusal, enlarge a signature, or make one count again once it has stopped counting.
 - **Signatures.** An owner is counted exactly when their answer to the current offer is a signature, they hold no more than they signed for, and no deed that's dated after it gives them a share.
 - **Verdicts.** A parcel with no closing is unresolved exactly when it has an open dispute, an owner who isn't found or is recorded as dead, or two owners whose names read alike. Otherwise it's cleared exactly when it has an offer and the counted signatures meet the policy. `status` is headed "cleared" just then.
 - **Closing** is accepted exactly when the parcel has no closing, the offer is current, no answer to it is later, and the parcel is cleared without the later deeds and deaths. It fixes the shares that the deeds give on its date. The dues add up to the offer, and each is less than a cent from exact. No command on the parcel but `reopen` changes its closing, or the offer and answers while it has one.
