@@ -1,27 +1,18 @@
 # Notes
 
-## Open questions about the spec
-- May a payment that's moved to a corrected name keep its date, if the new closing is dated after it? Today it can't, since no payment may be dated before the closing. It has to be entered with the closing's date, or a later one.
-
 ## Rules that must always hold
 1. The owners' shares of a parcel are exact fractions, and add up to exactly one.
 2. Nobody conveys more than they held on that date, in whatever order deeds are entered, amended or voided.
-3. The owners' parts of an offer add up to it, to the cent, and nobody's is off by a cent or more.
-4. A parcel with unresolved ownership is never shown as cleared.
-5. A parcel is cleared only if its current owners' signatures on its current offer meet the company's policy.
-6. A stretch of a route is shown as cleared only if every foot of it lies on a cleared parcel.
-7. What the server has confirmed is never lost, and what it has refused changes nothing.
-8. A parcel is never cleared while any of it is held under a name that stands for owners who haven't been found, whenever that name was saved.
-9. Writing a full stop for a space, or at the end of a name, never makes a new person.
-10. Without an `erase`, repeating accepted answers never undoes a refusal or enlarges a signature. Entering a recorded signature again never changes it.
-11. A parcel is shown as closed only if its closing met the policy when it was entered, and isn't in doubt. The same goes for every foot of a closed stretch.
-12. No new deed or death that's dated after a closing changes the parcel's `status`, and a closing's dues always add up to its offer.
-13. No payment is accepted beyond what its payee is still owed, and only `unpay` removes one.
-14. Every milepost shown is less than a hundredth of a mile from the place that it stands for.
-15. The lines of `mileposts` are in order along the route, and never overlap.
-16. `mileposts` changes nothing. Rules 4, 6 and 11 hold for every foot between a line's two mileposts.
-17. A parcel is never cleared while two of its owners' names read alike.
-18. A deed or death that's dated after an answer makes no difference to whether it's accepted, or to its share.
+3. The owners' allotments of an offer add up to it, to the cent, and nobody's is off by a cent or more. The same goes for a closing's dues.
+4. A parcel with unresolved ownership is never shown as cleared. That includes one where two owners' names read alike, or where any share is held under a name that stands for owners who haven't been found, whenever those names were saved.
+5. A parcel is cleared only if its current owners' signatures on its current offer meet the company's policy. It's shown as closed only if its closing met the policy when it was entered, and isn't in doubt.
+6. A stretch of a route, or a line of `mileposts`, is shown as cleared only if every foot of it lies on a cleared parcel, and as closed only if every foot lies on a closed one.
+7. What the server has confirmed is never lost. A command that's refused changes nothing, and nor does one that only shows something.
+8. Writing a full stop for a space, or at the end of a name, never makes a new person.
+9. Without an `erase`, repeating accepted answers never undoes a refusal or enlarges a signature. Entering a recorded signature again never changes it.
+10. A deed or death that's dated after an answer makes no difference to whether it's accepted, or to its share. A new one that's dated after a closing doesn't change the parcel's `status`.
+11. No payment is accepted beyond what its payee is still owed, and only `unpay` removes one.
+12. The lines of `mileposts` are in order along the route and never overlap, and every milepost is less than a hundredth of a mile from the place that it stands for.
 
 ## Other rules
 - Ownership is unresolved if part of the parcel isn't traced to a known person, a current owner is recorded as dead, two current owners' names read alike, or a dispute isn't settled, however small the share.
@@ -48,10 +39,10 @@
 - `close` is accepted just when the parcel has no closing, the offer is current, no answer to it is dated after the closing, and the parcel would be cleared without the later deeds and deaths. An answer from someone who no longer owns a share counts as an answer.
 - A closing fixes its date's owners, their shares and their dues, whether or not they signed. Until `reopen`, offers and answers can't be changed, and the policy doesn't matter.
 - A closing is in doubt just while the deeds give other owners or shares on its date, one of its owners is recorded as dead by then, or a dispute is open.
-- A second `died` for the same person is a correction of the date, and not a new death under rule 12. It may begin or end a closing's doubt.
+- A second `died` for the same person is a correction of the date, and not a new death under rule 10. It may begin or end a closing's doubt.
 - If two names on file read alike and have different dates of death, a closing or an answer goes by the earlier.
 - A signature is for the share that its signer held on its date, by the deeds on file when it's first entered. One that an earlier build saved keeps the share that it was saved with, which may leave out a part that was sold later. To correct that, `erase` it and enter it again.
-- A payment needs a closing that isn't in doubt, a date that isn't before it, and an id that no other payment on the parcel has. It's at most the payee's due, less their payments. Someone who has since sold or died is paid under their own name.
+- A payment needs a closing that isn't in doubt, a date that isn't before it, and an id that no other payment on the parcel has. It's at most the payee's due, less their payments. Someone who has since sold or died is paid under their own name. A payment that's moved to a corrected name can't be dated before the new closing.
 - Payments outlast `reopen`, and count toward the next closing, even one of a later date or for another offer. Overpaying one person doesn't lower what another is owed. The total overpaid on a parcel is the sum of what each person has had beyond their due, including those who are no longer due anything.
 - The people to pay are those who are still owed a cent or more on a closed parcel.
 - `mileposts` takes each end of a report's stretch to the nearest hundredth of a mile, and exactly halfway goes up. A stretch whose ends then meet is left out, and lines that touch and have the same words are joined.
