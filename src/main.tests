@@ -14,6 +14,28 @@ fn with_server(scenario: fn()) { with_policy(policy_file, scenario) }
 
 fn with_policy(consent: Str, scenario: fn()) { with_files([("policy.json", consent)], scenario) }
 
+// The last build that had no closings saved these. They hold the Lee farm with Bo Lee's signature,
+// and then `convey D3 2025-04-01 all from Bo Lee to Ed Ray`.
+fn with_old_records(scenario: fn()) { with_data(old_records, scenario) }
+
+// The last build that told i, ı and İ apart saved these. Each root is dated 1950-01-01, each offer
+// is for $500 on 2025-01-01, and each signature is dated 2025-01-05.
+// - Ayşe Yılmaz owns P, and has signed.
+// - AYŞE YILMAZ, who died on 2025-02-01, shares Q with Di and Dı.
+// - On C, Al Ray has signed, and conveyed 1/10 to Ali Demir by D1 and 1/10 to ALİ DEMİR by D2.
+// - D is the same as C, and was closed on 2025-02-01.
+fn with_old_spellings(scenario: fn()) { with_data(old_spellings, scenario) }
+
+const old_records = embed "old_records/"
+const old_spellings = embed "old_spellings/"
+
+fn with_data(folder: [(Str, [u8])], scenario: fn()) {
+  paths = folder.map(((name, _)) => "data/{name}")
+  var files: List<(Str, [u8])> = [("policy.json", policy_file.bytes)]
+  for at, (_, contents) in folder { files.push((paths[at], contents)) }
+  with_files(files, scenario)
+}
+
 fn with_files(files: [(Str, [u8])], scenario: fn()) {
   scenarios.run(
     main,
@@ -641,28 +663,6 @@ test "a death doesn't reach a name with other accents, marks or spaces" {
   expect_one_person(first, second, are_one: false)
 }
 
-// The last build that told i, ı and İ apart saved these. Each root is dated 1950-01-01, each offer
-// is for $500 on 2025-01-01, and each signature is dated 2025-01-05.
-// - Ayşe Yılmaz owns P, and has signed.
-// - AYŞE YILMAZ, who died on 2025-02-01, shares Q with Di and Dı.
-// - On C, Al Ray has signed, and conveyed 1/10 to Ali Demir by D1 and 1/10 to ALİ DEMİR by D2.
-// - D is the same as C, and was closed on 2025-02-01.
-fn with_old_spellings(scenario: fn()) {
-  with_files(
-    [
-      ("policy.json", policy_file.bytes),
-      ("data/state.0", spellings_header),
-      ("data/state.1", spellings_journal),
-      ("data/state.end", spellings_end),
-    ],
-    scenario,
-  )
-}
-
-const spellings_header: [u8] = embed "old_spellings/state.0"
-const spellings_journal: [u8] = embed "old_spellings/state.1"
-const spellings_end: [u8] = embed "old_spellings/state.end"
-
 test "a death that an earlier build saved for a name in capitals reaches the other spelling" {
   with_old_spellings(() => {
     connect("a")
@@ -1286,20 +1286,8 @@ test "a second death corrects the date, which may begin or end a closing's doubt
   })
 }
 
-// The last build that had no closings saved these. They hold the Lee farm with Bo Lee's signature,
-// and then `convey D3 2025-04-01 all from Bo Lee to Ed Ray`.
-const old_header: [u8] = embed "old_records/state.0"
-const old_journal: [u8] = embed "old_records/state.1"
-const old_end: [u8] = embed "old_records/state.end"
-
 test "records from before there were closings still open, and can be closed" {
-  files: List<(Str, [u8])> = [
-    ("policy.json", policy_file.bytes),
-    ("data/state.0", old_header),
-    ("data/state.1", old_journal),
-    ("data/state.end", old_end),
-  ]
-  with_files(files, () => {
+  with_old_records(() => {
     connect("a")
     prepare("a", ["open A", "signing"])
     expect verdict("a") == "ok needs signatures"
