@@ -5,18 +5,25 @@ import server/scenarios {
 }
 import ./helpers { policy_file }
 import ./model { Amount, CheckNumber, Day, Deed, Divisor, Entry, Living, Lot, World }
+import ./scenes/helpers as scenes {
+  closed_farm_status, connect, connect_after_power_loss, exchange, play, play_alone, prepare,
+  prepare_cleared_parcel, prepare_closed_farm, prepare_half_sold_parcel, prepare_lee_farm,
+  prepare_offer, prepare_route, prepare_signed_offer, prepare_sold_farm, refuse_all, send, verdict,
+}
 
 with scenarios
 
-const token = "a-token-for-tests-only"
+pub const token = "a-token-for-tests-only"
 
-fn with_server(scenario: fn()) { with_policy(policy_file, scenario) }
+pub fn with_server(scenario: fn()) { with_policy(policy_file, scenario) }
 
-fn with_policy(consent: Str, scenario: fn()) { with_files([("policy.json", consent)], scenario) }
+pub fn with_policy(consent: Str, scenario: fn()) {
+  with_files([("policy.json", consent)], scenario)
+}
 
 // The last build that had no closings saved these. They hold the Lee farm with Bo Lee's signature,
 // and then `convey D3 2025-04-01 all from Bo Lee to Ed Ray`.
-fn with_old_records(scenario: fn()) { with_data(old_records, scenario) }
+pub fn with_old_records(scenario: fn()) { with_data(old_records, scenario) }
 
 // The last build that told i, ı and İ apart saved these. Each root is dated 1950-01-01, each offer
 // is for $500 on 2025-01-01, and each signature is dated 2025-01-05.
@@ -24,7 +31,7 @@ fn with_old_records(scenario: fn()) { with_data(old_records, scenario) }
 // - AYŞE YILMAZ, who died on 2025-02-01, shares Q with Di and Dı.
 // - On C, Al Ray has signed, and conveyed 1/10 to Ali Demir by D1 and 1/10 to ALİ DEMİR by D2.
 // - D is the same as C, and was closed on 2025-02-01.
-fn with_old_spellings(scenario: fn()) { with_data(old_spellings, scenario) }
+pub fn with_old_spellings(scenario: fn()) { with_data(old_spellings, scenario) }
 
 const old_records = embed "old_records/"
 const old_spellings = embed "old_spellings/"
@@ -43,41 +50,6 @@ fn with_files(files: [(Str, [u8])], scenario: fn()) {
     files: files,
     scenario,
   )
-}
-
-// Sends text on the named connection, which stays open, and returns all that comes back.
-fn exchange(connection: Str, text: Str) -> Text {
-  write_bytes(connection, text, 10s).bytes().utf8_lossy()
-}
-
-fn connect(connection: Str) {
-  expect exchange(connection, "") == "Easement Signature Tracker\ntoken> "
-  expect exchange(connection, "{token}\n") == "ok hello, kim (type help for the commands)\n> "
-}
-
-// Returns the reply to one command, without the prompt that follows it.
-fn send(connection: Str, command: Str) -> Text {
-  exchange(connection, "{command}\n").cut_last('\n').0
-}
-
-// Plays a transcript, in which each command follows "> " and is followed by its exact reply.
-fn play(connection: Str, transcript: Str) {
-  for step in "\n{transcript}".split_text("\n> ").list()[1..] {
-    (command, reply) = step.cut('\n')
-    expect send(connection, command) == (reply else "")
-  }
-}
-
-fn play_alone(transcript: Str) {
-  with_server(() => {
-    connect("a")
-    play("a", transcript)
-  })
-}
-
-// Sends commands that set the scene, each of which has to succeed.
-fn prepare(connection: Str, commands: [Str]) {
-  for command in commands { expect send(connection, command).starts_with("ok ") }
 }
 
 // ## The console
@@ -400,21 +372,6 @@ test "only a known person can sign, who was alive and owned a share on that day"
 
 // ## Clearing
 
-// Opens P1, where Ann holds 4/5 and has signed, and Bo and Cy hold 1/10 each.
-fn prepare_cleared_parcel(connection: Str) {
-  prepare(connection, [
-    "new P1",
-    "root 1900-01-01 Ann",
-    "convey D1 1950-01-01 1/5 of parcel from Ann to Bo; Cy",
-    "signing",
-    "offer 1960-01-01 100",
-    "sign 1 1960-02-01 Ann",
-  ])
-  expect verdict(connection) == "ok cleared"
-}
-
-fn verdict(connection: Str) -> Text { send(connection, "status").cut('\n').0 }
-
 test "a parcel needs a title, an offer and then signatures" {
   with_server(() => {
     connect("a")
@@ -538,16 +495,9 @@ test "a new name that's worded as unknown owners is refused, and one that's only
 test "a death reaches a parcel where the name was pasted with a no-break space" {
   with_server(() => {
     connect("a")
-    prepare("a", [
-      "new P1",
-      "root 1900-01-01 Ann Lee",
-      "new P2",
-      "root 1900-01-01 Ann\u{a0}Lee",
-      "signing",
-      "offer 1960-01-01 5",
-      "sign 1 1960-01-01 Ann\u{a0}Lee",
-      "died 1970-01-01 Ann Lee",
-    ])
+    prepare("a", ["new P1", "root 1900-01-01 Ann Lee"])
+    prepare_signed_offer("a", "P2", "Ann\u{a0}Lee")
+    prepare("a", ["died 2025-02-01 Ann Lee"])
     expect verdict("a") == "ok ownership unresolved"
   })
 }
@@ -624,17 +574,12 @@ test "initials are the same with stops or spaces, but not run together or added 
     """)
 }
 
-// Opens a new parcel with these owners and an offer of $500, in signing mode.
-fn prepare_offer(connection: Str, id: Str, owners: Str) {
-  prepare(connection, ["new {id}", "root 1950-01-01 {owners}", "signing", "offer 2025-01-01 500"])
-}
-
 // The first spelling owns P and signs. The second owns Q, and dies.
 fn expect_one_person(first: Str, second: Str, are_one: Bool) {
   with_server(() => {
     connect("a")
-    prepare_offer("a", "P", first)
-    prepare("a", ["sign 1 2025-01-05 {first}", "new Q"])
+    prepare_signed_offer("a", "P", first)
+    prepare("a", ["new Q"])
     expect send("a", "root 1950-01-01 {second}").contains("new name") == not are_one
     prepare("a", ["died 2025-02-01 {second}", "open P"])
     expect verdict("a") == if are_one { "ok ownership unresolved" } else { "ok cleared" }
@@ -816,8 +761,8 @@ test "an owner can sign for a larger share on a later day, or after an erase" {
 test "a signature doesn't undo a refusal of the same day, unless that's erased" {
   with_server(() => {
     connect("a")
-    prepare_offer("a", "A", "Jo")
-    prepare("a", ["sign 1 2025-01-05 Jo", "refuse 1 2025-01-05 Jo"])
+    prepare_signed_offer("a", "A", "Jo")
+    prepare("a", ["refuse 1 2025-01-05 Jo"])
     transcript = """
       > sign 1 2025-01-05 Jo
       error: Jo refused on 2025-01-05, so this needs a later date, or an erase first if they really signed afterward
@@ -829,9 +774,7 @@ test "a signature doesn't undo a refusal of the same day, unless that's erased" 
       """
     play("a", transcript)
 
-    power_loss()
-    start([])
-    connect("b")
+    connect_after_power_loss("b")
     prepare("b", ["open A", "signing"])
     play("b", transcript)
     prepare("b", each<List<Str>>(["sign 1 2025-01-06 Jo"], ["erase 1 Jo", "sign 1 2025-01-05 Jo"]))
@@ -901,12 +844,8 @@ test "a report shows the stretches, the title work and each person to contact" {
   with_server(() => {
     connect("a")
     prepare_cleared_parcel("a")
+    prepare_signed_offer("a", "P2", "Di")
     prepare("a", [
-      "new P2",
-      "root 1900-01-01 Di",
-      "signing",
-      "offer 1960-01-01 50",
-      "sign 1 1960-01-01 Di",
       "new P3",
       "root 1900-01-01 Ann; Bo; Di",
       "signing",
@@ -917,14 +856,10 @@ test "a report shows the stretches, the title work and each person to contact" {
       "root 1900-01-01 Ann; Ed; ?heirs of Flo",
       "died 1950-01-01 Ed",
       "contact Ann; 555-0100",
-      "route MAIN 1000",
-      "cross MAIN 0 100 P1",
-      "cross MAIN 100 300 P2",
-      "cross MAIN 300 400 P3",
-      "cross MAIN 400 450 P1",
-      "cross MAIN 500 600 P2",
-      "cross MAIN 600 700 P4",
-      "cross MAIN 700 800 P3",
+    ])
+    prepare_route("a", "MAIN", 1_000, [
+      "0 100 P1", "100 300 P2", "300 400 P3", "400 450 P1", "500 600 P2", "600 700 P4",
+      "700 800 P3",
     ])
     play(
       "a",
@@ -983,9 +918,8 @@ test "a small holder whom the policy can't do without is marked as having to sig
       "offer 1960-01-01 100",
       "sign 1 1960-01-01 Ann",
       "refuse 1 1960-01-01 Bo",
-      "route MAIN 100",
-      "cross MAIN 0 100 P1",
     ])
+    prepare_route("a", "MAIN", 100, ["0 100 P1"])
     for question in ["status", "report MAIN"] {
       expect send("a", question).ends_with(": 1/10, $10.00, refused (must sign)")
     }
@@ -1005,7 +939,8 @@ test "an owner must sign just if all the others' signatures don't clear the parc
   limit = if large is some(eighths) { ", \"must_sign_from\": \"{eighths}/8\"" } else { "" }
   with_policy("\{\"tiers\": [\{\"from_owners\": 1, \"{bound}\": \"{needed}/8\"}]{limit}}", () => {
     connect("a")
-    prepare("a", ["new P1", "route MAIN 1", "cross MAIN 0 1 P1"])
+    prepare("a", ["new P1"])
+    prepare_route("a", "MAIN", 1, ["0 1 P1"])
     for at, held in holdings {
       portion = "{held}/{holdings.sum()} of parcel"
       prepare("a", ["convey D{at} 1900-01-01 {portion} from ?untraced to N{at}"])
@@ -1029,51 +964,6 @@ test "an owner must sign just if all the others' signatures don't clear the parc
 }
 
 // ## Closings
-
-// Sends commands that each have to be refused.
-fn refuse_all(connection: Str, commands: [Str]) {
-  for command in commands {
-    expect (command, send(connection, command).cut(' ').0) == (command, "error:")
-  }
-}
-
-// Opens A, where Ann Lee holds 1/2 and has signed, Bo Lee holds 3/10, and Cy Lee holds 1/5.
-fn prepare_lee_farm(connection: Str) {
-  prepare(connection, [
-    "new A",
-    "root 1950-01-01 Ann Lee",
-    "convey D1 1960-01-01 3/10 of parcel from Ann Lee to Bo Lee",
-    "convey D2 1961-01-01 1/5 of parcel from Ann Lee to Cy Lee",
-    "signing",
-    "offer 2025-01-01 10000.01",
-    "sign 1 2025-01-05 Ann Lee",
-  ])
-}
-
-fn prepare_closed_farm(connection: Str) {
-  prepare_lee_farm(connection)
-  prepare(connection, ["sign 1 2025-01-10 Bo Lee", "close 1 2025-02-01"])
-}
-
-const closed_farm_status = """
-  ok closed
-    offer 1 of 2025-01-01 is $10,000.01
-    closed on 2025-02-01
-    Ann Lee: 1/2, due $5,000.01, paid $0.00
-    Bo Lee: 3/10, due $3,000.00, paid $0.00
-    Cy Lee: 1/5, due $2,000.00, paid $0.00
-  """
-
-// After the closing, Ann Lee dies and Bo Lee sells.
-fn prepare_sold_farm(connection: Str) {
-  prepare_closed_farm(connection)
-  prepare(connection, [
-    "died 2025-03-01 Ann Lee",
-    "title",
-    "convey D3 2025-04-01 all from Bo Lee to ?buyer",
-    "signing",
-  ])
-}
 
 test "a cleared parcel is closed once, and its offer and answers are then fixed" {
   with_server(() => {
@@ -1174,19 +1064,6 @@ test "a signature can be entered after its signer's death, if it's dated before 
     prepare("a", ["close 1 2025-02-01"])
     expect verdict("a") == "ok closed"
   })
-}
-
-// Gil signs for all of G, and later sells half. The signature is entered again, and G is closed.
-fn prepare_half_sold_parcel(connection: Str) {
-  prepare_offer(connection, "G", "Gil")
-  prepare(connection, [
-    "sign 1 2025-01-05 Gil",
-    "title",
-    "convey D1 2025-06-01 1/2 of parcel from Gil to Hal",
-    "signing",
-    "sign 1 2025-01-05 Gil",
-    "close 1 2025-02-01",
-  ])
 }
 
 test "a signature that's entered again after a sale doesn't shrink" {
@@ -1346,9 +1223,7 @@ test "a closing's owners are paid up to their dues, even after they've sold or d
       """
     expect send("a", "payments") == listing
 
-    power_loss()
-    start([])
-    connect("b")
+    connect_after_power_loss("b")
     prepare("b", ["open A"])
     expect send("b", "payments") == listing
   })
@@ -1450,19 +1325,10 @@ test "closing and paying are for signing mode, and help lists them there" {
 fn prepare_closed_route(connection: Str) {
   prepare_sold_farm(connection)
   prepare(connection, farm_payments)
-  for (parcel, owner) in [("C", "Di Ray"), ("B", "Cy Lee")] {
-    prepare(connection, ["new {parcel}", "root 1950-01-01 {owner}", "signing"])
-    prepare(connection, ["offer 2025-01-01 500", "sign 1 2025-01-05 {owner}"])
-  }
-
-  prepare(connection, [
-    "close 1 2025-01-05",
-    "route R 400",
-    "cross R 0 100 A",
-    "cross R 100 200 B",
-    "cross R 200 300 C",
-    "open A",
-  ])
+  prepare_signed_offer(connection, "C", "Di Ray")
+  prepare_signed_offer(connection, "B", "Cy Lee")
+  prepare(connection, ["close 1 2025-01-05", "open A"])
+  prepare_route(connection, "R", 400, ["0 100 A", "100 200 B", "200 300 C"])
 }
 
 test "a report joins closed stretches, counts them apart, and lists the people to pay" {
@@ -1498,9 +1364,8 @@ test "a debt comes with a warning while anyone is overpaid on its parcel" {
   with_server(() => {
     connect("a")
     prepare_half_sold_parcel("a")
-    prepare_offer("a", "H", "Ann")
+    prepare_signed_offer("a", "H", "Ann")
     prepare("a", [
-      "sign 1 2025-01-05 Ann",
       "close 1 2025-02-01",
       "pay K1 2025-02-02 500 Ann",
       "title",
@@ -1587,18 +1452,8 @@ test "a closing in doubt blocks its stretch, until every reason has been dealt w
 // A and B are cleared, C has no offer, D has no deeds, and E is closed.
 fn prepare_five_parcels(connection: Str) {
   prepare(connection, ["new D", "new C", "root 1950-01-01 Ann Lee"])
-  for parcel in ["A", "B", "E"] {
-    prepare(connection, ["new {parcel}", "root 1950-01-01 Ann Lee", "signing"])
-    prepare(connection, ["offer 2025-01-01 500", "sign 1 2025-01-05 Ann Lee"])
-  }
-
+  for parcel in ["A", "B", "E"] { prepare_signed_offer(connection, parcel, "Ann Lee") }
   prepare(connection, ["close 1 2025-02-01"])
-}
-
-// Each crossing is written as "FROM TO PARCEL".
-fn prepare_route(connection: Str, id: Str, feet: Int, crossings: [Str]) {
-  prepare(connection, ["route {id} {feet}"])
-  for crossing in crossings { prepare(connection, ["cross {id} {crossing}"]) }
 }
 
 fn with_route_r(scenario: fn()) {
@@ -1720,9 +1575,7 @@ test "mileposts follow the records, also after a restart" {
       """
     play("a", transcript)
 
-    power_loss()
-    start([])
-    connect("b")
+    connect_after_power_loss("b")
     play("b", transcript)
   })
 }
@@ -1818,9 +1671,7 @@ test "the server agrees with the model on every refusal, status and report" (
       expect send("a", "report MAIN") == world.report(0, model.route.size)
     }
 
-    power_loss()
-    start([])
-    connect("b")
+    connect_after_power_loss("b")
     (from, to) = (min(a, b), max(a, b) + 1)
     expect send("b", "report MAIN {from} {to}") == world.report(from, to)
     for lot in 0..2 {
@@ -1879,9 +1730,7 @@ test "the server agrees with the model on closings and payments" (
       expect send("a", "report MAIN") == world.report(0, model.route.size)
     }
 
-    power_loss()
-    start([])
-    connect("b")
+    connect_after_power_loss("b")
     (from, to) = (min(a, b), max(a, b) + 1)
     expect send("b", "report MAIN {from} {to}") == world.report(from, to)
   })
@@ -1929,9 +1778,7 @@ test "a confirmed parcel survives a power failure" {
   with_server(() => {
     connect("before")
     expect send("before", "new P1") == "ok opened P1"
-    power_loss()
-    start([])
-    connect("after")
+    connect_after_power_loss("after")
     expect send("after", "open P1") == "ok opened P1"
   })
 }
@@ -1989,7 +1836,7 @@ test "whatever fails, a confirmed refusal, death or crossing is kept, and none i
   with_server(() => {
     connect("a")
     prepare_cleared_parcel("a")
-    prepare("a", ["route MAIN 100", "cross MAIN 0 50 P1"])
+    prepare_route("a", "MAIN", 100, ["0 50 P1"])
     before = send("a", "report MAIN")
     (change, cleared_after) =
       each(("refuse 1 1960-03-01 Ann", 0), ("died 1970-01-01 Cy", 0), ("cross MAIN 50 100 P1", 100))
@@ -2010,18 +1857,12 @@ test "a report that races with a death shows it on all of the owner's parcels, o
   with_server(() => {
     for connection in ["a", "b"] { connect(connection) }
     prepare_cleared_parcel("a")
-    prepare("a", [
-      "new P2",
-      "root 1900-01-01 Ann",
-      "signing",
-      "offer 1960-01-01 5",
-      "sign 1 1960-01-01 Ann",
-    ])
-    prepare("a", ["route MAIN 100", "cross MAIN 0 50 P1", "cross MAIN 50 100 P2"])
+    prepare_signed_offer("a", "P2", "Ann")
+    prepare_route("a", "MAIN", 100, ["0 50 P1", "50 100 P2"])
     before = send("a", "report MAIN")
     (_, during) = simulate(
       only: [],
-      () => tasks.all(() => send("a", "died 1970-01-01 Ann"), () => send("b", "report MAIN")),
+      () => tasks.all(() => send("a", "died 2025-02-01 Ann"), () => send("b", "report MAIN")),
     )
 
     after = send("b", "report MAIN")
@@ -2106,15 +1947,12 @@ test "every kind of record survives a power failure" {
       "died 1970-01-01 Cy",
       "contact Bo; 555-0101",
       "convey D2 1951-01-01 1/{"7".repeat(60)} of share from Cy to Di",
-      "route MAIN 100",
-      "cross MAIN 0 50 P1",
     ])
+    prepare_route("before", "MAIN", 100, ["0 50 P1"])
     questions = ["open P1", "deeds", "status", "report MAIN"]
     answers = questions.map(question => send("before", question))
 
-    power_loss()
-    start([])
-    connect("after")
+    connect_after_power_loss("after")
     expect questions.map(question => send("after", question)) == answers
   })
 }
