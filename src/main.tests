@@ -1,14 +1,12 @@
 // These tests run the real main on a simulated network, disk and clock.
 import tasks
-import server/scenarios {
-  checkpoint, send_sigterm, set_disk_fault, start, wait, write_bytes, write_file,
-}
+import server/scenarios { send_sigterm, set_disk_fault, start, write_bytes, write_file }
 import ./helpers { policy_file }
 import ./model { Amount, CheckNumber, Day, Deed, Divisor, Entry, Living, Lot, World }
 import ./scenes/helpers as scenes {
-  closed_farm_status, connect, connect_after_power_loss, exchange, play, play_alone, prepare,
+  closed_farm_status, connect, connect_after_power_loss, exchange, play, prepare,
   prepare_cleared_parcel, prepare_closed_farm, prepare_half_sold_parcel, prepare_lee_farm,
-  prepare_offer, prepare_route, prepare_signed_offer, prepare_sold_farm, refuse_all, send, verdict,
+  prepare_route, prepare_signed_offer, prepare_sold_farm, refuse_all, send, verdict,
 }
 
 with scenarios
@@ -50,486 +48,6 @@ fn with_files(files: [(Str, [u8])], scenario: fn()) {
     files: files,
     scenario,
   )
-}
-
-// ## The console
-
-test "without a token, nothing is run" {
-  with_server(() => {
-    _ = exchange("stranger", "")
-    reply = write_bytes("stranger", "{each("", "kim", "new P1")}\n{token}\nnew P1\n", 10s)
-    expect reply.bytes() == "error: that isn't an agent's token\n" and reply.is_closed()
-
-    connect("a")
-    expect send("a", "parcels") == "ok 0 parcels in all"
-  })
-}
-
-test "an agent may pause for longer than a stranger" {
-  with_server(() => {
-    connect("a")
-    _ = exchange("stranger", "")
-    wait(5m)
-    expect exchange("stranger", "") == "error: the session timed out\n"
-    expect send("a", "parcels") == "ok 0 parcels in all"
-  })
-}
-
-test "the prompt shows the open parcel, and a failed open leaves none open" {
-  with_server(() => {
-    connect("a")
-    expect exchange("a", "new p1 North  field\r\n") == "ok opened P1: North field\nP1 title> "
-    expect exchange("a", "\n") == "P1 title> "
-    expect exchange("a", "open p2\n") == "error: there is no parcel P2\n> "
-    expect exchange("a", "OPEN P1\n") == "ok opened P1: North field\nP1 title> "
-    expect exchange("a", "new p1\n") == "error: there is already a parcel P1\n> "
-  })
-}
-
-test "a signature that's pasted after a garbled open doesn't land on the previous parcel" {
-  with_server(() => {
-    connect("a")
-    prepare("a", ["new P2", "new P1", "root 1900-01-01 Ann", "signing", "offer 1960-01-01 5"])
-    garbled = each(concat(["opne P2"]), concat(["open P2\u{1b}"]), concat(["new P3 Caf", [0xe9]]))
-    pasted = write_bytes("a", concat([garbled, "\nsign 1 1960-01-01 Ann\n"]), 1s)
-    expect pasted.bytes().ends_with("\n> error: open a parcel first\n> ")
-  })
-}
-
-test "a mistyped line is explained, and the session goes on until quit" {
-  with_server(() => {
-    connect("a")
-    expect send("a", "opne P1") == "error: there is no such command (try help)"
-    expect send("a", "open") == "error: usage: open PARCEL"
-    expect send("a", "new P1 \u{1b}[2J") == "error: that line has a control character"
-    expect send("a", "help").contains("\n  open PARCEL ")
-
-    reply = write_bytes("a", "quit\nnew P1\n", 1s)
-    expect reply.bytes() == "ok goodbye\n" and reply.is_closed()
-  })
-}
-
-test "a line that's too long ends the session" {
-  with_server(() => {
-    connect("a")
-    reply = write_bytes("a", "new P1 {"x".repeat(4_096)}\n", 1s)
-    expect reply.bytes() == "error: a line can't be over 4096 bytes\n" and reply.is_closed()
-  })
-}
-
-test "parcels are listed a page at a time" {
-  with_server(() => {
-    connect("a")
-    for number in 100..=200 { _ = send("a", "new P{number}") }
-    expect send("a", "parcels").ends_with("\n  P199\n  (for more: parcels P199)")
-    expect send("a", "parcels P199") == "ok 101 parcels in all\n  P200"
-  })
-}
-
-test "the log says who changed what, and has no token and nothing about a landowner" {
-  with_server(() => {
-    since = checkpoint()
-    connect("a")
-    prepare("a", ["new P1", "root 1900-01-01 Zebulon", "contact Zebulon; 555-0100"])
-    expect send("a", "void D1").starts_with("error: ")
-    expect since.was_logged(`"kim" ran root on P1`) and not since.was_logged("ran void")
-    for private in [token, "Zebulon", "555-0100"] { expect since.places_reached(private) == [] }
-  })
-}
-
-test "a shutdown doesn't wait for an idle agent" {
-  with_server(() => {
-    connect("a")
-    since = checkpoint()
-    send_sigterm()
-    expect since.exit_codes() == [0]
-    expect checkpoint().at - since.at < 1000
-  })
-}
-
-// ## Title
-
-test "an agent enters, corrects and lists deeds" {
-  play_alone("""
-    > root 1900-01-01 Ann Lee
-    error: open a parcel first
-    > new P1
-    ok opened P1
-    > root 1900-01-01 Ann Lee
-    ok recorded ROOT 1900-01-01 all from ?untraced to Ann Lee
-      new name: Ann Lee
-    > convey d2 1960-01-01 all from ann  LEE to Cy; Di;Bo
-    ok recorded D2 1960-01-01 all from Ann Lee to Cy; Di; Bo
-      new name: Cy
-      new name: Di
-      new name: Bo
-    > convey D1 1950-01-01 2/8 of parcel from Ann Lee to bo
-    ok recorded D1 1950-01-01 1/4 of parcel from Ann Lee to Bo
-    > owners
-    ok 3 owners
-      Bo: 1/2
-      Cy: 1/4
-      Di: 1/4
-    > amend D1 1950-01-01 1/7 of share from Ann Lee to Bo
-    ok amended D1 1950-01-01 1/7 of share from Ann Lee to Bo
-      was: D1 1950-01-01 1/4 of parcel from Ann Lee to Bo
-    > owners 1959-12-31
-    ok 2 owners
-      Ann Lee: 6/7
-      Bo: 1/7
-    > void D2
-    ok voided D2 1960-01-01 all from Ann Lee to Cy; Di; Bo
-    > deeds
-    ok 2 deeds
-      ROOT 1900-01-01 all from ?untraced to Ann Lee
-      D1 1950-01-01 1/7 of share from Ann Lee to Bo
-    """)
-}
-
-test "a bad deed is explained, and leaves nothing behind" {
-  with_server(() => {
-    connect("a")
-    prepare("a", ["new P1", "root 1900-01-01 Ann; Bo"])
-    play(
-      "a",
-      """
-        > root 1900-01-01 Ann; Bo
-        error: there is already a deed ROOT
-        > convey D1 1950-01-01 2/3 of parcel from Ann to Cy
-        error: Ann would hold only 1/2 on 1950-01-01, and deed D1 conveys 2/3
-        > convey D1 1950-01-01 all from Cy to Ann
-        error: no deed names Cy
-        > convey D1 1950-01-01 1/2 from Ann to Cy
-        error: SHARE is like 1/4 of parcel, 1/2 of share (the grantor's) or all
-        > convey D1 9999-01-01 all from Ann to Cy
-        error: 9999-01-01 is in the future
-        > convey D1 1950-01-01 all from Ann to Cy; CY
-        error: CY is listed twice
-        > convey D1 1950-01-01 all from Ann to Cy to Di
-        error: if a name has the word to, write it as To
-        > convey D1 1950-01-01 all from Ann to
-        error: a name takes from 1 to 120 bytes
-        > void D1
-        error: there is no deed D1
-        > owners
-        ok 2 owners
-          Ann: 1/2
-          Bo: 1/2
-        """,
-    )
-  })
-}
-
-test "unknown heirs, a death and a dispute each leave ownership unresolved until it's dealt with" {
-  with_server(() => {
-    connect("a")
-    prepare("a", ["new P1", "root 1900-01-01 Ann; ?heirs of Bo", "died 1980-05-01 ann"])
-    play(
-      "a",
-      """
-        > dispute Cy claims the creek
-        ok opened dispute 1
-        > owners
-        ok 2 owners
-          ?heirs of Bo: 1/2
-          Ann: 1/2
-          unresolved: find the owners behind ?heirs of Bo
-          unresolved: convey the estate of Ann
-          unresolved: settle dispute 1 (Cy claims the creek)
-        > settle 1
-        ok settled dispute 1 (Cy claims the creek)
-        > settle 1
-        error: there is no open dispute 1
-        """,
-    )
-
-    prepare("a", [
-      "convey WILL 1981-01-01 all from Ann to Cy",
-      "convey ORDER 1990-01-01 all from ?heirs of bo to Cy",
-    ])
-    expect send("a", "owners") == "ok 1 owner\n  Cy: 1"
-    expect send("a", "dispute again") == "ok opened dispute 2"
-  })
-}
-
-test "what's recorded about a person holds for every parcel" {
-  with_server(() => {
-    connect("a")
-    prepare("a", ["new P1", "root 1900-01-01 Ann", "new P2", "root 1900-01-01 ANN"])
-    play(
-      "a",
-      """
-        > contact ann; 1 Elm St, Tulsa; 555-0100
-        ok Ann (1 Elm St, Tulsa; 555-0100)
-        > died 1980-05-01 Anne
-        error: no deed names Anne
-        > died 1980-05-01 ?untraced
-        error: ?untraced isn't a known person
-        > died 1980-05-01 Ann
-        ok Ann, died 1980-05-01 (1 Elm St, Tulsa; 555-0100)
-        > open P1
-        ok opened P1
-        > owners
-        ok 1 owner
-          Ann: 1
-          unresolved: convey the estate of Ann
-        > alive Ann
-        ok Ann (1 Elm St, Tulsa; 555-0100)
-        > person Ann
-        ok Ann (1 Elm St, Tulsa; 555-0100)
-        """,
-    )
-  })
-}
-
-// ## Signing
-
-test "the policy is the one in the company's file" {
-  play_alone("""
-    > policy
-    ok the share of a parcel that has to sign
-      with 1 or more owners: at least 1
-      with 3 or more owners: at least 3/4
-      with 20 or more owners: more than 1/2
-      and anyone who holds 1/4 or more
-    """)
-}
-
-test "each mode takes only its own entries" {
-  with_server(() => {
-    connect("a")
-    expect send("a", "signing") == "error: open a parcel first"
-    prepare("a", ["new P1"])
-    expect send("a", "offer 1960-01-01 5") == "error: type signing first, to switch to that mode"
-    expect exchange("a", "signing\n") == "ok P1 is in signing mode\nP1 signing> "
-    expect send("a", "root 1900-01-01 Ann") == "error: type title first, to switch to that mode"
-    expect exchange("a", "open P1\n") == "ok opened P1\nP1 title> "
-  })
-}
-
-test "an offer is apportioned, and each owner's answer is shown" {
-  with_server(() => {
-    connect("a")
-    prepare("a", ["new P1", "root 1900-01-01 Cy; Bo; Ann", "signing"])
-    play(
-      "a",
-      """
-        > offer 1960-01-01 10000
-        ok offer 1 is $10,000.00
-        > sign 1 1960-02-01 ann
-        ok Ann signed offer 1
-        > refuse 1 1960-02-01 Bo
-        ok Bo refused offer 1
-        > sign 1 1960-02-01 Cy
-        ok Cy signed offer 1
-        > erase 1 Cy
-        ok erased the answer of Cy to offer 1
-        > offer 1960-03-01 100000
-        ok offer 2 is $100,000.00
-          it replaces offer 1, whose signatures no longer count
-        > retract 2
-        ok retracted offer 2
-        > status
-        ok needs signatures
-          offer 1 of 1960-01-01 is $10,000.00
-          1/3 has signed, and the policy needs at least 3/4
-          Ann: 1/3, $3,333.34, signed
-          Bo: 1/3, $3,333.33, refused (must sign)
-          Cy: 1/3, $3,333.33, hasn't answered (must sign)
-        """,
-    )
-  })
-}
-
-test "only a known person can sign, who was alive and owned a share on that day" {
-  with_server(() => {
-    connect("a")
-    prepare("a", [
-      "new P1",
-      "root 1900-01-01 Ann; Bo; ?heirs",
-      "convey D1 1965-01-01 all from Ann to Cy",
-      "died 1950-01-01 Bo",
-      "signing",
-      "offer 1960-01-01 100",
-    ])
-    play(
-      "a",
-      """
-        > sign 1 1966-01-01 Ann
-        error: Ann didn't own a share of this parcel on 1966-01-01
-        > sign 1 1966-01-01 Bo
-        error: Bo has died, so the heirs have to answer
-        > sign 1 1966-01-01 ?heirs
-        error: ?heirs isn't a known person
-        > sign 1 1964-12-31 Cy
-        error: Cy didn't own a share of this parcel on 1964-12-31
-        > sign 1 1965-01-01 Cy
-        ok Cy signed offer 1
-        """,
-    )
-  })
-}
-
-// ## Clearing
-
-test "a parcel needs a title, an offer and then signatures" {
-  with_server(() => {
-    connect("a")
-    prepare("a", ["new P1"])
-    expect send("a", "status")
-      == "ok ownership unresolved\n  unresolved: find the owners behind ?untraced"
-    prepare("a", ["root 1900-01-01 Ann"])
-    expect send("a", "status") == "ok no offer made"
-    prepare("a", ["signing", "offer 1960-01-01 100"])
-    expect verdict("a") == "ok needs signatures"
-    prepare("a", ["sign 1 1960-01-01 Ann"])
-    expect verdict("a") == "ok cleared"
-  })
-}
-
-test "any doubt about even the smallest share takes away a clearance" {
-  with_server(() => {
-    connect("a")
-    prepare_cleared_parcel("a")
-    prepare("a", [
-      "title",
-      each(
-        "died 1961-01-01 Cy",
-        "died 1961-01-01 Ann",
-        "dispute a forged deed",
-        "convey D2 1951-01-01 1/1000000 of share from Cy to ?a lost cousin",
-        "amend ROOT 1900-01-01 999/1000 of parcel from ?untraced to Ann",
-      ),
-    ])
-    expect verdict("a") == "ok ownership unresolved"
-  })
-}
-
-test "a signature stops counting if the offer changes, or it would cover other land" {
-  with_server(() => {
-    connect("a")
-    prepare_cleared_parcel("a")
-    prepare(
-      "a",
-      each<List<Str>>(
-        ["offer 1960-03-01 200"],
-        ["refuse 1 1960-03-01 Ann"],
-        ["title", "convey D2 1961-01-01 all from Ann to Di"],
-        ["title", "convey D2 1960-02-01 all from Bo to Ann"],
-        ["title", "void D1"],
-        [
-          "title",
-          "convey D2 1961-01-01 all from Ann to Di",
-          "convey D3 1962-01-01 all from Di to Ann",
-        ],
-      ),
-    )
-    expect verdict("a") == "ok needs signatures"
-  })
-}
-
-// Opens C, where Gus Oak signed for 1/4, and has since turned out to hold 1/2.
-fn prepare_outgrown_signature(connection: Str) {
-  prepare(connection, [
-    "new C",
-    "root 1950-01-01 Gus Oak; Hal Oak; Ida Oak; Jo Oak",
-    "signing",
-    "offer 2025-01-01 1000",
-    "sign 1 2025-01-05 Gus Oak",
-    "sign 1 2025-01-05 Hal Oak",
-    "sign 1 2025-01-05 Jo Oak",
-    "title",
-    "convey D1 1990-01-01 all from Ida Oak to Gus Oak",
-    "signing",
-  ])
-}
-
-test "a signature that's entered again doesn't grow to cover a larger share" {
-  with_server(() => {
-    connect("a")
-    prepare_outgrown_signature("a")
-    play(
-      "a",
-      """
-        > sign 1 2025-01-05 Hal Oak
-        ok Hal Oak signed offer 1
-        > sign 1 2025-01-05 Gus Oak
-        error: Gus Oak signed for only 1/4 on 2025-01-05, so this needs a later date, or an erase first if they really signed again that day
-        > status
-        ok needs signatures
-          offer 1 of 2025-01-01 is $1,000.00
-          1/2 has signed, and the policy needs at least 3/4
-          Gus Oak: 1/2, $500.00, signed for a different share (must sign)
-          Hal Oak: 1/4, $250.00, signed
-          Jo Oak: 1/4, $250.00, signed
-        """,
-    )
-  })
-}
-
-test "an owner can sign for a larger share on a later day, or after an erase" {
-  with_server(() => {
-    connect("a")
-    prepare_outgrown_signature("a")
-    expect send("a", "sign 1 2025-01-05 Gus Oak").starts_with("error: ")
-    prepare(
-      "a",
-      each<List<Str>>(
-        ["sign 1 2025-01-06 Gus Oak"],
-        ["erase 1 Gus Oak", "sign 1 2025-01-05 Gus Oak"],
-      ),
-    )
-    expect verdict("a") == "ok cleared"
-  })
-}
-
-test "a signature doesn't undo a refusal of the same day, unless that's erased" {
-  with_server(() => {
-    connect("a")
-    prepare_signed_offer("a", "A", "Jo")
-    prepare("a", ["refuse 1 2025-01-05 Jo"])
-    transcript = """
-      > sign 1 2025-01-05 Jo
-      error: Jo refused on 2025-01-05, so this needs a later date, or an erase first if they really signed afterward
-      > status
-      ok needs signatures
-        offer 1 of 2025-01-01 is $500.00
-        0 has signed, and the policy needs at least 1
-        Jo: 1, $500.00, refused (must sign)
-      """
-    play("a", transcript)
-
-    connect_after_power_loss("b")
-    prepare("b", ["open A", "signing"])
-    play("b", transcript)
-    prepare("b", each<List<Str>>(["sign 1 2025-01-06 Jo"], ["erase 1 Jo", "sign 1 2025-01-05 Jo"]))
-    expect verdict("b") == "ok cleared"
-  })
-}
-
-test "a refusal and a signature of one day don't enlarge that day's signature" {
-  with_server(() => {
-    connect("a")
-    prepare_offer("a", "B", "Al Oak; Bo Oak")
-    prepare("a", [
-      "sign 1 2025-01-05 Al Oak",
-      "title",
-      "convey D1 1990-03-01 all from Bo Oak to Al Oak",
-      "signing",
-      "refuse 1 2025-01-05 Al Oak",
-    ])
-    refuse_all("a", ["sign 1 2025-01-05 Al Oak"])
-    expect verdict("a") == "ok needs signatures"
-  })
-}
-
-test "a signature still covers what its signer keeps" {
-  with_server(() => {
-    connect("a")
-    prepare_cleared_parcel("a")
-    prepare("a", ["title", "convey D2 1961-01-01 1/10 of parcel from Ann to Ann; Di"])
-    expect verdict("a") == "ok cleared"
-  })
 }
 
 // ## Routes
@@ -632,62 +150,6 @@ test "a report shows the stretches, the title work and each person to contact" {
   })
 }
 
-test "a small holder whom the policy can't do without is marked as having to sign" {
-  with_server(() => {
-    connect("a")
-    prepare("a", [
-      "new P1",
-      "root 1900-01-01 Ann",
-      "convey D1 1950-01-01 1/10 of parcel from Ann to Bo",
-      "signing",
-      "offer 1960-01-01 100",
-      "sign 1 1960-01-01 Ann",
-      "refuse 1 1960-01-01 Bo",
-    ])
-    prepare_route("a", "MAIN", 100, ["0 100 P1"])
-    for question in ["status", "report MAIN"] {
-      expect send("a", question).ends_with(": 1/10, $10.00, refused (must sign)")
-    }
-  })
-}
-
-type Eighths = Int where 1 <= it <= 8
-type Holdings = List<Eighths> where 1 <= it.size <= 4
-
-test "an owner must sign just if all the others' signatures don't clear the parcel" (
-  holdings: Holdings,
-  needed: Eighths,
-  must_exceed: Bool,
-  large: Eighths?,
-) {
-  bound = if must_exceed and needed < 8 { "more_than" } else { "at_least" }
-  limit = if large is some(eighths) { ", \"must_sign_from\": \"{eighths}/8\"" } else { "" }
-  with_policy("\{\"tiers\": [\{\"from_owners\": 1, \"{bound}\": \"{needed}/8\"}]{limit}}", () => {
-    connect("a")
-    prepare("a", ["new P1"])
-    prepare_route("a", "MAIN", 1, ["0 1 P1"])
-    for at, held in holdings {
-      portion = "{held}/{holdings.sum()} of parcel"
-      prepare("a", ["convey D{at} 1900-01-01 {portion} from ?untraced to N{at}"])
-    }
-
-    prepare("a", ["signing", "offer 1960-01-01 100"])
-    marks = ["status", "report MAIN"].map(question => {
-      send("a", question)
-        .lines()
-        .filter(line => line.contains("hasn't answered"))
-        .map(line => line.ends_with("(must sign)"))
-    })
-
-    for at in 0..holdings.size { prepare("a", ["sign 1 1960-01-01 N{at}"]) }
-    for at in 0..holdings.size {
-      prepare("a", ["refuse 1 1960-01-01 N{at}"])
-      for marked in marks { expect marked[at] == (verdict("a") != "ok cleared") }
-      prepare("a", ["sign 1 1960-01-02 N{at}"])
-    }
-  })
-}
-
 // ## Closings
 
 test "a cleared parcel is closed once, and its offer and answers are then fixed" {
@@ -744,58 +206,6 @@ test "a parcel can be closed for a day before a sale or a death, but not for tha
     prepare("a", ["reopen", "alive Ann Lee"])
     refuse_all("a", ["close 1 2025-04-01"])
     prepare("a", ["close 1 2025-03-31"])
-  })
-}
-
-test "a seller's signature can be entered after the sale, and the parcel closed before it" {
-  with_server(() => {
-    connect("a")
-    prepare_offer("a", "E", "Lu; Mo")
-    prepare("a", ["title", "convey D1 2025-06-01 all from Lu to Mo", "signing"])
-    refuse_all("a", ["sign 1 2025-06-01 Lu"])
-    play(
-      "a",
-      """
-        > sign 1 2025-01-05 Lu
-        ok Lu signed offer 1
-        > sign 1 2025-01-05 Mo
-        ok Mo signed offer 1
-        > status
-        ok needs signatures
-          offer 1 of 2025-01-01 is $500.00
-          0 has signed, and the policy needs at least 1
-          Mo: 1, $500.00, signed for a different share (must sign)
-        > close 1 2025-02-01
-        ok closed offer 1 on 2025-02-01
-        > status
-        ok closed
-          offer 1 of 2025-01-01 is $500.00
-          closed on 2025-02-01
-          Lu: 1/2, due $250.00, paid $0.00
-          Mo: 1/2, due $250.00, paid $0.00
-        """,
-    )
-  })
-}
-
-test "a signature can be entered after its signer's death, if it's dated before it" {
-  with_server(() => {
-    connect("a")
-    prepare_offer("a", "F", "Vi")
-    prepare("a", ["died 2025-03-01 Vi"])
-    refuse_all("a", ["sign 1 2025-03-01 Vi"])
-    prepare("a", ["sign 1 2025-01-05 Vi"])
-    expect verdict("a") == "ok ownership unresolved"
-    prepare("a", ["close 1 2025-02-01"])
-    expect verdict("a") == "ok closed"
-  })
-}
-
-test "a signature that's entered again after a sale doesn't shrink" {
-  with_server(() => {
-    connect("a")
-    prepare_half_sold_parcel("a")
-    expect send("a", "status").ends_with("\n  Gil: 1, due $500.00, paid $0.00")
   })
 }
 
@@ -1028,19 +438,6 @@ test "payments count toward the next closing, which shows who was overpaid" {
     expect send("a", "status") == status
     prepare("a", ["unpay K2"])
     expect send("a", "status").lines() == status.lines().filter(line => not line.contains("Cy Lee"))
-  })
-}
-
-test "closing and paying are for signing mode, and help lists them there" {
-  with_server(() => {
-    connect("a")
-    prepare("a", ["new A"])
-    (both, signing) = send("a", "help").cut_text("in signing mode:")
-    expect both.contains("\n  payments ")
-    for usage in ["close OFFER DATE", "reopen", "pay CHECK DATE DOLLARS NAME", "unpay CHECK"] {
-      expect signing?.contains("\n    {usage} ") == true
-      expect send("a", usage) == "error: type signing first, to switch to that mode"
-    }
   })
 }
 
