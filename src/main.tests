@@ -1,12 +1,11 @@
 // These tests run the real main on a simulated network, disk and clock.
 import tasks
-import server/scenarios { send_sigterm, set_disk_fault, start, write_bytes, write_file }
+import server/scenarios { set_disk_fault, write_bytes }
 import ./helpers { policy_file }
 import ./model { Amount, CheckNumber, Day, Deed, Divisor, Entry, Living, Lot, World }
 import ./scenes/helpers as scenes {
-  closed_farm_status, connect, connect_after_power_loss, exchange, play, prepare,
-  prepare_cleared_parcel, prepare_closed_farm, prepare_half_sold_parcel, prepare_lee_farm,
-  prepare_route, prepare_signed_offer, prepare_sold_farm, refuse_all, send, verdict,
+  connect, connect_after_power_loss, exchange, play, prepare, prepare_cleared_parcel,
+  prepare_closed_farm, prepare_lee_farm, prepare_route, prepare_signed_offer, send, verdict,
 }
 
 with scenarios
@@ -48,525 +47,6 @@ fn with_files(files: [(Str, [u8])], scenario: fn()) {
     files: files,
     scenario,
   )
-}
-
-// ## Routes
-
-test "an agent lays a route across parcels" {
-  with_server(() => {
-    connect("a")
-    prepare("a", ["new P1"])
-    play(
-      "a",
-      """
-        > cross MAIN 0 500 P1
-        error: there is no route MAIN
-        > route main 1000
-        ok MAIN is 1000 ft long
-        > cross MAIN 0 500 P2
-        error: there is no parcel P2
-        > cross MAIN 500 500 P1
-        error: the end has to come after the start
-        > cross MAIN 0 500 P1
-        ok MAIN crosses P1 at 0-500 ft
-        > cross MAIN 700 800 P1
-        ok MAIN crosses P1 at 700-800 ft
-        > uncross MAIN 0
-        ok MAIN no longer crosses P1 at 0-500 ft
-        > route MAIN 800
-        ok MAIN is 800 ft long
-        > routes
-        ok 1 route
-          MAIN: 800 ft, 1 crossing
-        """,
-    )
-  })
-}
-
-test "a report shows the stretches, the title work and each person to contact" {
-  with_server(() => {
-    connect("a")
-    prepare_cleared_parcel("a")
-    prepare_signed_offer("a", "P2", "Di")
-    prepare("a", [
-      "new P3",
-      "root 1900-01-01 Ann; Bo; Di",
-      "signing",
-      "offer 1960-01-01 1000",
-      "sign 1 1960-01-01 Di",
-      "refuse 1 1960-01-01 Bo",
-      "new P4",
-      "root 1900-01-01 Ann; Ed; ?heirs of Flo",
-      "died 1950-01-01 Ed",
-      "contact Ann; 555-0100",
-    ])
-    prepare_route("a", "MAIN", 1_000, [
-      "0 100 P1", "100 300 P2", "300 400 P3", "400 450 P1", "500 600 P2", "600 700 P4",
-      "700 800 P3",
-    ])
-    play(
-      "a",
-      """
-        > report MAIN
-        ok MAIN has 450 of 1000 ft cleared
-          stretches:
-            0-300 ft: cleared
-            300-400 ft: P3, needs signatures (1/3 has signed, and the policy needs at least 3/4)
-            400-450 ft: cleared
-            450-500 ft: no parcel entered
-            500-600 ft: cleared
-            600-700 ft: P4, ownership unresolved
-            700-800 ft: P3, needs signatures (1/3 has signed, and the policy needs at least 3/4)
-            800-1000 ft: no parcel entered
-          title work:
-            P4: find the owners behind ?heirs of Flo
-            P4: convey the estate of Ed
-          people to contact:
-            Ann (555-0100):
-              P3: 1/3, $333.34, hasn't answered (must sign)
-              P4: 1/3, no offer made
-            Bo (no contact details):
-              P3: 1/3, $333.33, refused (must sign)
-        > report MAIN 50 300
-        ok MAIN has 250 of 250 ft cleared
-          stretches:
-            50-300 ft: cleared
-        > report MAIN 0 1001
-        error: the route ends at 1000 ft
-        > died 1970-01-01 Cy
-        ok Cy, died 1970-01-01 (no contact details)
-        > report MAIN 50 300
-        ok MAIN has 200 of 250 ft cleared
-          stretches:
-            50-100 ft: P1, ownership unresolved
-            100-300 ft: cleared
-          title work:
-            P1: convey the estate of Cy
-          people to contact:
-            Bo (no contact details):
-              P1: 1/10, $10.00, hasn't answered
-        """,
-    )
-  })
-}
-
-// ## Closings
-
-test "a cleared parcel is closed once, and its offer and answers are then fixed" {
-  with_server(() => {
-    connect("a")
-    prepare_lee_farm("a")
-    play(
-      "a",
-      """
-        > close 1 2025-02-01
-        error: the parcel isn't cleared as of 2025-02-01 (needs signatures)
-        > sign 1 2025-01-10 Bo Lee
-        ok Bo Lee signed offer 1
-        > close 1 2025-01-09
-        error: Bo Lee answered later, on 2025-01-10
-        > close 2 2025-02-01
-        error: the current offer is number 1
-        > close 1 9999-01-01
-        error: 9999-01-01 is in the future
-        > reopen
-        error: this parcel has no closing
-        > close 1 2025-02-01
-        ok closed offer 1 on 2025-02-01
-        """,
-    )
-    for line in [
-      "close 1 2025-02-01",
-      "offer 2025-03-01 20000",
-      "retract 1",
-      "sign 1 2025-03-01 Cy Lee",
-      "refuse 1 2025-03-01 Bo Lee",
-      "erase 1 Bo Lee",
-    ] {
-      expect send("a", line) == "error: this parcel has a closing, dated 2025-02-01"
-    }
-
-    expect send("a", "status") == closed_farm_status
-    expect send("a", "reopen") == "ok removed the closing of 2025-02-01"
-    expect verdict("a") == "ok cleared"
-    prepare("a", ["sign 1 2025-03-01 Cy Lee"])
-  })
-}
-
-test "a parcel can be closed for a day before a sale or a death, but not for that day" {
-  with_server(() => {
-    connect("a")
-    prepare_sold_farm("a")
-    prepare("a", ["reopen"])
-    expect verdict("a") == "ok ownership unresolved"
-    refuse_all("a", ["close 1 2025-03-01"])
-    prepare("a", ["close 1 2025-02-01"])
-    expect send("a", "status") == closed_farm_status
-
-    prepare("a", ["reopen", "alive Ann Lee"])
-    refuse_all("a", ["close 1 2025-04-01"])
-    prepare("a", ["close 1 2025-03-31"])
-  })
-}
-
-test "a closing waits for a dispute, and for any later answer, even a former owner's" {
-  with_server(() => {
-    connect("a")
-    prepare_lee_farm("a")
-    prepare("a", ["sign 1 2025-01-10 Bo Lee", "refuse 1 2025-01-20 Cy Lee", "title"])
-    prepare("a", ["convey D3 1990-01-01 all from Cy Lee to Di Lee", "dispute a lien", "signing"])
-    refuse_all("a", ["close 1 2025-01-20"])
-    prepare("a", ["title", "settle 1", "signing"])
-    expect send("a", "close 1 2025-01-19") == "error: Cy Lee answered later, on 2025-01-20"
-    prepare("a", ["close 1 2025-01-20"])
-  })
-}
-
-test "a later death or sale, or a stricter policy, doesn't change a closed parcel's status" {
-  with_server(() => {
-    connect("a")
-    prepare_sold_farm("a")
-    expect send("a", "status") == closed_farm_status
-    play(
-      "a",
-      """
-        > owners
-        ok 3 owners
-          ?buyer: 3/10
-          Ann Lee: 1/2
-          Cy Lee: 1/5
-          unresolved: find the owners behind ?buyer
-          unresolved: convey the estate of Ann Lee
-        """,
-    )
-
-    send_sigterm()
-    write_file("policy.json", `{"tiers": [{"from_owners": 1, "at_least": "1"}]}`)
-    start([])
-    connect("b")
-    prepare("b", ["open A", "signing"])
-    expect send("b", "status") == closed_farm_status
-    prepare("b", ["reopen"])
-    refuse_all("b", ["close 1 2025-02-01"])
-  })
-}
-
-test "old deeds that leave everyone's share as it was don't put a closing in doubt" {
-  with_server(() => {
-    connect("a")
-    prepare_closed_farm("a")
-    prepare("a", ["title", "convey D3 1990-01-01 1/7 of share from Ann Lee to Ed Ray"])
-    expect verdict("a") == "ok closing in doubt"
-    prepare("a", ["convey D4 2025-02-01 all from Ed Ray to Ann Lee", "died 2025-02-01 Ed Ray"])
-    expect send("a", "status") == closed_farm_status
-  })
-}
-
-test "a closing's own owners are listed if they had died, by name, whatever the deeds now say" {
-  with_server(() => {
-    connect("a")
-    prepare("a", ["new A", "root 1950-01-01 Cy; Bo; Ann", "signing", "offer 1960-01-01 1"])
-    for owner in ["Ann", "Bo", "Cy"] { prepare("a", ["sign 1 1960-01-01 {owner}"]) }
-    prepare("a", ["close 1 1960-01-01", "title", "void ROOT"])
-    prepare("a", ["died 1940-01-01 Cy", "died 1960-01-02 Ann", "died 1960-01-01 Bo"])
-    play(
-      "a",
-      """
-        > status
-        ok closing in doubt
-          unresolved: the owners on 1960-01-01 have changed
-          unresolved: Bo had died by 1960-01-01
-          unresolved: Cy had died by 1960-01-01
-          offer 1 of 1960-01-01 is $1.00
-          closed on 1960-01-01
-          Ann: 1/3, due $0.34, paid $0.00
-          Bo: 1/3, due $0.33, paid $0.00
-          Cy: 1/3, due $0.33, paid $0.00
-        """,
-    )
-  })
-}
-
-test "a second death corrects the date, which may begin or end a closing's doubt" {
-  with_server(() => {
-    connect("a")
-    prepare_sold_farm("a")
-    prepare("a", ["died 2025-01-20 Ann Lee"])
-    expect verdict("a") == "ok closing in doubt"
-    prepare("a", ["died 2025-02-02 Ann Lee"])
-    expect send("a", "status") == closed_farm_status
-  })
-}
-
-test "records from before there were closings still open, and can be closed" {
-  with_old_records(() => {
-    connect("a")
-    prepare("a", ["open A", "signing"])
-    expect verdict("a") == "ok needs signatures"
-    expect send("a", "payments") == "ok 0 payments"
-    refuse_all("a", ["close 1 2025-04-01"])
-    prepare("a", ["close 1 2025-02-01"])
-    expect send("a", "status") == closed_farm_status
-  })
-}
-
-// ## Payments
-
-// Ann Lee is then owed a cent, Bo Lee nothing, and Cy Lee all of their due.
-const farm_payments: List<Str> = [
-  "pay K1 2025-02-02 1000 Bo Lee",
-  "pay K3 2025-04-02 5000 Ann Lee",
-  "pay K2 2025-02-01 2000 bo lee",
-]
-
-test "a closing's owners are paid up to their dues, even after they've sold or died" {
-  with_server(() => {
-    connect("a")
-    prepare_sold_farm("a")
-    play(
-      "a",
-      """
-        > pay K1 2025-02-02 1000 Bo Lee
-        ok recorded payment K1 2025-02-02 $1,000.00 Bo Lee
-        > pay K1 2025-02-02 1000 Bo Lee
-        error: there is already a payment K1
-        > pay k1 2025-02-02 1 Cy Lee
-        error: there is already a payment K1
-        > pay K2 2025-02-03 2000.01 Bo Lee
-        error: Bo Lee is owed only $2,000.00
-        > pay K2 2025-01-31 2000 Bo Lee
-        error: the closing wasn't until 2025-02-01
-        > pay K2 9999-01-01 2000 Bo Lee
-        error: 9999-01-01 is in the future
-        > pay K2 2025-02-03 0 Bo Lee
-        error: an amount is like 1250.50, from 0.01 to 1000000000000.00
-        > pay K2 2025-04-02 1 ?buyer
-        error: ?buyer isn't a known person
-        > pay K2 2025-04-02 1
-        error: usage: pay CHECK DATE DOLLARS NAME
-        > unpay K2
-        error: there is no payment K2
-        """,
-    )
-    prepare("a", farm_payments[1..])
-    expect send("a", "status").lines().has("  Bo Lee: 3/10, due $3,000.00, paid $3,000.00")
-    listing = """
-      ok 3 payments
-        K1 2025-02-02 $1,000.00 Bo Lee
-        K3 2025-04-02 $5,000.00 Ann Lee
-        K2 2025-02-01 $2,000.00 Bo Lee
-      """
-    expect send("a", "payments") == listing
-
-    connect_after_power_loss("b")
-    prepare("b", ["open A"])
-    expect send("b", "payments") == listing
-  })
-}
-
-test "paying needs a closing, and listing or removing a payment doesn't" {
-  with_server(() => {
-    connect("a")
-    prepare_lee_farm("a")
-    prepare("a", ["sign 1 2025-01-10 Bo Lee"])
-    expect send("a", "pay K1 2025-02-02 1 Bo Lee") == "error: this parcel has no closing"
-    prepare("a", ["close 1 2025-02-01", "pay K1 2025-02-02 1 Bo Lee", "reopen"])
-    play(
-      "a",
-      """
-        > payments
-        ok 1 payment
-          K1 2025-02-02 $1.00 Bo Lee
-        > unpay k1
-        ok removed payment K1 2025-02-02 $1.00 Bo Lee
-        > payments
-        ok 0 payments
-        """,
-    )
-  })
-}
-
-test "nobody is paid while the closing is in doubt" {
-  with_server(() => {
-    connect("a")
-    prepare_closed_farm("a")
-    (cause, reason, cure) = each(
-      ("dispute a lien", "settle dispute 1 (a lien)", "settle 1"),
-      ("died 2025-02-01 Cy Lee", "Cy Lee had died by 2025-02-01", "died 2025-02-02 Cy Lee"),
-      (
-        "convey D3 2025-02-01 1/9 of share from Ann Lee to Cy Lee",
-        "the owners on 2025-02-01 have changed",
-        "amend D3 2025-02-02 1/9 of share from Ann Lee to Cy Lee",
-      ),
-    )
-    prepare("a", ["title", cause, "signing"])
-    expect send("a", "pay K1 2025-02-02 1 Bo Lee") == "error: the closing is in doubt: {reason}"
-    prepare("a", ["title", cure, "signing", "pay K1 2025-02-02 1 Bo Lee"])
-  })
-}
-
-test "payments count toward the next closing, which shows who was overpaid" {
-  with_server(() => {
-    connect("a")
-    prepare_closed_farm("a")
-    prepare("a", [
-      "pay K1 2025-02-02 3000 Bo Lee",
-      "pay K2 2025-02-02 2000 Cy Lee",
-      "title",
-      "convey D3 1990-01-01 all from Cy Lee to Ed Ray",
-      "convey D4 1991-01-01 1/3 of share from Bo Lee to Ed Ray",
-      "signing",
-    ])
-    expect verdict("a") == "ok closing in doubt"
-    prepare("a", ["reopen"])
-    expect verdict("a") == "ok needs signatures"
-    expect send("a", "status").contains("\n  7/10 has signed,")
-    expect send("a", "payments")
-      == "ok 2 payments\n  K1 2025-02-02 $3,000.00 Bo Lee\n  K2 2025-02-02 $2,000.00 Cy Lee"
-
-    prepare("a", ["sign 1 2025-03-01 Ed Ray", "close 1 2025-03-02"])
-    refuse_all("a", ["pay K3 2025-03-03 0.01 Bo Lee", "pay K3 2025-03-03 0.01 Cy Lee"])
-    status = """
-      ok closed
-        offer 1 of 2025-01-01 is $10,000.01
-        closed on 2025-03-02
-        Ann Lee: 1/2, due $5,000.01, paid $0.00
-        Bo Lee: 1/5, due $2,000.00, paid $3,000.00 (overpaid)
-        Cy Lee: 0, due $0.00, paid $2,000.00 (overpaid)
-        Ed Ray: 3/10, due $3,000.00, paid $0.00
-      """
-    expect send("a", "status") == status
-    prepare("a", ["unpay K2"])
-    expect send("a", "status").lines() == status.lines().filter(line => not line.contains("Cy Lee"))
-  })
-}
-
-// ## Closings on a route
-
-// Route R crosses the sold farm A, then B, which is closed, and C, which is cleared.
-fn prepare_closed_route(connection: Str) {
-  prepare_sold_farm(connection)
-  prepare(connection, farm_payments)
-  prepare_signed_offer(connection, "C", "Di Ray")
-  prepare_signed_offer(connection, "B", "Cy Lee")
-  prepare(connection, ["close 1 2025-01-05", "open A"])
-  prepare_route(connection, "R", 400, ["0 100 A", "100 200 B", "200 300 C"])
-}
-
-test "a report joins closed stretches, counts them apart, and lists the people to pay" {
-  with_server(() => {
-    connect("a")
-    prepare_closed_route("a")
-    play(
-      "a",
-      """
-        > report R 200 400
-        ok R has 100 of 200 ft cleared
-          stretches:
-            200-300 ft: cleared
-            300-400 ft: no parcel entered
-        > report R
-        ok R has 100 of 400 ft cleared, and 200 ft closed
-          stretches:
-            0-200 ft: closed
-            200-300 ft: cleared
-            300-400 ft: no parcel entered
-          people to pay:
-            Ann Lee, died 2025-03-01 (no contact details):
-              A: $0.01
-            Cy Lee (no contact details):
-              A: $2,000.00
-              B: $500.00
-        """,
-    )
-  })
-}
-
-test "a debt comes with a warning while anyone is overpaid on its parcel" {
-  with_server(() => {
-    connect("a")
-    prepare_half_sold_parcel("a")
-    prepare_signed_offer("a", "H", "Ann")
-    prepare("a", [
-      "close 1 2025-02-01",
-      "pay K1 2025-02-02 500 Ann",
-      "title",
-      "amend ROOT 1950-01-01 all from ?untraced to Ann Lee",
-      "signing",
-      "reopen",
-      "sign 1 2025-01-05 Ann Lee",
-      "close 1 2025-02-01",
-    ])
-    prepare_route("a", "R", 200, ["0 100 G", "100 200 H"])
-    play(
-      "a",
-      """
-        > report R
-        ok R has 0 of 200 ft cleared, and 200 ft closed
-          stretches:
-            0-200 ft: closed
-          people to pay:
-            Ann Lee (no contact details):
-              H: $500.00 ($500.00 overpaid on this parcel)
-            Gil (no contact details):
-              G: $500.00
-        > pay K2 2025-02-03 100 Ann Lee
-        ok recorded payment K2 2025-02-03 $100.00 Ann Lee
-          $500.00 overpaid on this parcel
-        > unpay K1
-        ok removed payment K1 2025-02-02 $500.00 Ann
-        """,
-    )
-    expect send("a", "report R").lines().has("      H: $400.00")
-    expect send("a", "pay K1 2025-02-02 400 Ann Lee")
-      == "ok recorded payment K1 2025-02-02 $400.00 Ann Lee"
-  })
-}
-
-test "a closing in doubt blocks its stretch, until every reason has been dealt with" {
-  with_server(() => {
-    connect("a")
-    prepare_closed_route("a")
-    closed = send("a", "status")
-    prepare("a", [
-      "dispute forged will",
-      "died 2025-02-01 Cy Lee",
-      "convey D4 2025-02-01 1/2 of share from Ann Lee to Ed Ray",
-      "signing",
-    ])
-    heading = """
-      ok closing in doubt
-        unresolved: the owners on 2025-02-01 have changed
-        unresolved: Cy Lee had died by 2025-02-01
-        unresolved: settle dispute 1 (forged will)
-      """
-    expect send("a", "status") == closed.replace("ok closed", heading)
-    refuse_all("a", ["pay K4 2025-04-02 0.01 Ann Lee"])
-    play(
-      "a",
-      """
-        > report R
-        ok R has 100 of 400 ft cleared, and 100 ft closed
-          stretches:
-            0-100 ft: A, closing in doubt
-            100-200 ft: closed
-            200-300 ft: cleared
-            300-400 ft: no parcel entered
-          title work:
-            A: the owners on 2025-02-01 have changed
-            A: Cy Lee had died by 2025-02-01
-            A: settle dispute 1 (forged will)
-          people to pay:
-            Cy Lee, died 2025-02-01 (no contact details):
-              B: $500.00
-        """,
-    )
-
-    prepare("a", ["title", "settle 1", "alive Cy Lee"])
-    expect verdict("a") == "ok closing in doubt"
-    prepare("a", ["void D4"])
-    expect send("a", "status") == closed
-  })
 }
 
 // ## Mileposts

@@ -139,3 +139,10 @@ pub fn prepare_sold_farm(connection: Str) {
     "signing",
   ])
 }
+
+// Ann Lee is then owed a cent, Bo Lee nothing, and Cy Lee all of their due.
+pub const farm_payments: List<Str> = [
+  "pay K1 2025-02-02 1000 Bo Lee",
+  "pay K3 2025-04-02 5000 Ann Lee",
+  "pay K2 2025-02-01 2000 bo lee",
+]
