@@ -1,5 +1,5 @@
 // A plain model of two parcels on one route, under the tests' policy. It's written from NOTES.md,
-// and shares no code with the server. main.tests compares the two.
+// and shares no code with the server. scenes/against_model.tests compares the two.
 
 const units = 32_768 * 243  // 2^15 * 3^5 is so fine that five deeds never split one.
 

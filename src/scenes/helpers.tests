@@ -146,3 +146,10 @@ pub const farm_payments: List<Str> = [
   "pay K3 2025-04-02 5000 Ann Lee",
   "pay K2 2025-02-01 2000 bo lee",
 ]
+
+// A and B are cleared, C has no offer, D has no deeds, and E is closed.
+pub fn prepare_five_parcels(connection: Str) {
+  prepare(connection, ["new D", "new C", "root 1950-01-01 Ann Lee"])
+  for parcel in ["A", "B", "E"] { prepare_signed_offer(connection, parcel, "Ann Lee") }
+  prepare(connection, ["close 1 2025-02-01"])
+}
