@@ -1,11 +1,8 @@
-import ./commands
+import ./desk { Desk, shared_parcel, signed_parcel }
 import ./fraction { Fraction }
-import ./helpers { date, policy_file }
+import ./helpers { date, sample_policy }
 import ./ledger { Check }
 import ./offers { Answer }
-import ./policy
-import ./protocol
-import ./report
 import ./standing { Verdict, assess, assess_on }
 import ./survey
 import ./title { Deed }
@@ -45,55 +42,41 @@ test "there's room for 1,000 routes" {
 
 // ## Names that an earlier build saved
 
-// It skips the checks on a new name, which the first builds didn't make.
-fn State.file_unchecked(edit self, name: Name) {
-  @people.put(unicode.name_key(name), Person { name })
+pub fn empty_state() -> State { State {} }
+
+// Puts someone on file as an earlier build might have, without today's checks on a new name.
+pub fn file_unchecked(edit state: State, name: Name, died: time.Date? = none) {
+  state.people.put(unicode.name_key(name), Person { name, died })
 }
 
-fn root_deed(owner: Name) -> Deed {
-  Deed {
+// The verdict on a parcel that has this one owner, and no offer. The name needn't be one that an
+// agent could type today.
+fn State.verdict_with_owner(self, name: Name) -> Verdict {
+  var parcel = Parcel { description: "" }
+  parcel.title.record(Deed {
     id: "ROOT",
     date: date("1900-01-01"),
     portion: :of_share(Fraction.one()),
     grantor: title.untraced,
-    grantees: [owner],
-  }
+    grantees: [name],
+  })
+
+  assess(self, parcel, sample_policy()).verdict
 }
 
-// The verdict on a parcel that has this one owner, and no offer.
-fn State.verdict_with_owner(self, name: Name) -> Verdict {
-  var parcel = Parcel { description: "" }
-  parcel.title.record(root_deed(name))
-  assess(self, parcel, policy.read(policy_file)).verdict
-}
+// The name that a parcel's root deed was recorded under.
+fn State.first_owner(self, id: Code) -> Name { @parcel(id).title.deeds[0].grantees[0] }
 
 test "a name on file with an invisible character before its ? leaves ownership unresolved" {
   var state = State {}
-  state.file_unchecked("\u{200b}?heirs")
+  file_unchecked(edit state, "\u{200b}?heirs")
   expect state.verdict_with_owner("\u{200b}?heirs") is :unresolved
 }
 
-// Carries out a line as if parcel A were open.
-fn State.run(edit self, line: Str) -> Reply {
-  words = protocol.split_words(line)
-  now = time.parse("2026-01-01T00:00:00Z") else panic("that's a time")
-  consent = policy.read(policy_file)
-  match protocol.read_command(protocol.read_verb(words[0]), words[1..], now) {
-    :change_parcel(change) => commands.change_parcel(edit self, "A", change, consent)
-    :change_person(name, change) => commands.change_person(edit self, name, change)
-    :change_route(id, change) => commands.change_route(edit self, id, change)
-    :show_parcel(view) => views.show_parcel(self, "A", view, consent)
-    :report(id, part) => report.write(self, id, part, consent)
-    :person(name) => views.person(@person(name))
-    else => panic("{line} needs a session")
-  }
-}
-
 test "an estate that's on file as a person leaves ownership unresolved until it's conveyed on" {
-  var state = State {}
-  state.file_unchecked("Estate of Cy Lee")
-  state.add_parcel("A", "")
-  for line in [
+  var desk = Desk()
+  file_unchecked(edit desk.state, "Estate of Cy Lee")
+  desk.prepare([
     "root 1950-01-01 Ann Lee",
     "convey D1 1960-01-01 1/5 of parcel from Ann Lee to Bo Lee; Cy Lee",
     "offer 2025-01-01 10000",
@@ -102,14 +85,12 @@ test "an estate that's on file as a person leaves ownership unresolved until it'
     "convey D2 2000-01-01 all from Cy Lee to Estate of Cy Lee",
     "route MAIN 100",
     "cross MAIN 0 100 A",
-  ] {
-    _ = state.run(line)
-  }
+  ])
 
-  status = state.run("status")
+  status = desk.run("status")
   expect status.headline == "ownership unresolved"
   expect status.details[0] == "unresolved: find the owners behind Estate of Cy Lee"
-  expect state.run("report MAIN").details == [
+  expect desk.run("report MAIN").details == [
     "stretches:",
     "  0-100 ft: A, ownership unresolved",
     "title work:",
@@ -118,12 +99,12 @@ test "an estate that's on file as a person leaves ownership unresolved until it'
     "  Bo Lee (no contact details):",
     "    A: 1/10, $1,000.00, hasn't answered",
   ]
-  expect state.run("sign 1 2025-01-06 Estate of Cy Lee") fails Refusal {
+  expect desk.run("sign 1 2025-01-06 Estate of Cy Lee") fails Refusal {
     reason: "Estate of Cy Lee isn't a known person",
   }
 
-  _ = state.run("convey D3 2001-01-01 all from Estate of Cy Lee to Di Lee")
-  expect state.run("status").headline == "cleared"
+  desk.prepare(["convey D3 2001-01-01 all from Estate of Cy Lee to Di Lee"])
+  expect desk.run("status").headline == "cleared"
 }
 
 const fillers: List<Text> = [
@@ -165,7 +146,7 @@ test "however a name came to be on file, it's a known owner only with a letter o
     ("{start}.{end}", :unresolved),
   ] {
     var state = State {}
-    state.file_unchecked(name)
+    file_unchecked(edit state, name)
     expect (name, state.verdict_with_owner(name)) == (name, verdict)
   }
 }
@@ -173,7 +154,7 @@ test "however a name came to be on file, it's a known owner only with a letter o
 test "every kind of question mark leaves ownership unresolved" {
   for mark in question_marks.chars {
     var state = State {}
-    state.file_unchecked("Di{mark} Lee")
+    file_unchecked(edit state, "Di{mark} Lee")
     expect (mark, state.verdict_with_owner("Di{mark} Lee")) == (mark, :unresolved)
   }
 }
@@ -240,7 +221,7 @@ test "a name stands for unknown owners just if it has one of the words, however 
 
   expect (name, is_refused) == (name, is_unknown)
 
-  state.file_unchecked(name)
+  file_unchecked(edit state, name)
   expect (name, state.verdict_with_owner(name) is :unresolved) == (name, is_unknown)
 }
 
@@ -299,30 +280,21 @@ fn Spelling.name(self) -> Name {
   "{pick(invisibles, @ends.0)}{whole}{pick(stops, @stop)}{pick(invisibles, @ends.1)}"
 }
 
-// Adds a parcel with this one owner, as an agent would, and returns the name that it's under.
-fn State.enter_root(edit self, id: Code, owner: Name) -> Name {
-  @add_parcel(id, "")
-  _ = commands.change_parcel(edit self, id, :convey(root_deed(owner)), policy.read(policy_file))
-  @parcel(id).title.deeds[0].grantees[0]
-}
-
-fn State.record_death(edit self, name: Name, day: time.Date?) {
-  _ = commands.change_person(edit self, name, :died(day))
-}
-
 test "names that read alike are one person, whose death any of them records" (
   first: Spelling,
   second: Spelling,
   third: Spelling,
   is_from_earlier_build: Bool,
 ) {
-  var state = State {}
-  if is_from_earlier_build { state.file_unchecked(first.name()) }
-  expect state.enter_root("P1", first.name()) == first.name()
-  expect state.enter_root("P2", second.name()) == first.name()
+  var desk = Desk()
+  if is_from_earlier_build { file_unchecked(edit desk.state, first.name()) }
+  desk.prepare(["new P1", "root 1900-01-01 {first.name()}"])
+  expect desk.state.first_owner("P1") == first.name()
+  desk.prepare(["new P2", "root 1900-01-01 {second.name()}"])
+  expect desk.state.first_owner("P2") == first.name()
 
-  state.record_death(third.name(), date("1970-01-01"))
-  expect state.verdict_with_owner(first.name()) is :unresolved
+  desk.prepare(["died 1970-01-01 {third.name()}"])
+  expect desk.state.verdict_with_owner(first.name()) is :unresolved
 }
 
 test "of two on file that read alike, each can still be named, and a death covers both" (
@@ -332,14 +304,17 @@ test "of two on file that read alike, each can still be named, and a death cover
 ) {
   if unicode.equals_no_case(unicode.nfc(first.name()), unicode.nfc(second.name())) { return }
   twins = [first.name(), second.name()]
-  var state = State {}
-  for name in twins { state.file_unchecked(name) }
-  for at, name in twins { expect state.enter_root("P{at}", name) == name }
+  var desk = Desk()
+  for name in twins { file_unchecked(edit desk.state, name) }
+  for at, name in twins {
+    desk.prepare(["new P{at}", "root 1900-01-01 {name}"])
+    expect desk.state.first_owner("P{at}") == name
+  }
 
-  state.record_death(third.name(), date("1970-01-01"))
-  for name in twins { expect state.verdict_with_owner(name) is :unresolved }
-  state.record_death(third.name(), none)
-  for name in twins { expect state.verdict_with_owner(name) is :no_offer }
+  desk.prepare(["died 1970-01-01 {third.name()}"])
+  for name in twins { expect desk.state.verdict_with_owner(name) is :unresolved }
+  desk.prepare(["alive {third.name()}"])
+  for name in twins { expect desk.state.verdict_with_owner(name) is :no_offer }
 }
 
 type Spellings = List<Spelling> where 1 <= it.size <= 4
@@ -347,20 +322,17 @@ type Spellings = List<Spelling> where 1 <= it.size <= 4
 test "however many spellings of one name own a parcel, they're all shown, and it isn't cleared" (
   spellings: Spellings,
 ) {
-  var state = State {}
+  var desk = Desk()
   twins = Map.of(spellings, each => (unicode.name_key(each.name()), each.name())).values()
-  for name in twins { state.file_unchecked(name) }
-  state.add_parcel("A", "")
-  _ = state.run("root 1950-01-01 Ann")
-  deed = Deed { ..root_deed("Bo"), id: "D1", date: date("1960-01-01"), grantor: "Ann" }
-  state.parcel_to_edit("A").title.record(Deed { ..deed, grantees: twins + ["Ann"] })
-  _ = state.run("offer 2025-01-01 5")
-  for name in twins + ["Ann"] {
-    signature = protocol.ParcelChange.answer(1, date("2025-01-05"), name, :signs)
-    _ = commands.change_parcel(edit state, "A", signature, policy.read(policy_file))
-  }
+  for name in twins { file_unchecked(edit desk.state, name) }
+  desk.prepare([
+    "root 1950-01-01 Ann",
+    "convey D1 1960-01-01 all from Ann to {twins.join("; ")}; Ann",
+    "offer 2025-01-01 5",
+  ])
+  for name in twins + ["Ann"] { desk.prepare(["sign 1 2025-01-05 {name}"]) }
 
-  status = state.run("status")
+  status = desk.run("status")
   warnings = status.details.filter(line => line.ends_with(" may be one person"))
   if twins.size == 1 {
     expect status.headline == "cleared" and warnings == []
@@ -369,13 +341,13 @@ test "however many spellings of one name own a parcel, they're all shown, and it
     for name in twins { expect warnings[0].contains(name) }
   }
 
-  expect state.accepts("close 1 2025-02-01") == (twins.size == 1)
+  expect desk.accepts("close 1 2025-02-01") == (twins.size == 1)
 }
 
 test "a death that an earlier build saved for one of two who read alike covers both" {
   var state = State {}
-  for name in ["Ann Lee", "Ann\u{a0}Lee"] { state.file_unchecked(name) }
-  state.people.put("ann lee", Person { name: "Ann Lee", died: date("1970-01-01") })
+  file_unchecked(edit state, "Ann\u{a0}Lee")
+  file_unchecked(edit state, "Ann Lee", died: date("1970-01-01"))
   expect state.verdict_with_owner("Ann\u{a0}Lee") is :unresolved
 }
 
@@ -389,7 +361,7 @@ test "whatever a name is, a full stop for a space or at its end is the same pers
   for first in spellings {
     var state = State {}
     is_new = state.find_person(first) is none
-    if is_new { state.file_unchecked(first) }
+    if is_new { file_unchecked(edit state, first) }
     expected = if is_new { first } else { title.untraced }
     for other in spellings { expect state.person(other).name == expected }
   }
@@ -398,72 +370,67 @@ test "whatever a name is, a full stop for a space or at its end is the same pers
 // It's the one name that isn't in the table of people.
 test "every spelling of ?untraced is the same holder, unless it's on file as another" {
   spelling: Name = each("?untraced.", "?UNTRACED .", "?un\u{ad}traced")
-  var state = State {}
-  expect state.enter_root("P1", spelling) == "?untraced"
+  var desk = Desk()
+  desk.prepare(["new P1", "root 1900-01-01 {spelling}"])
+  expect desk.state.first_owner("P1") == "?untraced"
 
-  state.file_unchecked(spelling)
-  expect state.enter_root("P2", spelling) == spelling
-  expect state.enter_root("P3", "?untraced") == "?untraced"
+  file_unchecked(edit desk.state, spelling)
+  desk.prepare(["new P2", "root 1900-01-01 {spelling}"])
+  expect desk.state.first_owner("P2") == spelling
+  desk.prepare(["new P3", "root 1900-01-01 ?untraced"])
+  expect desk.state.first_owner("P3") == "?untraced"
 }
 
 test "a name that an earlier build saved with a full stop is found without it" {
-  var state = State {}
-  state.file_unchecked("Tom Ray Jr.")
-  state.add_parcel("A", "")
-  expect state.run("person Tom Ray Jr").headline == "Tom Ray Jr. (no contact details)"
-  expect state.run("root 1950-01-01 Tom Ray Jr")
+  var desk = Desk()
+  file_unchecked(edit desk.state, "Tom Ray Jr.")
+  expect desk.run("person Tom Ray Jr").headline == "Tom Ray Jr. (no contact details)"
+  expect desk.run("root 1950-01-01 Tom Ray Jr")
     == Reply { headline: "recorded ROOT 1950-01-01 all from ?untraced to Tom Ray Jr." }
 }
 
 test "names that read differently are different people" {
-  var state = State {}
+  var desk = Desk()
   others: List<Name> = [
     "Jo Lee", "Jó Lee", "JoLee", "Jo-Lee", "Jo'Lee", "Jo Lee Jr", "?Jo Lee", "Jo A. Lee", "J.o Lee",
     "Jo Lee!",
   ]
-  for at, name in others { expect state.enter_root("P{at}", name) == name }
+  for at, name in others {
+    desk.prepare(["new P{at}", "root 1900-01-01 {name}"])
+    expect desk.state.first_owner("P{at}") == name
+  }
 
-  state.record_death("Jo Lee", date("1970-01-01"))
-  expect others.filter(name => state.person(name).died is not none) == ["Jo Lee"]
+  desk.prepare(["died 1970-01-01 Jo Lee"])
+  expect others.filter(name => desk.state.person(name).died is not none) == ["Jo Lee"]
 }
 
 // ## Verdicts on an earlier day
 
 fn State.verdict_on(self, day: Str) -> Verdict {
-  assess_on(self, @parcel("A"), policy.read(policy_file), date(day)).verdict
-}
-
-// Opens A, where Ann Lee is the only owner, and has signed.
-fn State.enter_signed_parcel(edit self) {
-  @add_parcel("A", "")
-  for line in ["root 1950-01-01 Ann Lee", "offer 2025-01-01 5", "sign 1 2025-01-05 Ann Lee"] {
-    _ = @run(line)
-  }
+  assess_on(self, @parcel("A"), sample_policy(), date(day)).verdict
 }
 
 test "a deed or a death counts from its own day on" {
-  var state = State {}
-  state.enter_signed_parcel()
+  var desk = signed_parcel()
   (line, verdict) = each(
     ("died 2025-03-01 Ann Lee", Verdict.unresolved),
     ("convey D1 2025-03-01 all from Ann Lee to ?buyer", Verdict.unresolved),
     ("convey D1 2025-03-01 1/9 of share from Ann Lee to Bo Lee", Verdict.short),
   )
-  _ = state.run(line)
-  expect state.verdict_on("2025-02-28") is :cleared
-  expect state.verdict_on("2025-03-01") == verdict
+  desk.prepare([line])
+  expect desk.state.verdict_on("2025-02-28") is :cleared
+  expect desk.state.verdict_on("2025-03-01") == verdict
 }
 
 test "of two on file who read alike and have different deaths, the earlier counts" {
-  var state = State {}
-  state.enter_signed_parcel()
+  var desk = signed_parcel()
   (first, second) = each(("2025-02-01", "2025-03-01"), ("2025-03-01", "2025-02-01"))
-  state.people.put("ann lee", Person { name: "Ann Lee", died: date(first) })
-  state.people.put("ann lee.", Person { name: "Ann Lee.", died: date(second) })
-  expect state.verdict_on("2025-01-31") is :cleared
-  expect state.verdict_on("2025-02-01") is :unresolved
-  expect state.accepts("sign 1 2025-01-31 Ann Lee")
-  expect not state.accepts("sign 1 2025-02-01 Ann Lee")
+  file_unchecked(edit desk.state, "Ann Lee", died: date(first))
+  file_unchecked(edit desk.state, "Ann Lee.", died: date(second))
+  expect desk.state.verdict_on("2025-01-31") is :cleared
+  expect desk.state.verdict_on("2025-02-01") is :unresolved
+  expect desk.accepts("sign 1 2025-01-31 Ann Lee")
+  expect not desk.accepts("sign 1 2025-02-01 Ann Lee")
 }
 
 // ## Answers, among deeds and deaths
@@ -484,37 +451,21 @@ fn Event.line(self, at: Int) -> Text {
   }
 }
 
-// Ann and Bo share A, which has an offer.
-fn shared_parcel() -> State {
-  var state = State {}
-  state.add_parcel("A", "")
-  for line in ["root 1950-01-01 Ann; Bo", "offer 2025-01-01 5"] { _ = state.run(line) }
-  state
-}
-
-// As in the server, a line that's refused changes nothing.
-fn State.accepts(edit self, line: Str) -> Bool {
-  var draft = copy self
-  _ = draft.run(line) catch _ { return false }
-  self = draft
-  true
-}
-
 fn State.anns_answer(self) -> Answer? { @parcel("A").offers.current()?.answers.get("Ann") }
 
 test "repeating accepted answers never undoes a refusal, or enlarges or shrinks a signature" (
   events: Events,
 ) {
-  var state = shared_parcel(), accepted = List<Text>()
+  var desk = shared_parcel(), accepted = List<Text>()
   for at, event in events {
-    if state.accepts(event.line(at)) and event is :signs(_) | :refuses(_) {
+    if desk.accepts(event.line(at)) and event is :signs(_) | :refuses(_) {
       accepted.push(event.line(at))
     }
 
-    var pasted = copy state
+    var pasted = copy desk
     for line in accepted + accepted.reversed() {
       _ = pasted.accepts(line)
-      expect pasted.anns_answer() == state.anns_answer()
+      expect pasted.state.anns_answer() == desk.state.anns_answer()
     }
   }
 }
@@ -523,20 +474,20 @@ test "a deed or death that's dated after an answer makes no difference to it" (
   events: Events,
   day: Day,
 ) {
-  var state = shared_parcel(), without_later = shared_parcel()
+  var desk = shared_parcel(), without_later = shared_parcel()
   for at, event in events {
     line = event.line(at)
     match event {
       :signs(on) | :refuses(on) => if on <= day {
-        expect state.accepts(line) == without_later.accepts(line)
-        expect state.anns_answer() == without_later.anns_answer()
+        expect desk.accepts(line) == without_later.accepts(line)
+        expect desk.state.anns_answer() == without_later.state.anns_answer()
       }
-      :buys(on, _) | :sells(on, _) => if state.accepts(line) and on <= day {
-        _ = without_later.run(line)
+      :buys(on, _) | :sells(on, _) => if desk.accepts(line) and on <= day {
+        without_later.prepare([line])
       }
       :dies(on) => {
-        _ = state.run(line)
-        _ = without_later.run(if on <= day { line } else { "alive Ann" })
+        desk.prepare([line])
+        without_later.prepare([if on <= day { line } else { "alive Ann" }])
       }
     }
   }
@@ -560,20 +511,20 @@ fn cents_in(text: Str) -> Int {
 test "a report never asks for more than is left of the offer, but for the amount that it warns of" (
   reclosings: Reclosings,
 ) {
-  var state = shared_parcel(), paid = 0
-  for line in ["route R 1", "cross R 0 1 A"] { _ = state.run(line) }
+  var desk = shared_parcel(), paid = 0
+  desk.prepare(["route R 1", "cross R 0 1 A"])
   for round, Reclosing { owners, offer, payments } in reclosings {
     grantees = Set.of(owners).map(owner => "N{owner}")
-    _ = state.accepts("reopen")
-    _ = state.run("amend ROOT 1950-01-01 all from ?untraced to {grantees.join("; ")}")
-    _ = state.accepts("offer 2025-01-01 {offer}")
-    number = state.parcel("A").offers.current()?.number else panic("it has an offer")
-    for name in grantees { _ = state.run("sign {number} 2025-01-1{round} {name}") }
-    _ = state.run("close {number} 2025-02-01")
+    _ = desk.accepts("reopen")
+    desk.prepare(["amend ROOT 1950-01-01 all from ?untraced to {grantees.join("; ")}"])
+    _ = desk.accepts("offer 2025-01-01 {offer}")
+    number = desk.state.parcel("A").offers.current()?.number else panic("it has an offer")
+    for name in grantees { desk.prepare(["sign {number} 2025-01-1{round} {name}"]) }
+    desk.prepare(["close {number} 2025-02-01"])
 
     for at, (payee, dollars) in payments {
-      if state.accepts("pay K{round}-{at} 2025-02-01 {dollars} N{payee}") { paid += dollars * 100 }
-      debts = state.run("report R").details.filter(line => line.starts_with("    A: "))
+      if desk.accepts("pay K{round}-{at} 2025-02-01 {dollars} N{payee}") { paid += dollars * 100 }
+      debts = desk.run("report R").details.filter(line => line.starts_with("    A: "))
       for debt in debts {
         overpaid = cents_in(debt.cut('(').1 else "")
         expect debts.sum(each => cents_in(each)) - overpaid == offer * 100 - paid
@@ -585,29 +536,26 @@ test "a report never asks for more than is left of the offer, but for the amount
 // ## The size of a report
 
 test "payments count toward a report's limit, even with no closing" {
-  var state = State {}
-  state.add_parcel("A", "")
-  for line in ["dispute a lien", "route R 1001", "cross R 1000 1001 A"] { _ = state.run(line) }
+  var desk = Desk()
+  desk.prepare(["dispute a lien", "route R 1001", "cross R 1000 1001 A"])
   check = Check { id: "K", date: date("2025-01-01"), cents: 1, payee: "Ann" }
   for at in 0..1_000 {
-    state.add_parcel("P{at}", "")
-    _ = state.run("cross R {at} {at + 1} P{at}")
+    desk.prepare(["new P{at}", "cross R {at} {at + 1} P{at}"])
     for number in 0..100 {
-      state.ledger.record("P{at}", Check { ..check, id: "K{number}" }, 100)
+      desk.state.ledger.record("P{at}", Check { ..check, id: "K{number}" }, 100)
     }
   }
 
-  expect survey.memory_needed(state, "R", Span { from: 0, to: 1_000 }) > 0
-  expect survey.memory_needed(state, "R", none) fails Refusal {
+  expect survey.memory_needed(desk.state, "R", Span { from: 0, to: 1_000 }) > 0
+  expect survey.memory_needed(desk.state, "R", none) fails Refusal {
     reason: "that's too much for one report, so ask for a part: report ROUTE FROM TO",
   }
 }
 
 test "a report reserves memory for a closing's owners after their deeds are voided" {
-  var state = State {}
-  state.enter_signed_parcel()
-  for line in ["close 1 2025-02-01", "route R 1", "cross R 0 1 A"] { _ = state.run(line) }
-  needed = survey.memory_needed(state, "R", none)
-  _ = state.run("void ROOT")
-  expect survey.memory_needed(state, "R", none) == needed
+  var desk = signed_parcel()
+  desk.prepare(["close 1 2025-02-01", "route R 1", "cross R 0 1 A"])
+  needed = survey.memory_needed(desk.state, "R", none)
+  desk.prepare(["void ROOT"])
+  expect survey.memory_needed(desk.state, "R", none) == needed
 }
