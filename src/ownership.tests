@@ -1,18 +1,14 @@
-import ./helpers { share }
-
-fn Ownership.listing(self) -> Text {
-  @parts.keys().sorted().map(owner => "{owner} {@share_of(owner)}").join(", ")
-}
+import ./helpers { listing, share }
 
 test "a conveyance moves exactly its share, and an owner who gives up all is dropped" {
   var owners = Ownership.sole("Ann")
   owners.convey("Ann", "Bo", share("1/3"))
   owners.convey("Ann", "Cy", share("1/4"))
   owners.convey("Bo", "Cy", share("1/7"))
-  expect owners.listing() == "Ann 5/12, Bo 4/21, Cy 11/28"
+  expect listing(owners) == "Ann 5/12, Bo 4/21, Cy 11/28"
 
   owners.convey("Ann", "Bo", share("10/24"))
-  expect owners.listing() == "Bo 17/28, Cy 11/28"
+  expect listing(owners) == "Bo 17/28, Cy 11/28"
   expect "{owners.whole}" == "84"
 }
 
@@ -22,7 +18,7 @@ test "nobody conveys more than they hold, by however little" {
   barely_more = share("{"3".repeat(39)}4/1{"0".repeat(40)}")
   expect owners.convey("Bo", "Cy", barely_more) fails MoreThanHeld { .. }
   expect owners.convey("Cy", "Bo", share("1/1000")) fails MoreThanHeld { .. }
-  expect owners.listing() == "Ann 2/3, Bo 1/3"
+  expect listing(owners) == "Ann 2/3, Bo 1/3"
 }
 
 test "the common denominator may have a hundred digits" {

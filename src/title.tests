@@ -1,4 +1,4 @@
-import ./helpers { date, share }
+import ./helpers { date, listing, share }
 import ./refusal { Refusal }
 
 fn deed(id: Code, day: Str, portion: Portion, grantor: Name, grantees: List<Name>) -> Deed {
@@ -6,10 +6,6 @@ fn deed(id: Code, day: Str, portion: Portion, grantor: Name, grantees: List<Name
 }
 
 fn everything() -> Portion { :of_share(share("1")) }
-
-fn listing(owners: Ownership) -> Text {
-  owners.parts.keys().sorted().map(owner => "{owner} {owners.share_of(owner)}").join(", ")
-}
 
 // Ann has owned it since 1900, and gave half to Bo in 1950.
 fn family_title() -> Title {
