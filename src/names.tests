@@ -313,6 +313,38 @@ test "a death that an earlier build saved for one of two who read alike covers b
   expect state.verdict_with_owner("Ann\u{a0}Lee") is :unresolved
 }
 
+test "two who read alike are each shown with their own death, and `alive` takes back both" {
+  var desk = Desk()
+  file_unchecked(edit desk.state, "Ali Demir", died: date("2025-03-01"))
+  file_unchecked(edit desk.state, "ALİ DEMİR", died: date("2025-02-01"))
+  desk.prepare(["new E", "root 1950-01-01 Ali Demir; ALİ DEMİR"])
+  expect desk.run("person Ali Demir").headline == "Ali Demir, died 2025-03-01 (no contact details)"
+  expect desk.run("person ALİ DEMİR").headline == "ALİ DEMİR, died 2025-02-01 (no contact details)"
+
+  lines: List<Text> = [
+    "ALİ DEMİR: 1/2",
+    "Ali Demir: 1/2",
+    "unresolved: convey the estate of ALİ DEMİR",
+    "unresolved: convey the estate of Ali Demir",
+    "unresolved: ALİ DEMİR and Ali Demir may be one person",
+  ]
+  expect desk.run("owners") == Reply { headline: "2 owners", details: lines }
+  expect desk.run("owners 2025-06-01") == Reply { headline: "2 owners", details: lines[..2] }
+  desk.prepare(["alive ALİ DEMİR"])
+  expect desk.run("owners").details == lines.filter(line => not line.contains("estate"))
+}
+
+test "a spelling with no death of its own is shown with the first other's, and ?untraced with none" {
+  var desk = Desk()
+  file_unchecked(edit desk.state, "Di", died: date("2025-03-01"))
+  file_unchecked(edit desk.state, "Di.", died: date("2025-02-01"))
+  file_unchecked(edit desk.state, "Dı")
+  expect desk.run("person Dı").headline == "Dı, died 2025-03-01 (no contact details)"
+
+  file_unchecked(edit desk.state, "\u{200b}?untraced", died: date("2025-02-01"))
+  expect desk.run("person ?untraced").headline == "?untraced (no contact details)"
+}
+
 test "whatever a name is, a full stop for a space or at its end is the same person" (
   start: Text,
   end: Text,

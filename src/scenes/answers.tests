@@ -83,6 +83,41 @@ test "a signature can be entered after its signer's death, if it's dated before 
   })
 }
 
+test "a seller's refusal keeps the offer from being retracted, but doesn't block a closing" {
+  with_server(() => {
+    connect("a")
+    prepare("a", [
+      "new B",
+      "root 1950-01-01 Lu; Mo",
+      "convey D1 2025-06-01 all from Lu to Mo",
+      "signing",
+      "offer 2025-01-01 500",
+      "refuse 1 2025-01-05 Lu",
+    ])
+    play(
+      "a",
+      """
+        > retract 1
+        error: offer 1 has been answered
+        > sign 1 2025-06-01 Mo
+        ok Mo signed offer 1
+        > status
+        ok cleared
+          offer 1 of 2025-01-01 is $500.00
+          1 has signed, and the policy needs at least 1
+          Mo: 1, $500.00, signed
+        > close 1 2025-06-01
+        ok closed offer 1 on 2025-06-01
+        > status
+        ok closed
+          offer 1 of 2025-01-01 is $500.00
+          closed on 2025-06-01
+          Mo: 1, due $500.00, paid $0.00
+        """,
+    )
+  })
+}
+
 // ## Answering again
 
 // Opens C, where Gus Oak signed for 1/4, and has since turned out to hold 1/2.
@@ -185,5 +220,30 @@ test "a refusal and a signature of one day don't enlarge that day's signature" {
     ])
     refuse_all("a", ["sign 1 2025-01-05 Al Oak"])
     expect verdict("a") == "ok needs signatures"
+  })
+}
+
+// ## Which reason is given
+
+test "of several reasons to refuse, a death comes first, then a closing, the share and the offer" {
+  with_server(() => {
+    connect("a")
+    prepare("a", ["new A", "root 1950-01-01 Ann", "signing"])
+    for line in ["close 1 2025-02-01", "retract 1", "erase 1 Ann", "sign 1 2025-01-05 Ann"] {
+      expect send("a", line) == "error: no offer has been made"
+    }
+
+    expect send("a", "sign 1 1949-01-05 Ann")
+      == "error: Ann didn't own a share of this parcel on 1949-01-05"
+    prepare("a", [
+      "offer 2025-01-01 500",
+      "sign 1 2025-01-05 Ann",
+      "close 1 2025-02-01",
+      "died 2025-03-01 Ann",
+    ])
+    expect send("a", "sign 1 2025-03-01 Ann") == "error: Ann has died, so the heirs have to answer"
+    for line in ["sign 1 2025-02-28 Ann", "sign 1 1949-01-05 Ann", "close 2 2025-02-01"] {
+      expect send("a", line) == "error: this parcel has a closing, dated 2025-02-01"
+    }
   })
 }

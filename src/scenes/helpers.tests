@@ -153,3 +153,21 @@ pub fn prepare_five_parcels(connection: Str) {
   for parcel in ["A", "B", "E"] { prepare_signed_offer(connection, parcel, "Ann Lee") }
   prepare(connection, ["close 1 2025-02-01"])
 }
+
+// Opens C, where Bo had $300 and Cy $200 before it was closed again for Di and Ed.
+pub fn prepare_reclosed_parcel(connection: Str) {
+  prepare(connection, ["new C", "root 1950-01-01 Bo; Cy; Di", "signing", "offer 2025-01-01 900"])
+  for owner in ["Bo", "Cy", "Di"] { prepare(connection, ["sign 1 2025-01-05 {owner}"]) }
+  prepare(connection, [
+    "close 1 2025-02-01",
+    "pay K1 2025-02-02 300 Bo",
+    "pay K2 2025-02-02 200 Cy",
+    "title",
+    "amend ROOT 1950-01-01 all from ?untraced to Di; Ed",
+    "signing",
+    "reopen",
+    "sign 1 2025-03-01 Di",
+    "sign 1 2025-03-01 Ed",
+    "close 1 2025-03-01",
+  ])
+}

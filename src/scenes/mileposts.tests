@@ -2,8 +2,8 @@
 import server/scenarios
 import ../main { with_server }
 import ./helpers {
-  connect, connect_after_power_loss, exchange, play, prepare, prepare_five_parcels, prepare_route,
-  send,
+  connect, connect_after_power_loss, exchange, play, prepare, prepare_five_parcels,
+  prepare_reclosed_parcel, prepare_route, prepare_signed_offer, send,
 }
 
 with scenarios
@@ -109,6 +109,21 @@ test "a cleared or closed line runs past FROM or TO only over ground of its own 
           0.76-0.94 mi: cleared
         """,
     )
+  })
+}
+
+test "a closed line doesn't run past TO over a closing that's in doubt" {
+  with_server(() => {
+    connect("a")
+    prepare_signed_offer("a", "A", "Ann")
+    prepare("a", ["close 1 2025-02-01", "died 2025-03-01 Ann"])
+    prepare_reclosed_parcel("a")
+    prepare_route("a", "S", 60, ["0 30 A", "30 60 C"])
+    expect send("a", "mileposts S 0 30") == "ok S by milepost\n  0.00-0.01 mi: closed"
+
+    prepare("a", ["title", "dispute a lien"])
+    expect send("a", "mileposts S 0 30") == "ok S by milepost"
+    expect send("a", "mileposts S") == "ok S by milepost\n  0.00-0.01 mi: C, closing in doubt"
   })
 }
 

@@ -3,8 +3,8 @@ import server/scenarios
 import ../main { with_server }
 import ./helpers {
   connect, connect_after_power_loss, farm_payments, play, prepare, prepare_closed_farm,
-  prepare_half_sold_parcel, prepare_lee_farm, prepare_route, prepare_signed_offer,
-  prepare_sold_farm, refuse_all, send, verdict,
+  prepare_half_sold_parcel, prepare_lee_farm, prepare_reclosed_parcel, prepare_route,
+  prepare_signed_offer, prepare_sold_farm, refuse_all, send, verdict,
 }
 
 with scenarios
@@ -169,5 +169,34 @@ test "a debt comes with a warning while anyone is overpaid on its parcel" {
     expect send("a", "report R").lines().has("      H: $400.00")
     expect send("a", "pay K1 2025-02-02 400 Ann Lee")
       == "ok recorded payment K1 2025-02-02 $400.00 Ann Lee"
+  })
+}
+
+test "a payment that's moved to another name can't be dated before the new closing" {
+  with_server(() => {
+    connect("a")
+    prepare_reclosed_parcel("a")
+    prepare_route("a", "R", 100, ["0 100 C"])
+    play(
+      "a",
+      """
+        > report R
+        ok R has 0 of 100 ft cleared, and 100 ft closed
+          stretches:
+            0-100 ft: closed
+          people to pay:
+            Di (no contact details):
+              C: $450.00 ($500.00 overpaid on this parcel)
+            Ed (no contact details):
+              C: $450.00 ($500.00 overpaid on this parcel)
+        > unpay K1
+        ok removed payment K1 2025-02-02 $300.00 Bo
+        > pay K1 2025-02-02 300 Ed
+        error: the closing wasn't until 2025-03-01
+        > pay K1 2025-03-01 300 Ed
+        ok recorded payment K1 2025-03-01 $300.00 Ed
+          $200.00 overpaid on this parcel
+        """,
+    )
   })
 }

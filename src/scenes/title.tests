@@ -137,3 +137,23 @@ test "what's recorded about a person holds for every parcel" {
     )
   })
 }
+
+test "contact details can be cleared, and ?untraced takes none" {
+  with_server(() => {
+    connect("a")
+    prepare("a", ["new P", "root 1950-01-01 Ed", "contact Ed; 555-0100"])
+    play(
+      "a",
+      """
+        > contact Ed;
+        ok Ed (no contact details)
+        > contact Ed
+        error: usage: contact NAME; DETAILS
+        > person ?UNTRACED.
+        ok ?untraced (no contact details)
+        > contact ?untraced; x
+        error: ?untraced isn't a known person
+        """,
+    )
+  })
+}
