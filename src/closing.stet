@@ -12,7 +12,7 @@ import ./parcel { Parcel }
 import ./payments
 import ./policy { Policy }
 import ./refusal { refusal }
-import ./standing { assess_on }
+import ./standing { standing_on }
 import ./state { State }
 import ./title { Deed, Title }
 
@@ -40,7 +40,7 @@ pub fn close(
       and parcel.offers.current() is some(offer)
       and offer.number == number
       and every _, answer in offer.answers { answer.date <= date }
-      and assess_on(state, parcel, policy, date).verdict is :cleared)
+      and standing_on(state, parcel, policy, date).verdict is :cleared)
 
   // It fixes that day's owners and shares, so it doesn't start out in doubt.
   claim if succeeds { result.date == date and result.stands(state, parcel) }
@@ -57,7 +57,7 @@ pub fn close(
     if answer.date > date { fail refusal("{owner} answered later, on {answer.date}") }
   }
 
-  standing = assess_on(state, parcel, policy, date)
+  standing = standing_on(state, parcel, policy, date)
   if standing.verdict is not :cleared {
     fail refusal("the parcel isn't cleared as of {date} ({standing.verdict.label})")
   }

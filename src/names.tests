@@ -4,9 +4,9 @@ import ./fraction { Fraction }
 import ./helpers { date, sample_policy }
 import ./parcel { Parcel }
 import ./refusal { Refusal }
-import ./standing { Verdict, assess }
 import ./state { State, empty_state, file_unchecked }
 import ./title { Deed }
+import ./verdict { Verdict, assess }
 import ./views { Reply }
 
 // The verdict on a parcel that has this one owner, and no offer. The name needn't be one that an
@@ -21,7 +21,7 @@ fn State.verdict_with_owner(self, name: Name) -> Verdict {
     grantees: [name],
   })
 
-  assess(self, parcel, sample_policy()).verdict
+  assess(self, parcel, sample_policy()).verdict()
 }
 
 // The name that a parcel's root deed was recorded under.

@@ -1,4 +1,5 @@
-// Whether a parcel is cleared, and why. It's worked out afresh each time, and never stored.
+// Whether a parcel that has no closing is cleared, and why. For any parcel's verdict, call `assess`
+// in verdict.stet.
 import time
 import ./chain
 import ./defects { Defect }
@@ -10,16 +11,7 @@ import ./parcel { Parcel }
 import ./policy { Policy, Tier, signed_share }
 import ./state { State }
 import ./title { Deed }
-
-// A parcel with a closing has one of the last two, which closing.stet decides.
-pub table Verdict | label: Str {
-  unresolved      | "ownership unresolved"
-  no_offer        | "no offer made"
-  short           | "needs signatures"
-  cleared         | "cleared"
-  in_doubt        | "closing in doubt"
-  closed          | "closed"
-}
+import ./verdict { Verdict }
 
 // Only `judge` makes one.
 pub type Standing {
@@ -91,8 +83,8 @@ pub spec fn Standing.describes(self, state: State, parcel: Parcel) -> Bool {
     }
 }
 
-// It takes no notice of a closing, so look for one first.
-pub fn assess(state: State, parcel: Parcel, policy: Policy) -> Standing {
+pub fn standing_of(state: State, parcel: Parcel, policy: Policy) -> Standing {
+  proved require parcel.closing is none
   claim identical(result.owners, parcel.title.owners())
   claim result.describes(state, parcel)
   claim result.verdict is not :in_doubt | :closed
@@ -127,8 +119,8 @@ pub fn assess(state: State, parcel: Parcel, policy: Policy) -> Standing {
   judge(parcel, owners, state.dead_among(owners), policy)
 }
 
-// As `assess`, with the deeds and deaths that are dated after `date` left out.
-pub fn assess_on(state: State, parcel: Parcel, policy: Policy, date: time.Date) -> Standing {
+// As `standing_of`, with the deeds and deaths that are dated after `date` left out.
+pub fn standing_on(state: State, parcel: Parcel, policy: Policy, date: time.Date) -> Standing {
   spec deeds = chain.dated_through(parcel.title.deeds, date)
   claim chain.leads_to(deeds, result.owners)
   claim every person: Text {

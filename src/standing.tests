@@ -3,7 +3,7 @@ import ./helpers { date, sample_policy }
 import ./state { file_unchecked }
 
 fn State.verdict_on(self, day: Str) -> Verdict {
-  assess_on(self, @parcel("A"), sample_policy(), date(day)).verdict
+  standing_on(self, @parcel("A"), sample_policy(), date(day)).verdict
 }
 
 test "a deed or a death counts from its own day on" {

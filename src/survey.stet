@@ -7,9 +7,10 @@ import ./policy { Policy }
 import ./refusal { refusal }
 import ./requests { Request, asks_everyone, is_right }
 import ./route { Crossing, Span, are_in_order }
-import ./standing { Progress, Verdict, assess, has_clean_title }
+import ./standing { Progress, has_clean_title }
 import ./state { State }
 import ./stretches { Done, Ground, Stretch }
+import ./verdict { Verdict, assess, verdict_of }
 
 // This bounds one report's time and memory. Any one parcel is well within it.
 const max_entries = 100_000
@@ -225,31 +226,21 @@ fn Findings.add(edit self, state: State, id: Code, policy: Policy) {
   claim every other: Code { @covers(other) == (other == id or (old self).covers(other)) }
 
   parcel = crossed_parcel(state, id)
-  if parcel.closing is some(closing) {
-    doubts = closing.doubts(state, parcel)
-    if doubts.is_empty() {
+  assessment = assess(state, parcel, policy)
+  verdict = assessment.verdict()
+  match take assessment {
+    :closed(closing) => {
       @done.closed.add(id)
       @debts += closing.debts(id, state.ledger)
-    } else {
-      @obstacles[id] = Obstacle { verdict: :in_doubt, defects: doubts, progress: none }
     }
-
-    return
+    :in_doubt(_, doubts) => @obstacles[id] = Obstacle { verdict, defects: doubts, progress: none }
+    :no_closing(_) if verdict is :cleared => _ = @done.cleared.add(id)
+    :no_closing(standing) => {
+      progress = standing.progress(policy)
+      @obstacles[id] = Obstacle { verdict, defects: standing.defects, progress }
+      @missing += requests.find(state, id, parcel, standing, policy)
+    }
   }
-
-  standing = assess(state, parcel, policy)
-  if standing.verdict is :cleared {
-    @done.cleared.add(id)
-    return
-  }
-
-  @obstacles[id] = Obstacle {
-    verdict: standing.verdict,
-    defects: standing.defects,
-    progress: standing.progress(policy),
-  }
-
-  @missing += requests.find(state, id, parcel, standing, policy)
 }
 
 // ## Just outside the scope
@@ -283,20 +274,12 @@ pub fn is_done_as(
 
     crossing = crossings.first_where(crossing => crossing.span.from <= foot < crossing.span.to)
       else return false
-    if parcels.add(crossing.parcel) and verdict(state, crossing.parcel, policy) != wanted {
-      return false
-    }
+    if not parcels.add(crossing.parcel) { continue }
+    parcel = crossed_parcel(state, crossing.parcel)
+    if assess(state, parcel, policy).verdict() != wanted { return false }
   }
 
   true
-}
-
-fn verdict(state: State, id: Code, policy: Policy) -> Verdict {
-  claim verdict_of(state, id, policy) == result
-
-  parcel = crossed_parcel(state, id)
-  closing = parcel.closing else return assess(state, parcel, policy).verdict
-  if closing.doubts(state, parcel).is_empty() { :closed } else { :in_doubt }
 }
 
 // ## Terms for the claims
@@ -359,14 +342,6 @@ spec fn lists_every_debt(debts: [Debt], state: State, id: Code) -> Bool {
 spec fn crossings_of(state: State, route: Code) -> [Crossing] {
   found = state.routes.row(route) else return []
   found.crossings
-}
-
-spec fn verdict_of(state: State, id: Code, policy: Policy) -> Verdict? {
-  opaque
-
-  parcel = try state.parcels.row(id)
-  closing = parcel.closing else return assess(state, parcel, policy).verdict
-  if closing.stands(state, parcel) { :closed } else { :in_doubt }
 }
 
 spec fn is_in_the_way(state: State, id: Code, policy: Policy) -> Bool {

@@ -9,8 +9,9 @@ import ./parcel { Parcel }
 import ./payments
 import ./policy { Policy }
 import ./protocol { Mode, ParcelView, Verb }
-import ./standing { Standing, Verdict, assess }
+import ./standing { Standing, standing_of }
 import ./state { Person, State }
+import ./verdict { assess }
 
 const page_size = 100
 
@@ -102,14 +103,24 @@ fn list_owners(owners: Ownership) -> Reply {
 
 fn status(state: State, id: Code, parcel: Parcel, policy: Policy) -> Reply {
   claim (result.headline == "cleared")
-    == (parcel.closing is none and assess(state, parcel, policy).verdict is :cleared)
+    == (parcel.closing is none and standing_of(state, parcel, policy).verdict is :cleared)
 
   // **It's shown as closed only while it has a closing that isn't in doubt.**
   claim (result.headline == "closed")
     == (parcel.closing is some(closing) and closing.stands(state, parcel))
 
-  if parcel.closing is some(closing) { return closing_status(state, id, parcel, closing) }
-  standing = assess(state, parcel, policy)
+  assessment = assess(state, parcel, policy)
+  details = match assessment {
+    :no_closing(standing) => describe_standing(parcel, standing, policy)
+    :in_doubt(closing, doubts) =>
+      list_defects(doubts) + describe_closing(state, id, parcel, closing)
+    :closed(closing) => describe_closing(state, id, parcel, closing)
+  }
+
+  Reply { headline: assessment.verdict().label, details }
+}
+
+fn describe_standing(parcel: Parcel, standing: Standing, policy: Policy) -> List<Text> {
   owners = standing.owners
   var details = list_defects(standing.defects)
   if parcel.offers.current() is some(offer) {
@@ -122,13 +133,12 @@ fn status(state: State, id: Code, parcel: Parcel, policy: Policy) -> Reply {
     }
   }
 
-  Reply { headline: standing.verdict.label, details }
+  details
 }
 
-fn closing_status(state: State, id: Code, parcel: Parcel, closing: Closing) -> Reply {
-  doubts = closing.doubts(state, parcel)
+fn describe_closing(state: State, id: Code, parcel: Parcel, closing: Closing) -> List<Text> {
   offer = parcel.offers.current() else panic("a closing's offer can't be retracted")
-  var details = list_defects(doubts) + [write_offer(offer), "closed on {closing.date}"]
+  var details: List<Text> = [write_offer(offer), "closed on {closing.date}"]
   totals = state.ledger.totals(id)
   for name in Set.of(closing.stakes.keys() + totals.keys()).keys().sorted() {
     share = if closing.stakes.get(name) is some(stake) { "{stake.share}" } else { "0" }
@@ -137,8 +147,7 @@ fn closing_status(state: State, id: Code, parcel: Parcel, closing: Closing) -> R
     details.push("{name}: {share}, due {write_amount(due)}, paid {write_amount(paid)}{mark}")
   }
 
-  verdict: Verdict = if doubts.is_empty() { :closed } else { :in_doubt }
-  Reply { headline: verdict.label, details }
+  details
 }
 
 pub fn overpayment(cents: Int) -> Text { "{write_amount(cents)} overpaid on this parcel" }
