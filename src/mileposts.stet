@@ -5,6 +5,7 @@ import ./route { Span }
 import ./state { State }
 import ./stretches { Ground, Stretch }
 import ./survey
+import ./verdict { Verdict, assess, verdict_of }
 
 const feet_per_mile = 5_280
 
@@ -58,20 +59,56 @@ fn widen(state: State, route: Code, take found: List<Stretch>, policy: Policy) -
   if edit found.first() is some(first) {
     from = nearest_post(first.span.from) * feet_per_mile / 100
     if from < first.span.from
-        and survey.is_done_as(first.ground, from, first.span.from, state, route, policy) {
+        and is_done_as(first.ground, from, first.span.from, state, route, policy) {
       first.span = Span { ..first.span, from }
     }
   }
 
   if edit found.last() is some(last) {
     to = (nearest_post(last.span.to) * feet_per_mile).ceil_div(100)
-    if last.span.to < to
-        and survey.is_done_as(last.ground, last.span.to, to, state, route, policy) {
+    if last.span.to < to and is_done_as(last.ground, last.span.to, to, state, route, policy) {
       last.span = Span { ..last.span, to }
     }
   }
 
   found
+}
+
+// Whether `ground` is cleared or closed, and so is each of a few feet. Their parcels don't count
+// toward a report's limit, so they're judged one at a time, and nothing is kept.
+fn is_done_as(
+  ground: Ground,
+  from: Int,
+  to: Int,
+  state: State,
+  route: Code,
+  policy: Policy,
+) -> Bool {
+  claim if result {
+    ground is :cleared | :closed
+      and every foot in from..to { survey.is_true_at(ground, foot, state, route, policy) }
+  }
+
+  wanted: Verdict = match ground {
+    :cleared => :cleared
+    :closed => :closed
+    :blocked(_) | :unmapped => return false
+  }
+
+  crossings = (state.routes.get(route) else panic("the route has just been surveyed")).crossings
+  var parcels = Set<Code>()
+  for foot in from..to {
+    invariant every id in parcels { verdict_of(state, id, policy) == wanted }
+    invariant every done in from..foot { survey.is_true_at(ground, done, state, route, policy) }
+
+    crossing = crossings.first_where(crossing => crossing.span.from <= foot < crossing.span.to)
+      else return false
+    if not parcels.add(crossing.parcel) { continue }
+    parcel = state.crossed_parcel(crossing.parcel)
+    if assess(state, parcel, policy).verdict() != wanted { return false }
+  }
+
+  true
 }
 
 // Each end goes to its nearest milepost, except that a cleared or closed stretch never grows. It

@@ -68,7 +68,8 @@ fn title_work(obstacles: Map<Code, Obstacle>) -> List<Text> {
   lines
 }
 
-// The requests are freed as they're written, to stay within the memory that a report reserves.
+// The requests are freed as they're written, which lowers a report's peak memory. Even so, the
+// largest report takes over twice what budget.stet reserves for it.
 fn contact_list(state: State, take requests: List<Request>) -> List<Text> {
   var lines = Map<Text, List<Text>>()
   for request in take requests {

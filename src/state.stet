@@ -62,6 +62,10 @@ pub fn State.parcel(self, id: Code) -> Parcel {
   @parcels.get(id) else fail refusal("there is no parcel {id}")
 }
 
+pub fn State.crossed_parcel(self, id: Code) -> Parcel {
+  @parcels.get(id) else panic("a route only crosses parcels that exist")
+}
+
 pub fn State.parcel_to_edit(edit self, id: Code) -> edit Parcel fails Refusal {
   edit parcel = @parcels.get_to_edit(id) else fail refusal("there is no parcel {id}")
   parcel

@@ -4,7 +4,6 @@ import ./defects { Defect }
 import ./fields { Code }
 import ./parcel { Parcel }
 import ./policy { Policy }
-import ./refusal { refusal }
 import ./requests { Request, asks_everyone, is_right }
 import ./route { Crossing, Span, are_in_order }
 import ./standing { Progress, has_clean_title }
@@ -12,15 +11,12 @@ import ./state { State }
 import ./stretches { Done, Ground, Stretch }
 import ./verdict { Verdict, assess, verdict_of }
 
-// This bounds one report's time and memory. Any one parcel is well within it.
-const max_entries = 100_000
-
 // ## The scope
 
 // What one report covers.
-type Scope { part: Span, crossed: List<Crossing>, parcels: Set<Code> }
+pub data Scope { part: Span, crossed: List<Crossing>, parcels: Set<Code> }
 
-fn scope(state: State, id: Code, wanted: Span?) -> Scope {
+pub fn scope(state: State, id: Code, wanted: Span?) -> Scope {
   claim succeeds
     == (state.routes.row(id) is some(found) and (wanted else found.whole).to <= found.whole.to)
   claim if succeeds {
@@ -34,32 +30,6 @@ fn scope(state: State, id: Code, wanted: Span?) -> Scope {
   route.check_reaches(part)
   crossed = route.crossings_in(part)
   Scope { part, crossed, parcels: Set.of(crossed.map(crossing => crossing.parcel)) }
-}
-
-// Refuses a report that's too large. An entry, which is a transfer, a dispute or a payment, took
-// about 1 KB when measured with the longest names and shares. This leaves room for contact details.
-pub fn memory_needed(state: State, route: Code, wanted: Span?) -> Int {
-  covered = scope(state, route, wanted)
-  var entries = 0, leftover_owners = 0
-  for id in covered.parcels {
-    parcel = crossed_parcel(state, id)
-    transfers = parcel.title.transfer_count()
-    entries += transfers + parcel.disputes.size + state.ledger.count_for(id)
-    if entries > max_entries {
-      fail refusal("that's too much for one report, so ask for a part: report ROUTE FROM TO")
-    }
-
-    // A closing's owners may be listed as dead even after their deeds have been voided.
-    if parcel.closing is some(closing) {
-      leftover_owners += max(closing.stakes.size - transfers, 0)
-    }
-  }
-
-  (entries + leftover_owners + covered.crossed.size) * 2_048
-}
-
-fn crossed_parcel(state: State, id: Code) -> Parcel {
-  state.parcels.get(id) else panic("a route only crosses parcels that exist")
 }
 
 // ## The survey
@@ -225,7 +195,7 @@ fn Findings.add(edit self, state: State, id: Code, policy: Policy) {
   claim @are_true(state, policy)
   claim every other: Code { @covers(other) == (other == id or (old self).covers(other)) }
 
-  parcel = crossed_parcel(state, id)
+  parcel = state.crossed_parcel(id)
   assessment = assess(state, parcel, policy)
   verdict = assessment.verdict()
   match take assessment {
@@ -244,43 +214,6 @@ fn Findings.add(edit self, state: State, id: Code, policy: Policy) {
 }
 
 // ## Just outside the scope
-
-// Whether `ground` is cleared or closed, and so is each of a few feet. Their parcels don't count
-// toward a report's limit, so they're judged one at a time, and nothing is kept.
-pub fn is_done_as(
-  ground: Ground,
-  from: Int,
-  to: Int,
-  state: State,
-  route: Code,
-  policy: Policy,
-) -> Bool {
-  claim if result {
-    ground is :cleared | :closed
-      and every foot in from..to { is_true_at(ground, foot, state, route, policy) }
-  }
-
-  wanted: Verdict = match ground {
-    :cleared => :cleared
-    :closed => :closed
-    :blocked(_) | :unmapped => return false
-  }
-
-  crossings = (state.routes.get(route) else panic("the route has just been surveyed")).crossings
-  var parcels = Set<Code>()
-  for foot in from..to {
-    invariant every id in parcels { verdict_of(state, id, policy) == wanted }
-    invariant every done in from..foot { is_true_at(ground, done, state, route, policy) }
-
-    crossing = crossings.first_where(crossing => crossing.span.from <= foot < crossing.span.to)
-      else return false
-    if not parcels.add(crossing.parcel) { continue }
-    parcel = crossed_parcel(state, crossing.parcel)
-    if assess(state, parcel, policy).verdict() != wanted { return false }
-  }
-
-  true
-}
 
 // ## Terms for the claims
 

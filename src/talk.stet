@@ -7,6 +7,7 @@ import server/auth_throttle
 import server/config
 import server/listener
 import server/rules
+import ./budget
 import ./commands
 import ./fields { Code }
 import ./policy { Policy }
@@ -15,7 +16,6 @@ import ./refusal { Refusal, refusal }
 import ./report
 import ./route { Span }
 import ./state { State, database }
-import ./survey
 import ./views { Reply }
 
 const max_line_size = 4_096
@@ -199,7 +199,7 @@ fn read_route(
   view: pure fn(State) -> Reply fails Refusal uses nothing,
 ) -> Reply {
   snapshot = database.state()
-  connection.reserve_memory(long_read(snapshot, state => survey.memory_needed(state, id, part)))
+  connection.reserve_memory(long_read(snapshot, state => budget.memory_needed(state, id, part)))
   long_read(snapshot, view)
 }
 
