@@ -2,6 +2,7 @@
 // what each of them is due.
 import time
 import server/store
+import ./allotments
 import ./chain
 import ./defects { Defect }
 import ./fields { Cents, Code }
@@ -9,7 +10,6 @@ import ./fraction { Fraction }
 import ./ledger { Check, Ledger }
 import ./ownership { Ownership }
 import ./parcel { Parcel }
-import ./payments
 import ./policy { Policy }
 import ./refusal { refusal }
 import ./standing { standing_on }
@@ -71,17 +71,20 @@ fn stakes_in(offer: Cents, owners: Ownership) -> Map<Text, Stake> {
   claim every person: Text { result.has(person) == owners.parts.has(person) }
   claim every owner, stake in result { stake.share == owners.share_of(owner) }
 
-  amounts = payments.apportion(offer, owners)
+  amounts = allotments.apportion(offer, owners)
   var stakes = Map<Text, Stake>()
-  for at, payment in amounts {
+  for at, allotment in amounts {
     invariant stakes.keys() == amounts[..at].map(done => done.owner)
     invariant stakes.values().sum(stake => stake.due) == amounts[..at].sum(done => done.cents)
     invariant every owner, stake in stakes {
       stake.share == owners.share_of(owner) and is_within_a_cent(stake, offer)
     }
 
-    prove not stakes.has(payment.owner)
-    stakes[payment.owner] = Stake { share: owners.share_of(payment.owner), due: payment.cents }
+    prove not stakes.has(allotment.owner)
+    stakes[allotment.owner] = Stake {
+      share: owners.share_of(allotment.owner),
+      due: allotment.cents,
+    }
   }
 
   stakes

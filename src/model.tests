@@ -151,7 +151,7 @@ pub fn World.after(self, lot: Lot, entry: Entry) -> World? {
       earlier = then.parcels[lot]
       if offer.answers.any((_, answer) => answer.day > day) { return none }
       if then.verdict(earlier) != "cleared" { return none }
-      parcel.closing = Closing { day, held: earlier.held(), dues: earlier.payments(offer.cents) }
+      parcel.closing = Closing { day, held: earlier.held(), dues: earlier.allotments(offer.cents) }
     }
     :reopen => _ = try parcel.closing.take()
     :pay(number, day, amount, payee) => {
@@ -275,18 +275,18 @@ fn Parcel.is_holding_out(self, owner: Int) -> Bool {
   @stance(owner) != "signed" and not @are_enough(@owners().filter(other => other != owner))
 }
 
-// Each spare cent goes to whoever is furthest below their exact due.
-fn Parcel.payments(self, cents: Int) -> List<Int> {
+// Each spare cent goes to whoever is furthest below their exact share of the offer.
+fn Parcel.allotments(self, cents: Int) -> List<Int> {
   held = @held()
-  var paid = held.map(parts => cents * parts / units)
-  while paid.sum() < cents {
-    paid[
-      @owners().min_by(owner => (paid[owner] * units - cents * held[owner], owner))
+  var allotted = held.map(parts => cents * parts / units)
+  while allotted.sum() < cents {
+    allotted[
+      @owners().min_by(owner => (allotted[owner] * units - cents * held[owner], owner))
         else panic("it has owners")
     ] += 1
   }
 
-  paid
+  allotted
 }
 
 fn World.is_reachable(self, person: Int) -> Bool { person >= 2 and not @dead.has(person) }
@@ -329,9 +329,9 @@ fn Parcel.progress(self) -> Text {
 fn World.terms(self, parcel: Parcel, owner: Int) -> Text {
   share = fraction(parcel.held()[owner])
   offer = parcel.offers.last() else return "{share}, no offer made"
-  payment = money(parcel.payments(offer.cents)[owner])
-  if not @is_reachable(owner) { return "{share}, {payment}, unresolved" }
-  "{share}, {payment}, {parcel.stance(owner)}{if parcel.is_holding_out(owner) { " (must sign)" } else { "" }}"
+  allotment = money(parcel.allotments(offer.cents)[owner])
+  if not @is_reachable(owner) { return "{share}, {allotment}, unresolved" }
+  "{share}, {allotment}, {parcel.stance(owner)}{if parcel.is_holding_out(owner) { " (must sign)" } else { "" }}"
 }
 
 pub fn World.status(self, lot: Lot) -> Text {

@@ -1,11 +1,11 @@
 // The signatures that are still missing from one parcel.
+import ./allotments
 import ./chain
 import ./fields { Code }
 import ./fraction { Fraction }
 import ./offers { Stance }
 import ./ownership { Ownership }
 import ./parcel { Parcel }
-import ./payments
 import ./policy { Policy }
 import ./standing { Standing, is_reachable }
 import ./state { State }
@@ -71,7 +71,7 @@ fn offered_amounts(parcel: Parcel, owners: Ownership) -> Map<Text, Int> {
   claim every owner, _ in owners.parts { is_offered(result.get(owner), owner, parcel) }
 
   offer = parcel.offers.current() else return Map()
-  Map.of(payments.apportion(offer.cents, owners), paid => (paid.owner, paid.cents))
+  Map.of(allotments.apportion(offer.cents, owners), each => (each.owner, each.cents))
 }
 
 // ## Terms for the claims
@@ -102,10 +102,10 @@ pub spec fn is_right(request: Request, state: State, parcel: Parcel, policy: Pol
     }
 }
 
-// `amount` is this owner's payment under the current offer, or none if there's no offer.
+// `amount` is this owner's allotment under the current offer, or none if there's no offer.
 spec fn is_offered(amount: Int?, owner: Str, parcel: Parcel) -> Bool {
   offer = parcel.offers.current() else return amount is none
-  any payment in payments.apportion(offer.cents, parcel.title.owners()) {
-    payment.owner == owner and amount == payment.cents
+  any allotment in allotments.apportion(offer.cents, parcel.title.owners()) {
+    allotment.owner == owner and amount == allotment.cents
   }
 }

@@ -1,4 +1,5 @@
 // What the console prints about parcels, routes and people.
+import ./allotments { Allotment, apportion }
 import ./closing { Closing }
 import ./defects { Defect }
 import ./fields { Code, write_amount }
@@ -6,7 +7,6 @@ import ./ledger { write_check }
 import ./offers { Offer, Stance }
 import ./ownership { Ownership }
 import ./parcel { Parcel }
-import ./payments
 import ./policy { Policy }
 import ./protocol { Mode, ParcelView, Verb }
 import ./standing { Standing, standing_of }
@@ -126,10 +126,9 @@ fn describe_standing(parcel: Parcel, standing: Standing, policy: Policy) -> List
   if parcel.offers.current() is some(offer) {
     details.push(write_offer(offer))
     details.push("{standing.progress(policy)}")
-    for paid in payments.apportion(offer.cents, owners).sorted_by(payment => payment.owner) {
-      share = owners.share_of(paid.owner)
-      stands = position_of(paid.owner, standing, policy)
-      details.push("{paid.owner}: {share}, {write_amount(paid.cents)}, {stands}")
+    for Allotment { owner, cents } in apportion(offer.cents, owners).sorted_by(each => each.owner) {
+      stands = position_of(owner, standing, policy)
+      details.push("{owner}: {owners.share_of(owner)}, {write_amount(cents)}, {stands}")
     }
   }
 

@@ -16,7 +16,7 @@ fn main() {
     agent = sign_in(port)
     _ = run(agent, "route MAIN 100000000")
     _ = tasks.map_index(large_parcels, number => enter_large_parcel(sign_in(port), number))
-    check_payments(agent)
+    check_allotments(agent)
     check_largest_report(agent)
     check_longest_route(agent)
     check_largest_closing(agent)
@@ -49,7 +49,7 @@ fn heirs(parcel: Int, deed: Int) -> List<Text> {
   List<Text>.filled_by(heirs_per_deed, heir => "{parcel}-{deed}-{heir}".pad_end(120, 'x'))
 }
 
-fn check_payments(agent: net.Conn) {
+fn check_allotments(agent: net.Conn) {
   _ = run(agent, "open P0")
   check_total(run(agent, "status"), ", $")
 }
@@ -62,7 +62,7 @@ fn check_total(reply: Str, label: Str) {
     cents += amount.replace(",", "").replace(".", "").to_int() else panic("{amount} isn't money")
   }
 
-  if cents != 100_000_000_000_000 { panic("the payments add up to {cents} cents") }
+  if cents != 100_000_000_000_000 { panic("the amounts add up to {cents} cents") }
 }
 
 fn check_largest_report(agent: net.Conn) {

@@ -9,7 +9,10 @@ fn owned_by(shares: [(Str, Str)]) -> Ownership {
 }
 
 fn listing(offer: Cents, owners: Ownership) -> Text {
-  apportion(offer, owners).map(payment => "{payment.owner} {payment.cents}").sorted().join(", ")
+  apportion(offer, owners)
+    .map(allotment => "{allotment.owner} {allotment.cents}")
+    .sorted()
+    .join(", ")
 }
 
 test "spare cents go to the largest remainders, and ties go by name" {
@@ -34,6 +37,8 @@ test "it agrees with the library's split by weights" (offer: Cents, weights: [We
 
   expected = fields.Dollars.units(offer).split_by_weights(weights.map(weight => Int(weight)))
     else panic("the weights are positive")
-  expect apportion(offer, owners).sorted_by(payment => payment.owner).map(payment => payment.cents)
+  expect apportion(offer, owners)
+      .sorted_by(allotment => allotment.owner)
+      .map(allotment => allotment.cents)
     == expected.map(amount => amount.units)
 }
