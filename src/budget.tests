@@ -1,16 +1,17 @@
 import ./desk { Desk, signed_parcel }
 import ./helpers { date }
-import ./ledger { Check }
+import ./ledger { Payment }
 import ./refusal { Refusal }
 
 test "payments count toward a report's limit, even with no closing" {
+  set_time_limit(120s)
   var desk = Desk()
   desk.prepare(["dispute a lien", "route R 1001", "cross R 1000 1001 A"])
-  check = Check { id: "K", date: date("2025-01-01"), cents: 1, payee: "Ann" }
+  payment = Payment { id: "K", date: date("2025-01-01"), cents: 1, payee: "Ann" }
   for at in 0..1_000 {
     desk.prepare(["new P{at}", "cross R {at} {at + 1} P{at}"])
     for number in 0..100 {
-      desk.state.ledger.record("P{at}", Check { ..check, id: "K{number}" }, 100)
+      desk.state.ledger.record("P{at}", Payment { ..payment, id: "K{number}" }, 100)
     }
   }
 

@@ -7,7 +7,7 @@ import ./chain
 import ./defects { Defect }
 import ./fields { Cents, Code }
 import ./fraction { Fraction }
-import ./ledger { Check, Ledger }
+import ./ledger { Payment, Ledger }
 import ./ownership { Ownership }
 import ./parcel { Parcel }
 import ./policy { Policy }
@@ -224,19 +224,20 @@ pub spec fn Closing.is_all_listed(self, debts: [Debt], id: Code, ledger: Ledger)
 }
 
 // Returns how much has been overpaid on the parcel.
-pub fn pay(edit state: State, id: Code, check: Check) -> Int {
+pub fn pay(edit state: State, id: Code, payment: Payment) -> Int {
   claim succeeds
     == ((old state).parcels.row(id) is some(parcel)
       and parcel.closing is some(closing)
       and closing.stands(old state, parcel)
-      and check.date >= closing.date
-      and (old state).ledger.has_room_for(id, check, closing.due_to(check.payee)))
-  claim if succeeds { state.ledger.adds((old state).ledger, id, check) }
+      and payment.date >= closing.date
+      and (old state).ledger.has_room_for(id, payment, closing.due_to(payment.payee)))
+  claim if succeeds { state.ledger.adds((old state).ledger, id, payment) }
 
   // The harm: **no payment takes its payee past their due.**
   claim if succeeds {
     state.parcels.row(id)?.closing is some(closing)
-      and (old state).ledger.paid_to(id, check.payee) + check.cents <= closing.due_to(check.payee)
+      and (old state).ledger.paid_to(id, payment.payee) + payment.cents
+        <= closing.due_to(payment.payee)
   }
 
   parcel = state.parcel(id)
@@ -245,7 +246,7 @@ pub fn pay(edit state: State, id: Code, check: Check) -> Int {
     fail refusal("the closing is in doubt: {doubt}")
   }
 
-  if check.date < closing.date { fail refusal("the closing wasn't until {closing.date}") }
-  state.ledger.record(id, check, closing.due_to(check.payee))
+  if payment.date < closing.date { fail refusal("the closing wasn't until {closing.date}") }
+  state.ledger.record(id, payment, closing.due_to(payment.payee))
   closing.overpaid(id, state.ledger)
 }

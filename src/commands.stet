@@ -2,7 +2,7 @@
 // refused, so a command doesn't have to undo its earlier edits.
 import ./closing
 import ./fields { Code, Name, write_amount }
-import ./ledger { Check, write_check }
+import ./ledger { Payment, write_payment }
 import ./policy { Policy }
 import ./protocol { ParcelChange, PersonChange, RouteChange, write_deed }
 import ./refusal { refusal }
@@ -126,14 +126,14 @@ pub fn change_parcel(edit state: State, id: Code, change: ParcelChange, policy: 
       Reply { headline: "removed the closing of {state.parcel_to_edit(id).reopen().date}" }
     }
     :pay(typed) => {
-      check = Check { ..typed, payee: state.known_person(typed.payee).name }
-      overpaid = closing.pay(edit state, id, check)
+      payment = Payment { ..typed, payee: state.known_person(typed.payee).name }
+      overpaid = closing.pay(edit state, id, payment)
       notes: List<Text> = if overpaid > 0 { [views.overpayment(overpaid)] } else { [] }
-      Reply { headline: "recorded payment {write_check(check)}", details: notes }
+      Reply { headline: "recorded payment {write_payment(payment)}", details: notes }
     }
-    :unpay(check) => {
-      removed = state.ledger.remove(id, check)
-      Reply { headline: "removed payment {write_check(removed)}" }
+    :unpay(payment) => {
+      removed = state.ledger.remove(id, payment)
+      Reply { headline: "removed payment {write_payment(removed)}" }
     }
   }
 }

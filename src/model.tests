@@ -14,7 +14,7 @@ pub type Day = Int where 1 <= it <= 4
 pub type DeedNumber = Int where 0 <= it < 5
 pub type Divisor = Int where 1 <= it <= 4
 pub type Dollars = Int where 1 <= it <= 3
-pub type CheckNumber = Int where 0 <= it < 4
+pub type PaymentNumber = Int where 0 <= it < 4
 pub type Amount = a_cent | a_dime | all_that_is_owed | a_cent_too_much
 
 // It conveys 1/divisor.
@@ -34,13 +34,13 @@ pub type Entry =
   | alive(Living)
   | close(Day)
   | reopen
-  | pay(CheckNumber, Day, Amount, Living)
-  | unpay(CheckNumber)
+  | pay(PaymentNumber, Day, Amount, Living)
+  | unpay(PaymentNumber)
 
 data Answer { day: Day, signed_for: Int? }
 data Offer { number: Int, day: Day, cents: Int, answers: Map<Int, Answer> = Map() }
 data Closing { day: Day, held: [Int; 7], dues: List<Int> }
-data Check { number: CheckNumber, day: Day, cents: Int, payee: Int }
+data Payment { number: PaymentNumber, day: Day, cents: Int, payee: Int }
 
 data Parcel {
   deeds: List<(DeedNumber, Deed)> = [],
@@ -49,7 +49,7 @@ data Parcel {
   offers: List<Offer> = [],
   offers_made: Int = 0,
   closing: Closing? = none,
-  checks: List<Check> = [],
+  payments: List<Payment> = [],
 }
 
 pub type World { parcels: List<Parcel> = [Parcel {}, Parcel {}], dead: Map<Int, Day> = Map() }
@@ -158,11 +158,11 @@ pub fn World.after(self, lot: Lot, entry: Entry) -> World? {
       cents = parcel.cents_for(amount, payee)
       if day < (try parcel.closing).day or @verdict(parcel) != "closed" { return none }
       if cents <= 0 or cents > parcel.owed(payee) { return none }
-      if parcel.checks.any(check => check.number == number) { return none }
-      parcel.checks.push(Check { number, day, cents, payee })
+      if parcel.payments.any(payment => payment.number == number) { return none }
+      parcel.payments.push(Payment { number, day, cents, payee })
     }
-    :unpay(number) =>
-      _ = parcel.checks.remove(try parcel.checks.find_where(check => check.number == number))
+    :unpay(number) => _ =
+      parcel.payments.remove(try parcel.payments.find_where(payment => payment.number == number))
   }
 
   if next.parcels[lot].holdings() is none { none } else { next }
@@ -224,7 +224,7 @@ fn World.doubts(self, parcel: Parcel, closing: Closing) -> List<Text> {
 }
 
 fn Parcel.paid(self, person: Int) -> Int {
-  @checks.filter(check => check.payee == person).sum(check => check.cents)
+  @payments.filter(payment => payment.payee == person).sum(payment => payment.cents)
 }
 
 fn Parcel.owed(self, person: Int) -> Int {
@@ -363,11 +363,11 @@ fn Parcel.accounts(self, closing: Closing) -> List<Text> {
 }
 
 pub fn World.payments(self, lot: Lot) -> Text {
-  checks = @parcels[lot].checks
-  lines = checks.map(
-    check => "\n  K{check.number} {date(check.day)} {money(check.cents)} {cast[check.payee]}"
+  payments = @parcels[lot].payments
+  lines = payments.map(
+    payment => "\n  K{payment.number} {date(payment.day)} {money(payment.cents)} {cast[payment.payee]}"
   )
-  "ok {checks.size} payment{if checks.size == 1 { "" } else { "s" }}{lines.join("")}"
+  "ok {payments.size} payment{if payments.size == 1 { "" } else { "s" }}{lines.join("")}"
 }
 
 // The parcel that each foot of the route is on.

@@ -5,7 +5,7 @@ import ./fields {
   read_past_date,
 }
 import ./fraction { Fraction }
-import ./ledger { Check }
+import ./ledger { Payment }
 import ./parcel { Response }
 import ./refusal { Refusal, refusal }
 import ./route { Crossing, Span }
@@ -91,8 +91,8 @@ pub type ParcelChange =
   | erase(offer: Int, owner: Name)
   | close(offer: Int, date: time.Date)
   | reopen
-  | pay(Check)
-  | unpay(check: Code)
+  | pay(Payment)
+  | unpay(payment: Code)
 
 pub type ParcelView = deeds | owners(on: time.Date?) | status | payments
 
@@ -163,14 +163,14 @@ pub fn read_command(verb: Verb, words: [Text], now: Moment) -> Command {
     (:close, [offer, date]) => :change_parcel(:close(read_number(offer), read_past_date(date, now)))
     (:reopen, []) => :change_parcel(:reopen)
     (:pay, [id, date, amount, _, ..]) => {
-      check = Check {
+      payment = Payment {
         id: read_code(id),
         date: read_past_date(date, now),
         cents: read_amount(amount),
         payee: read_name(words[3..].join(" ")),
       }
 
-      :change_parcel(:pay(check))
+      :change_parcel(:pay(payment))
     }
     (:unpay, [id]) => :change_parcel(:unpay(read_code(id)))
     (:payments, []) => :show_parcel(:payments)

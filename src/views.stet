@@ -3,7 +3,7 @@ import ./allotments { Allotment, apportion }
 import ./closing { Closing }
 import ./defects { Defect }
 import ./fields { Code, write_amount }
-import ./ledger { write_check }
+import ./ledger { write_payment }
 import ./offers { Offer, Stance }
 import ./ownership { Ownership }
 import ./parcel { Parcel }
@@ -88,7 +88,7 @@ pub fn show_parcel(state: State, id: Code, view: ParcelView, policy: Policy) -> 
     :owners(some(date)) => list_owners(parcel.title.owners_on(date))
     :status => status(state, id, parcel, policy)
     :payments => {
-      details = state.ledger.checks_for(id).map(check => write_check(check))
+      details = state.ledger.payments_for(id).map(payment => write_payment(payment))
       Reply { headline: details.size.with_noun("payment", "payments"), details }
     }
   }

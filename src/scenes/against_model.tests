@@ -1,7 +1,7 @@
 // Generated sessions, which are run on both the server and ../model.tests.
 import server/scenarios
 import ../main { with_old_spellings, with_server }
-import ../model { Amount, CheckNumber, Day, Deed, Divisor, Entry, Living, Lot, World }
+import ../model { Amount, Day, Deed, Divisor, Entry, Living, Lot, PaymentNumber, World }
 import ./helpers { connect, connect_after_power_loss, prepare, prepare_five_parcels, send }
 
 with scenarios
@@ -114,7 +114,13 @@ test "the server agrees with the model when owners answer again after a correcti
 }
 
 // Any entry is followed by a payment, and perhaps first by a new closing.
-data Round { lot: Lot, entry: Entry, closes_on: Day?, payment: (CheckNumber, Day, Amount, Living) }
+data Round {
+  lot: Lot,
+  entry: Entry,
+  closes_on: Day?,
+  payment: (PaymentNumber, Day, Amount, Living),
+}
+
 type Rounds = List<Round> where it.size <= 6
 
 // Random entries seldom close a parcel and then pay for it, so these start with both closed.
