@@ -11,7 +11,7 @@ test "payments count toward a report's limit, even with no closing" {
   for at in 0..1_000 {
     desk.prepare(["new P{at}", "cross R {at} {at + 1} P{at}"])
     for number in 0..100 {
-      desk.state.ledger.record("P{at}", Payment { ..payment, id: "K{number}" }, 100)
+      _ = desk.state.ledger.record("P{at}", Payment { ..payment, id: "K{number}" }, 100)
     }
   }
 

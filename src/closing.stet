@@ -176,7 +176,7 @@ pub fn Closing.debts(self, id: Code, ledger: Ledger) -> List<Debt> {
   claim result.all_distinct(debt => debt.payee)
 
   totals = ledger.totals(id)
-  overpaid = @overpaid(id, ledger)
+  overpaid = @overpaid(totals)
   var debts = List<Debt>()
   for payee, stake in @stakes {
     invariant every debt in debts {
@@ -197,22 +197,22 @@ pub fn Closing.debts(self, id: Code, ledger: Ledger) -> List<Debt> {
   debts
 }
 
-// All that has been paid beyond people's dues. Some may have gone to a debt's payee, under an old
-// name.
-pub fn Closing.overpaid(self, id: Code, ledger: Ledger) -> Int {
+// All that has been paid beyond people's dues, given the ledger's totals for the parcel. Some may
+// have gone to a debt's payee, under an old name.
+pub fn Closing.overpaid(self, totals: Map<Text, Int>) -> Int {
   // **No overpayment goes unmentioned,** and none is made up.
-  claim every person: Text { result >= ledger.paid_to(id, person) - @due_to(person) }
-  claim result == 0 or any person: Text { ledger.paid_to(id, person) > @due_to(person) }
+  claim every person: Text { result >= (totals.get(person) else 0) - @due_to(person) }
+  claim result == 0 or any person: Text { (totals.get(person) else 0) > @due_to(person) }
 
   var cents = 0
-  for payee, paid in ledger.totals(id) { cents += max(paid - @due_to(payee), 0) }
+  for payee, paid in totals { cents += max(paid - @due_to(payee), 0) }
   cents
 }
 
 pub spec fn Closing.is_owed(self, debt: Debt, ledger: Ledger) -> Bool {
   debt.cents > 0
     and debt.cents == @due_to(debt.payee) - ledger.paid_to(debt.parcel, debt.payee)
-    and debt.overpaid == @overpaid(debt.parcel, ledger)
+    and debt.overpaid == @overpaid(ledger.totals(debt.parcel))
 }
 
 pub spec fn Closing.is_all_listed(self, debts: [Debt], id: Code, ledger: Ledger) -> Bool {
@@ -247,6 +247,6 @@ pub fn pay(edit state: State, id: Code, payment: Payment) -> Int {
   }
 
   if payment.date < closing.date { fail refusal("the closing wasn't until {closing.date}") }
-  state.ledger.record(id, payment, closing.due_to(payment.payee))
-  closing.overpaid(id, state.ledger)
+  totals = state.ledger.record(id, payment, closing.due_to(payment.payee))
+  closing.overpaid(totals)
 }

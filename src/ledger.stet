@@ -50,7 +50,10 @@ pub spec fn Ledger.adds(self, earlier: Ledger, parcel: Code, payment: Payment) -
 pub fn Ledger.totals(self, parcel: Code) -> Map<Text, Int> {
   claim every person: Text { (result.get(person) else 0) == @paid_to(parcel, person) }
 
-  payments = @payments_for(parcel)
+  add_up(@payments_for(parcel))
+}
+
+fn add_up(payments: [Payment]) -> Map<Text, Int> {
   var totals = Map<Text, Int>()
   for at, payment in payments {
     invariant every person: Text {
@@ -58,24 +61,34 @@ pub fn Ledger.totals(self, parcel: Code) -> Map<Text, Int> {
         == payments[..at].sum(done => if done.payee == person { done.cents } else { 0 })
     }
 
-    totals[payment.payee] = (totals.get(payment.payee) else 0) + payment.cents
+    totals.get_or_insert(payment.payee, 0) += payment.cents
   }
 
   totals
 }
 
-// `due` is all that the payee is to get, which includes what they've been paid.
-pub fn Ledger.record(edit self, parcel: Code, payment: Payment, due: Cents) {
+// `due` is all that the payee is to get, which includes what they've been paid. It returns the
+// parcel's new totals, so that its payments needn't be read a second time.
+pub fn Ledger.record(edit self, parcel: Code, payment: Payment, due: Cents) -> Map<Text, Int> {
   claim succeeds == (old self).has_room_for(parcel, payment, due)
   claim if succeeds { @adds(old self, parcel, payment) }
   claim if fails { identical(self, old self) }
+  claim if succeeds {
+    every person: Text {
+      (result.get(person) else 0)
+        == (old self).paid_to(parcel, person)
+          + if person == payment.payee { payment.cents } else { 0 }
+    }
+  }
 
   earlier = @payments_for(parcel)
   if earlier.any(other => other.id == payment.id) {
     fail refusal("there is already a payment {payment.id}")
   }
 
-  owed = due - earlier.sum(other => if other.payee == payment.payee { other.cents } else { 0 })
+  var totals = add_up(earlier)
+  paid = totals.get(payment.payee) else 0
+  owed = due - paid
   if owed <= 0 { fail refusal("{payment.payee} isn't owed anything") }
   if payment.cents > owed {
     fail refusal("{payment.payee} is owed only {write_amount(owed)}")
@@ -87,6 +100,8 @@ pub fn Ledger.record(edit self, parcel: Code, payment: Payment, due: Cents) {
 
   last = @payments.all().under(parcel).reversed().limit(1).keys().first()?.1 else 0
   @payments.insert((parcel, last + 1), payment)
+  totals[payment.payee] = paid + payment.cents
+  totals
 }
 
 pub spec fn Ledger.has_room_for(self, parcel: Code, payment: Payment, due: Int) -> Bool {

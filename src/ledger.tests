@@ -7,13 +7,13 @@ fn payment(id: Code, cents: Cents, payee: Name) -> Payment {
 
 test "each payee can be paid up to their due, and not a cent more" {
   var ledger = Ledger()
-  ledger.record("A", payment("K1", 60, "Ann"), 100)
-  ledger.record("A", payment("K2", 100, "Bo"), 100)
+  _ = ledger.record("A", payment("K1", 60, "Ann"), 100)
+  _ = ledger.record("A", payment("K2", 100, "Bo"), 100)
   expect ledger.record("A", payment("K3", 41, "Ann"), 100) fails Refusal {
     reason: "Ann is owed only $0.40",
   }
 
-  ledger.record("A", payment("K3", 40, "Ann"), 100)
+  _ = ledger.record("A", payment("K3", 40, "Ann"), 100)
   expect ledger.record("A", payment("K4", 1, "Ann"), each(0, 99, 100)) fails Refusal {
     reason: "Ann isn't owed anything",
   }
@@ -21,7 +21,7 @@ test "each payee can be paid up to their due, and not a cent more" {
 
 test "each parcel has its own payments, even if its id begins with another's" {
   var ledger = Ledger()
-  for parcel in ["A", "A1", "B"] { ledger.record(parcel, payment("K1", 100, "Ann"), 100) }
+  for parcel in ["A", "A1", "B"] { _ = ledger.record(parcel, payment("K1", 100, "Ann"), 100) }
   _ = ledger.remove("A", "K1")
   expect ledger.payments_for("A").is_empty() and ledger.count_for("A") == 0
   expect ledger.totals("A1")["Ann"] == 100 and ledger.totals("B")["Ann"] == 100
@@ -33,14 +33,14 @@ test "a parcel has room for 20,000 payments, and removing one leaves the others 
     ledger.payments.insert(("A", at + 1), payment("K{at}", 1, "Ann"))
   }
 
-  ledger.record("A", payment("LAST", 1, "Ann"), 30_000)
+  _ = ledger.record("A", payment("LAST", 1, "Ann"), 30_000)
   expect ledger.record("A", payment("MORE", 1, "Ann"), 30_000) fails Refusal {
     reason: "a parcel can't have over 20000 payments",
   }
 
-  ledger.record("B", payment("MORE", 1, "Ann"), 30_000)
+  _ = ledger.record("B", payment("MORE", 1, "Ann"), 30_000)
   expect ledger.remove("A", "K1").id == "K1"
-  ledger.record("A", payment("K1", 1, "Ann"), 30_000)
+  _ = ledger.record("A", payment("K1", 1, "Ann"), 30_000)
   ids = ledger.payments_for("A").map(paid => paid.id)
   expect ids[..3] == ["K0", "K2", "K3"] and ids[19_998..] == ["LAST", "K1"]
 }
