@@ -139,7 +139,7 @@ pub fn Closing.doubts(self, state: State, parcel: Parcel) -> List<Defect> {
   claim result.is_empty() == @stands(state, parcel)
 
   changed: List<Defect> = if @matches(parcel.title) { [] } else { [:owners_changed(@date)] }
-  dead = state.dead_by(@stakes.keys(), @date).keys()
+  dead = state.dead_among(@stakes.keys(), @date).keys()
   prove if dead.first() is some(name) { @stakes.has(name) and state.had_died_by(name, @date) }
   changed
     + dead.sorted().map(owner => Defect.had_died(owner, @date))

@@ -45,7 +45,7 @@ pub fn change_person(edit state: State, name: Name, change: PersonChange) -> Rep
     }
   })
 
-  views.person(state.person(name))
+  views.person(state, state.person(name))
 }
 
 pub fn change_parcel(edit state: State, id: Code, change: ParcelChange, policy: Policy) -> Reply {

@@ -34,7 +34,7 @@ pub fn Desk.run(edit self, line: Str) -> Reply {
     :change_route(id, change) => commands.change_route(edit draft, id, change)
     :show_parcel(view) => views.show_parcel(draft, @open_parcel, view, policy)
     :report(id, part) => report.write(draft, id, part, policy)
-    :person(name) => views.person(draft.person(name))
+    :person(name) => views.person(draft, draft.person(name))
     else => panic("{line} needs a session")
   }
 

@@ -3,7 +3,9 @@ import unicode
 
 // Whether this stands for owners who haven't been found, and not for anyone in particular.
 pub fn is_placeholder(name: Str) -> Bool {
-  name.starts_with("?") or has_question_mark(name) or is_blank(name) or has_telling_word(name)
+  claim if name.starts_with("?") { result }
+
+  has_question_mark(name) or is_blank(name) or has_telling_word(name)
 }
 
 fn has_question_mark(name: Str) -> Bool { name.chars.any(char => is_question_mark(char)) }

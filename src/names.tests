@@ -395,7 +395,7 @@ test "names that read differently are different people" {
   }
 
   desk.prepare(["died 1970-01-01 Jo Lee"])
-  expect others.filter(name => desk.state.person(name).died is not none) == ["Jo Lee"]
+  expect others.filter(name => desk.state.had_died_by(name, none)) == ["Jo Lee"]
 }
 
 // ## Characters that read alike

@@ -90,7 +90,7 @@ fn pay_list(state: State, take debts: List<Debt>) -> List<Text> {
 fn by_person(state: State, lines: Map<Text, List<Text>>) -> List<Text> {
   lines.keys()
     .sorted()
-    .flat_map(name => section(views.person(state.owner(name)).headline, lines[name]))
+    .flat_map(name => section(views.person(state, state.owner(name)).headline, lines[name]))
 }
 
 fn write_request(request: Request) -> Text {

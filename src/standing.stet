@@ -104,7 +104,11 @@ pub fn standing_of(state: State, parcel: Parcel, policy: Policy) -> Standing {
 
   // Otherwise it's cleared exactly when there's an offer, and its signers meet the policy.
   claim (result.verdict is :cleared)
-    == (defects.is_resolved(result.owners, state.dead_among(result.owners), parcel.disputes)
+    == (defects.is_resolved(
+      result.owners,
+      state.dead_among(result.owners.parts.keys()),
+      parcel.disputes,
+    )
       and parcel.offers.current() is not none
       and policy.is_met(result.owners, result.signers))
 
@@ -116,7 +120,7 @@ pub fn standing_of(state: State, parcel: Parcel, policy: Policy) -> Standing {
   owners = parcel.title.owners()
   proof chain.same_owners(parcel.title.deeds, owners)
   proof same_spellings(parcel.title.deeds, owners)
-  judge(parcel, owners, state.dead_among(owners), policy)
+  judge(parcel, owners, state.dead_among(owners.parts.keys()), policy)
 }
 
 // As `standing_of`, with the deeds and deaths that are dated after `date` left out.
@@ -142,7 +146,7 @@ pub fn standing_on(state: State, parcel: Parcel, policy: Policy, date: time.Date
   owners = earlier.title.owners()
   proof chain.same_owners(earlier.title.deeds, owners)
   proof same_spellings(deeds, owners)
-  judge(earlier, owners, state.dead_by(owners.parts.keys(), date), policy)
+  judge(earlier, owners, state.dead_among(owners.parts.keys(), date), policy)
 }
 
 fn judge(parcel: Parcel, take owners: Ownership, dead: Set<Text>, policy: Policy) -> Standing {

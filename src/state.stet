@@ -6,7 +6,6 @@ import server/store
 import ./fields { Code, Name }
 import ./ledger { Ledger }
 import ./names
-import ./ownership { Ownership }
 import ./parcel { Parcel }
 import ./refusal { Refusal, refusal }
 import ./route { Route, Span }
@@ -17,7 +16,7 @@ const max_routes = 1_000
 const max_people = 1_000_000
 
 // The same name is the same person on every parcel. `name` is how it was first spelled, and is what
-// every other record uses.
+// every other record uses. To learn whether they've died, ask `had_died_by`, and not `died`.
 pub data Person { name: Name, died: time.Date? = none, contact: Text = "" }
 
 // It isn't unique, since earlier builds saved some names that read alike as different people.
@@ -95,22 +94,20 @@ pub fn State.add_route(edit self, id: Code, whole: Span) {
 
 // ## People
 
-// If several on file read alike, the one that's spelled this way comes first, and a death that's
-// recorded for any of them counts.
+// If several on file read alike, the one that's spelled this way comes first.
 pub fn State.find_person(self, name: Str) -> Person? {
   key = unicode.name_key(name)
-  if key == title.untraced { return Person { name: title.untraced } }
-  alike = @keys_that_read_as(name).filter_map(other => @people.get(other))
-  if alike.is_empty() and names.reading_key(name) == title.untraced {
-    return Person { name: title.untraced }
-  }
+  if @people.get(key) is some(person) { return person }
 
-  person = try (@people.get(key) else alike.first())
-  Person { ..person, died: person.died else alike.filter_map(other => other.died).first() }
+  // ?untraced is never on file, but an earlier build may have saved a name that reads like it. That
+  // name then takes every spelling but ?untraced's own.
+  alike = @people_who_read_as(name)
+  spelling = if alike.is_empty() { names.reading_key(name) } else { key }
+  if spelling == title.untraced { Person { name: title.untraced } } else { alike.first() }
 }
 
-fn State.keys_that_read_as(self, name: Str) -> List<Text> {
-  @people.all_with_key(it => it.reading, names.reading_key(name)).keys()
+fn State.people_who_read_as(self, name: Str) -> List<Person> {
+  @people.all_with_key(it => it.reading, names.reading_key(name)).values()
 }
 
 pub fn State.person(self, name: Str) -> Person {
@@ -134,41 +131,56 @@ pub fn State.known_person(self, name: Str) -> Person {
 
 // Edits everyone on file whose name reads as this one does.
 pub fn State.edit_person(edit self, name: Str, apply: fn(edit Person)) {
-  for key in @keys_that_read_as(@known_person(name).name) { _ = @people.update(key, apply) }
+  reading = names.reading_key(@known_person(name).name)
+  for key in @people.all_with_key(it => it.reading, reading).keys() {
+    _ = @people.update(key, apply)
+  }
 }
 
 pub fn State.owner(self, name: Str) -> Person {
   @find_person(name) else panic("everyone in a deed is on file")
 }
 
-pub spec fn State.is_alive(self, name: Str) -> Bool {
-  @find_person(name) is some(person) and person.died is none
+// ## Deaths
+// `died` gives one date to everyone on file who reads alike. But an earlier build took some of them
+// for different people, so one may have no date, or another date. Every one of those dates counts.
+
+fn State.deaths_of(self, owner: Str) -> List<time.Date> {
+  if owner == title.untraced { return [] }
+  alike = @people_who_read_as(owner)
+  if alike.is_empty() { panic("everyone in a deed is on file") }
+  alike.filter_map(person => person.died)
 }
 
-pub fn State.dead_among(self, owners: Ownership) -> Set<Text> {
-  claim every name in owners.parts.keys() { result.has(name) == not @is_alive(name) }
+// With no date, it's whether they've died at all.
+pub fn State.had_died_by(self, owner: Str, date: time.Date?) -> Bool {
+  claim if date is none { result == not @is_alive(owner) }
 
-  var dead = Set<Text>()
-  for name in owners.parts.keys() {
-    if @owner(name).died is not none { dead.add(name) }
-  }
-
-  dead
+  @deaths_of(owner).any(day => day <= (date else day))
 }
 
-// Of several on file who read alike, the earliest death counts.
-pub fn State.had_died_by(self, name: Str, date: time.Date) -> Bool {
-  @keys_that_read_as(name).any(key => @people.get(key)?.died is some(day) and day <= date)
-}
-
-pub fn State.dead_by(self, owners: [Text], date: time.Date) -> Set<Text> {
-  claim every name in owners { result.has(name) == @had_died_by(name, date) }
+pub fn State.dead_among(self, owners: [Text], as_of: time.Date? = none) -> Set<Text> {
+  claim every name in owners { result.has(name) == @had_died_by(name, as_of) }
   claim every name in result { owners.has(name) }
+  claim if as_of is none {
+    every name in owners { result.has(name) == not @is_alive(name) }
+  }
 
   var dead = Set<Text>()
   for name in owners {
-    if @had_died_by(name, date) { dead.add(name) }
+    if @had_died_by(name, as_of) { dead.add(name) }
   }
 
   dead
+}
+
+// An agent is shown the date that was entered for this spelling, if there is one. That needn't be
+// the earliest, so it decides nothing.
+pub fn State.death_to_show(self, person: Person) -> time.Date? {
+  person.died else @deaths_of(person.name).first()
+}
+
+pub spec fn State.is_alive(self, name: Str) -> Bool {
+  alike = @people_who_read_as(name)
+  name == title.untraced or (alike.size > 0 and every person in alike { person.died is none })
 }

@@ -154,7 +154,10 @@ fn Session.run(
       read_route(edit connection, id, part, state => report.by_milepost(state, id, part, @policy))
     :change_route(id, change) =>
       @save(verb, id, state => commands.change_route(edit state, id, change))
-    :person(name) => views.person(database.state().person(name))
+    :person(name) => {
+      state = database.state()
+      views.person(state, state.person(name))
+    }
     :change_person(name, change) => {
       @save(verb, "person", state => commands.change_person(edit state, name, change))
     }

@@ -65,8 +65,8 @@ pub fn routes(state: State) -> Reply {
   Reply { headline: details.size.with_noun("route", "routes"), details }
 }
 
-pub fn person(who: Person) -> Reply {
-  death = if who.died is some(date) { ", died {date}" } else { "" }
+pub fn person(state: State, who: Person) -> Reply {
+  death = if state.death_to_show(who) is some(date) { ", died {date}" } else { "" }
   contact: Str = if who.contact.is_empty() { "no contact details" } else { who.contact }
   Reply { headline: "{who.name}{death} ({contact})" }
 }
@@ -80,7 +80,7 @@ pub fn show_parcel(state: State, id: Code, view: ParcelView, policy: Policy) -> 
     }
     :owners(none) => {
       owners = parcel.title.owners()
-      found = defects.find(owners, state.dead_among(owners), parcel.disputes)
+      found = defects.find(owners, state.dead_among(owners.parts.keys()), parcel.disputes)
       var reply = list_owners(owners)
       reply.details += list_defects(found)
       reply
