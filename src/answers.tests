@@ -1,6 +1,44 @@
 import ./desk { shared_parcel }
-import ./offers { Answer }
-import ./state { State }
+import ./helpers { date }
+import ./refusal { Refusal }
+
+test "an answer can't come before the offer, or replace a later answer" {
+  var desk = shared_parcel()
+  desk.prepare(["sign 1 2025-02-01 Ann"])
+  expect desk.run("sign 1 2024-12-31 Bo") fails Refusal {
+    reason: "offer 1 wasn't made until 2025-01-01",
+  }
+
+  desk.prepare(["refuse 1 2025-02-05 Ann"])
+  expect desk.run("sign 1 2025-02-04 Ann") fails Refusal {
+    reason: "Ann gave a later answer, on 2025-02-05",
+  }
+
+  desk.prepare(["erase 1 Ann", "sign 1 2025-02-04 Ann"])
+}
+
+test "an answer to an offer that has been replaced is refused" {
+  var desk = shared_parcel()
+  desk.prepare(["offer 2025-01-02 6", "sign 2 2025-02-01 Ann"])
+  expect desk.run("sign 1 2025-02-01 {each("Ann", "Bo")}") fails Refusal {
+    reason: "the current offer is number 2",
+  }
+}
+
+test "a parcel with no room for another answer still takes a signature again" {
+  var desk = shared_parcel()
+  desk.prepare(["sign 1 2025-02-01 Ann"])
+  edit offers = desk.state.parcel_to_edit("A").offers
+  refused = Answer { date: date("2025-02-01"), decision: :refused }
+  for owner in 1..20_000 { offers.store_answer(1, "{owner}", refused) }
+  expect desk.run("sign 1 2025-02-01 Bo") fails Refusal {
+    reason: "a parcel can't have over 20000 answers",
+  }
+
+  expect desk.accepts("sign 1 2025-02-01 Ann")
+}
+
+// ## Among deeds and deaths
 
 type Day = Int where 1 <= it <= 3
 type Divisor = Int where 1 <= it <= 3

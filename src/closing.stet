@@ -51,8 +51,7 @@ pub fn close(
   }
 
   parcel.check_has_no_closing()
-  offer = parcel.offers.current() else fail refusal("no offer has been made")
-  if offer.number != number { fail refusal("the current offer is number {offer.number}") }
+  offer = parcel.offers.current_numbered(number)
   for owner, answer in offer.answers {
     if answer.date > date { fail refusal("{owner} answered later, on {answer.date}") }
   }

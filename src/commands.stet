@@ -1,5 +1,6 @@
 // The commands that write. Each edits a draft of the State, which is discarded if the command is
 // refused, so a command doesn't have to undo its earlier edits.
+import ./answers
 import ./closing
 import ./fields { Code, Name, write_amount }
 import ./ledger { Payment, write_payment }
@@ -103,14 +104,9 @@ pub fn change_parcel(edit state: State, id: Code, change: ParcelChange, policy: 
       Reply { headline: "retracted offer {offer}" }
     }
     :answer(offer, date, name, response) => {
-      owner = state.known_person(name)
-      if state.had_died_by(owner.name, date) {
-        fail refusal("{owner.name} has died, so the heirs have to answer")
-      }
-
-      state.parcel_to_edit(id).record_answer(offer, date, owner.name, response)
+      owner = answers.record(edit state, id, offer, date, name, response)
       answered = if response is :signs { "signed" } else { "refused" }
-      Reply { headline: "{owner.name} {answered} offer {offer}" }
+      Reply { headline: "{owner} {answered} offer {offer}" }
     }
     :erase(offer, name) => {
       owner = state.known_person(name).name

@@ -24,6 +24,18 @@ pub fn Offers.new() -> Offers { Offers {} }
 
 pub fn Offers.current(self) -> read Offer? { @history.last() }
 
+// The current offer, which has to be the one that the agent named.
+pub fn Offers.current_numbered(self, number: Int) -> read Offer fails Refusal {
+  offer = @current() else fail refusal("no offer has been made")
+  if offer.number != number { fail refusal("the current offer is number {offer.number}") }
+  offer
+}
+
+fn Offers.current_to_edit(edit self, number: Int) -> edit Offer fails Refusal {
+  _ = @current_numbered(number)
+  @history[@history.size - 1]
+}
+
 pub spec fn Offers.answer_of(self, person: Str) -> Answer? { (try @current()).answers.get(person) }
 
 // Returns the new offer's number.
@@ -66,7 +78,7 @@ pub fn Offers.retract(edit self, number: Int) {
 
   claim @last_number == old @last_number
 
-  if not @current_to_edit(number).answers.is_empty() {
+  if not @current_numbered(number).answers.is_empty() {
     fail refusal("offer {number} has been answered")
   }
 
@@ -82,54 +94,21 @@ pub spec fn Offers.is_open_to(self, number: Int, owner: Str, date: time.Date) ->
   }
 }
 
-pub fn Offers.record_answer(edit self, number: Int, owner: Str, answer: Answer) {
-  // A signature that's entered again stays as it was. Any other answer is recorded as it's given.
-  spec recorded = (old self).answer_of(owner)
-  spec is_repeat = answer.decision is :signed(_) and recorded?.date == answer.date
-  claim if succeeds {
-    changes_one_answer(old self, self, number, owner, if is_repeat { recorded } else { answer })
+// Stores an answer that answers.stet has accepted.
+pub fn Offers.store_answer(edit self, number: Int, owner: Str, answer: Answer) {
+  proved require if @answer_of(owner) is some(known) {
+    known.date < answer.date or (known.date == answer.date and answer.decision is :refused)
   }
 
-  // An answer never replaces a later one.
-  claim if succeeds and (old self).answer_of(owner) is some(known) { known.date <= answer.date }
-
-  // **Only a later date can undo a refusal or enlarge a signature.**
-  claim if succeeds and (old self).answer_of(owner) is some(known) and known.date == answer.date {
-    if @answer_of(owner)?.decision is some(:signed(now)) {
-      known.decision is :signed(was) and now.compare(was) <= 0
-    }
-  }
+  claim if succeeds { changes_one_answer(old self, self, number, owner, answer) }
 
   is_full = @history.sum(offer => offer.answers.size) >= max_answers
   edit offer = @current_to_edit(number)
-  if answer.date < offer.date {
-    fail refusal("offer {number} wasn't made until {offer.date}")
-  }
-
-  match offer.answers.get(owner) {
-    some(known) => if not replaces(answer, known, owner) { return }
-    none => if is_full {
-      fail refusal("a parcel can't have over {max_answers} answers")
-    }
+  if is_full and not offer.answers.has(owner) {
+    fail refusal("a parcel can't have over {max_answers} answers")
   }
 
   offer.answers[owner] = answer
-}
-
-// Returns false if `answer` only repeats the `known` signature, and fails if it can't follow it.
-// Nothing tells a second signature of one day from an old line that's pasted again.
-fn replaces(answer: Answer, known: Answer, owner: Str) -> Bool {
-  if known.date > answer.date { fail refusal("{owner} gave a later answer, on {known.date}") }
-  if known.date < answer.date { return true }
-
-  cure = "so this needs a later date, or an erase first if they really signed"
-  match (known.decision, answer.decision) {
-    (_, :refused) => true
-    (:refused, :signed(_)) => fail refusal("{owner} refused on {known.date}, {cure} afterward")
-    (:signed(was), :signed(now)) if was.compare(now) < 0 =>
-      fail refusal("{owner} signed for only {was} on {known.date}, {cure} again that day")
-    (:signed(_), :signed(_)) => false
-  }
 }
 
 pub fn Offers.erase_answer(edit self, number: Int, owner: Str) {
@@ -160,12 +139,6 @@ pub spec fn changes_one_answer(
     and every person: Text {
       after.answer_of(person) == if person == owner { answer } else { before.answer_of(person) }
     }
-}
-
-fn Offers.current_to_edit(edit self, number: Int) -> edit Offer fails Refusal {
-  edit offer = @history.last() else fail refusal("no offer has been made")
-  if offer.number != number { fail refusal("the current offer is number {offer.number}") }
-  offer
 }
 
 pub table Stance | label: Str {

@@ -5,7 +5,7 @@ fn signature(day: Str) -> Answer { Answer { date: date(day), decision: :signed(s
 fn signed_offer() -> Offers {
   var offers = Offers()
   expect offers.make(date("2020-01-10"), 1_000) == 1
-  offers.record_answer(1, "Ann", signature("2020-02-01"))
+  offers.store_answer(1, "Ann", signature("2020-02-01"))
   offers
 }
 
@@ -13,7 +13,7 @@ test "a new offer starts unsigned, and retracting it brings back the old one's s
   var offers = signed_offer()
   expect offers.make(date("2020-03-01"), 2_000) == 2
   expect offers.current()?.answers.size == 0
-  expect offers.record_answer(1, "Bo", signature("2020-03-02")) fails Refusal {
+  expect offers.store_answer(1, "Bo", signature("2020-03-02")) fails Refusal {
     reason: "the current offer is number 2",
   }
 
@@ -29,18 +29,6 @@ test "a repeated or earlier offer doesn't replace the current one" {
   expect offers.make(date("2020-01-09"), 2_000) fails _
 }
 
-test "an answer can't come before the offer, or replace a later answer" {
-  var offers = signed_offer()
-  expect offers.record_answer(1, "Bo", signature("2020-01-09")) fails _
-  offers.record_answer(1, "Ann", Answer { date: date("2020-02-05"), decision: :refused })
-  expect offers.record_answer(1, "Ann", signature("2020-02-04")) fails Refusal {
-    reason: "Ann gave a later answer, on 2020-02-05",
-  }
-
-  offers.erase_answer(1, "Ann")
-  offers.record_answer(1, "Ann", signature("2020-02-04"))
-}
-
 test "a signature covers what its signer held that day, or less" {
   signed = signature("2020-02-01")
   expect stance(signed, share(each("1/2", "2/4", "1/3")), date("2020-02-01")) is :signed
@@ -53,10 +41,10 @@ test "a parcel has room for 100 offers and 20,000 answers" {
   answer = signature("2020-02-01")
   for number in 1..=100 {
     _ = offers.make(date("2020-01-10"), number)
-    for owner in 0..200 { offers.record_answer(number, "{owner}", answer) }
+    for owner in 0..200 { offers.store_answer(number, "{owner}", answer) }
   }
 
   expect offers.make(date("2020-01-10"), 101) fails _
-  expect offers.record_answer(100, "another", answer) fails _
-  offers.record_answer(100, "7", answer)
+  expect offers.store_answer(100, "another", answer) fails _
+  offers.store_answer(100, "7", signature("2020-02-02"))
 }

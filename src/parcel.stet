@@ -2,10 +2,10 @@
 import time
 import ./chain
 import ./closing { Closing }
-import ./offers { Answer, Decision, Offers, Stance }
+import ./offers { Answer, Offers, Stance }
 import ./ownership { Ownership }
 import ./refusal { Refusal, refusal }
-import ./title { Deed, Title }
+import ./title { Title }
 
 const max_open_disputes = 100
 
@@ -63,70 +63,7 @@ pub fn Parcel.reopen(edit self) -> Closing {
   @closing.take() else fail refusal("this parcel has no closing")
 }
 
-// ## Answers
-
-pub type Response = signs | refuses
-
-pub fn Parcel.record_answer(
-  edit self,
-  offer: Int,
-  date: time.Date,
-  owner: Str,
-  response: Response,
-) {
-  // **Only the deeds up to its date decide whether it's accepted, and for what share.**
-  spec deeds = chain.dated_through((old @title).deeds, date)
-  spec known = (old @offers).answer_of(owner)
-  claim succeeds
-    == (@closing is none
-      and chain.parts_held(deeds, owner) > 0
-      and (old @offers).is_open_to(offer, owner, date)
-      and (response is :refuses or may_sign(known, deeds, owner, date)))
-
-  claim if succeeds {
-    @offers.answer_of(owner) is some(answer)
-      and answer.date == date
-      and (answer.decision is :refused) == (response is :refuses)
-      and offers.changes_one_answer(old @offers, @offers, offer, owner, answer)
-  }
-
-  // A signature is for the share that its signer held that day, and entering it again leaves it be.
-  claim if succeeds and @offers.answer_of(owner)?.decision is some(:signed(share)) {
-    if known?.date == date {
-      @offers.answer_of(owner) == known
-    } else {
-      chain.holds_exactly(deeds, owner, share)
-    }
-  }
-
-  // It counts as of its own date, so a closing can rest on it.
-  claim if succeeds { @as_of(date).signature_counts(owner) == (response is :signs) }
-
-  // The harm: an owner whose answer doesn't count as consent is never counted without a later date.
-  claim if succeeds and known is some(earlier) {
-    if not (old self).signature_counts(owner) and @signature_counts(owner) { earlier.date < date }
-  }
-
-  @check_has_no_closing()
-  owners = @title.owners_on(date)
-  proof chain.same_owners(deeds, owners)
-  share = owners.share_of(owner)
-  if share.numerator.is_zero() {
-    fail refusal("{owner} didn't own a share of this parcel on {date}")
-  }
-
-  decision: Decision = if response is :signs { :signed(share) } else { :refused }
-  @offers.record_answer(offer, owner, Answer { date, decision })
-}
-
-// If the owner's `known` answer has that date, it's a signature for all that `deeds` give them.
-spec fn may_sign(known: Answer?, deeds: [Deed], owner: Str, date: time.Date) -> Bool {
-  answer = known else return true
-  answer.date != date
-    or (answer.decision is :signed(share)
-      and chain.parts_held(deeds, owner) * share.denominator.value()
-        <= share.numerator.value() * chain.parts_in_all(deeds))
-}
+// ## Signatures
 
 pub spec fn Parcel.is_owned_by(self, person: Str) -> Bool {
   chain.parts_held(@title.deeds, person) > 0

@@ -1,12 +1,12 @@
 // The console's commands, and how a line is read as one.
 import time
+import ./answers { Response }
 import ./fields {
   Cents, Code, Feet, Name, read_amount, read_code, read_feet, read_name, read_note, read_number,
   read_past_date,
 }
 import ./fraction { Fraction }
 import ./ledger { Payment }
-import ./parcel { Response }
 import ./refusal { Refusal, refusal }
 import ./route { Crossing, Span }
 import ./title { Deed, Portion }
