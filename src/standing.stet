@@ -120,6 +120,10 @@ pub fn standing_of(state: State, parcel: Parcel, policy: Policy) -> Standing {
   owners = parcel.title.owners()
   proof chain.same_owners(parcel.title.deeds, owners)
   proof same_spellings(parcel.title.deeds, owners)
+  prove every owner in owners.parts.keys() {
+    if owner.starts_with("?") { names.is_placeholder(owner) }
+  }
+
   judge(parcel, owners, state.dead_among(owners.parts.keys()), policy)
 }
 
