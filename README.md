@@ -1,15 +1,19 @@
 # Easement Signature Tracker
 
-A TCP console where land agents trace who owns each parcel on a pipeline's route, and learn whose signatures are still needed. Agents enter dated deeds, offers and signatures. The server derives the owners, apportions each offer, applies the company's consent policy, and reports the cleared stretches and the people to contact. Once a parcel is closed, it tracks who has been paid.
+A pipeline needs an easement, which is a right to cross, from the owners of each parcel on its route. Those parcels may have been divided among many heirs. This server gives land agents a console where they enter dated deeds, offers and signatures. It works out who owns what, divides each offer among the owners, and reports whose signatures the company's consent policy still needs. Once an easement is granted, it tracks who has been paid.
 
 ## Running it
+Build the server and start it:
 
     stet build
     AGENTS=kim:change-this-to-a-random-token tmp/main --listen 127.0.0.1:7000 --policy policy.json
 
-`AGENTS` lists each agent's name and token, with commas between agents. Records are saved in `data/`, or in the folder that `--data` names. Every agent may see and change everything. There's no encryption, so reach the server through an SSH tunnel or a private network.
+`AGENTS` lists each agent's name and token, with commas between agents. Records are saved in `data/`, or in the folder that `--data` names.
 
-Connect with `nc 127.0.0.1 7000`, and type a token. `help` lists the commands.
+[policy.json](policy.json) is a sample consent policy, for the company to replace. The last tier whose `from_owners` a parcel reaches gives the share that has to sign, as `at_least` or `more_than`. Anyone who holds the optional `must_sign_from` or more has to sign as well. The file is read at startup, and then applies to every parcel that has no closing.
+
+## Clearing a parcel
+A parcel is *cleared* once its ownership is resolved and enough of its owners have signed the current offer. Connect from another terminal with `nc 127.0.0.1 7000`, and type what follows each prompt:
 
     token> change-this-to-a-random-token
     ok hello, kim (type help for the commands)
@@ -55,28 +59,16 @@ Connect with `nc 127.0.0.1 7000`, and type a token. `help` lists the commands.
         0-1320 ft: cleared
         1320-2000 ft: no parcel entered
 
-- A deed conveys `1/4 of parcel`, `1/2 of share` (of what the grantor held then) or `all`, in equal parts to its grantees. Its id is yours to choose, such as its book and page.
-- Case doesn't make a new person, and a full stop counts as a space, so `J.R. Fox` is `j r fox`. `i`, `I`, `ı` and `İ` are one letter. All quotation marks and apostrophes are one mark, and so are all hyphens and dashes.
-- **Other spellings stay apart,** such as `A&B` for `A & B`, `Jose` for `José` and `Smith Jones` for `Smith-Jones`. A death that's recorded for one misses the other, so watch for `new name` in a deed's reply.
-- A name that begins with `?`, such as `?heirs of Cy`, stands for owners who haven't been found. A new parcel belongs to `?untraced`.
-- Ownership is unresolved while such a name or someone who has `died` holds a share, while a `dispute` is open, or while two owners' names read alike. Convey the share on, `settle` the dispute, or see [two spellings](#two-spellings-on-one-parcel).
-- `sign` and `refuse` are judged as of their own date, so they can be entered after a later sale or death. Entering a signature again never changes it. To undo a refusal, or to sign for more, takes a later date or an `erase`.
-- A reply is a line that begins with `ok` or `error:`, then any indented lines, then a prompt.
+Each reply begins with `ok` or `error:`, and `help` lists all of the commands.
 
-## A route by milepost
-`mileposts ROUTE [FROM TO]` gives a report's stretches in miles, for schedules and permit filings. FROM and TO are still in feet, and it's refused just when `report` would be.
-
-    P1 signing> mileposts MAIN
-    ok MAIN by milepost
-      0.00-0.25 mi: cleared
-      0.25-0.38 mi: no parcel entered
-
-- Each end goes to the nearest hundredth of a mile (52.8 ft), and exactly halfway goes up. A stretch whose ends then meet is left out, and lines that touch and have the same words are joined. So a short stretch may be missing, and `report` has them all.
-- **A cleared or closed line never takes in a foot that isn't.** Where the nearest milepost would do that, or lies past the route's end, the line stops at the one before. Had P1 ended at 1300 ft, the first line would be `0.00-0.24 mi: cleared`.
-- The hundredth that it gives up goes to the first stretch there that's neither cleared nor closed, however short. So 20 unresolved feet between two cleared parcels get a line. If there's no such stretch, as where cleared meets closed between two mileposts, that hundredth is on no line.
+- A deed conveys `1/4 of parcel`, `1/2 of share` (of what the grantor held then) or `all`, in equal parts to its grantees. Its id is yours to choose, such as its book and page. `amend` corrects a deed, and `void` removes it.
+- A name that begins with `?`, such as `?heirs of Cy`, stands for owners who haven't been found. A new parcel belongs to `?untraced`, and `root` enters its first known owners.
+- Ownership is *unresolved* while such a name or someone who has `died` holds any share, or while a `dispute` is open. Convey the share on, or `settle` the dispute. [Older records](#older-records) may have one more cause.
+- `sign` and `refuse` are judged as of their own date, so they can be entered after a later sale or death. Entering a signature again never changes it. To undo a refusal, or to sign for more, use a later date or `erase` the answer first.
+- `(must sign)` marks an owner without whom the policy can't be met, even if everyone else signs.
 
 ## Closing and paying
-A cleared parcel is judged afresh after every deed or death. A granted easement stays with the land, so close it:
+A cleared parcel is judged afresh after every deed or death. But a granted easement stays with the land, so *close* the parcel, and then pay its owners:
 
     P1 signing> close 1 2025-04-01
     ok closed offer 1 on 2025-04-01
@@ -100,98 +92,115 @@ A cleared parcel is judged afresh after every deed or death. A granted easement 
         Di Ray (555-0100):
           P1: $3,333.33
 
-- `close OFFER DATE` needs the parcel to be cleared without the deeds and deaths after that date, and no answer to the offer to be later. It fixes that day's owners and each one's due, whether or not they signed. Later sales and deaths, and a changed policy, don't affect it.
-- While there's a closing, `offer`, `retract`, `sign`, `refuse` and `erase` are refused. `reopen` removes it.
-- A closing is **in doubt** while the deeds give other owners or shares on its date, one of its owners is recorded as dead by then, or a dispute is open. It then blocks its stretch, and nobody can be paid. Correct the records, or `reopen` and close again. A second `died` for one person corrects the date, and so may begin or end a doubt.
-- `pay CHECK DATE DOLLARS NAME` records up to what that person is still owed, even if they've since sold or died. `payments` lists the payments, and `unpay CHECK` removes a mistaken one.
-- Payments outlast `reopen`, and count toward the next closing. `status` marks anyone who has had more than their due as `(overpaid)`.
-- While anyone is overpaid on a parcel, each of its lines under people to pay gives the total overpaid, and so does each accepted `pay`. The debt stands, since the server can't tell whether the two names are one person.
+- `close OFFER DATE` needs the parcel to be cleared without the deeds and deaths after that date, and no answer to the offer may be later. It fixes that day's owners and each one's due, whether or not they signed. Later sales and deaths, and a changed policy, don't affect it.
+- While there's a closing, `offer`, `retract`, `sign`, `refuse`, `erase` and `close` are refused. `reopen` removes it.
+- A closing is *in doubt* while the deeds give other owners or shares on its date, one of its owners is recorded as dead by then, or a dispute is open. It then blocks its stretch, and nobody can be paid. Correct the records, or `reopen` and close again. A second `died` for one person corrects the date, and so may begin or end a doubt.
+- `pay CHECK DATE DOLLARS NAME` records up to what that person is still owed, even if they've since sold or died. It can't be dated before the closing. `payments` lists the payments, and `unpay CHECK` removes a mistaken one.
+- Payments outlast `reopen`, and count toward the next closing. `status` marks anyone who has had more than their due as `(overpaid)`. The parcel's lines under people to pay then give the total overpaid, and so does each accepted `pay`. What the others are owed doesn't change.
+- A payment stays under the name that it was made to. If you correct that name and close again, `unpay` the payment and enter it under the new name, with a date that isn't before the new closing.
 
-A payment stays under the name that it was made to. Say that Ann was paid by K1, her deed was corrected to Ann Lee, and the parcel was closed again. To move the payment, `unpay` it and enter it under the new name, with a date that isn't before the new closing:
+## A route by milepost
+`mileposts ROUTE [FROM TO]` gives a report's stretches in miles, for schedules and permit filings. FROM and TO are still in feet, and it's refused just when `report` would be.
 
-    H signing> report R
-    ok R has 0 of 100 ft cleared, and 100 ft closed
-      stretches:
-        0-100 ft: closed
-      people to pay:
-        Ann Lee (no contact details):
-          H: $500.00 ($500.00 overpaid on this parcel)
-    H signing> unpay K1
-    ok removed payment K1 2025-02-02 $500.00 Ann
-    H signing> pay K1 2025-02-02 500 Ann Lee
-    ok recorded payment K1 2025-02-02 $500.00 Ann Lee
+    P1 signing> mileposts MAIN
+    ok MAIN by milepost
+      0.00-0.25 mi: closed
+      0.25-0.38 mi: no parcel entered
 
-Records from before there were closings open as they are. Once they hold a closing or a payment, an earlier build won't start on them.
+- Each end goes to the nearest hundredth of a mile (52.8 ft), and exactly halfway goes up. A stretch whose ends then meet is left out, and lines that touch and have the same words are joined.
+- A cleared or closed line never takes in a foot that isn't. Where the nearest milepost would do that, or lies past the route's end, the line stops at the one before. Had P1 ended at 1300 ft, the first line would be `0.00-0.24 mi: closed`.
+- The hundredth that it gives up goes to the first stretch there that's neither cleared nor closed, however short. If there's none, as where cleared meets closed between two mileposts, that hundredth is on no line.
 
-## Names that stand for unknown owners
-A name also stands for owners who haven't been found if it has a question mark of any kind anywhere, or any of these as whole words:
+## Names
+The same name is the same person on every parcel. Case doesn't count, and a full stop counts as a space, so `J.R. Fox` is `j r fox`. `i`, `I`, `ı` and `İ` are one letter. All quotation marks and apostrophes are one mark, and so are all hyphens and dashes.
 
-- `unknown`
-- `heirs`
-- `estate`, unless the word before it is `real`
-- `et al`
-- `et ux`
+A name stands for owners who haven't been found if it has a question mark of any kind, or has `unknown`, `heirs`, `estate` (but not `real estate`), `et al` or `et ux` as whole words. A new name like that is refused unless it begins with a plain `?`, as in `?Estate of Cy Lee`. To enter a real name that has one of the words, join the word to its neighbor, as in `LeeHeirs LLC`.
 
-Words are runs of letters and digits, and case and invisible characters don't count. A new name like that is refused unless it begins with a plain `?`, as in `?Estate of Cy Lee`. One that's already on file leaves ownership unresolved until its share is conveyed on.
+## Backing up and restoring
+Stop the server with Ctrl-C, copy the whole data folder, and start the server again. Give each copy a new name, and keep one on another machine. The server can't see these copies, so its log may still say that it knows of no backup.
 
-**Other wording isn't caught.** `Heir of Cy Lee` and `Di Lee and others` pass for known owners, so begin such a name with `?` yourself.
+    cp -a data ../easements-backup
 
-To enter a real name that has one of the words, join the word to its neighbor: write `Lee Heirs LLC` as `LeeHeirs LLC`. If it's already on file with the space, `amend` its deeds to the joined name, which then has to sign.
+To restore it, stop the server, set the present folder aside, and put a copy of the backup in its place. Don't mix the files of two folders. Then start the server, and enter again whatever came after the backup.
 
-## Two spellings on one parcel
-An earlier build may have saved two names that now read alike. While both own a share of one parcel, its ownership is unresolved, since counting one person twice could lower the policy's bar. Both can still answer, and are listed to contact. An existing closing isn't affected.
+    mv data ../easements-damaged
+    cp -a ../easements-backup data
 
-If they're one person, `amend` the deed to the other spelling:
+## Limits
+### Names
+- **Other spellings are other people,** such as `A&B` and `A & B`, `Jose` and `José`, or `Smith Jones` and `Smith-Jones`. A death that's recorded for one misses the other, and an extra owner can lower the policy's bar. Watch for `new name` in a deed's reply, and `amend` a misspelling at once.
+- **Two people with one name get no warning.** They're taken for one owner, with one signature. Give them names that differ, such as `John Lee` and `John Lee Jr`.
+- **`died` is accepted for a misspelling that has been amended away,** and misses the real owner. After a death, check that `owners` says to convey the estate. If it doesn't, enter `alive` for the misspelling and `died` for the name that `owners` shows.
+- **Shares that are typed after names become part of the names.** `root 1950-01-01 Gus 3/4; Hal 1/4` gives half each to `Gus 3/4` and `Hal 1/4`. For unequal shares, enter a deed for each owner in place of `root`, as in `convey R1 1950-01-01 3/4 of parcel from ?untraced to Gus`.
+- **Other wording for unknown owners isn't caught.** `Heir of Cy Lee` and `Di Lee and others` pass for known owners, so begin such a name with `?` yourself.
 
-    C title> status
-    ok ownership unresolved
-      unresolved: ALİ DEMİR and Ali Demir may be one person
-    C title> amend D2 1961-01-01 1/10 of parcel from Al Ray to Ali Demir
-    ok amended D2 1961-01-01 1/10 of parcel from Al Ray to Ali Demir
-      was: D2 1961-01-01 1/10 of parcel from Al Ray to ALİ DEMİR
+### Corrections and reports
+- **A name in the middle of a chain can't be amended until its later deeds are voided.** List them with `deeds`, `void` them from the last one back, `amend` the name, and enter them again.
+- **A closing isn't put in doubt when an amended deed shows that its signer acquired the share after signing.** After you correct a deed's date on a closed parcel, `reopen` it and `close` it again. That's refused if it needs a new signature.
+- **A reopened parcel shows what has been paid only in `payments`.** Look there before you make a new offer, since `status` and `report` leave it out until the next closing.
+- **`mileposts` can leave out a short stretch,** even an unresolved one. Check `report`, which has them all.
 
-If they're two people, amend it to a name that tells them apart, such as `Ali Demir Jr`. Where a later deed is from the old spelling, `amend` is refused, so convey what's left, as in `convey D3 1961-01-01 all from ALİ DEMİR to Ali Demir`, dated no earlier than that spelling's last deed. Either way, a signature that was for just one of the shares doesn't cover both.
+### The server
+- **Every agent may see and change everything, and there's no encryption.** Reach the server through an SSH tunnel or a private network.
+- **A parcel with thousands of long names and signatures can swell the data folder by gigabytes.** Watch the free space while you enter one. Restart the server to shrink the folder, which loses nothing.
+- **The largest report can take about 480 MB** of memory. Leave that much free for each agent who may ask for one at the same time, or report a long route in parts with `report ROUTE FROM TO`.
+- **A data file that's cut short after a crash opens without its last entries,** and there may be no warning. A crash alone loses nothing that was confirmed, but an unfinished copy of its files can. So [back up](#backing-up-and-restoring) after a clean stop, and check the latest entries after you move or restore a folder.
 
-## The consent policy
-[policy.json](policy.json) is a sample, for the company to replace. The last tier whose `from_owners` a parcel reaches gives the share that has to sign, as `at_least` or `more_than`. Anyone who holds the optional `must_sign_from` or more has to sign as well. `(must sign)` marks an owner without whom the policy can't be met, even if everyone else signs. The file is read at startup, and then applies to every parcel that has no closing.
+### Sizes
+The server refuses anything beyond these.
 
-## What's proved, checked and tested
-**Proved.** These rules hold whenever a command finishes without crashing, and they trust the store to return what was saved. They share four gaps, which are only tested:
-- **Names.** Which spellings are one person, and which names stand for owners who haven't been found. A parcel can be wrongly cleared if one person is taken for two, or unknown heirs for a known owner.
-- **Deaths.** Recording one, and looking up whether an owner has died, or had by a closing's or an answer's date.
-- **What someone has been paid.** The total is proved to miss none of the parcel's payments. That it counts each just once, and none from another parcel, is only tested.
-- **What's typed and printed.** Reading commands and the policy file, passing each command to the right parcel and person, and putting the answers into words. That includes a report's totals of feet, its title work and its grouping by person, and the lines below a status's heading.
+| What | The most | What to do |
+|-|-|-|
+| A parcel's deeds | 5,000 transfers (one for each grantee of a deed), and 100 digits in the common denominator of its past and present shares | Begin its chain with later owners. |
+| A parcel's open disputes | 100 | Settle some, or describe several in one. |
+| A parcel's offers, answers and payments | 100 offers, 20,000 answers and 20,000 payments | Remove mistaken ones, or go on under a new parcel id. |
+| An offer | A trillion dollars | Check the amount. |
+| A route | 10,000 crossings and 100,000,000 feet | Divide it into several routes. |
+| One report | 100,000 transfers, disputes and payments | Ask for it in parts. |
+| The server | 100,000 parcels, 1,000,000 names and 1,000 routes, none of which is ever removed | Give another project its own data folder. |
+| Text | 40 bytes for an id, 120 for a name, and 400 for a description, a reason or contact details | Shorten it. |
+| A line | 4,096 bytes, and a longer one ends the session | Enter a deed with many grantees as several. |
 
-The rules are:
-- **Shares.** The owners' shares always add up to exactly one.
-- **Deeds.** A deed conveys exactly the portion that it states, in equal parts to its grantees, and changes nobody else's share. The owners on any date are those that the deeds up to that date lead to.
-- **Nobody conveys more than they held on that date,** after any entering, amending or voiding of deeds. Each edit changes just the deed that it names, and keeps the deeds in order of date. If its names are accepted and nobody would convey too much, it's refused only for a repeated or unknown id, or for the limit on transfers or on digits.
-- **The parts of an offer** add up to it. Each owner gets one, which is less than a cent from their exact due.
-- **Answers.** A new offer starts with none. Recording or erasing one changes nobody else's, and an earlier one never replaces a later one. An answer from a known person who was alive on its date is accepted exactly when the parcel has no closing, the deeds up to that date give them a share, the offer is current, neither it nor their last answer is later, and the limit on answers isn't reached. If their last answer has the same date, a signature also needs that to be a signature for no less than they held, and leaves it as it was. Any other signature is recorded for just the share that those deeds give. While an answer is on record, only a later date can undo a refusal, enlarge a signature, or make one count again once it has stopped counting.
-- **Signatures.** An owner is counted exactly when their answer to the current offer is a signature, they hold no more than they signed for, and no deed that's dated after it gives them a share.
-- **Verdicts.** A parcel with no closing is unresolved exactly when it has an open dispute, an owner who isn't found or is recorded as dead, or two owners whose names read alike. Otherwise it's cleared exactly when it has an offer and the counted signatures meet the policy. `status` is headed "cleared" just then.
-- **Closing** is accepted exactly when the parcel has no closing, the offer is current, no answer to it is later, and the parcel is cleared without the later deeds and deaths. It fixes the shares that the deeds give on its date. The dues add up to the offer, and each is less than a cent from exact. No command on the parcel but `reopen` changes its closing, or the offer and answers while it has one.
-- **Doubts.** `status` is headed "closed" exactly when there's a closing, the deeds up to its date give just its shares, none of its owners had died by then, and no dispute is open. A new deed that's dated after the closing never begins or ends a doubt.
-- **A payment** is accepted exactly when the parcel is closed, its date isn't before the closing, its id is new on that parcel, the limit on payments isn't reached, and its payee is still owed that much. It adds just that payment. No command that edits a parcel, a person or a route removes or alters one, apart from `unpay`, which removes just the one that it names.
-- **Stretches.** A report's stretches cover just what was asked for. Each foot is taken as cleared, closed, blocked or on no parcel according to the stored route and that parcel's verdict. No cleared stretch touches an unresolved parcel, a closed stretch touches only closed parcels, and no foot of a route is on two parcels.
-- **Mileposts.** Every foot between a cleared line's mileposts is on a cleared parcel, and likewise for a closed one. Each milepost is less than a hundredth of a mile from the place that it stands for. The lines are in order, have some length and never overlap, and neighbors that touch are joined if they say the same. A cleared or closed stretch is shown on every hundredth that it fills, and any other on every hundredth that rounding gives it. So a short stretch may be missing, even an unresolved one.
-- **People to contact** come from the report's parcels that aren't cleared and have no closing. They're exactly the known, living owners whose signatures don't count, once for each parcel. Each has the right share, part of the offer and answer, and is marked as having to sign exactly when the policy can't be met without them.
-- **People to pay** are exactly those who are still owed something on one of the report's closed parcels, once for each parcel, with the amount that's owed. Each comes with an amount overpaid, which is above zero just if someone is overpaid on that parcel, and is no less than any one person's excess.
+## Older records
+Records that an earlier build saved open as they are. But once they hold a closing or a payment, a build from before there were closings won't start on them.
 
-**Checked as the server runs**
-- A parcel's deeds are replayed in full whenever they're edited or its owners are read. So saved deeds that conveyed too much would give no answer, and not a wrong one.
-- Every change is checked not to remove a parcel, or to remove or rename a person.
-- The common factors that keep shares exact are checked each time they're used.
+**A name for unknown owners may be on file without its `?`.** It leaves ownership unresolved until its share is conveyed on. If it's a real name, such as `Lee Heirs LLC`, `amend` its deeds to `LeeHeirs LLC`, which then has to sign.
 
-**Only tested,** besides the four gaps above
-- Recording disputes and crossings. The proofs start from those that are on file.
-- That a death after a closing leaves its `status` alone, which reasons for doubt are listed, and the order of the payments.
-- That `mileposts` is refused just when `report` is and changes nothing, which stretch gets a hundredth that a cleared or closed one gives up, and that such a line keeps its nearest milepost where its ground goes on past FROM or TO.
-- That the amount overpaid is the exact total, and that `pay` gives it.
-- That records from earlier builds still open.
-- Who gets the spare cents, when the limit on digits is reached, and that valid offers and crossings are accepted. So is refusing an answer just if it's dated on or after a death.
-- Signing in, agents who act at once, that a refused command changes nothing, and that confirmed entries survive crashes, power failures and a bad disk.
+**Two names on file may now read alike.** While both own a share of one parcel, its ownership is unresolved, and `status` has a line such as `ALİ DEMİR and Ali Demir may be one person`. Both can still answer, and are listed to contact. An existing closing isn't affected.
 
-Generated sessions of deeds, offers, answers, disputes, deaths, closings and payments are run on both the server and a plain model (src/model.tests). The two have to agree on what's refused, and on every word of each status and report. They also have to agree on the mileposts of generated routes.
+- If they're one person, `amend` the deed to the other spelling. A signature that was for just one of the shares doesn't cover both.
+- If they're two people, amend it to a name that tells them apart, such as `Ali Demir Jr`.
+- If a later deed prevents that, convey what's left, as in `convey D3 1961-01-01 all from ALİ DEMİR to Ali Demir`, dated no earlier than that spelling's last deed.
 
-test/run.stet runs the built server at its largest sizes. slow/payments.stet enters a parcel's 20,000 payments, and is run by hand.
+## What's proved and what's only tested
+`stet prove` proves these rules for every command that finishes without crashing. The proofs trust the store to return what was saved, and `stet prove --list-claims` gives their exact terms.
+
+- **Shares** add up to exactly one. The owners on any date are those that the deeds lead to, and nobody conveys more than they held, however deeds are entered, amended or voided.
+- **An offer** is divided into an allotment for each owner. They add up to it, and each is less than a cent from exact. The same goes for a closing's dues.
+- **An answer** is judged by the deeds up to its date. It changes nobody else's, and never replaces a later one. While it's on record, only a later date can undo a refusal or enlarge a signature.
+- **A signature counts** exactly when it's on the current offer, its signer holds a share no larger than they signed for, and no later deed gives them any.
+- **A parcel with no closing is cleared** exactly when its ownership is resolved, it has an offer, and the signatures that count meet the policy.
+- **A closing** is accepted only for a parcel that's cleared as of its date. No command on the parcel but `reopen` changes it, and the parcel is shown as closed exactly while it isn't in doubt.
+- **A payment** needs a closed parcel, and never takes its payee past their due. Of the commands that edit a parcel, a person or a route, only `unpay` removes one.
+- **A report** gives each foot that was asked for its parcel's verdict. It finds exactly the people to contact and to pay, with the right amounts, and flags each debt on a parcel where someone is overpaid.
+- **Mileposts** are in order, and less than a hundredth of a mile from their places. Every foot of a cleared line is on a cleared parcel, and likewise for a closed one.
+
+Those proofs rely on four jobs that are only tested:
+
+- Deciding which spellings are one person, and which names without a leading `?` stand for unknown owners. A mistake there could clear a parcel wrongly.
+- Recording deaths, disputes and crossings, and looking up whether someone had died by a given date.
+- Finding a parcel's payments. It's proved that none is missed, but not that each counts just once, or that none comes from another parcel.
+- Reading commands and the policy file, passing each command to the right parcel and person, and putting replies into words. That includes a report's totals of feet, its title work, and the lines below the heading of `status`.
+
+Some rules are checked as the server runs. It replays a parcel's deeds whenever they're used, checks the common factors that keep shares exact, and checks that no change removes a parcel, or removes or renames a person.
+
+These are also only tested:
+
+- Signing in, agents who act at once, and opening older records.
+- That a refused command changes nothing, and that confirmed entries survive crashes, power failures and a bad disk.
+- That an answer is refused from the day of a death, and that a later death affects neither an answer nor a closing.
+- That valid offers and crossings are accepted, and when a share has too many digits.
+- Who gets the spare cents, the exact total overpaid, the order of payments, and which reasons for doubt are listed.
+- When `mileposts` is refused, that it changes nothing, and just where a cleared or closed line gives way to the next.
+
+`stet test --scripts` runs the tests. Some run generated sessions on both the server and a plain model, which have to agree on what's refused and on every word of each status and report. test/run.stet runs the built server at its largest sizes. slow/payments.stet enters a parcel's 20,000 payments, and is run by hand.
