@@ -23,6 +23,12 @@ pub type Assessment =
   | closed(read Closing)
 
 pub fn assess(state: State, parcel: Parcel, policy: Policy) -> Assessment {
+  claim every id: Code {
+    if state.parcels.row(id) is some(stored) and identical(stored, parcel) {
+      verdict_of(state, id, policy) == result.verdict()
+    }
+  }
+
   closing = parcel.closing else return :no_closing(standing_of(state, parcel, policy))
   doubts = closing.doubts(state, parcel)
   if doubts.is_empty() { :closed(closing) } else { :in_doubt(closing, doubts) }
